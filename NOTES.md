@@ -1,0 +1,30 @@
+# Notes
+
+## Open questions
+SPEC.md leaves these open. Each says what the service does until the owner decides otherwise.
+
+1. **How large is a limit?** For each type of bottle, a bar may hold 14 days' worth of the full
+   crates that it bought in the 28 days before today, rounded up. A manager can change the 14 for a
+   bar, and give it a minimum, without which a new bar can't be sent anything.
+2. **What if a bar hands back more than it holds?** The return is accepted. Its holding stops at
+   zero, and the rest is recorded as surplus, which earns no room for later.
+3. **Is broken glass a return or a write-off?** A write-off. It makes room as a return does.
+4. **Who agrees a ratio?** The distributor declares one for each pair of bottles, for all bars. It
+   works in one direction, and a fraction of a bottle earns nothing.
+5. **Do festival purchases count as recent purchases?** Yes, so a limit stays somewhat higher for
+   28 days after a festival.
+6. **What about containers that a bar held before the service began, or a mistyped visit?** Every
+   bar starts at zero, and its older empties come back as surplus. A manager can write off a
+   holding that's too high, but only a delivery raises one.
+
+## Rules that must always hold
+1. **The books add up.** For each container type, what a bar holds is its deliveries minus its
+   returns and write-offs, and is never below zero. Nothing in its history is changed or removed.
+2. **No delivery takes a bar past its limit,** in bottles or in crates, and no crate that would fit
+   is held back.
+3. **A limit never blocks a return,** even when a festival has ended and left the bar over it.
+4. **A bottle offsets only its own type, or one that it's declared interchangeable with,** and never
+   for more than the agreed ratio.
+5. **The empties that a driver is told to collect do make room,** and the bar holds that many.
+6. **A festival increase counts on its own days only.**
+7. **Only a manager changes what a bar may hold,** or writes off what no driver collected.
