@@ -1,0 +1,40 @@
+// These tests break each rule in `State.rules` on purpose. The routes never do, so nothing else
+// would notice if a rule were weakened or removed.
+
+fn add_crate(edit state: State, id: Str, name: Name = "Crate") {
+  state.containers.put(id, Container { name, kind: :crate, packing: none })
+}
+
+fn sample_state() -> State {
+  var state = State {}
+  add_crate(edit state, "crate")
+  state
+}
+
+// Returns the rule that this edit of the sample breaks, or "" if it breaks none.
+fn broken_by(role: Role, make_edit: fn(edit State)) -> Text {
+  before = sample_state()
+  var after = copy before, tx = saved_state.fake_tx("ann", Moment.epoch(), role.rank)
+  make_edit(edit after)
+  saved_state.run_rules(before, after, edit tx)
+  if tx.broken_rule is some(rule) { "{rule.text()}" } else { "" }
+}
+
+test "a container type never changes" {
+  rule = "a container type never changes"
+  expect broken_by(:manager, state => add_crate(edit state, "crate", "Renamed")) == rule
+  expect broken_by(:manager, state => state.containers.remove("crate")) == rule
+}
+
+test "only a manager sets the terms" {
+  rule = "only a manager sets the terms"
+  expect broken_by(:manager, state => add_crate(edit state, "new")) == ""
+  expect broken_by(:driver, state => add_crate(edit state, "new")) == rule
+}
+
+test "there are at most 200 container types" {
+  room = 200 - sample_state().containers.size()
+  expect broken_by(:manager, state => for i in 0..room { add_crate(edit state, "{i}") }) == ""
+  expect broken_by(:manager, state => for i in 0..=room { add_crate(edit state, "{i}") })
+    == "There are too many container types."
+}

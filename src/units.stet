@@ -1,0 +1,12 @@
+// The ranges of the values that callers send.
+
+// An id that a manager chooses, such as "amber-600", or a customer's number in another system.
+pub type Code = Text
+  where is_code(it), "must be 1 to 40 lower-case letters, digits, hyphens or underscores"
+
+pub type Name = Text where not it.is_blank() and it.size <= 200, "must have 1 to 200 bytes of text"
+pub type PerCrate = Int where 1 <= it <= 100
+
+fn is_code(text: Str) -> Bool {
+  1 <= text.size <= 40 and text.bytes.all(byte => byte is 'a'..='z' | '0'..='9' | '-' | '_')
+}
