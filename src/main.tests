@@ -1,4 +1,5 @@
 // These tests run the real server on a simulated network, disk and clock.
+import json
 import server/scenarios { TestClient, anonymous, as_user, kill, start }
 
 with scenarios
@@ -10,6 +11,15 @@ fn with_server(scene: fn()) {
 fn log_in(name: Str) -> TestClient {
   as_user(name)
     .with_login(anonymous().post("/login", "name={name}&password={name}+password", :form))
+}
+
+fn new_person(name: Str, role: Role) -> Text {
+  json.object().put("name", name).put("password", "{name} password").put("role", role.name).finish()
+}
+
+fn hire(boss: TestClient, name: Str, role: Role) -> TestClient {
+  expect boss.post("/staff", new_person(name, role)).status() == 201
+  log_in(name)
 }
 
 // Amber and green bottles share a crate of 24, and litres have their own crate of 12.
@@ -56,5 +66,36 @@ test "a container type needs a new id, and a bottle needs a crate" {
     ] {
       expect owner.post("/containers", body).status() == status
     }
+  })
+}
+
+// ## Accounts
+
+test "staff add and dismiss only those below them" {
+  with_server(() => {
+    manager = hire(log_in("olga"), "mara", :manager)
+    driver = hire(manager, "davi", :driver)
+    expect manager.post("/staff", new_person("peer", :manager)).status() == 403
+    expect driver.post("/staff", new_person("mate", :driver)).status() == 403
+    expect driver.get("/staff").status() == 403
+
+    staff = manager.get("/staff")
+    expect staff.text_at("staff.0.role") == "owner" and staff.text_at("staff.2.role") == "driver"
+    expect manager.delete("/staff/{staff.text_at("staff.0.id")}").status() == 403
+    expect driver.get("/containers").status() == 200
+    expect manager.delete("/staff/{staff.text_at("staff.2.id")}").status() == 204
+    expect driver.get("/containers").status() == 401
+    expect manager.get("/staff").json_at("staff.2.is_dismissed") == "true"
+  })
+}
+
+test "a driver replaces the password that their manager chose" {
+  with_server(() => {
+    driver = hire(log_in("olga"), "davi", :driver)
+    changed =
+      driver.put("/me/password", `{"password":"davi password","new_password":"only I know it"}`)
+    expect driver.get("/containers").status() == 401
+    expect as_user("davi").with_login(changed).get("/containers").status() == 200
+    expect anonymous().post("/login", "name=davi&password=davi+password", :form).status() == 401
   })
 }
