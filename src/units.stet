@@ -5,6 +5,7 @@ pub type Code = Text
   where is_code(it), "must be 1 to 40 lower-case letters, digits, hyphens or underscores"
 
 pub type Name = Text where not it.is_blank() and it.size <= 200, "must have 1 to 200 bytes of text"
+pub type Count = Int where 1 <= it <= 1_000_000
 pub type PerCrate = Int where 1 <= it <= 100
 
 fn is_code(text: Str) -> Bool {
