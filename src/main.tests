@@ -1,6 +1,6 @@
 // These tests run the real server on a simulated network, disk and clock.
 import json
-import server/scenarios { TestClient, anonymous, as_user, kill, start }
+import server/scenarios { TestClient, anonymous, as_user, kill, start, wait }
 
 with scenarios
 
@@ -34,6 +34,18 @@ fn add_containers(manager: TestClient) {
   ] {
     expect manager.post("/containers", body).status() == 201
   }
+}
+
+// Runs a scene in which the bar "ze" may hold 10 crates of amber and 2 of green, and passes it a
+// manager and a driver. It begins at 06:00 on 2027-03-01, by the bar's clock.
+fn with_bar(scene: fn(TestClient, TestClient)) {
+  with_server(() => {
+    manager = hire(log_in("olga"), "mara", :manager)
+    add_containers(manager)
+    body = `{"name":"Bar do Zé","minimum_crates":{"amber":10,"green":2}}`
+    expect manager.put("/bars/ze", body).status() == 201
+    scene(manager, hire(manager, "davi", :driver))
+  })
 }
 
 // ## Container types
@@ -97,5 +109,43 @@ test "a driver replaces the password that their manager chose" {
     expect driver.get("/containers").status() == 401
     expect as_user("davi").with_login(changed).get("/containers").status() == 200
     expect anonymous().post("/login", "name=davi&password=davi+password", :form).status() == 401
+  })
+}
+
+// ## Bars
+
+test "only a manager sets a bar's terms, and only for bottles that we deliver" {
+  with_bar((manager, driver) => {
+    expect driver.get("/bars/ze/limits").json_at("bottles.0")
+      == `{"bottle":"amber","bought":0,"earned":0,"minimum":10,"crates":10}`
+
+    body = `{"name":"Zé","minimum_crates":{"amber":3}}`
+    expect driver.put("/bars/ze", body).status() == 403
+    expect manager.put("/bars/ze", body.replace("amber", "rival")).status() == 422
+    expect manager.put("/bars/ze", body.replace("3", "-3")).status() == 400
+    expect manager.put("/bars/ze", `{"name":"Zé","cover_days":29}`).status() == 400
+    expect manager.put("/bars/ze", body).status() == 200
+    expect driver.get("/bars/ze").json_at("minimum_crates") == `{"amber":3}`
+    expect driver.get("/bars/ze/limits").int_at("bottles.0.crates") == 3
+    expect driver.get("/bars/nobody/limits").status() == 404
+  })
+}
+
+test "each bar's day begins at its own midnight" {
+  with_bar((manager, driver) => {
+    expect manager.put("/bars/acre", `{"name":"Acre","utc_offset":-5}`).status() == 201
+    wait(19h)
+    expect driver.get("/bars/ze/limits").text_at("today") == "2027-03-02"
+    expect driver.get("/bars/acre/limits").text_at("today") == "2027-03-01"
+  })
+}
+
+test "bars are listed in pages" {
+  with_bar((manager, driver) => {
+    expect manager.put("/bars/ana", `{"name":"Ana"}`).status() == 201
+    first = driver.get("/bars?limit=1")
+    second = driver.get("/bars?limit=1&from={first.text_at("next")}")
+    expect first.text_at("items.0.id") == "ana" and second.text_at("items.0.id") == "ze"
+    expect second.json_at("next") == "null"
   })
 }

@@ -8,6 +8,10 @@ fn add_crate(edit state: State, id: Str, name: Name = "Crate") {
 fn sample_state() -> State {
   var state = State {}
   add_crate(edit state, "crate")
+  packing = Packing { crate: "crate", bottles: 24 }
+  state.containers.put("amber", Container { name: "Amber", kind: :bottle, packing })
+  terms = Terms { cover_days: 14, minimum_crates: Map.of_pairs([("amber", 2)]) }
+  state.bars.put("ze", Bar { name: "Bar do Zé", utc_offset: -3, terms })
   state
 }
 
@@ -30,6 +34,8 @@ test "only a manager sets the terms" {
   rule = "only a manager sets the terms"
   expect broken_by(:manager, state => add_crate(edit state, "new")) == ""
   expect broken_by(:driver, state => add_crate(edit state, "new")) == rule
+  expect broken_by(:driver, state => _ = state.bars.update("ze", bar => bar.terms.cover_days = 28))
+    == rule
 }
 
 test "there are at most 200 container types" {

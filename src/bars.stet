@@ -1,0 +1,69 @@
+// The routes for bars and their terms.
+import json { Json }
+import time { Date }
+import server/http { Request, Response, SignedIn, Staff }
+import server/verbs { Verbs }
+import ./allowance { Allowance, CoverDays, CratesByBottle, Terms }
+import ./limits
+import ./lookup
+import ./paging { Page, Wanted }
+import ./state { Bar, database, UtcOffset }
+import ./units { Code, Name }
+
+pub fn add_routes(edit router: http.Router<Text>) {
+  router.read("GET /bars", list)
+  router.write("PUT /bars/:bar", put)
+  router.read("GET /bars/:bar", show)
+  router.read("GET /bars/:bar/limits", show_limits)
+}
+
+data BarView is Json {
+  id: Text,
+  name: Text,
+  utc_offset: Int,
+  cover_days: Int,
+  minimum_crates: CratesByBottle,
+}
+
+fn view_of(id: Str, bar: Bar) -> BarView {
+  Terms { cover_days, minimum_crates } = bar.terms
+  BarView { id, name: bar.name, utc_offset: bar.utc_offset, cover_days, minimum_crates }
+}
+
+fn list(_: SignedIn<Text>, request: Request, wanted: Wanted) -> Page<BarView> {
+  database.read(request, state => {
+    Page.of(state.bars.all().page(wanted.from, wanted.limit, (id, bar) => view_of(id, bar)))
+  })
+}
+
+fn show(_: SignedIn<Text>, request: Request, bar: Code) -> BarView {
+  database.read(request, state => view_of(bar, lookup.bar(state, bar)))
+}
+
+data BarBody is Json {
+  name: Name,
+  utc_offset: UtcOffset = -3,
+  cover_days: CoverDays = 14,
+  minimum_crates: CratesByBottle = Map(),
+}
+
+fn put(caller: Staff<Text>, request: Request, bar: Code, body: BarBody) -> Response {
+  BarBody { name, utc_offset, cover_days, minimum_crates } = body
+  database.write(request, caller, (state, _) => {
+    lookup.check_bottles(state, minimum_crates)
+    status: u16 = if state.bars.has(bar) { 200 } else { 201 }
+    saved = Bar { name, utc_offset, terms: Terms { cover_days, minimum_crates } }
+    state.bars.put(bar, saved)
+    http.json_of(status, view_of(bar, saved))
+  })
+}
+
+data Limits is Json { today: Date, bottles: List<Allowance> }
+
+fn show_limits(_: SignedIn<Text>, request: Request, bar: Code) -> Limits {
+  now = Clock.now()
+  database.read(request, state => {
+    basis = limits.basis_of(lookup.bar(state, bar), now)
+    Limits { today: basis.today, bottles: limits.allowances(state, basis) }
+  })
+}
