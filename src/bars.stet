@@ -63,7 +63,7 @@ data Limits is Json { today: Date, bottles: List<Allowance> }
 fn show_limits(_: SignedIn<Text>, request: Request, bar: Code) -> Limits {
   now = Clock.now()
   database.read(request, state => {
-    basis = limits.basis_of(lookup.bar(state, bar), now)
+    basis = limits.basis_of(state, bar, lookup.bar(state, bar), now)
     Limits { today: basis.today, bottles: limits.allowances(state, basis) }
   })
 }

@@ -1,6 +1,7 @@
 // These tests run the real server on a simulated network, disk and clock.
 import json
-import server/scenarios { TestClient, anonymous, as_user, kill, start, wait }
+import tasks
+import server/scenarios { TestClient, anonymous, as_user, day, kill, start, wait }
 
 with scenarios
 
@@ -46,6 +47,21 @@ fn with_bar(scene: fn(TestClient, TestClient)) {
     expect manager.put("/bars/ze", body).status() == 201
     scene(manager, hire(manager, "davi", :driver))
   })
+}
+
+fn order_of(bottle: Str, crates: Int) -> Text {
+  `{"order":[{"bottle":"` + bottle + `","crates":` + "{crates}}]}"
+}
+
+// Returns how many crates the driver may unload.
+fn deliver(driver: TestClient, bottle: Str, crates: Int) -> Int {
+  driver.post("/bars/ze/visits", order_of(bottle, crates)).int_at("order.0.unload")
+}
+
+// Returns one figure from the bar's holding of a container type.
+fn figure(client: TestClient, container: Str, field: Str = "held") -> Int {
+  at = ["amber", "crate-12", "crate-24", "green", "litre"].find(container) else panic("it's ours")
+  client.get("/bars/ze/holdings").int_at("holdings.{at}.{field}")
 }
 
 // ## Container types
@@ -147,5 +163,47 @@ test "bars are listed in pages" {
     second = driver.get("/bars?limit=1&from={first.text_at("next")}")
     expect first.text_at("items.0.id") == "ana" and second.text_at("items.0.id") == "ze"
     expect second.json_at("next") == "null"
+  })
+}
+
+// ## Deliveries
+
+test "a delivery is trimmed to the limit, and is in the bar's history after a crash" {
+  with_bar((_, driver) => {
+    expect deliver(driver, "amber", 7) == 7
+    expect deliver(driver, "amber", 7) == 3
+    expect deliver(driver, "amber", 7) == 0
+    expect deliver(driver, "litre", 1) == 0
+    expect driver.post("/bars/ze/visits", order_of("crate-24", 1)).status() == 422
+    expect driver.post("/bars/ze/visits", order_of("amber", 0)).status() == 400
+    expect driver.post("/bars/nobody/visits", order_of("amber", 1)).status() == 404
+
+    kill()
+    start([])
+    expect figure(driver, "amber") == 240 and figure(driver, "amber", "limit") == 240
+    expect figure(driver, "crate-24") == 10 and figure(driver, "crate-24", "limit") == 12
+    history = driver.get("/bars/ze/history")
+    expect history.int_at("items.size") == 4
+    expect history.text_at("items.0.container") == "amber" and history.int_at("items.0.count") == 72
+  })
+}
+
+test "a purchase counts from the next day, for 28 days" {
+  with_bar((manager, driver) => {
+    expect deliver(driver, "amber", 9) == 9
+    expect manager.put("/bars/ze", `{"name":"Zé"}`).status() == 200
+    for (days, limit) in [(0, 0), (1, 5), (27, 5), (1, 0)] {
+      wait(day * days)
+      expect figure(driver, "crate-24", "limit") == limit
+      expect figure(driver, "crate-24", "excess") == 9 - limit
+    }
+  })
+}
+
+test "drivers who arrive together share the room that's left" {
+  with_bar((manager, driver) => {
+    drivers = [driver, manager, driver]
+    unloaded = simulate(only: [], () => tasks.map_index(3, i => deliver(drivers[i], "amber", 6)))
+    expect unloaded.sorted() == [0, 4, 6]
   })
 }

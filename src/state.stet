@@ -1,8 +1,12 @@
 // The stored data, and the rules that every change to it has to follow.
 import json { Json }
+import time { Date }
 import server/saved_state { Tx }
 import server/store
 import ./allowance { Terms }
+import ./ledger { Balance, Entry, Movement }
+import ./limits
+import ./loads { Load, Tally }
 import ./roles { Role }
 import ./units { Code, Name, PerCrate }
 
@@ -22,24 +26,78 @@ pub data Bar { name: Name, utc_offset: UtcOffset, terms: Terms }
 pub type State {
   pub containers: store.Table<Text, Container> = store.Table(),
   pub bars: store.Table<Text, Bar> = store.Table(),
+
+  // By bar and container type.
+  pub readonly balances: store.Table<(Text, Text), Balance> = store.Table(),
+
+  // By bar and id, oldest first.
+  pub readonly history: store.Table<(Text, Text), Entry, store.OnDisk> = store.Table(),
+
+  // The full crates that were delivered, by bar, day and bottle.
+  pub readonly purchases: store.Table<(Text, Date, Text), Size, store.OnDisk> = store.Table(),
 }
 
 pub State is store.Tables
 
 pub const database = saved_state.Database<State>.new()
 
+pub fn State.balance(self, bar: Str, container: Str) -> Balance {
+  @balances.get((bar, container)) else Balance {}
+}
+
+pub fn State.held_by(self, bar: Str) -> Tally {
+  rows = @balances.all().under(bar).to_list()
+  Tally { counts: Map.of(rows, (((_, container), balance)) => (container, Int(balance.held()))) }
+}
+
+// Adds a line to a bar's history, and moves its balance to match.
+pub fn State.post(edit self, edit tx: Tx, bar: Str, record: Str, movement: Movement) {
+  @balances.put((bar, movement.container), @balance(bar, movement.container).after(movement))
+  @history.insert((bar, tx.new_id()), Entry { bar, record, at: tx.now, by: tx.user_id, movement })
+}
+
+pub fn State.deliver(edit self, edit tx: Tx, bar: Str, record: Str, load: Load, today: Date) {
+  Load { bottle, crate, per_crate, crates } = load
+  if crates == 0 { return }
+  @post(edit tx, bar, record, Movement { container: crate, kind: :delivered, count: crates })
+  @post(edit tx, bar, record, Movement {
+    container: bottle,
+    kind: :delivered,
+    count: crates * per_crate,
+  })
+
+  @purchases.put((bar, today, bottle), (@purchases.get((bar, today, bottle)) else 0) + crates)
+}
+
 pub State is saved_state.Stored {
   keeps_members = true
 
   fn rules(before: State, after: State, edit tx: Tx) {
     // A new table won't compile until it's listed here.
-    State { containers, bars } = after
+    State { containers, bars, balances, history, purchases: _ } = after
     is_manager = tx.role >= Role.manager.rank
 
     // Everything else is counted in these types, so a change to one would rewrite the past.
     only_added = containers.all_old_rows(before.containers, _ => false)
     kept_only_added = tx.keeps_rule("a container type never changes", only_added)
     proved require kept_only_added
+
+    adds_up = history.totals_match(
+      before.history,
+      key: entry => (entry.bar, entry.movement.container),
+      amount: entry => entry.movement.change(),
+      totals: balances,
+      totals_before: before.balances,
+      total: balance => balance.held(),
+    )
+    kept_adds_up = tx.keeps_rule("what a bar holds is the sum of its history", adds_up)
+    proved require kept_adds_up
+
+    is_fixed = history.all_old_rows(before.history, _ => false)
+    kept_is_fixed = tx.keeps_rule("history never changes", is_fixed)
+    proved require kept_is_fixed
+
+    tx.guard_rule("no delivery takes a bar past its limit", deliveries_fit(before, after, tx.now))
 
     same_terms = containers.all_changes(before.containers, (_, _, _) => false)
       and bars.all_changes(before.bars, (_, _, _) => false)
@@ -52,4 +110,19 @@ pub State is saved_state.Stored {
       message: "There are too many container types.",
     )
   }
+}
+
+// Only a type that was just delivered is tested, since a bar may be left over a limit that fell.
+fn deliveries_fit(before: State, after: State, now: Moment) -> Bool {
+  var limits_by_bar = Map<Text, Tally>()
+  after.balances.all_changes(before.balances, ((id, container), old_balance, new_balance) => {
+    balance = new_balance else Balance {}
+    if balance.delivered <= (old_balance?.delivered else 0) { return true }
+    bar = after.bars.get(id) else return false
+    allowed = limits_by_bar.get_or_insert_by(id, () => {
+      limits.by_container(after, limits.basis_of(after, id, bar, now))
+    })
+
+    balance.held() <= allowed.of(container)
+  })
 }

@@ -5,6 +5,13 @@ fn add_crate(edit state: State, id: Str, name: Name = "Crate") {
   state.containers.put(id, Container { name, kind: :crate, packing: none })
 }
 
+fn move_amber(edit state: State, kind: ledger.Kind, count: Size) {
+  // Two fakes with the same time would give the same id.
+  var tx = saved_state.fake_tx("ann", Moment.epoch() + 1s * state.history.size())
+  state.post(edit tx, "ze", "record", Movement { container: "amber", kind, count })
+}
+
+// The bar "ze" holds 24 amber bottles, and may hold 48.
 fn sample_state() -> State {
   var state = State {}
   add_crate(edit state, "crate")
@@ -12,6 +19,7 @@ fn sample_state() -> State {
   state.containers.put("amber", Container { name: "Amber", kind: :bottle, packing })
   terms = Terms { cover_days: 14, minimum_crates: Map.of_pairs([("amber", 2)]) }
   state.bars.put("ze", Bar { name: "Bar do Zé", utc_offset: -3, terms })
+  move_amber(edit state, :delivered, 24)
   state
 }
 
@@ -43,4 +51,25 @@ test "there are at most 200 container types" {
   expect broken_by(:manager, state => for i in 0..room { add_crate(edit state, "{i}") }) == ""
   expect broken_by(:manager, state => for i in 0..=room { add_crate(edit state, "{i}") })
     == "There are too many container types."
+}
+
+test "what a bar holds is the sum of its history" {
+  rule = "what a bar holds is the sum of its history"
+  expect broken_by(:driver, state => move_amber(edit state, :returned, 1)) == ""
+  expect broken_by(:manager, state => state.balances.remove(("ze", "amber"))) == rule
+}
+
+test "history never changes" {
+  expect broken_by(
+    :manager,
+    state => for key in state.history.all().keys() {
+      _ = state.history.update(key, entry => entry.by = "bo")
+    },
+  ) == "history never changes"
+}
+
+test "no delivery takes a bar past its limit" {
+  rule = "no delivery takes a bar past its limit"
+  expect broken_by(:driver, state => move_amber(edit state, :delivered, 24)) == ""
+  expect broken_by(:driver, state => move_amber(edit state, :delivered, 25)) == rule
 }

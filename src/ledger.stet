@@ -1,0 +1,30 @@
+// The rows that record what a bar was sent and what it gave back.
+import json { Json }
+
+// `broken` is a write-off of glass that a driver collected, and `written_off` is a manager's.
+pub type Kind = delivered | returned | broken | written_off
+
+// One change to what a bar holds of one container type.
+pub data Movement is Json { container: Text, kind: Kind, count: Size }
+
+// A line of a bar's history. The lines that one request made share a `record`.
+pub data Entry { bar: Text, record: Text, at: Moment, by: Text, movement: Movement }
+
+pub data Balance { delivered: Size = 0, returned: Size = 0, written_off: Size = 0 }
+  where returned + written_off <= delivered
+
+pub fn Balance.held(self) -> Size { @delivered - @returned - @written_off }
+
+pub fn Balance.after(self, movement: Movement) -> Balance {
+  count = movement.count
+  match movement.kind {
+    :delivered => Balance { ..self, delivered: @delivered + count }
+    :returned => Balance { ..self, returned: @returned + count }
+    :broken | :written_off => Balance { ..self, written_off: @written_off + count }
+  }
+}
+
+// How much this adds to what the bar holds.
+pub fn Movement.change(self) -> Int {
+  if @kind is :delivered { @count } else { -@count }
+}
