@@ -4,10 +4,10 @@ import ./units { PerCrate }
 // Some full crates of one type of bottle.
 pub data Load { bottle: Text, crate: Text, per_crate: PerCrate, crates: Size } where bottle != crate
 
-// A number for each container type, which is 0 unless it's been set.
-pub data Tally { counts: Map<Text, Int> = Map() }
+// A count for each container type, which is 0 unless it's been set.
+pub data Tally { counts: Map<Text, Size> = Map() }
 
-pub fn Tally.of(self, container: Str) -> Int { @counts.get(container) else 0 }
+pub fn Tally.of(self, container: Str) -> Size { @counts.get(container) else 0 }
 
 pub fn Tally.add(edit self, container: Str, count: Int) {
   claim every other: Text {

@@ -6,7 +6,7 @@ fn green(crates: Size) -> Load {
   Load { bottle: "green", crate: "crate", per_crate: 24, crates }
 }
 
-fn tally(counts: [(Text, Int)]) -> Tally { Tally { counts: Map.of_pairs(counts) } }
+fn tally(counts: [(Text, Size)]) -> Tally { Tally { counts: Map.of_pairs(counts) } }
 
 fn trimmed(order: [Load], held: Tally, limits: Tally) -> List<Size> {
   var after = copy held

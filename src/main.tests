@@ -1,7 +1,7 @@
 // These tests run the real server on a simulated network, disk and clock.
 import json
 import tasks
-import server/scenarios { TestClient, anonymous, as_user, day, kill, start, wait }
+import server/scenarios { Reply, TestClient, anonymous, as_user, day, kill, start, wait }
 
 with scenarios
 
@@ -57,6 +57,8 @@ fn order_of(bottle: Str, crates: Int) -> Text {
 fn deliver(driver: TestClient, bottle: Str, crates: Int) -> Int {
   driver.post("/bars/ze/visits", order_of(bottle, crates)).int_at("order.0.unload")
 }
+
+fn visit(driver: TestClient, body: Str) -> Reply { driver.post("/bars/ze/visits", body) }
 
 // Returns one figure from the bar's holding of a container type.
 fn figure(client: TestClient, container: Str, field: Str = "held") -> Int {
@@ -205,5 +207,49 @@ test "drivers who arrive together share the room that's left" {
     drivers = [driver, manager, driver]
     unloaded = simulate(only: [], () => tasks.map_index(3, i => deliver(drivers[i], "amber", 6)))
     expect unloaded.sorted() == [0, 4, 6]
+  })
+}
+
+// ## Returns
+
+test "partial crates and broken glass make room for the order that they come with" {
+  with_bar((_, driver) => {
+    expect deliver(driver, "amber", 10) == 10
+    reply = visit(driver, """
+      \{"order": [\{"bottle": "amber", "crates": 5}],
+       "collected": [\{"container": "crate-24", "count": 4}, \{"container": "amber", "count": 70}],
+       "broken": [\{"container": "amber", "count": 3}]}
+      """)
+    expect reply.int_at("order.0.unload") == 3
+    expect reply.json_at("credits.2")
+      == `{"container":"amber","kind":"broken","count":3,"surplus":0}`
+    expect driver.get("/bars/ze/holdings").json_at("holdings.0")
+      == `{"container":"amber","delivered":312,"returned":70,"written_off":3,`
+        + `"held":239,"limit":240,"excess":0}`
+    expect figure(driver, "crate-24") == 9
+  })
+}
+
+test "more than a bar holds is accepted, and earns no room" {
+  with_bar((_, driver) => {
+    expect deliver(driver, "amber", 1) == 1
+    reply = visit(
+      driver,
+      `{"collected":[{"container":"amber","count":20},{"container":"amber","count":500}]}`,
+    )
+    expect reply.int_at("credits.1.count") == 4 and reply.int_at("credits.1.surplus") == 496
+    expect figure(driver, "amber") == 0
+    expect deliver(driver, "amber", 11) == 10
+  })
+}
+
+test "a visit with a bad line records nothing" {
+  with_bar((_, driver) => {
+    for container in ["unknown", "rival"] {
+      body = `{"order":[{"bottle":"amber","crates":1}],"broken":[{"container":"?","count":1}]}`
+      expect visit(driver, body.replace("?", container)).status() == 422
+    }
+
+    expect driver.get("/bars/ze/history").int_at("items.size") == 0
   })
 }

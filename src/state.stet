@@ -47,7 +47,7 @@ pub fn State.balance(self, bar: Str, container: Str) -> Balance {
 
 pub fn State.held_by(self, bar: Str) -> Tally {
   rows = @balances.all().under(bar).to_list()
-  Tally { counts: Map.of(rows, (((_, container), balance)) => (container, Int(balance.held()))) }
+  Tally { counts: Map.of(rows, (((_, container), balance)) => (container, balance.held())) }
 }
 
 // Adds a line to a bar's history, and moves its balance to match.
