@@ -4,9 +4,18 @@ import json { Json }
 // `broken` is a write-off of glass that a driver collected, and `written_off` is a manager's.
 pub type Kind = delivered | returned | broken | written_off
 
+// The bottles that were handed over in place of those that a movement credits.
+pub data Exchanged is Json { bottle: Text, count: Size }
+
 // One change to what a bar holds of one container type. `surplus` is what came back beyond all that
 // the bar held, and isn't part of `count`.
-pub data Movement is Json { container: Text, kind: Kind, count: Size, surplus: Size = 0 }
+pub data Movement is Json {
+  container: Text,
+  kind: Kind,
+  count: Size,
+  surplus: Size = 0,
+  exchanged: Exchanged? = none,
+}
 
 // A line of a bar's history. The lines that one request made share a `record`.
 pub data Entry { bar: Text, record: Text, at: Moment, by: Text, movement: Movement }

@@ -14,8 +14,10 @@ pub fn load(state: State, bottle: Str, crates: Size) -> Load {
     else fail error.new(422, "That isn't a bottle that we deliver.", code: "unknown_bottle")
 }
 
+pub fn check_bottle(state: State, bottle: Str) { _ = load(state, bottle, 0) }
+
 pub fn check_bottles(state: State, crates_by_bottle: CratesByBottle) {
-  for bottle, crates in crates_by_bottle { _ = load(state, bottle, crates) }
+  for bottle, _ in crates_by_bottle { check_bottle(state, bottle) }
 }
 
 pub fn container(state: State, id: Str) -> Container {
@@ -23,10 +25,33 @@ pub fn container(state: State, id: Str) -> Container {
     else fail error.new(422, "There's no such container type.", code: "unknown_container")
 }
 
-pub fn empties(state: State, id: Str, count: Count) -> Empties {
+pub fn own_empties(state: State, id: Str, count: Count, is_broken: Bool = false) -> Empties {
   if container(state, id).kind is :other_brand {
-    fail error.new(422, "No bar holds another brand's bottles from us.", code: "other_brand")
+    fail error.new(
+      422,
+      "Another brand's bottle has to be whole, and to offset one of ours.",
+      code: "other_brand",
+    )
   }
 
-  Empties { container: id, count }
+  returns.own(id, count, is_broken)
+}
+
+pub fn empties(state: State, id: Str, count: Count, offsets: Str) -> Empties {
+  claim if succeeds {
+    result.container == id and result.count == count and result.offsets == offsets
+  }
+
+  claim if offsets == id {
+    fails or result.ratio.bottles == result.ratio.count_as
+  } else if state.interchanges.row((id, offsets)) is some(declared) {
+    succeeds and result.ratio == declared
+  } else {
+    fails
+  }
+
+  if offsets == id { return own_empties(state, id, count) }
+  ratio = state.interchanges.get((id, offsets))
+    else fail error.new(422, "Those two types aren't interchangeable.", code: "not_interchangeable")
+  Empties { container: id, count, offsets, ratio, is_broken: false }
 }

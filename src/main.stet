@@ -14,6 +14,7 @@ import ./accounts
 import ./bars
 import ./containers
 import ./holdings
+import ./interchanges
 import ./roles { Role }
 import ./state { database }
 import ./visits
@@ -21,6 +22,7 @@ import ./visits
 fn add_routes(edit router: http.Router<Text>) {
   accounts.add_routes(edit router)
   containers.add_routes(edit router)
+  interchanges.add_routes(edit router)
   bars.add_routes(edit router)
   holdings.add_routes(edit router)
   visits.add_routes(edit router)

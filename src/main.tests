@@ -253,3 +253,53 @@ test "a visit with a bad line records nothing" {
     expect driver.get("/bars/ze/history").int_at("items.size") == 0
   })
 }
+
+// ## Interchanges
+
+fn exchange(driver: TestClient, bottle: Str, count: Int, offsets: Str) -> Reply {
+  line = json.object().put("container", bottle).put("count", count).put("offsets", offsets).finish()
+  visit(driver, "\{\"collected\":[{line}]}")
+}
+
+test "another brand's bottles count at the agreed ratio, until it's withdrawn" {
+  with_bar((manager, driver) => {
+    expect deliver(driver, "amber", 1) == 1
+    expect manager.put("/interchanges/rival/amber", `{"bottles":3,"count_as":2}`).status() == 200
+    expect driver.get("/interchanges").json_at("interchanges")
+      == `[{"bottle":"rival","offsets":"amber","bottles":3,"count_as":2}]`
+
+    expect exchange(driver, "rival", 10, "amber").int_at("credits.0.count") == 6
+    expect driver.get("/bars/ze/history").json_at("items.0.exchanged")
+      == `{"bottle":"rival","count":10}`
+    expect manager.delete("/interchanges/rival/amber").status() == 204
+    expect manager.delete("/interchanges/rival/amber").status() == 404
+    expect exchange(driver, "rival", 10, "amber").status() == 422
+    expect figure(driver, "amber") == 18
+  })
+}
+
+test "a declaration doesn't work backward, or through another bottle" {
+  with_bar((manager, driver) => {
+    expect deliver(driver, "amber", 1) == 1 and deliver(driver, "green", 1) == 1
+    for pair in ["rival/green", "green/amber"] {
+      expect manager.put("/interchanges/{pair}", `{"bottles":1,"count_as":1}`).status() == 200
+    }
+
+    for (bottle, offsets) in [("amber", "green"), ("rival", "amber"), ("rival", "crate-24")] {
+      expect exchange(driver, bottle, 1, offsets).text_at("error") == "not_interchangeable"
+    }
+
+    expect exchange(driver, "green", 5, "amber").status() == 201
+    expect figure(driver, "amber") == 19 and figure(driver, "green") == 24
+  })
+}
+
+test "only a manager declares an interchange, and only of a bottle for another of ours" {
+  with_bar((manager, driver) => {
+    ratio = `{"bottles":1,"count_as":1}`
+    expect driver.put("/interchanges/rival/amber", ratio).status() == 403
+    for pair in ["amber/amber", "amber/rival", "crate-24/amber", "amber/crate-24", "what/amber"] {
+      expect manager.put("/interchanges/{pair}", ratio).status() == 422
+    }
+  })
+}

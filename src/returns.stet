@@ -1,33 +1,49 @@
 // Credits a bar for its empties. Nothing here is given a limit, so no limit can block a return.
-import ./ledger { Movement }
+import ./ledger { Exchanged, Movement }
 import ./loads { Tally }
-import ./units { Count }
+import ./units { Count, RatioTerm }
 
-// Some containers of one type that a driver collects. Crates and bottles are counted separately,
-// so a partial crate is one crate and however many bottles are in it.
-pub data Empties { container: Text, count: Count, is_broken: Bool = false }
+// This many `bottles` of one type `count_as` that many of another.
+pub data Ratio { bottles: RatioTerm, count_as: RatioTerm }
 
-// Takes the empties off `held`. Any that the bar doesn't hold are surplus.
+const one_for_one = Ratio { bottles: 1, count_as: 1 }
+
+// Some containers of one type that a driver collects, and the type that they're credited to. Crates
+// and bottles are counted separately, so a partial crate is one crate and the bottles in it.
+pub data Empties { container: Text, count: Count, offsets: Text, ratio: Ratio, is_broken: Bool }
+
+// Returns empties that are credited to their own type.
+pub fn own(container: Str, count: Count, is_broken: Bool = false) -> Empties {
+  Empties { container, count, offsets: container, ratio: one_for_one, is_broken }
+}
+
+// Takes what the empties are worth off `held`. Any of that which the bar doesn't hold is surplus.
 pub fn take_back(empties: Empties, edit held: Tally) -> Movement {
-  claim result.container == empties.container
+  claim result.container == empties.offsets
   claim result.kind == if empties.is_broken { ledger.Kind.broken } else { ledger.Kind.returned }
-  claim result.count + result.surplus == empties.count
   claim every container: Text {
     held.of(container)
       == (old held).of(container) - if container == result.container { result.count } else { 0 }
   }
 
-  // A bar never holds less than nothing, and is never denied credit for what it holds.
-  claim held.of(result.container) >= 0
+  // They earn no more than the ratio, and lose less than one bottle to rounding.
+  claim 0
+    <= empties.count * empties.ratio.count_as
+      - (result.count + result.surplus) * empties.ratio.bottles
+    < empties.ratio.bottles
+
+  // A bar is never denied credit for what it holds.
   claim result.surplus == 0 or held.of(result.container) == 0
 
-  Empties { container, count: worth, is_broken } = empties
-  count = min(worth, held.of(container))
-  held.add(container, -count)
+  Empties { container, count, offsets, ratio, is_broken } = empties
+  worth = count * ratio.count_as / ratio.bottles
+  credited = min(worth, held.of(offsets))
+  held.add(offsets, -credited)
   Movement {
-    container,
+    container: offsets,
     kind: if is_broken { :broken } else { :returned },
-    count,
-    surplus: worth - count,
+    count: credited,
+    surplus: worth - credited,
+    exchanged: if container != offsets { Exchanged { bottle: container, count } } else { none },
   }
 }

@@ -7,6 +7,7 @@ import ./allowance { Terms }
 import ./ledger { Balance, Entry, Movement }
 import ./limits
 import ./loads { Load, Tally }
+import ./returns { Ratio }
 import ./roles { Role }
 import ./units { Code, Name, PerCrate }
 
@@ -26,6 +27,9 @@ pub data Bar { name: Name, utc_offset: UtcOffset, terms: Terms }
 pub type State {
   pub containers: store.Table<Text, Container> = store.Table(),
   pub bars: store.Table<Text, Bar> = store.Table(),
+
+  // By the bottle that's handed over, and the one that it offsets.
+  pub interchanges: store.Table<(Text, Text), Ratio> = store.Table(),
 
   // By bar and container type.
   pub readonly balances: store.Table<(Text, Text), Balance> = store.Table(),
@@ -74,7 +78,7 @@ pub State is saved_state.Stored {
 
   fn rules(before: State, after: State, edit tx: Tx) {
     // A new table won't compile until it's listed here.
-    State { containers, bars, balances, history, purchases: _ } = after
+    State { containers, bars, interchanges, balances, history, purchases: _ } = after
     is_manager = tx.role >= Role.manager.rank
 
     // Everything else is counted in these types, so a change to one would rewrite the past.
@@ -99,9 +103,19 @@ pub State is saved_state.Stored {
 
     tx.guard_rule("no delivery takes a bar past its limit", deliveries_fit(before, after, tx.now))
 
+    as_declared = history.all_changes(before.history, (_, _, entry) => {
+      entry is not some(added) or after.is_as_declared(added.movement)
+    })
+
+    tx.guard_rule("a bottle offsets only what's declared", as_declared)
+
     same_terms = containers.all_changes(before.containers, (_, _, _) => false)
+      and interchanges.all_changes(before.interchanges, (_, _, _) => false)
       and bars.all_changes(before.bars, (_, _, _) => false)
     tx.guard_rule("only a manager sets the terms", is_manager or same_terms)
+
+    has_few_pairs = interchanges.size() <= 2_000
+    tx.guard_rule("at most 2,000 pairs", has_few_pairs, message: "There are too many interchanges.")
 
     has_few_types = containers.size() <= 200
     tx.guard_rule(
@@ -125,4 +139,10 @@ fn deliveries_fit(before: State, after: State, now: Moment) -> Bool {
 
     balance.held() <= allowed.of(container)
   })
+}
+
+fn State.is_as_declared(self, movement: Movement) -> Bool {
+  given = movement.exchanged else return true
+  ratio = @interchanges.get((given.bottle, movement.container)) else return false
+  movement.count * ratio.bottles <= given.count * ratio.count_as
 }

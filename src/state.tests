@@ -5,10 +5,15 @@ fn add_crate(edit state: State, id: Str, name: Name = "Crate") {
   state.containers.put(id, Container { name, kind: :crate, packing: none })
 }
 
-fn move_amber(edit state: State, kind: ledger.Kind, count: Size) {
+fn move_amber(
+  edit state: State,
+  kind: ledger.Kind,
+  count: Size,
+  exchanged: ledger.Exchanged? = none,
+) {
   // Two fakes with the same time would give the same id.
   var tx = saved_state.fake_tx("ann", Moment.epoch() + 1s * state.history.size())
-  state.post(edit tx, "ze", "record", Movement { container: "amber", kind, count })
+  state.post(edit tx, "ze", "record", Movement { container: "amber", kind, count, exchanged })
 }
 
 // The bar "ze" holds 24 amber bottles, and may hold 48.
@@ -19,6 +24,7 @@ fn sample_state() -> State {
   state.containers.put("amber", Container { name: "Amber", kind: :bottle, packing })
   terms = Terms { cover_days: 14, minimum_crates: Map.of_pairs([("amber", 2)]) }
   state.bars.put("ze", Bar { name: "Bar do Zé", utc_offset: -3, terms })
+  state.interchanges.put(("rival", "amber"), Ratio { bottles: 3, count_as: 2 })
   move_amber(edit state, :delivered, 24)
   state
 }
@@ -42,6 +48,7 @@ test "only a manager sets the terms" {
   rule = "only a manager sets the terms"
   expect broken_by(:manager, state => add_crate(edit state, "new")) == ""
   expect broken_by(:driver, state => add_crate(edit state, "new")) == rule
+  expect broken_by(:driver, state => state.interchanges.remove(("rival", "amber"))) == rule
   expect broken_by(:driver, state => _ = state.bars.update("ze", bar => bar.terms.cover_days = 28))
     == rule
 }
@@ -72,4 +79,23 @@ test "no delivery takes a bar past its limit" {
   rule = "no delivery takes a bar past its limit"
   expect broken_by(:driver, state => move_amber(edit state, :delivered, 24)) == ""
   expect broken_by(:driver, state => move_amber(edit state, :delivered, 25)) == rule
+}
+
+test "a bottle offsets only what's declared" {
+  rule = "a bottle offsets only what's declared"
+  for (bottle, credited, broken) in [("rival", 4, ""), ("rival", 5, rule), ("green", 1, rule)] {
+    given = ledger.Exchanged { bottle, count: 7 }
+    expect broken_by(:driver, state => move_amber(edit state, :returned, credited, given)) == broken
+  }
+}
+
+test "there are at most 2,000 interchanges" {
+  for (added, broken) in [(1_999, ""), (2_000, "There are too many interchanges.")] {
+    expect broken_by(
+      :manager,
+      state => for i in 0..added {
+        state.interchanges.put(("{i}", "amber"), Ratio { bottles: 1, count_as: 1 })
+      },
+    ) == broken
+  }
 }

@@ -14,13 +14,14 @@ import ./units { Code, Count }
 pub fn add_routes(edit router: http.Router<Text>) { router.write("POST /bars/:bar/visits", record) }
 
 data OrderLine is Json { bottle: Code, crates: Count }
-data CountedLine is Json { container: Code, count: Count }
+data CollectedLine is Json { container: Code, count: Count, offsets: Code? }
+data BrokenLine is Json { container: Code, count: Count }
 type Lines<Line> = List<Line> where it.size <= 200
 
 data Visit is Json {
   order: Lines<OrderLine> = [],
-  collected: Lines<CountedLine> = [],
-  broken: Lines<CountedLine> = [],
+  collected: Lines<CollectedLine> = [],
+  broken: Lines<BrokenLine> = [],
 }
 
 data Outcome { today: Date, credits: List<Movement>, order: List<Load>, unload: List<Load> }
@@ -37,9 +38,13 @@ fn work_out(state: State, bar: Str, visit: Visit, now: Moment) -> Outcome {
 }
 
 fn empties_in(state: State, visit: Visit) -> List<Empties> {
-  collected = visit.collected.map(line => lookup.empties(state, line.container, line.count))
-  broken = visit.broken.map(line => lookup.empties(state, line.container, line.count))
-  collected + broken.map(empties => Empties { ..empties, is_broken: true })
+  collected = visit.collected.map(line => {
+    lookup.empties(state, line.container, line.count, line.offsets else line.container)
+  })
+
+  broken =
+    visit.broken.map(line => lookup.own_empties(state, line.container, line.count, is_broken: true))
+  collected + broken
 }
 
 data LineAnswer is Json { bottle: Text, ordered: Size, unload: Size }
