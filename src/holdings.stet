@@ -1,18 +1,20 @@
 // The routes for what a bar holds, and how that came about.
+import error
 import format { Flat }
 import json { Json }
-import server/http { Request, SignedIn }
+import server/http { Created, Reply, Request, Response, SignedIn, Staff }
 import server/verbs { Verbs }
 import ./ledger { Movement }
 import ./limits
 import ./lookup
 import ./paging { Page, Wanted }
 import ./state { database }
-import ./units { Code }
+import ./units { Code, Count, Name }
 
 pub fn add_routes(edit router: http.Router<Text>) {
   router.read("GET /bars/:bar/holdings", show)
   router.read("GET /bars/:bar/history", show_history)
+  router.write("POST /bars/:bar/write-offs", write_off)
 }
 
 data Holding is Json {
@@ -65,5 +67,25 @@ fn show_history(_: SignedIn<Text>, request: Request, bar: Code, wanted: Wanted) 
         }
       })
     )
+  })
+}
+
+data WriteOff is Json { container: Code, count: Count, reason: Name }
+
+// This is for containers that will never come back, such as stolen ones.
+fn write_off(caller: Staff<Text>, request: Request, bar: Code, body: WriteOff) -> Response {
+  WriteOff { container, count, reason } = body
+  database.write(request, caller, (state, tx) => {
+    _ = lookup.bar(state, bar)
+    _ = lookup.container(state, container)
+    held = state.balance(bar, container).held()
+    if count > held {
+      fail error.conflict("The bar holds only {held}.", code: "not_held")
+    }
+
+    record = tx.new_id()
+    movement = Movement { container, kind: :written_off, count, reason }
+    state.post(edit tx, bar, record, movement)
+    Created(EntryView { record, at: tx.now, by: tx.user_id, movement: Flat(movement) }).respond()
   })
 }

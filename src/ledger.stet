@@ -15,6 +15,7 @@ pub data Movement is Json {
   count: Size,
   surplus: Size = 0,
   exchanged: Exchanged? = none,
+  reason: Text? = none,
 }
 
 // A line of a bar's history. The lines that one request made share a `record`.

@@ -303,3 +303,17 @@ test "only a manager declares an interchange, and only of a bottle for another o
     }
   })
 }
+
+// ## Write-offs
+
+test "a manager writes off no more than the bar holds" {
+  with_bar((manager, driver) => {
+    expect deliver(driver, "amber", 1) == 1
+    body = `{"container":"amber","count":20,"reason":"Stolen"}`
+    expect driver.post("/bars/ze/write-offs", body).status() == 403
+    expect manager.post("/bars/ze/write-offs", body).status() == 201
+    expect manager.post("/bars/ze/write-offs", body).text_at("message") == "The bar holds only 4."
+    expect figure(driver, "amber") == 4 and figure(driver, "amber", "written_off") == 20
+    expect driver.get("/bars/ze/history").text_at("items.0.reason") == "Stolen"
+  })
+}

@@ -109,6 +109,13 @@ pub State is saved_state.Stored {
 
     tx.guard_rule("a bottle offsets only what's declared", as_declared)
 
+    no_write_offs = history.all_new_values(
+      before.history,
+      entry => entry.movement.kind,
+      kind => kind is not :written_off,
+    )
+    tx.guard_rule("only a manager writes off what wasn't collected", is_manager or no_write_offs)
+
     same_terms = containers.all_changes(before.containers, (_, _, _) => false)
       and interchanges.all_changes(before.interchanges, (_, _, _) => false)
       and bars.all_changes(before.bars, (_, _, _) => false)

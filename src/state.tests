@@ -99,3 +99,10 @@ test "there are at most 2,000 interchanges" {
     ) == broken
   }
 }
+
+test "only a manager writes off what wasn't collected" {
+  rule = "only a manager writes off what wasn't collected"
+  expect broken_by(:manager, state => move_amber(edit state, :written_off, 1)) == ""
+  expect broken_by(:driver, state => move_amber(edit state, :broken, 1)) == ""
+  expect broken_by(:driver, state => move_amber(edit state, :written_off, 1)) == rule
+}
