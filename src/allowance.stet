@@ -2,7 +2,7 @@
 // and on the crates that carry them agree.
 import json { Json }
 import time { Date }
-import ./units { Code, Count }
+import ./units { Code, Count, Name }
 
 // Purchases are recent for this many days.
 pub const window_days = 28
@@ -16,13 +16,24 @@ pub type CratesByBottle = Map<Code, Count>
 // A bar may hold `cover_days` of its recent purchases, or its minimum if that's more.
 pub data Terms { cover_days: CoverDays, minimum_crates: CratesByBottle }
 
+// Extra crates from `first_day` through `last_day`. Increases that overlap add up.
+pub data Increase is Json { name: Name, first_day: Date, last_day: Date, crates: CratesByBottle }
+  where first_day <= last_day, "can't end before it begins"
+
 pub data Purchase { day: Date, bottle: Text, crates: Size }
 
 // What a bar's limits depend on.
-pub data Basis { today: Date, terms: Terms, purchases: List<Purchase> }
+pub data Basis { today: Date, terms: Terms, purchases: List<Purchase>, increases: List<Increase> }
 
 // How many full crates of one bottle a bar may hold, and why.
-pub data Allowance is Json { bottle: Text, bought: Size, earned: Size, minimum: Size, crates: Size }
+pub data Allowance is Json {
+  bottle: Text,
+  bought: Size,
+  earned: Size,
+  minimum: Size,
+  extra: Size,
+  crates: Size,
+}
 
 pub fn Basis.allowance(self, bottle: Str) -> Allowance {
   claim result.bought == @purchases.sum(purchase => {
@@ -31,10 +42,21 @@ pub fn Basis.allowance(self, bottle: Str) -> Allowance {
   })
 
   claim 0 <= result.earned * 28 - result.bought * @terms.cover_days < 28
-  claim result.crates == max(result.earned, @terms.minimum_crates.get(bottle) else 0)
+  claim result.extra == @increases.sum(increase => {
+    if @today < increase.first_day or @today > increase.last_day {
+      0
+    } else {
+      increase.crates.get(bottle) else 0
+    }
+  })
+
+  claim result.crates == max(result.earned, @terms.minimum_crates.get(bottle) else 0) + result.extra
 
   // Buying never earns more room than the purchases take up.
   claim result.earned <= result.bought
+
+  // Festivals that are over leave no extra room behind.
+  claim if @increases.all(increase => increase.last_day < @today) { result.extra == 0 }
 
   bought = @purchases.sum(purchase => {
     if purchase.bottle == bottle and is_recent(purchase.day, @today) { purchase.crates } else { 0 }
@@ -42,7 +64,12 @@ pub fn Basis.allowance(self, bottle: Str) -> Allowance {
 
   earned = (bought * @terms.cover_days).ceil_div(window_days)
   minimum = @terms.minimum_crates.get(bottle) else 0
-  Allowance { bottle, bought, earned, minimum, crates: max(earned, minimum) }
+  extra = @increases.sum(increase => increase.extra_on(@today, bottle))
+  Allowance { bottle, bought, earned, minimum, extra, crates: max(earned, minimum) + extra }
+}
+
+fn Increase.extra_on(self, day: Date, bottle: Str) -> Size {
+  if @first_day <= day <= @last_day { @crates.get(bottle) else 0 } else { 0 }
 }
 
 // Today doesn't count, or a driver could raise the limit by unloading an order in parts.

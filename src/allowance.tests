@@ -5,6 +5,7 @@ fn basis(bought: [(Str, Size)], cover_days: CoverDays = 14) -> Basis {
     today: date("2027-03-01"),
     terms: Terms { cover_days, minimum_crates: Map.of_pairs([("amber", 2)]) },
     purchases: bought.map(((day, crates)) => Purchase { day: date(day), bottle: "amber", crates }),
+    increases: [],
   }
 }
 
@@ -28,4 +29,24 @@ test "only the 28 days before today count" {
   for day in ["0000-01-01", "2027-01-31", "2027-03-01", "2027-03-02", "9999-12-31"] {
     expect basis([(day, 20)]).allowance("amber").bought == 0
   }
+}
+
+fn festival(first_day: Str, last_day: Str, crates: Count) -> Increase {
+  Increase {
+    name: "Carnaval",
+    first_day: date(first_day),
+    last_day: date(last_day),
+    crates: Map.of_pairs([("amber", crates)]),
+  }
+}
+
+test "the increases that include today add up" {
+  increases = [
+    festival("2027-03-02", "9999-12-31", 1_000),
+    festival("2027-03-01", "2027-03-01", 10),
+    festival("0000-01-01", "2027-02-28", 10_000),
+    festival("0000-01-01", "9999-12-31", 100),
+  ]
+  festive = Basis { ..basis([]), increases }
+  expect festive.allowance("amber").crates == 112 and festive.allowance("green").crates == 0
 }

@@ -11,7 +11,7 @@ pub fn basis_of(state: State, id: Str, bar: Bar, now: Moment) -> Basis {
   first_day = today.plus_days(-window_days) else panic("the clock is past the year 0")
   recent = state.purchases.all().under(id).from((id, first_day)).to_list()
   purchases = recent.map((((_, day, bottle), crates)) => Purchase { day, bottle, crates })
-  Basis { today, terms: bar.terms, purchases }
+  Basis { today, terms: bar.terms, purchases, increases: state.increases.all().under(id).values() }
 }
 
 // Returns none unless this is a bottle that the distributor delivers.

@@ -14,6 +14,7 @@ import ./accounts
 import ./bars
 import ./containers
 import ./holdings
+import ./increases
 import ./interchanges
 import ./roles { Role }
 import ./state { database }
@@ -24,6 +25,7 @@ fn add_routes(edit router: http.Router<Text>) {
   containers.add_routes(edit router)
   interchanges.add_routes(edit router)
   bars.add_routes(edit router)
+  increases.add_routes(edit router)
   holdings.add_routes(edit router)
   visits.add_routes(edit router)
   router.health("/healthz", () => true)

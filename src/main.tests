@@ -135,7 +135,7 @@ test "a driver replaces the password that their manager chose" {
 test "only a manager sets a bar's terms, and only for bottles that we deliver" {
   with_bar((manager, driver) => {
     expect driver.get("/bars/ze/limits").json_at("bottles.0")
-      == `{"bottle":"amber","bought":0,"earned":0,"minimum":10,"crates":10}`
+      == `{"bottle":"amber","bought":0,"earned":0,"minimum":10,"extra":0,"crates":10}`
 
     body = `{"name":"Zé","minimum_crates":{"amber":3}}`
     expect driver.put("/bars/ze", body).status() == 403
@@ -315,5 +315,56 @@ test "a manager writes off no more than the bar holds" {
     expect manager.post("/bars/ze/write-offs", body).text_at("message") == "The bar holds only 4."
     expect figure(driver, "amber") == 4 and figure(driver, "amber", "written_off") == 20
     expect driver.get("/bars/ze/history").text_at("items.0.reason") == "Stolen"
+  })
+}
+
+// ## Festivals
+
+const carnival =
+  `{"name":"Carnaval","first_day":"2027-03-02","last_day":"2027-03-03","crates":{"amber":30}}`
+
+test "when a festival ends, the excess restricts deliveries but not returns" {
+  with_bar((manager, driver) => {
+    expect manager.post("/bars/ze/increases", carnival).status() == 201
+    expect figure(driver, "amber", "limit") == 240
+    wait(day)
+    expect deliver(driver, "amber", 50) == 40
+
+    // The bar's midnight is three hours after UTC's. By then its purchases have earned it 20
+    // crates.
+    wait(day + 17h + 50m)
+    expect figure(driver, "amber", "limit") == 50 * 24
+    wait(20m)
+    expect figure(driver, "amber", "excess") == 20 * 24
+
+    reply = visit(
+      driver,
+      `{"order":[{"bottle":"amber","crates":5}],"collected":[{"container":"amber","count":100}]}`,
+    )
+    expect reply.status() == 201 and reply.int_at("order.0.unload") == 0
+    expect figure(driver, "amber") == 860
+
+    _ = visit(
+      driver,
+      `{"collected":[{"container":"amber","count":428},{"container":"crate-24","count":22}]}`,
+    )
+    expect deliver(driver, "amber", 5) == 2
+  })
+}
+
+test "only a manager grants or cancels an increase" {
+  with_bar((manager, driver) => {
+    path = "/bars/ze/increases"
+    expect driver.post(path, carnival).status() == 403
+    expect manager.post(path, carnival.replace("03-03", "03-01")).status() == 400
+    expect manager.post(path, carnival.replace("amber", "rival")).status() == 422
+    id = manager.post(path, carnival.replace("03-02", "03-01")).text_at("id")
+    expect driver.get(path).text_at("increases.0.id") == id
+    expect figure(driver, "crate-24", "limit") == 42
+
+    expect driver.delete("{path}/{id}").status() == 403
+    expect manager.delete("/bars/other/increases/{id}").status() == 404
+    expect manager.delete("{path}/{id}").status() == 204
+    expect figure(driver, "crate-24", "limit") == 12
   })
 }

@@ -3,7 +3,7 @@ import json { Json }
 import time { Date }
 import server/saved_state { Tx }
 import server/store
-import ./allowance { Terms }
+import ./allowance { Increase, Terms }
 import ./ledger { Balance, Entry, Movement }
 import ./limits
 import ./loads { Load, Tally }
@@ -27,6 +27,9 @@ pub data Bar { name: Name, utc_offset: UtcOffset, terms: Terms }
 pub type State {
   pub containers: store.Table<Text, Container> = store.Table(),
   pub bars: store.Table<Text, Bar> = store.Table(),
+
+  // By bar and id.
+  pub increases: store.Table<(Text, Text), Increase> = store.Table(),
 
   // By the bottle that's handed over, and the one that it offsets.
   pub interchanges: store.Table<(Text, Text), Ratio> = store.Table(),
@@ -78,7 +81,7 @@ pub State is saved_state.Stored {
 
   fn rules(before: State, after: State, edit tx: Tx) {
     // A new table won't compile until it's listed here.
-    State { containers, bars, interchanges, balances, history, purchases: _ } = after
+    State { containers, bars, increases, interchanges, balances, history, purchases: _ } = after
     is_manager = tx.role >= Role.manager.rank
 
     // Everything else is counted in these types, so a change to one would rewrite the past.
@@ -118,8 +121,17 @@ pub State is saved_state.Stored {
 
     same_terms = containers.all_changes(before.containers, (_, _, _) => false)
       and interchanges.all_changes(before.interchanges, (_, _, _) => false)
+      and increases.all_changes(before.increases, (_, _, _) => false)
       and bars.all_changes(before.bars, (_, _, _) => false)
     tx.guard_rule("only a manager sets the terms", is_manager or same_terms)
+
+    has_few_increases =
+      increases.all_changes(before.increases, ((bar, _), _, _) => increases.count_under(bar) <= 200)
+    tx.guard_rule(
+      "at most 200 increases for a bar",
+      has_few_increases,
+      message: "The bar has too many increases. Delete some that have ended.",
+    )
 
     has_few_pairs = interchanges.size() <= 2_000
     tx.guard_rule("at most 2,000 pairs", has_few_pairs, message: "There are too many interchanges.")

@@ -16,6 +16,16 @@ fn move_amber(
   state.post(edit tx, "ze", "record", Movement { container: "amber", kind, count, exchanged })
 }
 
+fn add_increase(edit state: State, id: Str) {
+  day = time.date(Moment.epoch())
+  state.increases.put(("ze", id), Increase {
+    name: "Festa",
+    first_day: day,
+    last_day: day,
+    crates: Map(),
+  })
+}
+
 // The bar "ze" holds 24 amber bottles, and may hold 48.
 fn sample_state() -> State {
   var state = State {}
@@ -48,6 +58,7 @@ test "only a manager sets the terms" {
   rule = "only a manager sets the terms"
   expect broken_by(:manager, state => add_crate(edit state, "new")) == ""
   expect broken_by(:driver, state => add_crate(edit state, "new")) == rule
+  expect broken_by(:driver, state => add_increase(edit state, "1")) == rule
   expect broken_by(:driver, state => state.interchanges.remove(("rival", "amber"))) == rule
   expect broken_by(:driver, state => _ = state.bars.update("ze", bar => bar.terms.cover_days = 28))
     == rule
@@ -105,4 +116,10 @@ test "only a manager writes off what wasn't collected" {
   expect broken_by(:manager, state => move_amber(edit state, :written_off, 1)) == ""
   expect broken_by(:driver, state => move_amber(edit state, :broken, 1)) == ""
   expect broken_by(:driver, state => move_amber(edit state, :written_off, 1)) == rule
+}
+
+test "a bar has at most 200 increases" {
+  expect broken_by(:manager, state => for i in 0..200 { add_increase(edit state, "{i}") }) == ""
+  expect broken_by(:manager, state => for i in 0..201 { add_increase(edit state, "{i}") })
+    == "The bar has too many increases. Delete some that have ended."
 }
