@@ -368,3 +368,36 @@ test "only a manager grants or cancels an increase" {
     expect figure(driver, "crate-24", "limit") == 12
   })
 }
+
+// ## Plans
+
+test "a plan names the empties that make room, and saves nothing" {
+  with_bar((manager, driver) => {
+    expect manager.put("/interchanges/rival/amber", `{"bottles":3,"count_as":2}`).status() == 200
+    expect deliver(driver, "amber", 9) == 9
+    _ = exchange(driver, "amber", 1, "amber")
+
+    plan = driver.post("/bars/ze/plans", order_of("amber", 4))
+    expect plan.json_at("order")
+      == `[{"bottle":"amber","ordered":4,"unload":1,"after_empties":3,"over_limit":0}]`
+    expect plan.json_at("make_room")
+      == `[{"container":"amber","count":71,"instead":[{"bottle":"rival","count":107}]},`
+        + `{"container":"crate-24","count":1,"instead":[]}]`
+    expect figure(driver, "amber") == 215
+
+    body =
+      `{"order":[{"bottle":"amber","crates":4}],"collected":[{"container":"crate-24","count":1},`
+        + `{"container":"rival","count":107,"offsets":"amber"}]}`
+    expect driver.post("/bars/ze/plans", body.replace("107", "106")).int_at("order.0.unload") == 3
+    done = visit(driver, body)
+    expect done.int_at("order.0.unload") == 4 and done.json_at("make_room") == "[]"
+  })
+}
+
+test "a plan says how much of an order no empties would make room for" {
+  with_bar((_, driver) => {
+    expect deliver(driver, "amber", 3) == 3
+    expect driver.post("/bars/ze/plans", order_of("amber", 14)).json_at("order.0")
+      == `{"bottle":"amber","ordered":14,"unload":7,"after_empties":3,"over_limit":4}`
+  })
+}

@@ -6,6 +6,14 @@ import ./units { Count, RatioTerm }
 // This many `bottles` of one type `count_as` that many of another.
 pub data Ratio { bottles: RatioTerm, count_as: RatioTerm }
 
+// Returns the fewest bottles that earn this much credit.
+pub fn Ratio.bottles_for(self, credit: Size) -> Size {
+  claim result * @count_as / @bottles >= credit
+  claim result == 0 or (result - 1) * @count_as / @bottles < credit
+
+  (credit * @bottles).ceil_div(@count_as)
+}
+
 const one_for_one = Ratio { bottles: 1, count_as: 1 }
 
 // Some containers of one type that a driver collects, and the type that they're credited to. Crates

@@ -24,6 +24,12 @@ pub type UtcOffset = Int where -5 <= it <= -2
 
 pub data Bar { name: Name, utc_offset: UtcOffset, terms: Terms }
 
+pub data InterchangeIndexes { offsets: store.Index<Text> }
+
+pub InterchangeIndexes is store.Indexes<(Text, Text), Ratio> {
+  fn add_keys(edit self, pair: (Text, Text), _ratio: Ratio) { @offsets.add(pair.1) }
+}
+
 pub type State {
   pub containers: store.Table<Text, Container> = store.Table(),
   pub bars: store.Table<Text, Bar> = store.Table(),
@@ -32,7 +38,8 @@ pub type State {
   pub increases: store.Table<(Text, Text), Increase> = store.Table(),
 
   // By the bottle that's handed over, and the one that it offsets.
-  pub interchanges: store.Table<(Text, Text), Ratio> = store.Table(),
+  pub interchanges: store.Table<(Text, Text), Ratio, store.InMemory, InterchangeIndexes> =
+    store.Table(),
 
   // By bar and container type.
   pub readonly balances: store.Table<(Text, Text), Balance> = store.Table(),

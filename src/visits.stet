@@ -3,15 +3,20 @@ import json { Json }
 import time { Date }
 import server/http { Created, Reply, Request, Response, SignedIn }
 import server/verbs { Verbs }
+import ./answers
 import ./ledger { Movement }
 import ./limits
 import ./loads { Load }
 import ./lookup
+import ./plans { Plan }
 import ./returns { Empties }
 import ./state { database, State }
 import ./units { Code, Count }
 
-pub fn add_routes(edit router: http.Router<Text>) { router.write("POST /bars/:bar/visits", record) }
+pub fn add_routes(edit router: http.Router<Text>) {
+  router.read("POST /bars/:bar/plans", preview)
+  router.write("POST /bars/:bar/visits", record)
+}
 
 data OrderLine is Json { bottle: Code, crates: Count }
 data CollectedLine is Json { container: Code, count: Count, offsets: Code? }
@@ -24,7 +29,7 @@ data Visit is Json {
   broken: Lines<BrokenLine> = [],
 }
 
-data Outcome { today: Date, credits: List<Movement>, order: List<Load>, unload: List<Load> }
+data Outcome { today: Date, credits: List<Movement>, order: List<Load>, plan: Plan }
 
 // The empties come off first, so that they make room for the order.
 fn work_out(state: State, bar: Str, visit: Visit, now: Moment) -> Outcome {
@@ -33,8 +38,8 @@ fn work_out(state: State, bar: Str, visit: Visit, now: Moment) -> Outcome {
   var held = state.held_by(bar), credits = List<Movement>()
   for empties in empties_in(state, visit) { credits.push(returns.take_back(empties, edit held)) }
 
-  unload = loads.trim(order, edit held, limits.by_container(state, basis))
-  Outcome { today: basis.today, credits, order, unload }
+  plan = plans.plan(order, held, limits.by_container(state, basis))
+  Outcome { today: basis.today, credits, order, plan }
 }
 
 fn empties_in(state: State, visit: Visit) -> List<Empties> {
@@ -47,24 +52,22 @@ fn empties_in(state: State, visit: Visit) -> List<Empties> {
   collected + broken
 }
 
-data LineAnswer is Json { bottle: Text, ordered: Size, unload: Size }
-data Answer is Json { record: Text, credits: List<Movement>, order: List<LineAnswer> }
-
-fn Outcome.answer(self, record_id: Str) -> Answer {
-  order = List.filled_by(@order.size, i => {
-    LineAnswer { bottle: @order[i].bottle, ordered: @order[i].crates, unload: @unload[i].crates }
+// Answers as `record` would, and saves nothing.
+fn preview(_: SignedIn<Text>, request: Request, bar: Code, visit: Visit) -> answers.Answer {
+  now = Clock.now()
+  database.read(request, state => {
+    Outcome { credits, order, plan, .. } = work_out(state, bar, visit, now)
+    answers.of(state, credits, order, plan)
   })
-
-  Answer { record: record_id, credits: @credits, order }
 }
 
 // An order that's too large is trimmed. Refusing it would refuse the empties that came with it.
 fn record(caller: SignedIn<Text>, request: Request, bar: Code, visit: Visit) -> Response {
   database.write(request, caller, (state, tx) => {
-    outcome = work_out(state, bar, visit, tx.now)
+    Outcome { today, credits, order, plan } = work_out(state, bar, visit, tx.now)
     id = tx.new_id()
-    for credit in outcome.credits { state.post(edit tx, bar, id, credit) }
-    for load in outcome.unload { state.deliver(edit tx, bar, id, load, outcome.today) }
-    Created(outcome.answer(id)).respond()
+    for credit in credits { state.post(edit tx, bar, id, credit) }
+    for load in plan.unload { state.deliver(edit tx, bar, id, load, today) }
+    Created(answers.of(state, credits, order, plan, record: id)).respond()
   })
 }
