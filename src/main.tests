@@ -1,7 +1,9 @@
 // These tests run the real server on a simulated network, disk and clock.
 import json
 import tasks
+import time
 import server/scenarios { Reply, TestClient, anonymous, as_user, day, kill, start, wait }
+import ./model { Bottle, Model }
 
 with scenarios
 
@@ -60,9 +62,12 @@ fn deliver(driver: TestClient, bottle: Str, crates: Int) -> Int {
 
 fn visit(driver: TestClient, body: Str) -> Reply { driver.post("/bars/ze/visits", body) }
 
+// These are in the order that a bar's holdings are listed.
+const our_containers: List<Text> = ["amber", "crate-12", "crate-24", "green", "litre"]
+
 // Returns one figure from the bar's holding of a container type.
 fn figure(client: TestClient, container: Str, field: Str = "held") -> Int {
-  at = ["amber", "crate-12", "crate-24", "green", "litre"].find(container) else panic("it's ours")
+  at = our_containers.find(container) else panic("it's ours")
   client.get("/bars/ze/holdings").int_at("holdings.{at}.{field}")
 }
 
@@ -399,5 +404,145 @@ test "a plan says how much of an order no empties would make room for" {
     expect deliver(driver, "amber", 3) == 3
     expect driver.post("/bars/ze/plans", order_of("amber", 14)).json_at("order.0")
       == `{"bottle":"amber","ordered":14,"unload":7,"after_empties":3,"over_limit":4}`
+  })
+}
+
+// ## Against the model
+
+type Few = Int where 1 <= it <= 12
+type Days = Int where 0 <= it <= 28
+type Dozens = Int where 1 <= it <= 150
+type Short<Item> = List<Item> where it.size <= 3
+
+type Pickup = bottles(Bottle, Dozens) | crates(Bottle, Few) | broken(Bottle, Few) | rivals(Dozens)
+
+type Action =
+  | visit(Short<Pickup>, Short<(Bottle, Few)>)
+  | order(Bottle, Few)
+  | write_off(Bottle, Dozens)
+  | festival(Days, Days, Bottle, Few)
+  | terms(Days, [Few; 3])
+  | wait(Days)
+  | crash
+
+type Actions = List<Action> where it.size <= 20
+
+fn counted(container: Str, count: Int) -> json.Writer {
+  json.object().put("container", container).put("count", count)
+}
+
+fn visit_both(edit bar: Model, driver: TestClient, pickups: [Pickup], order: [(Bottle, Few)]) {
+  var collected = List<Text>(), broken = List<Text>()
+  for pickup in pickups {
+    match pickup {
+      :bottles(bottle, count) => {
+        collected.push(counted(bottle.name, count).finish())
+        bar.take_off(bottle.name, count)
+      }
+      :crates(bottle, count) => {
+        collected.push(counted(bottle.crate, count).finish())
+        bar.take_off(bottle.crate, count)
+      }
+      :broken(bottle, count) => {
+        broken.push(counted(bottle.name, count).finish())
+        bar.take_off(bottle.name, count)
+      }
+      :rivals(count) => {
+        collected.push(counted("rival", count).put("offsets", "amber").finish())
+        bar.take_off("amber", count * 2 / 3)
+      }
+    }
+  }
+
+  lines = order.map(((bottle, crates)) => {
+    json.object().put("bottle", bottle.name).put("crates", crates).finish()
+  })
+
+  body = """
+    \{"order": [{lines.join(",")}], "collected": [{collected.join(",")}], "broken": [{broken.join(",")}]}
+    """
+  (plan, done) = (driver.post("/bars/ze/plans", body), visit(driver, body))
+  for part in ["credits", "order", "make_room"] { expect plan.json_at(part) == done.json_at(part) }
+  for i, (bottle, crates) in order {
+    expect done.int_at("order.{i}.unload") == bar.unload(bottle, crates)
+  }
+
+  // Had the driver gone on to collect those empties, what was promised for them would fit.
+  var later = copy bar
+  for i in 0..done.int_at("make_room.size") {
+    later.take_off(done.text_at("make_room.{i}.container"), done.int_at("make_room.{i}.count"))
+  }
+
+  for i, (bottle, _) in order {
+    promised = done.int_at("order.{i}.after_empties")
+    expect later.unload(bottle, promised) == promised
+  }
+}
+
+fn date_of(day_number: Int) -> Text {
+  "{time.Date.of(2027, 3, 1)?.plus_days(day_number) else panic("that's a date")}"
+}
+
+fn act(edit bar: Model, manager: TestClient, driver: TestClient, action: Action) {
+  match action {
+    :visit(pickups, order) => visit_both(edit bar, driver, pickups, order)
+    :order(bottle, crates) => visit_both(edit bar, driver, [], [(bottle, crates)])
+    :write_off(bottle, count) => {
+      is_held = count <= bar.held(bottle.name)
+      body = counted(bottle.name, count).put("reason", "Lost").finish()
+      expect manager.post("/bars/ze/write-offs", body).status() == if is_held { 201 } else { 409 }
+      if is_held { bar.take_off(bottle.name, count) }
+    }
+    :festival(begins_in, lasts, bottle, crates) => {
+      (first, last) = (bar.today + begins_in, bar.today + begins_in + lasts)
+      body = json.object()
+        .put("name", "Festa")
+        .put("first_day", date_of(first))
+        .put("last_day", date_of(last))
+        .object("crates", json.object().put(bottle.name, crates))
+      expect manager.post("/bars/ze/increases", body.finish()).status() == 201
+      bar.add_festival(first, last, bottle, crates)
+    }
+    :terms(cover_days, [amber, green, litre]) => {
+      minimums = json.object().put("amber", amber).put("green", green).put("litre", litre)
+      body = json.object()
+        .put("name", "Zé")
+        .put("cover_days", cover_days)
+        .object("minimum_crates", minimums)
+      expect manager.put("/bars/ze", body.finish()).status() == 200
+      bar.cover_days = cover_days
+      bar.minimums = [amber, green, litre]
+    }
+    :wait(days) => {
+      wait(day * days, jumps: 2)
+      bar.today += days
+    }
+    :crash => {
+      kill()
+      start([])
+    }
+  }
+}
+
+test "the server agrees with a plain model of a bar" (actions: Actions) {
+  set_time_limit(120s)
+  with_bar((first_manager, first_driver) => {
+    var bar = Model(), manager = copy first_manager, driver = copy first_driver
+    expect manager.put("/interchanges/rival/amber", `{"bottles":3,"count_as":2}`).status() == 200
+    for action in actions {
+      act(edit bar, manager, driver, action)
+
+      // A session lasts for 30 days.
+      if action is :wait(_) {
+        manager = log_in("mara")
+        driver = log_in("davi")
+      }
+
+      shown = driver.get("/bars/ze/holdings")
+      for i, container in our_containers {
+        expect shown.int_at("holdings.{i}.held") == bar.held(container)
+        expect shown.int_at("holdings.{i}.limit") == bar.limit(container)
+      }
+    }
   })
 }
