@@ -2,6 +2,8 @@
 import json
 import tasks
 import time
+import server/access_test { Customer }
+import server/request_search
 import server/scenarios { Reply, TestClient, anonymous, as_user, day, kill, start, wait }
 import ./model { Bottle, Model }
 
@@ -325,8 +327,7 @@ test "a manager writes off no more than the bar holds" {
 
 // ## Festivals
 
-const carnival =
-  `{"name":"Carnaval","first_day":"2027-03-02","last_day":"2027-03-03","crates":{"amber":30}}`
+const carnival = `{"name":"Carnaval","first_day":"2027-03-02","last_day":"2027-03-03","crates":{"amber":30,"litre":1}}`
 
 test "when a festival ends, the excess restricts deliveries but not returns" {
   with_bar((manager, driver) => {
@@ -405,6 +406,82 @@ test "a plan says how much of an order no empties would make room for" {
     expect driver.post("/bars/ze/plans", order_of("amber", 14)).json_at("order.0")
       == `{"bottle":"amber","ordered":14,"unload":7,"after_empties":3,"over_limit":4}`
   })
+}
+
+// ## Failures and access
+
+// Returns one crate and takes two, under an idempotency key.
+fn swap_crates(driver: TestClient, key: Int) -> Reply {
+  visit(
+    driver.with_header("idempotency-key", "visit-{key}"),
+    `{"order":[{"bottle":"amber","crates":2}],"collected":[{"container":"amber","count":24}]}`,
+  )
+}
+
+test "whatever fails, an acknowledged visit is kept whole and a retry doesn't record it twice" {
+  set_time_limit(120s)
+  with_bar((_, driver) => {
+    expect deliver(driver, "amber", 1) == 1
+    replies = simulate(() => tasks.map_index(2, i => swap_crates(driver, i)))
+
+    history = driver.get("/bars/ze/history")
+    for reply in replies {
+      if reply.end is :status(201) { expect history.contains(reply.text_at("record")) }
+    }
+
+    expect figure(driver, "amber", "delivered") == 24 + 2 * figure(driver, "amber", "returned")
+    for i in 0..2 { expect swap_crates(driver, i).status() == 201 }
+    expect figure(driver, "amber") == 3 * 24 and figure(driver, "crate-24") == 5
+  })
+}
+
+fn with_containers(scene: fn()) {
+  with_server(() => {
+    add_containers(log_in("olga"))
+    scene()
+  })
+}
+
+// Sends each route a request that works, for the next two tests to vary.
+fn set_up_depot(name: Str) -> Customer {
+  manager = hire(log_in("olga"), "{name}-manager", :manager)
+  driver = hire(manager, "{name}-driver", :driver)
+  bar = "/bars/{name}"
+  bottle = `{"id":"?","name":"?","kind":"bottle","packing":{"crate":"crate-12","bottles":6}}`
+  for (method, path, body) in [
+    ("POST", "/containers", bottle.replace("?", name)),
+    ("PUT", bar, `{"name":"Bar","minimum_crates":{"amber":2,"green":1}}`),
+    ("PUT", "/interchanges/rival/amber", `{"bottles":3,"count_as":2}`),
+    ("POST", "{bar}/increases", carnival),
+    ("POST", "{bar}/plans", order_of("amber", 3)),
+    ("POST", "{bar}/visits", order_of("amber", 3)),
+    ("POST", "{bar}/visits", `{"collected":[{"container":"rival","count":3,"offsets":"amber"}]}`),
+    ("POST", "{bar}/visits", `{"broken":[{"container":"amber","count":3}]}`),
+    ("POST", "{bar}/write-offs", `{"container":"amber","count":1,"reason":"Lost"}`),
+  ] {
+    expect manager.call(method, path, body).status() is 200 | 201
+  }
+
+  Customer {
+    people: [manager, driver],
+    refused: [
+      (
+        driver,
+        "POST PUT DELETE /* except /bars/:bar/visits /bars/:bar/plans /login /logout /me/password",
+      ),
+      (driver, "GET /staff"),
+    ],
+  }
+}
+
+test "a driver can change nothing but what a visit does, and a stranger sees nothing" {
+  set_time_limit(5m)
+  access_test.run(with_containers, set_up_depot, [:shared("/*")])
+}
+
+test "no sequence of requests breaks a rule" (seed: request_search.Seed) {
+  set_time_limit(120s)
+  request_search.run(with_containers, seed, set_up_depot)
 }
 
 // ## Against the model
