@@ -1,0 +1,123 @@
+// Runs the built server with the largest catalog and visit that it allows, and kills it to show
+// that the visit reached the disk.
+import exec
+import json { Json }
+import settings
+import web
+
+const bottle_types = 199  // With their crate, that's every container type there can be.
+const most_lines = 200
+const largest_count = 1_000_000
+
+data Session is Json { token: Text }
+data Line is Json { unload: Int }
+data Answer is Json { order: List<Line> }
+data Holding is Json { container: Text, held: Int }
+data Holdings is Json { holdings: List<Holding> }
+
+// Starts the server, and waits until it says that it's ready.
+fn start() -> exec.Child {
+  program = settings.program("PROGRAM") else panic("PROGRAM isn't set")
+  options = exec.Start {
+    output: :pipe,
+    error: :inherit,
+    env: [
+      exec.Variable { name: "OWNER_NAME", value: "olga" },
+      exec.Variable { name: "OWNER_PASSWORD", value: "a long password" },
+    ],
+    overrides: exec.any_environment(),
+  }
+
+  :started(server) = exec.start(program, options) else panic("the server didn't start")
+  if Exec.stream(server, :output)?.next() is none { panic("the server didn't start") }
+  server
+}
+
+// An id of the greatest length.
+fn bottle(number: Int) -> Text { (number % bottle_types).zero_pad(40) }
+
+fn put(api: web.Client, path: Url, body: Text) {
+  _ = api.request(path, web.Request { method: "PUT", body: :json(body) })
+}
+
+fn fill_catalog(api: web.Client) {
+  _ = api.post("/containers", :json(`{"id":"crate","name":"Crate","kind":"crate"}`))
+  for i in 0..bottle_types {
+    packing = json.object().put("crate", "crate").put("bottles", 100)
+    body = json.object()
+      .put("id", bottle(i))
+      .put("name", "B")
+      .put("kind", "bottle")
+      .object("packing", packing)
+    _ = api.post("/containers", :json(body.finish()))
+  }
+
+  for i in 0..2_000 {
+    offsets = bottle(i + 1 + i / bottle_types)
+    put(api, "/interchanges/{bottle(i)}/{offsets}", `{"bottles":1,"count_as":100}`)
+  }
+}
+
+fn add_bar(api: web.Client) {
+  crates = Map.of(List.filled_by(bottle_types, i => bottle(i)), id => (copy id, largest_count))
+  put(api, "/bars/big", json.object().put("name", "Big").put("minimum_crates", crates).finish())
+  increase = json.object()
+    .put("name", "Festa")
+    .put("first_day", "2000-01-01")
+    .put("last_day", "9999-12-31")
+    .put("crates", crates)
+    .finish()
+  for _ in 0..200 { _ = api.post("/bars/big/increases", :json(copy increase)) }
+}
+
+fn largest_visit() -> Text {
+  var order = List<Text>(), collected = List<Text>(), broken = List<Text>()
+  for i in 0..most_lines {
+    order.push(json.object().put("bottle", bottle(i)).put("crates", largest_count).finish())
+    collected.push(
+      json.object()
+        .put("container", bottle(i))
+        .put("count", largest_count)
+        .put("offsets", bottle(i + 1))
+        .finish()
+    )
+    broken.push(json.object().put("container", bottle(i)).put("count", largest_count).finish())
+  }
+
+  """
+    \{"order": [{order.join(",")}], "collected": [{collected.join(",")}], "broken": [{broken.join(",")}]}
+    """
+}
+
+fn main() {
+  url = settings.url("URL") else panic("URL isn't set")
+  var api = web.Client { site: web.site(url) }, server = start()
+  token = api.post_json<Session>("/login", `{"name":"olga","password":"a long password"}`).token
+  api.auth = web.bearer_from_secret(copy token, url)
+  fill_catalog(api)
+  add_bar(api)
+
+  _ = api.get("/containers")
+  _ = api.get("/interchanges")
+  _ = api.get("/bars")
+  _ = api.get("/bars/big/limits")
+  _ = api.get("/bars/big/increases")
+
+  began = Clock.monotonic()
+  planned = api.post_json<Answer>("/bars/big/plans", largest_visit())
+  done = api.post_json<Answer>("/bars/big/visits", largest_visit())
+  Log.line("the largest plan and visit took {Clock.monotonic() - began}")
+  if done != planned or done.order.any(line => line.unload != largest_count) {
+    panic("the order wasn't unloaded")
+  }
+
+  _ = exec.stop(server, :kill, 0s)
+  server = start()
+  _ = api.get("/bars/big/history?limit=200")
+  holdings = api.get_json<Holdings>("/bars/big/holdings").holdings
+  if not holdings.has(Holding { container: "crate", held: most_lines * largest_count }) {
+    panic("the visit is lost")
+  }
+
+  if exec.stop(server, :term, 10s) is not :exited(0) { panic("the server didn't stop cleanly") }
+}
