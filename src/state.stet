@@ -107,6 +107,13 @@ pub State is saved_state.Stored {
     kept_adds_up = tx.keeps_rule("what a bar holds is the sum of its history", adds_up)
     proved require kept_adds_up
 
+    is_filed = history.all_changes(before.history, ((bar, _), _, entry) => {
+      entry is not some(added) or added.bar == bar
+    })
+
+    kept_is_filed = tx.keeps_rule("an entry is in its own bar's history", is_filed)
+    proved require kept_is_filed
+
     is_fixed = history.all_old_rows(before.history, _ => false)
     kept_is_fixed = tx.keeps_rule("history never changes", is_fixed)
     proved require kept_is_fixed

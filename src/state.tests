@@ -77,6 +77,13 @@ test "what a bar holds is the sum of its history" {
   expect broken_by(:manager, state => state.balances.remove(("ze", "amber"))) == rule
 }
 
+test "an entry is in its own bar's history" {
+  movement = Movement { container: "amber", kind: :returned, count: 0 }
+  entry = Entry { bar: "ze", record: "record", at: Moment.epoch(), by: "ann", movement }
+  expect broken_by(:driver, state => state.history.insert(("other", "1"), entry))
+    == "an entry is in its own bar's history"
+}
+
 test "history never changes" {
   expect broken_by(
     :manager,
