@@ -28,3 +28,20 @@ SPEC.md leaves these open. Each says what the service does until the owner decid
 5. **The empties that a driver is told to collect do make room,** and the bar holds that many.
 6. **A festival increase counts on its own days only.**
 7. **Only a manager changes what a bar may hold,** or writes off what no driver collected.
+
+## Other rules
+- A crate's limit is the sum of the full crates allowed for the bottles that it carries.
+- A visit's empties count before its order. Where an order's lines compete for room, the earlier
+  line gets it, and only whole crates are delivered.
+- An excess restricts only the deliveries that use that type of bottle or crate.
+- A bar's day is that of its `utc_offset`, from -5 to -2. An increase includes its first and last
+  days, and increases that overlap add up.
+- Bottles that offset another type lower only that type's holding. Declarations don't chain, crates
+  are never interchangeable, and another brand's broken glass isn't accepted.
+- A visit that names an unknown type or an undeclared exchange is refused whole, with 422.
+- A manager can't write off more than a bar holds.
+- Container types and bars are never removed. A dismissed person's name stays taken, and nobody can
+  reset another's password, so someone who forgets theirs is dismissed and added under a new name.
+- There are at most 200 container types, 2,000 interchanges and 200 increases for each bar. Each of
+  a visit's lists has at most 200 lines, a count is 1 to 1,000,000, a crate has 1 to 100 bottles,
+  and each side of a ratio is 1 to 100.
