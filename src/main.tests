@@ -209,6 +209,38 @@ test "a purchase counts from the next day, for 28 days" {
   })
 }
 
+test "an evening delivery is a purchase of the bar's own day, though UTC's is later" {
+  with_bar((_, driver) => {
+    wait(17h + 50m)  // It's 23:50 on March 1.
+    expect deliver(driver, "amber", 9) == 9
+    for (pause, bought) in [(0m, 0), (20m, 9), (day * 27 + 23h + 40m, 9), (20m, 0)] {
+      wait(pause)
+      expect driver.get("/bars/ze/limits").int_at("bottles.0.bought") == bought
+    }
+  })
+}
+
+test "a bar's purchases, festivals and holdings aren't another's" {
+  with_bar((manager, driver) => {
+    // One id comes before "ze", and the other comes after it and begins with it.
+    for other in ["/bars/ana", "/bars/ze-2"] {
+      expect manager.put(other, `{"name":"Other","minimum_crates":{"amber":90}}`).status() == 201
+      expect manager.post("{other}/increases", carnival).status() == 201
+      expect driver.post("{other}/visits", order_of("amber", 90)).int_at("order.0.unload") == 90
+    }
+
+    wait(day)
+    expect driver.get("/bars/ze-2/limits").json_at("bottles.0")
+      == `{"bottle":"amber","bought":90,"earned":45,"minimum":90,"extra":30,"crates":120}`
+    expect driver.get("/bars/ze/limits").json_at("bottles.0")
+      == `{"bottle":"amber","bought":0,"earned":0,"minimum":10,"extra":0,"crates":10}`
+    expect driver.get("/bars/ze/increases").int_at("increases.size") == 0
+    expect driver.get("/bars/ze/history").int_at("items.size") == 0
+    expect figure(driver, "amber") == 0
+    expect deliver(driver, "amber", 50) == 10
+  })
+}
+
 test "drivers who arrive together share the room that's left" {
   with_bar((manager, driver) => {
     drivers = [driver, manager, driver]
@@ -397,6 +429,33 @@ test "a plan names the empties that make room, and saves nothing" {
     expect driver.post("/bars/ze/plans", body.replace("107", "106")).int_at("order.0.unload") == 3
     done = visit(driver, body)
     expect done.int_at("order.0.unload") == 4 and done.json_at("make_room") == "[]"
+  })
+}
+
+test "each substitute is counted at its own ratio, and one fewer wouldn't make room" {
+  with_bar((manager, driver) => {
+    for (pair, bottles, count_as) in [
+      ("green/amber", 1, 1),
+      ("litre/amber", 3, 5),
+      ("rival/amber", 3, 2),
+      ("amber/green", 7, 1),
+    ] {
+      ratio = json.object().put("bottles", bottles).put("count_as", count_as).finish()
+      expect manager.put("/interchanges/{pair}", ratio).status() == 200
+    }
+
+    expect deliver(driver, "amber", 10) == 10
+    expect driver.post("/bars/ze/plans", order_of("amber", 2)).json_at("make_room")
+      == `[{"container":"amber","count":48,"instead":[{"bottle":"green","count":48},`
+        + `{"bottle":"litre","count":29},{"bottle":"rival","count":72}]}]`
+
+    for (bottle, needed) in [("green", 48), ("litre", 29), ("rival", 72)] {
+      for (count, unloaded) in [(needed, 2), (needed - 1, 1)] {
+        line = counted(bottle, count).put("offsets", "amber").finish()
+        body = `{"order":[{"bottle":"amber","crates":2}],"collected":[` + line + "]}"
+        expect driver.post("/bars/ze/plans", body).int_at("order.0.unload") == unloaded
+      }
+    }
   })
 }
 
