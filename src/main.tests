@@ -5,7 +5,7 @@ import time
 import server/access_test { Customer }
 import server/request_search
 import server/scenarios { Reply, TestClient, anonymous, as_user, day, kill, start, wait }
-import ./model { Bottle, Model }
+import ./model { Bottle, Flow, Glass, Model, Ratios }
 
 with scenarios
 
@@ -547,45 +547,56 @@ test "no sequence of requests breaks a rule" (seed: request_search.Seed) {
 
 type Few = Int where 1 <= it <= 12
 type Days = Int where 0 <= it <= 28
+type Hours = Int where 1 <= it <= 23
 type Dozens = Int where 1 <= it <= 150
 type Short<Item> = List<Item> where it.size <= 3
 
-type Pickup = bottles(Bottle, Dozens) | crates(Bottle, Few) | broken(Bottle, Few) | rivals(Dozens)
+// One id begins with the other.
+table BarId | path: Str {
+  ze        | "/bars/ze"
+  neighbor  | "/bars/ze-2"
+}
 
-type Action =
+type Pickup =
+  | bottles(Bottle, Dozens)
+  | crates(Bottle, Few)
+  | broken(Bottle, Few)
+  | exchanged(Glass, Dozens, Bottle)
+
+type BarAction =
   | visit(Short<Pickup>, Short<(Bottle, Few)>)
   | order(Bottle, Few)
   | write_off(Bottle, Dozens)
   | festival(Days, Days, Bottle, Few)
-  | terms(Days, [Few; 3])
-  | wait(Days)
+  | terms(Days, [Few; 3], state.UtcOffset)
+
+type Action =
+  | at_bar(BarId, BarAction)
+  | at_both(BarAction)
+  | declare(Glass, Bottle, Few, Few)
+  | withdraw(Glass, Bottle)
+  | wait_days(Days)
+  | wait_hours(Hours)
   | crash
 
 type Actions = List<Action> where it.size <= 20
+
+// The models, and the people who do the same things on the server.
+data Depot { bars: List<Model>, ratios: Ratios, manager: TestClient, driver: TestClient }
 
 fn counted(container: Str, count: Int) -> json.Writer {
   json.object().put("container", container).put("count", count)
 }
 
-fn visit_both(edit bar: Model, driver: TestClient, pickups: [Pickup], order: [(Bottle, Few)]) {
+fn visit_body(pickups: [Pickup], order: [(Bottle, Few)]) -> Text {
   var collected = List<Text>(), broken = List<Text>()
   for pickup in pickups {
     match pickup {
-      :bottles(bottle, count) => {
-        collected.push(counted(bottle.name, count).finish())
-        bar.take_off(bottle.name, count)
-      }
-      :crates(bottle, count) => {
-        collected.push(counted(bottle.crate, count).finish())
-        bar.take_off(bottle.crate, count)
-      }
-      :broken(bottle, count) => {
-        broken.push(counted(bottle.name, count).finish())
-        bar.take_off(bottle.name, count)
-      }
-      :rivals(count) => {
-        collected.push(counted("rival", count).put("offsets", "amber").finish())
-        bar.take_off("amber", count * 2 / 3)
+      :bottles(bottle, count) => collected.push(counted(bottle.name, count).finish())
+      :crates(bottle, count) => collected.push(counted(bottle.crate, count).finish())
+      :broken(bottle, count) => broken.push(counted(bottle.name, count).finish())
+      :exchanged(glass, count, offsets) => {
+        collected.push(counted(glass.name, count).put("offsets", offsets.name).finish())
       }
     }
   }
@@ -594,65 +605,139 @@ fn visit_both(edit bar: Model, driver: TestClient, pickups: [Pickup], order: [(B
     json.object().put("bottle", bottle.name).put("crates", crates).finish()
   })
 
-  body = """
+  """
     \{"order": [{lines.join(",")}], "collected": [{collected.join(",")}], "broken": [{broken.join(",")}]}
     """
-  (plan, done) = (driver.post("/bars/ze/plans", body), visit(driver, body))
+}
+
+// Returns the bar once it has handed these over, or none if an exchange isn't declared.
+fn after_pickups(take bar: Model, ratios: Ratios, pickups: [Pickup]) -> Model? {
+  for pickup in pickups {
+    match pickup {
+      :bottles(bottle, count) => bar.take_off(bottle.name, count)
+      :crates(bottle, count) => bar.take_off(bottle.crate, count)
+      :broken(_, _) => {}
+      :exchanged(glass, count, offsets) => {
+        bar.take_off(offsets.name, try ratios.worth(glass, count, offsets.name))
+      }
+    }
+  }
+
+  for pickup in pickups {
+    if pickup is :broken(bottle, count) { bar.take_off(bottle.name, count, :written_off) }
+  }
+
+  bar
+}
+
+// Had the driver also collected the empties that a plan asks for, all that it promised would fit.
+fn check_advice(take bar: Model, ratios: Ratios, order: [(Bottle, Few)], plan: Reply) {
+  for i in 0..plan.int_at("make_room.size") {
+    need = "make_room.{i}"
+    (container, count) = (plan.text_at("{need}.container"), plan.int_at("{need}.count"))
+    expect 1 <= count <= bar.held(container)
+    bar.take_off(container, count)
+
+    instead = List.filled_by(plan.int_at("{need}.instead.size"), j => {
+      (plan.text_at("{need}.instead.{j}.bottle"), plan.int_at("{need}.instead.{j}.count"))
+    })
+
+    expect instead == ratios.substitutes(container, count)
+  }
+
+  for i, (bottle, crates) in order {
+    promised = plan.int_at("order.{i}.unload") + plan.int_at("order.{i}.after_empties")
+    expect bar.unload(bottle, crates) == promised
+    expect plan.int_at("order.{i}.over_limit") == crates - promised
+  }
+}
+
+fn Depot.visit(edit self, id: BarId, pickups: [Pickup], order: [(Bottle, Few)]) {
+  body = visit_body(pickups, order)
+  (plan, done) = (@driver.post("{id.path}/plans", body), @driver.post("{id.path}/visits", body))
+  var bar = after_pickups(@bars[Int(id)], @ratios, pickups) else {
+    expect plan.status() == 422 and done.status() == 422
+    return
+  }
+
   for part in ["credits", "order", "make_room"] { expect plan.json_at(part) == done.json_at(part) }
+  check_advice(bar, @ratios, order, plan)
   for i, (bottle, crates) in order {
     expect done.int_at("order.{i}.unload") == bar.unload(bottle, crates)
   }
 
-  // Had the driver gone on to collect those empties, what was promised for them would fit.
-  var later = copy bar
-  for i in 0..done.int_at("make_room.size") {
-    later.take_off(done.text_at("make_room.{i}.container"), done.int_at("make_room.{i}.count"))
-  }
-
-  for i, (bottle, _) in order {
-    promised = done.int_at("order.{i}.after_empties")
-    expect later.unload(bottle, promised) == promised
-  }
+  @bars[Int(id)] = bar
 }
 
 fn date_of(day_number: Int) -> Text {
   "{time.Date.of(2027, 3, 1)?.plus_days(day_number) else panic("that's a date")}"
 }
 
-fn act(edit bar: Model, manager: TestClient, driver: TestClient, action: Action) {
+fn Depot.act_at(edit self, id: BarId, action: BarAction) {
   match action {
-    :visit(pickups, order) => visit_both(edit bar, driver, pickups, order)
-    :order(bottle, crates) => visit_both(edit bar, driver, [], [(bottle, crates)])
+    :visit(pickups, order) => @visit(id, pickups, order)
+    :order(bottle, crates) => @visit(id, [], [(bottle, crates)])
     :write_off(bottle, count) => {
-      is_held = count <= bar.held(bottle.name)
+      is_held = count <= @bars[Int(id)].held(bottle.name)
       body = counted(bottle.name, count).put("reason", "Lost").finish()
-      expect manager.post("/bars/ze/write-offs", body).status() == if is_held { 201 } else { 409 }
-      if is_held { bar.take_off(bottle.name, count) }
+      expect @manager.post("{id.path}/write-offs", body).status() == if is_held { 201 } else { 409 }
+      if is_held { @bars[Int(id)].take_off(bottle.name, count, :written_off) }
     }
     :festival(begins_in, lasts, bottle, crates) => {
-      (first, last) = (bar.today + begins_in, bar.today + begins_in + lasts)
+      first = @bars[Int(id)].today() + begins_in
       body = json.object()
         .put("name", "Festa")
         .put("first_day", date_of(first))
-        .put("last_day", date_of(last))
+        .put("last_day", date_of(first + lasts))
         .object("crates", json.object().put(bottle.name, crates))
-      expect manager.post("/bars/ze/increases", body.finish()).status() == 201
-      bar.add_festival(first, last, bottle, crates)
+      expect @manager.post("{id.path}/increases", body.finish()).status() == 201
+      @bars[Int(id)].add_festival(first, first + lasts, bottle, crates)
     }
-    :terms(cover_days, [amber, green, litre]) => {
+    :terms(cover_days, [amber, green, litre], utc_offset) => {
       minimums = json.object().put("amber", amber).put("green", green).put("litre", litre)
       body = json.object()
         .put("name", "Zé")
+        .put("utc_offset", utc_offset)
         .put("cover_days", cover_days)
         .object("minimum_crates", minimums)
-      expect manager.put("/bars/ze", body.finish()).status() == 200
+      expect @manager.put("{id.path}", body.finish()).status() == 200
+      edit bar = @bars[Int(id)]
+      bar.utc_offset = utc_offset
       bar.cover_days = cover_days
       bar.minimums = [amber, green, litre]
     }
-    :wait(days) => {
-      wait(day * days, jumps: 2)
-      bar.today += days
+  }
+}
+
+fn Depot.wait(edit self, hours: Int) {
+  wait(1h * hours, jumps: 2)
+  for edit bar in @bars { bar.utc_hour += hours }
+
+  // A session lasts for 30 days.
+  @manager = log_in("mara")
+  @driver = log_in("davi")
+}
+
+fn Depot.act(edit self, action: Action) {
+  match action {
+    :at_bar(id, bar_action) => @act_at(id, bar_action)
+    :at_both(bar_action) => for id in BarId.all { @act_at(id, bar_action) }
+    :declare(glass, offsets, bottles, count_as) => {
+      is_valid = glass.name != offsets.name
+      body = json.object().put("bottles", bottles).put("count_as", count_as).finish()
+      expect @manager.put("/interchanges/{glass.name}/{offsets.name}", body).status()
+        == if is_valid { 200 } else { 422 }
+      if is_valid {
+        @ratios.declared[(glass.name, offsets.name)] = (bottles, count_as)
+      }
     }
+    :withdraw(glass, offsets) => {
+      was_declared = @ratios.declared.swap_remove((glass.name, offsets.name)) is not none
+      expect @manager.delete("/interchanges/{glass.name}/{offsets.name}").status()
+        == if was_declared { 204 } else { 404 }
+    }
+    :wait_days(days) => @wait(24 * days)
+    :wait_hours(hours) => @wait(hours)
     :crash => {
       kill()
       start([])
@@ -660,25 +745,45 @@ fn act(edit bar: Model, manager: TestClient, driver: TestClient, action: Action)
   }
 }
 
-test "the server agrees with a plain model of a bar" (actions: Actions) {
+fn Depot.compare(self, id: BarId) {
+  bar = @bars[Int(id)]
+  shown = @driver.get("{id.path}/holdings")
+  for i, container in our_containers {
+    for flow in Flow.all {
+      expect shown.int_at("holdings.{i}.{flow.name}") == bar.total(container, flow)
+    }
+
+    (held, limit) = (bar.held(container), bar.limit(container))
+    expect shown.int_at("holdings.{i}.held") == held and shown.int_at("holdings.{i}.limit") == limit
+    expect shown.int_at("holdings.{i}.excess") == max(held - limit, 0)
+  }
+
+  // A minimum can hide a wrong count of purchases from the limit.
+  reasons = @driver.get("{id.path}/limits")
+  expect reasons.text_at("today") == date_of(bar.today())
+  for i, bottle in Bottle.all {
+    expect reasons.int_at("bottles.{i}.bought") == bar.bought(bottle)
+  }
+}
+
+test "the server agrees with a plain model of two bars" (first_wait: Hours, actions: Actions) {
   set_time_limit(120s)
-  with_bar((first_manager, first_driver) => {
-    var bar = Model(), manager = copy first_manager, driver = copy first_driver
-    expect manager.put("/interchanges/rival/amber", `{"bottles":3,"count_as":2}`).status() == 200
+  with_bar((manager, driver) => {
+    expect manager.put("/bars/ze-2", `{"name":"Next door"}`).status() == 201
+    var depot = Depot { bars: [Model(), Model()], ratios: Ratios {}, manager, driver }
+    opening: List<Action> = [
+      :at_bar(:neighbor, :terms(28, [3, 5, 4], -5)),
+      :declare(:rival, :amber, 3, 2),
+      :declare(:green, :amber, 1, 1),
+      :declare(:litre, :amber, 3, 5),
+      :declare(:rival, :green, 2, 1),
+      :declare(:amber, :litre, 5, 3),
+      :wait_hours(first_wait),
+    ]
+    for action in opening { depot.act(action) }
     for action in actions {
-      act(edit bar, manager, driver, action)
-
-      // A session lasts for 30 days.
-      if action is :wait(_) {
-        manager = log_in("mara")
-        driver = log_in("davi")
-      }
-
-      shown = driver.get("/bars/ze/holdings")
-      for i, container in our_containers {
-        expect shown.int_at("holdings.{i}.held") == bar.held(container)
-        expect shown.int_at("holdings.{i}.limit") == bar.limit(container)
-      }
+      depot.act(action)
+      for id in BarId.all { depot.compare(id) }
     }
   })
 }

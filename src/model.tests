@@ -1,5 +1,5 @@
-// A slow, plain model of one bar, written from SPEC.md and NOTES.md. It shares no code with the
-// server, and src/main.tests compares the two.
+// A slow, plain model of a bar and of the ratios, written from SPEC.md and NOTES.md. It shares no
+// code with the server, and src/main.tests compares the two.
 
 pub table Bottle | crate: Str | per_crate: Int {
   amber          | "crate-24" | 24
@@ -7,12 +7,18 @@ pub table Bottle | crate: Str | per_crate: Int {
   litre          | "crate-12" | 12
 }
 
-data Change { container: Text, count: Int }
+// Any bottle that a bar may hand over, in the order of their names.
+pub type Glass = amber | green | litre | rival
+
+pub type Flow = delivered | returned | written_off
+
+data Change { container: Text, flow: Flow, count: Int }
 data Sale { day: Int, bottle: Bottle }
 data Festival { first_day: Int, last_day: Int, bottle: Bottle, crates: Int }
 
 pub type Model {
-  pub today: Int = 0,
+  pub utc_hour: Int = 9,  // since day 0 began in UTC
+  pub utc_offset: Int = -3,
   pub cover_days: Int = 14,
   pub minimums: List<Int> = [10, 2, 0],  // in the order of Bottle's cases
   changes: List<Change> = [],
@@ -22,16 +28,28 @@ pub type Model {
 
 pub fn Model.new() -> Model { Model {} }
 
+pub fn Model.today(self) -> Int { (@utc_hour + @utc_offset) / 24 }
+
+pub fn Model.total(self, container: Str, flow: Flow) -> Int {
+  @changes
+    .filter(change => change.container == container and change.flow == flow)
+    .sum(change => change.count)
+}
+
 pub fn Model.held(self, container: Str) -> Int {
-  @changes.sum(change => if change.container == container { change.count } else { 0 })
+  @total(container, :delivered) - @total(container, :returned) - @total(container, :written_off)
+}
+
+pub fn Model.bought(self, bottle: Bottle) -> Int {
+  @sales.count(sale => sale.bottle == bottle and @today() - 28 <= sale.day < @today())
 }
 
 fn Model.crates_allowed(self, bottle: Bottle) -> Int {
-  bought = @sales.count(sale => sale.bottle == bottle and @today - 28 <= sale.day < @today)
+  bought = @bought(bottle)
   var crates = @minimums[Int(bottle)]
   while crates * 28 < bought * @cover_days { crates += 1 }
   for festival in @festivals {
-    if festival.bottle == bottle and festival.first_day <= @today <= festival.last_day {
+    if festival.bottle == bottle and festival.first_day <= @today() <= festival.last_day {
       crates += festival.crates
     }
   }
@@ -53,8 +71,8 @@ pub fn Model.add_festival(edit self, first_day: Int, last_day: Int, bottle: Bott
   @festivals.push(Festival { first_day, last_day, bottle, crates })
 }
 
-pub fn Model.take_off(edit self, container: Str, count: Int) {
-  @changes.push(Change { container, count: -min(count, @held(container)) })
+pub fn Model.take_off(edit self, container: Str, count: Int, flow: Flow = :returned) {
+  @changes.push(Change { container, flow, count: min(count, @held(container)) })
 }
 
 // Unloads one crate at a time, and returns how many fitted.
@@ -62,10 +80,33 @@ pub fn Model.unload(edit self, bottle: Bottle, crates: Int) -> Int {
   for done in 0..crates {
     if @held(bottle.name) + bottle.per_crate > @limit(bottle.name) { return done }
     if @held(bottle.crate) + 1 > @limit(bottle.crate) { return done }
-    @changes.push(Change { container: bottle.name, count: bottle.per_crate })
-    @changes.push(Change { container: bottle.crate, count: 1 })
-    @sales.push(Sale { day: @today, bottle })
+    @changes.push(Change { container: bottle.name, flow: :delivered, count: bottle.per_crate })
+    @changes.push(Change { container: bottle.crate, flow: :delivered, count: 1 })
+    @sales.push(Sale { day: @today(), bottle })
   }
 
   crates
+}
+
+// So many of the first bottle count as so many of the second.
+pub data Ratios { declared: Map<(Text, Text), (Int, Int)> = Map() }
+
+// Returns the credit for these bottles, or none if they aren't accepted.
+pub fn Ratios.worth(self, glass: Glass, count: Int, offsets: Str) -> Int? {
+  if glass.name == offsets { return count }
+  (bottles, count_as) = try @declared.get((glass.name, offsets))
+  count * count_as / bottles
+}
+
+// Returns the fewest of each other bottle that earn this credit.
+pub fn Ratios.substitutes(self, offsets: Str, credit: Int) -> List<(Text, Int)> {
+  var found = List<(Text, Int)>()
+  for glass in Glass.all {
+    if not @declared.has((glass.name, offsets)) { continue }
+    var count = 0
+    while @worth(glass, count, offsets) is some(worth) and worth < credit { count += 1 }
+    found.push((glass.name, count))
+  }
+
+  found
 }
