@@ -39,3 +39,23 @@ pub fn Balance.after(self, movement: Movement) -> Balance {
 pub fn Movement.change(self) -> Int {
   if @kind is :delivered { @count } else { -@count }
 }
+
+// The three running totals of a Balance.
+pub type Figure = delivered | returned | written_off
+
+pub fn Balance.of(self, figure: Figure) -> Size {
+  match figure {
+    :delivered => @delivered
+    :returned => @returned
+    :written_off => @written_off
+  }
+}
+
+// The rules check `Balance.after` against this, so neither should call the other.
+pub fn Movement.adds_to(self, figure: Figure) -> Size {
+  match (@kind, figure) {
+    (:delivered, :delivered) | (:returned, :returned) => @count
+    (:broken, :written_off) | (:written_off, :written_off) => @count
+    else => 0
+  }
+}

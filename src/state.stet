@@ -4,7 +4,7 @@ import time { Date }
 import server/saved_state { Tx }
 import server/store
 import ./allowance { Increase, Terms }
-import ./ledger { Balance, Entry, Movement }
+import ./ledger { Balance, Entry, Figure, Movement }
 import ./limits
 import ./loads { Load, Tally }
 import ./returns { Ratio }
@@ -107,6 +107,13 @@ pub State is saved_state.Stored {
     kept_adds_up = tx.keeps_rule("what a bar holds is the sum of its history", adds_up)
     proved require kept_adds_up
 
+    // Each figure is shown, and two that were off by the same amount would leave `held` right.
+    figures_add_up = follows_history(before, after, :delivered)
+      and follows_history(before, after, :returned)
+      and follows_history(before, after, :written_off)
+    kept_figures_add_up = tx.keeps_rule("each figure is the sum of its own entries", figures_add_up)
+    proved require kept_figures_add_up
+
     is_filed = history.all_changes(before.history, ((bar, _), _, entry) => {
       entry is not some(added) or added.bar == bar
     })
@@ -157,6 +164,18 @@ pub State is saved_state.Stored {
       message: "There are too many container types.",
     )
   }
+}
+
+// Whether this figure of each balance has moved by just the entries that count toward it.
+fn follows_history(before: State, after: State, figure: Figure) -> Bool {
+  after.history.totals_match(
+    before.history,
+    key: entry => (entry.bar, entry.movement.container),
+    amount: entry => entry.movement.adds_to(figure),
+    totals: after.balances,
+    totals_before: before.balances,
+    total: balance => balance.of(figure),
+  )
 }
 
 // Only a type that was just delivered is tested, since a bar may be left over a limit that fell.

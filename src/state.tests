@@ -77,6 +77,21 @@ test "what a bar holds is the sum of its history" {
   expect broken_by(:manager, state => state.balances.remove(("ze", "amber"))) == rule
 }
 
+test "each figure is the sum of its own entries" {
+  // Once 4 bottles are broken, each of these leaves the right number held.
+  for (delivered, returned, written_off, broken) in [
+    (24, 0, 4, ""),
+    (24, 4, 0, "each figure is the sum of its own entries"),
+    (25, 1, 4, "each figure is the sum of its own entries"),
+    (20, 0, 0, "each figure is the sum of its own entries"),
+  ] {
+    expect broken_by(:driver, state => {
+      move_amber(edit state, :broken, 4)
+      state.balances.put(("ze", "amber"), Balance { delivered, returned, written_off })
+    }) == broken
+  }
+}
+
 test "an entry is in its own bar's history" {
   movement = Movement { container: "amber", kind: :returned, count: 0 }
   entry = Entry { bar: "ze", record: "record", at: Moment.epoch(), by: "ann", movement }
