@@ -88,7 +88,7 @@ pub State is saved_state.Stored {
 
   fn rules(before: State, after: State, edit tx: Tx) {
     // A new table won't compile until it's listed here.
-    State { containers, bars, increases, interchanges, balances, history, purchases: _ } = after
+    State { containers, bars, increases, interchanges, balances, history, purchases } = after
     is_manager = tx.role >= Role.manager.rank
 
     // Everything else is counted in these types, so a change to one would rewrite the past.
@@ -124,6 +124,23 @@ pub State is saved_state.Stored {
     is_fixed = history.all_old_rows(before.history, _ => false)
     kept_is_fixed = tx.keeps_rule("history never changes", is_fixed)
     proved require kept_is_fixed
+
+    is_signed = history.all_changes(before.history, (_, _, entry) => {
+      entry is not some(added) or (added.at == tx.now and added.by == tx.user_id)
+    })
+
+    kept_is_signed = tx.keeps_rule("an entry says who made it, and when", is_signed)
+    proved require kept_is_signed
+
+    were_delivered = history.totals_match(
+      before.history,
+      key: entry => (entry.bar, after.local_day_of(entry), entry.movement.container),
+      amount: entry => after.full_crates_in(entry.movement),
+      totals: purchases,
+      totals_before: before.purchases,
+      total: crates => crates,
+    )
+    tx.guard_rule("a day's purchases are its deliveries", were_delivered)
 
     tx.guard_rule("no delivery takes a bar past its limit", deliveries_fit(before, after, tx.now))
 
@@ -176,6 +193,18 @@ fn follows_history(before: State, after: State, figure: Figure) -> Bool {
     totals_before: before.balances,
     total: balance => balance.of(figure),
   )
+}
+
+// This doesn't call `limits.today_at`, since it checks the day that that gives.
+fn State.local_day_of(self, entry: Entry) -> Date {
+  bar = @bars.get(entry.bar) else return time.date(entry.at)
+  time.date(entry.at + 1h * bar.utc_offset)
+}
+
+// Returns 0 for any movement but a delivery of bottles.
+fn State.full_crates_in(self, movement: Movement) -> Size {
+  packing = @containers.get(movement.container)?.packing else return 0
+  if movement.kind is :delivered { movement.count / packing.bottles } else { 0 }
 }
 
 // Only a type that was just delivered is tested, since a bar may be left over a limit that fell.

@@ -5,28 +5,36 @@ fn add_crate(edit state: State, id: Str, name: Name = "Crate") {
   state.containers.put(id, Container { name, kind: :crate, packing: none })
 }
 
+// It's 22:00 on March 1 at the bar, and already March 2 in UTC.
+const evening = time.parse("2027-03-02T01:00:00Z") else panic("that's a time")
+
+fn march(day: Int) -> Date { Date.of(2027, 3, day) else panic("that's a date") }
+
 fn move_amber(
   edit state: State,
+  edit tx: Tx,
   kind: ledger.Kind,
   count: Size,
   exchanged: ledger.Exchanged? = none,
 ) {
-  // Two fakes with the same time would give the same id.
-  var tx = saved_state.fake_tx("ann", Moment.epoch() + 1s * state.history.size())
   state.post(edit tx, "ze", "record", Movement { container: "amber", kind, count, exchanged })
 }
 
+fn deliver_amber(edit state: State, edit tx: Tx, crates: Size, day: Date = march(1)) {
+  load = Load { bottle: "amber", crate: "crate", per_crate: 24, crates }
+  state.deliver(edit tx, "ze", "record", load, day)
+}
+
 fn add_increase(edit state: State, id: Str) {
-  day = time.date(Moment.epoch())
   state.increases.put(("ze", id), Increase {
     name: "Festa",
-    first_day: day,
-    last_day: day,
+    first_day: march(1),
+    last_day: march(1),
     crates: Map(),
   })
 }
 
-// The bar "ze" holds 24 amber bottles, and may hold 48.
+// The bar "ze" holds 24 amber bottles in one crate, and may hold twice that.
 fn sample_state() -> State {
   var state = State {}
   add_crate(edit state, "crate")
@@ -35,46 +43,49 @@ fn sample_state() -> State {
   terms = Terms { cover_days: 14, minimum_crates: Map.of_pairs([("amber", 2)]) }
   state.bars.put("ze", Bar { name: "Bar do Zé", utc_offset: -3, terms })
   state.interchanges.put(("rival", "amber"), Ratio { bottles: 3, count_as: 2 })
-  move_amber(edit state, :delivered, 24)
+  var tx = saved_state.fake_tx("ann", evening - 1h)
+  deliver_amber(edit state, edit tx, 1)
   state
 }
 
 // Returns the rule that this edit of the sample breaks, or "" if it breaks none.
-fn broken_by(role: Role, make_edit: fn(edit State)) -> Text {
+fn broken_by(role: Role, make_edit: fn(edit State, edit Tx)) -> Text {
   before = sample_state()
-  var after = copy before, tx = saved_state.fake_tx("ann", Moment.epoch(), role.rank)
-  make_edit(edit after)
+  var after = copy before, tx = saved_state.fake_tx("ann", evening, role.rank)
+  make_edit(edit after, edit tx)
   saved_state.run_rules(before, after, edit tx)
   if tx.broken_rule is some(rule) { "{rule.text()}" } else { "" }
 }
 
 test "a container type never changes" {
   rule = "a container type never changes"
-  expect broken_by(:manager, state => add_crate(edit state, "crate", "Renamed")) == rule
-  expect broken_by(:manager, state => state.containers.remove("crate")) == rule
+  expect broken_by(:manager, (state, _) => add_crate(edit state, "crate", "Renamed")) == rule
+  expect broken_by(:manager, (state, _) => state.containers.remove("crate")) == rule
 }
 
 test "only a manager sets the terms" {
   rule = "only a manager sets the terms"
-  expect broken_by(:manager, state => add_crate(edit state, "new")) == ""
-  expect broken_by(:driver, state => add_crate(edit state, "new")) == rule
-  expect broken_by(:driver, state => add_increase(edit state, "1")) == rule
-  expect broken_by(:driver, state => state.interchanges.remove(("rival", "amber"))) == rule
-  expect broken_by(:driver, state => _ = state.bars.update("ze", bar => bar.terms.cover_days = 28))
-    == rule
+  expect broken_by(:manager, (state, _) => add_crate(edit state, "new")) == ""
+  expect broken_by(:driver, (state, _) => add_crate(edit state, "new")) == rule
+  expect broken_by(:driver, (state, _) => add_increase(edit state, "1")) == rule
+  expect broken_by(:driver, (state, _) => state.interchanges.remove(("rival", "amber"))) == rule
+  expect broken_by(
+    :driver,
+    (state, _) => _ = state.bars.update("ze", bar => bar.terms.cover_days = 28),
+  ) == rule
 }
 
 test "there are at most 200 container types" {
   room = 200 - sample_state().containers.size()
-  expect broken_by(:manager, state => for i in 0..room { add_crate(edit state, "{i}") }) == ""
-  expect broken_by(:manager, state => for i in 0..=room { add_crate(edit state, "{i}") })
+  expect broken_by(:manager, (state, _) => for i in 0..room { add_crate(edit state, "{i}") }) == ""
+  expect broken_by(:manager, (state, _) => for i in 0..=room { add_crate(edit state, "{i}") })
     == "There are too many container types."
 }
 
 test "what a bar holds is the sum of its history" {
   rule = "what a bar holds is the sum of its history"
-  expect broken_by(:driver, state => move_amber(edit state, :returned, 1)) == ""
-  expect broken_by(:manager, state => state.balances.remove(("ze", "amber"))) == rule
+  expect broken_by(:driver, (state, tx) => move_amber(edit state, edit tx, :returned, 1)) == ""
+  expect broken_by(:manager, (state, _) => state.balances.remove(("ze", "amber"))) == rule
 }
 
 test "each figure is the sum of its own entries" {
@@ -85,8 +96,8 @@ test "each figure is the sum of its own entries" {
     (25, 1, 4, "each figure is the sum of its own entries"),
     (20, 0, 0, "each figure is the sum of its own entries"),
   ] {
-    expect broken_by(:driver, state => {
-      move_amber(edit state, :broken, 4)
+    expect broken_by(:driver, (state, tx) => {
+      move_amber(edit state, edit tx, :broken, 4)
       state.balances.put(("ze", "amber"), Balance { delivered, returned, written_off })
     }) == broken
   }
@@ -94,31 +105,68 @@ test "each figure is the sum of its own entries" {
 
 test "an entry is in its own bar's history" {
   movement = Movement { container: "amber", kind: :returned, count: 0 }
-  entry = Entry { bar: "ze", record: "record", at: Moment.epoch(), by: "ann", movement }
-  expect broken_by(:driver, state => state.history.insert(("other", "1"), entry))
+  entry = Entry { bar: "ze", record: "record", at: evening, by: "ann", movement }
+  expect broken_by(:driver, (state, _) => state.history.insert(("other", "1"), entry))
     == "an entry is in its own bar's history"
 }
 
 test "history never changes" {
   expect broken_by(
     :manager,
-    state => for key in state.history.all().keys() {
+    (state, _) => for key in state.history.all().keys() {
       _ = state.history.update(key, entry => entry.by = "bo")
     },
   ) == "history never changes"
 }
 
+test "an entry says who made it, and when" {
+  rule = "an entry says who made it, and when"
+  movement = Movement { container: "amber", kind: :returned, count: 0 }
+  for (at, by, broken) in [
+    (evening, "ann", ""),
+    (evening, "bo", rule),
+    (evening - 1s, "ann", rule),
+  ] {
+    entry = Entry { bar: "ze", record: "record", at, by, movement }
+    expect broken_by(:driver, (state, _) => state.history.insert(("ze", "1"), entry)) == broken
+  }
+}
+
+test "a day's purchases are its deliveries" {
+  rule = "a day's purchases are its deliveries"
+  expect broken_by(:driver, (state, tx) => deliver_amber(edit state, edit tx, 1, march(1))) == ""
+  expect broken_by(:driver, (state, tx) => deliver_amber(edit state, edit tx, 1, march(2))) == rule
+  expect broken_by(:driver, (state, tx) => move_amber(edit state, edit tx, :delivered, 24)) == rule
+
+  key = ("ze", march(1), "amber")
+  expect broken_by(:manager, (state, _) => state.purchases.put(key, 2)) == rule
+  expect broken_by(:manager, (state, _) => state.purchases.remove(key)) == rule
+  expect broken_by(:manager, (state, _) => state.purchases.put(("ana", march(1), "amber"), 1))
+    == rule
+}
+
 test "no delivery takes a bar past its limit" {
   rule = "no delivery takes a bar past its limit"
-  expect broken_by(:driver, state => move_amber(edit state, :delivered, 24)) == ""
-  expect broken_by(:driver, state => move_amber(edit state, :delivered, 25)) == rule
+  expect broken_by(:driver, (state, tx) => deliver_amber(edit state, edit tx, 1)) == ""
+  expect broken_by(:driver, (state, tx) => deliver_amber(edit state, edit tx, 2)) == rule
+
+  // One bottle too many, and then one crate.
+  for (container, count) in [("amber", 25), ("crate", 2)] {
+    expect broken_by(:driver, (state, tx) => {
+      state.post(edit tx, "ze", "record", Movement { container, kind: :delivered, count })
+      if container == "amber" { state.purchases.put(("ze", march(1), "amber"), 2) }
+    }) == rule
+  }
 }
 
 test "a bottle offsets only what's declared" {
   rule = "a bottle offsets only what's declared"
   for (bottle, credited, broken) in [("rival", 4, ""), ("rival", 5, rule), ("green", 1, rule)] {
     given = ledger.Exchanged { bottle, count: 7 }
-    expect broken_by(:driver, state => move_amber(edit state, :returned, credited, given)) == broken
+    expect broken_by(
+      :driver,
+      (state, tx) => move_amber(edit state, edit tx, :returned, credited, given),
+    ) == broken
   }
 }
 
@@ -126,7 +174,7 @@ test "there are at most 2,000 interchanges" {
   for (added, broken) in [(1_999, ""), (2_000, "There are too many interchanges.")] {
     expect broken_by(
       :manager,
-      state => for i in 0..added {
+      (state, _) => for i in 0..added {
         state.interchanges.put(("{i}", "amber"), Ratio { bottles: 1, count_as: 1 })
       },
     ) == broken
@@ -135,13 +183,14 @@ test "there are at most 2,000 interchanges" {
 
 test "only a manager writes off what wasn't collected" {
   rule = "only a manager writes off what wasn't collected"
-  expect broken_by(:manager, state => move_amber(edit state, :written_off, 1)) == ""
-  expect broken_by(:driver, state => move_amber(edit state, :broken, 1)) == ""
-  expect broken_by(:driver, state => move_amber(edit state, :written_off, 1)) == rule
+  expect broken_by(:manager, (state, tx) => move_amber(edit state, edit tx, :written_off, 1)) == ""
+  expect broken_by(:driver, (state, tx) => move_amber(edit state, edit tx, :broken, 1)) == ""
+  expect broken_by(:driver, (state, tx) => move_amber(edit state, edit tx, :written_off, 1)) == rule
 }
 
 test "a bar has at most 200 increases" {
-  expect broken_by(:manager, state => for i in 0..200 { add_increase(edit state, "{i}") }) == ""
-  expect broken_by(:manager, state => for i in 0..201 { add_increase(edit state, "{i}") })
+  expect broken_by(:manager, (state, _) => for i in 0..200 { add_increase(edit state, "{i}") })
+    == ""
+  expect broken_by(:manager, (state, _) => for i in 0..201 { add_increase(edit state, "{i}") })
     == "The bar has too many increases. Delete some that have ended."
 }
