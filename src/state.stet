@@ -96,6 +96,21 @@ pub State is saved_state.Stored {
     kept_only_added = tx.keeps_rule("a container type never changes", only_added)
     proved require kept_only_added
 
+    // Working out a limit panics on a bottle that isn't in a crate, which would block every return.
+    are_packed = containers.all_changes(before.containers, (_, _, container) => {
+      container is not some(added) or after.is_packed_for_its_kind(added)
+    })
+
+    kept_are_packed = tx.keeps_rule("just our bottles are packed, and in crates", are_packed)
+    proved require kept_are_packed
+
+    are_bottles = interchanges.all_changes(before.interchanges, ((bottle, offsets), _, ratio) => {
+      ratio is none or after.may_offset(bottle, offsets)
+    })
+
+    kept_are_bottles = tx.keeps_rule("an interchange is between two bottles", are_bottles)
+    proved require kept_are_bottles
+
     adds_up = history.totals_match(
       before.history,
       key: entry => (entry.bar, entry.movement.container),
@@ -181,6 +196,18 @@ pub State is saved_state.Stored {
       message: "There are too many container types.",
     )
   }
+}
+
+fn State.is_packed_for_its_kind(self, container: Container) -> Bool {
+  packing = container.packing else return container.kind is not :bottle
+  container.kind is :bottle and @containers.get(packing.crate)?.kind == :crate
+}
+
+// Only a bottle that we deliver has a packing.
+fn State.may_offset(self, bottle: Str, offsets: Str) -> Bool {
+  bottle != offsets
+    and @containers.get(bottle)?.kind is some(:bottle | :other_brand)
+    and @containers.get(offsets)?.packing is not none
 }
 
 // Whether this figure of each balance has moved by just the entries that count toward it.

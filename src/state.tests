@@ -40,6 +40,7 @@ fn sample_state() -> State {
   add_crate(edit state, "crate")
   packing = Packing { crate: "crate", bottles: 24 }
   state.containers.put("amber", Container { name: "Amber", kind: :bottle, packing })
+  state.containers.put("rival", Container { name: "Rival", kind: :other_brand, packing: none })
   terms = Terms { cover_days: 14, minimum_crates: Map.of_pairs([("amber", 2)]) }
   state.bars.put("ze", Bar { name: "Bar do Zé", utc_offset: -3, terms })
   state.interchanges.put(("rival", "amber"), Ratio { bottles: 3, count_as: 2 })
@@ -61,6 +62,40 @@ test "a container type never changes" {
   rule = "a container type never changes"
   expect broken_by(:manager, (state, _) => add_crate(edit state, "crate", "Renamed")) == rule
   expect broken_by(:manager, (state, _) => state.containers.remove("crate")) == rule
+}
+
+test "just our bottles are packed, and in crates" {
+  rule = "just our bottles are packed, and in crates"
+  cases: List<(Kind, Text?, Text)> = [
+    (:bottle, "crate", ""),
+    (:bottle, none, rule),
+    (:bottle, "amber", rule),
+    (:bottle, "new", rule),
+    (:bottle, "unknown", rule),
+    (:crate, "crate", rule),
+    (:other_brand, "crate", rule),
+  ]
+  for (kind, packed_in, broken) in cases {
+    packing = packed_in.map(crate => Packing { crate, bottles: 6 })
+    added = Container { name: "New", kind, packing }
+    expect broken_by(:manager, (state, _) => state.containers.put("new", added)) == broken
+  }
+}
+
+test "an interchange is between two bottles" {
+  rule = "an interchange is between two bottles"
+  for (bottle, offsets, broken) in [
+    ("rival", "amber", ""),
+    ("amber", "amber", rule),
+    ("amber", "rival", rule),
+    ("amber", "crate", rule),
+    ("crate", "amber", rule),
+    ("unknown", "amber", rule),
+  ] {
+    ratio = Ratio { bottles: 1, count_as: 1 }
+    expect broken_by(:manager, (state, _) => state.interchanges.put((bottle, offsets), ratio))
+      == broken
+  }
 }
 
 test "only a manager sets the terms" {
@@ -172,12 +207,16 @@ test "a bottle offsets only what's declared" {
 
 test "there are at most 2,000 interchanges" {
   for (added, broken) in [(1_999, ""), (2_000, "There are too many interchanges.")] {
-    expect broken_by(
-      :manager,
-      (state, _) => for i in 0..added {
-        state.interchanges.put(("{i}", "amber"), Ratio { bottles: 1, count_as: 1 })
-      },
-    ) == broken
+    expect broken_by(:manager, (state, _) => {
+      packing = Packing { crate: "crate", bottles: 6 }
+      for i in 0..90 {
+        state.containers.put("{i}", Container { name: "B", kind: :bottle, packing })
+      }
+
+      for i in 0..added {
+        state.interchanges.put(("{i / 45}", "{45 + i % 45}"), Ratio { bottles: 1, count_as: 1 })
+      }
+    }) == broken
   }
 }
 
