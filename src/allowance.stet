@@ -35,21 +35,28 @@ pub data Allowance is Json {
   crates: Size,
 }
 
-pub fn Basis.allowance(self, bottle: Str) -> Allowance {
-  claim result.bought == @purchases.sum(purchase => {
+// The crates of this bottle that were bought in the 28 days before today.
+pub spec fn Basis.bought(self, bottle: Str) -> Int {
+  @purchases.sum(purchase => {
     age = @today.day_number() - purchase.day.day_number()
     if purchase.bottle == bottle and 1 <= age <= 28 { purchase.crates } else { 0 }
   })
+}
 
-  claim 0 <= result.earned * 28 - result.bought * @terms.cover_days < 28
-  claim result.extra == @increases.sum(increase => {
+// The extra crates of this bottle that are granted for today.
+pub spec fn Basis.extra(self, bottle: Str) -> Int {
+  @increases.sum(increase => {
     if @today < increase.first_day or @today > increase.last_day {
       0
     } else {
       increase.crates.get(bottle) else 0
     }
   })
+}
 
+pub fn Basis.allowance(self, bottle: Str) -> Allowance {
+  claim result.bought == @bought(bottle) and result.extra == @extra(bottle)
+  claim 0 <= result.earned * 28 - result.bought * @terms.cover_days < 28
   claim result.crates == max(result.earned, @terms.minimum_crates.get(bottle) else 0) + result.extra
 
   // Buying never earns more room than the purchases take up.

@@ -1,17 +1,41 @@
 // Reads what a bar's limits depend on from the stored data.
 import time { Date }
 import ./allowance { Allowance, Basis, Purchase, window_days }
+import ./limit_spec
 import ./loads { Load, Tally }
 import ./state { Bar, State }
 
-fn today_at(bar: Bar, now: Moment) -> Date { time.date(now + 1h * bar.utc_offset) }
+pub fn today_at(bar: Bar, now: Moment) -> Date {
+  // A day begins at the bar's own midnight, from 1970 until the year 9000.
+  claim if 86_400_000 <= now.ms() < 221_845_392_000_000 {
+    result.day_number() == (now.ms() + bar.utc_offset * 3_600_000) / 86_400_000
+  }
+
+  time.date(now + 1h * bar.utc_offset)
+}
+
+// Whether this has the bar's own terms and increases, and no purchases but its own. The prover
+// doesn't know where `from` begins a walk, so only tests show that no recent purchase is missed.
+pub spec fn is_basis_of(basis: Basis, state: State, id: Str, bar: Bar, now: Moment) -> Bool {
+  basis.today == today_at(bar, now) and identical(basis.terms, bar.terms) and every bottle: Text {
+    basis.bought(bottle) <= limit_spec.bought(state, id, basis.today, bottle)
+      and basis.extra(bottle) == limit_spec.extra(state, id, basis.today, bottle)
+  }
+}
 
 pub fn basis_of(state: State, id: Str, bar: Bar, now: Moment) -> Basis {
+  claim is_basis_of(result, state, id, bar, now)
+
   today = today_at(bar, now)
   first_day = today.plus_days(-window_days) else panic("the clock is past the year 0")
   recent = state.purchases.all().under(id).from((id, first_day)).to_list()
   purchases = recent.map((((_, day, bottle), crates)) => Purchase { day, bottle, crates })
-  Basis { today, terms: bar.terms, purchases, increases: state.increases.all().under(id).values() }
+  granted = state.increases.all().under(id).to_list()
+  increases = granted.map(((_, increase)) => increase)
+  basis = Basis { today, terms: bar.terms, purchases, increases }
+  proof limit_spec.counts_own_purchases(state, id, recent, basis)
+  proof limit_spec.counts_own_increases(state, id, granted, basis)
+  basis
 }
 
 // Returns none unless this is a bottle that the distributor delivers.

@@ -1,0 +1,98 @@
+// What a bar's limits are, read straight from the tables. Only claims use this. It says again what
+// src/limits.stet works out, so that one slip can't change both.
+import time { Date }
+import ./allowance { Basis, Increase }
+import ./state { State }
+
+type PurchaseRow = ((Text, Date, Text), Size)
+type IncreaseRow = ((Text, Text), Increase)
+
+spec fn bought_in(row: PurchaseRow, bar: Str, today: Date, bottle: Str) -> Int {
+  ((buyer, day, what), crates) = row
+  age = today.day_number() - day.day_number()
+  if buyer == bar and what == bottle and 1 <= age <= 28 { crates } else { 0 }
+}
+
+// The crates of this bottle that this bar bought in the 28 days before today.
+pub spec fn bought(state: State, bar: Str, today: Date, bottle: Str) -> Int {
+  state.purchases.entries().sum(row => bought_in(row, bar, today, bottle))
+}
+
+spec fn extra_in(row: IncreaseRow, bar: Str, today: Date, bottle: Str) -> Int {
+  ((owner, _), increase) = row
+  is_on = increase.first_day <= today <= increase.last_day
+  if owner == bar and is_on { increase.crates.get(bottle) else 0 } else { 0 }
+}
+
+// The extra crates of this bottle that this bar is granted for today.
+pub spec fn extra(state: State, bar: Str, today: Date, bottle: Str) -> Int {
+  state.increases.entries().sum(row => extra_in(row, bar, today, bottle))
+}
+
+// ## Lemmas
+
+pub proof fn counts_own_purchases(state: State, bar: Str, rows: [PurchaseRow], basis: Basis) {
+  require rows.all_distinct(row => row.0)
+  require every (key, crates) in rows { key.0 == bar and state.purchases.row(key) == crates }
+  require basis.purchases
+    == rows.map((((_, day, bottle), crates)) => allowance.Purchase { day, bottle, crates })
+  claim every bottle: Text {
+    basis.bought(bottle) <= bought(state, bar, basis.today, bottle)
+  } by {
+    sum_of_some_rows(
+      rows,
+      state.purchases.entries(),
+      row => bought_in(row, bar, basis.today, bottle),
+    )
+  }
+}
+
+pub proof fn counts_own_increases(state: State, bar: Str, rows: [IncreaseRow], basis: Basis) {
+  require rows.all_distinct(row => row.0)
+  require every (key, increase) in rows {
+    key.0 == bar and identical(state.increases.row(key), some(increase))
+  }
+
+  require every row in state.increases.entries() {
+    row.0.0 != bar or any own in rows { identical(own, row) }
+  }
+
+  require identical(basis.increases, rows.map(row => row.1))
+  claim every bottle: Text {
+    basis.extra(bottle) == extra(state, bar, basis.today, bottle)
+  } by {
+    sum_of_some_rows(
+      rows,
+      state.increases.entries(),
+      row => extra_in(row, bar, basis.today, bottle),
+    )
+    prove basis.extra(bottle) == rows.sum(row => extra_in(row, bar, basis.today, bottle))
+  }
+}
+
+// Some of a table's rows add up to no more than all of them, and to as much if the rest count
+// for 0.
+proof fn sum_of_some_rows<K: Exact, V: Exact>(
+  chosen: [(K, V)],
+  rows: [(K, V)],
+  amount: fn((K, V)) -> Int,
+) {
+  require chosen.all_distinct(row => row.0), rows.all_distinct(row => row.0)
+  require every row in chosen {
+    any other in rows { identical(other, row) }
+  }
+
+  require every row in rows { amount(row) >= 0 }
+  claim chosen.sum(amount) <= rows.sum(amount)
+  claim if every row in rows {
+    amount(row) == 0 or any other in chosen { identical(other, row) }
+  } {
+    chosen.sum(amount) == rows.sum(amount)
+  }
+
+  decreases chosen.size
+
+  last = chosen.last() else return
+  at = rows.find_where(row => identical(row, last)) else return
+  sum_of_some_rows(chosen[..chosen.size - 1], rows.without(at), amount)
+}
