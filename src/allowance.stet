@@ -54,7 +54,17 @@ pub spec fn Basis.extra(self, bottle: Str) -> Int {
   })
 }
 
+// How many full crates these terms allow, given the two counts above.
+pub spec fn Terms.crates_allowed(self, bottle: Str, bought: Int, extra: Int) -> Int {
+  max((bought * @cover_days + 27) / 28, @minimum_crates.get(bottle) else 0) + extra
+}
+
+pub spec fn Basis.crates_allowed(self, bottle: Str) -> Int {
+  @terms.crates_allowed(bottle, @bought(bottle), @extra(bottle))
+}
+
 pub fn Basis.allowance(self, bottle: Str) -> Allowance {
+  claim result.bottle == bottle and result.crates == @crates_allowed(bottle)
   claim result.bought == @bought(bottle) and result.extra == @extra(bottle)
   claim 0 <= result.earned * 28 - result.bought * @terms.cover_days < 28
   claim result.crates == max(result.earned, @terms.minimum_crates.get(bottle) else 0) + result.extra

@@ -2,7 +2,8 @@
 // src/limits.stet works out, so that one slip can't change both.
 import time { Date }
 import ./allowance { Basis, Increase }
-import ./state { State }
+import ./limits
+import ./state { Bar, Container, State }
 
 type PurchaseRow = ((Text, Date, Text), Size)
 type IncreaseRow = ((Text, Text), Increase)
@@ -29,7 +30,43 @@ pub spec fn extra(state: State, bar: Str, today: Date, bottle: Str) -> Int {
   state.increases.entries().sum(row => extra_in(row, bar, today, bottle))
 }
 
+// The bottles that the distributor delivers.
+pub spec fn bottles(state: State) -> [(Text, Container)] {
+  state.containers.entries().filter(row => row.1.kind is :bottle)
+}
+
+// How many of a container type there are in one full crate of the bottle in this row.
+pub spec fn in_full_crate(row: (Text, Container), container: Str) -> Int {
+  packed = row.1.packing else return 0
+  if container == row.0 { packed.bottles } else if container == packed.crate { 1 } else { 0 }
+}
+
+// The limit that a basis gives.
+pub spec fn given(state: State, basis: Basis, container: Str) -> Int {
+  bottles(state).sum(row => in_full_crate(row, container) * basis.crates_allowed(row.0))
+}
+
+// The limit that the tables give a bar.
+pub spec fn stored(state: State, id: Str, now: Moment, container: Str) -> Int {
+  bar = state.bars.row(id) else return 0
+  today = limits.today_at(bar, now)
+  bottles(state).sum(row => {
+    in_full_crate(row, container) * bar.terms.crates_allowed(
+      row.0,
+      bought(state, id, today, row.0),
+      extra(state, id, today, row.0),
+    )
+  })
+}
+
 // ## Lemmas
+
+pub proof fn is_within_stored(state: State, id: Str, bar: Bar, now: Moment, basis: Basis) {
+  require identical(state.bars.row(id), some(bar)), limits.is_basis_of(basis, state, id, bar, now)
+  claim every container: Text {
+    given(state, basis, container) <= stored(state, id, now, container)
+  }
+}
 
 pub proof fn counts_own_purchases(state: State, bar: Str, rows: [PurchaseRow], basis: Basis) {
   require rows.all_distinct(row => row.0)

@@ -45,14 +45,34 @@ pub fn load_of(state: State, bottle: Str, crates: Size) -> Load? {
 }
 
 pub fn allowances(state: State, basis: Basis) -> List<Allowance> {
-  state.containers.all().to_list().filter_map(((id, container)) => {
-    if container.kind is :bottle { basis.allowance(id) } else { none }
-  })
+  claim result.size == limit_spec.bottles(state).size
+  claim every i, (bottle, _) in limit_spec.bottles(state) {
+    result[i].bottle == bottle and result[i].crates == basis.crates_allowed(bottle)
+  }
+
+  bottles =
+    state.containers.all().to_list().into_filtered(((_, container)) => container.kind is :bottle)
+  bottles.map(((id, _)) => basis.allowance(id))
 }
 
 // A crate's limit is the sum of the allowances for the bottles that it carries.
 pub fn by_container(state: State, basis: Basis) -> Tally {
-  loads.tally_of(allowances(state, basis).map(allowed => {
+  claim every container: Text {
+    result.of(container) == limit_spec.given(state, basis, container)
+  }
+
+  full = allowances(state, basis).map(allowed => {
     load_of(state, allowed.bottle, allowed.crates) else panic("every bottle has a packing")
-  }))
+  })
+
+  prove every container: Text {
+    loads.total(full, container) == limit_spec.given(state, basis, container)
+  } by {
+    prove every i, row in limit_spec.bottles(state) {
+      loads.share(full[i], container)
+        == limit_spec.in_full_crate(row, container) * basis.crates_allowed(row.0)
+    }
+  }
+
+  loads.tally_of(full)
 }
