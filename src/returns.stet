@@ -25,8 +25,45 @@ pub fn own(container: Str, count: Count, is_broken: Bool = false) -> Empties {
   Empties { container, count, offsets: container, ratio: one_for_one, is_broken }
 }
 
+// Whether a movement is the record of these empties, at their ratio and rounded down.
+pub spec fn is_record_of(credit: Movement, empties: Empties) -> Bool {
+  credit.container == empties.offsets
+    and credit.kind == (if empties.is_broken { ledger.Kind.broken } else { ledger.Kind.returned })
+    and credit.count + credit.surplus == empties.worth()
+    and match credit.exchanged {
+      some(given) => given.bottle == empties.container
+        and given.count == empties.count
+        and given.bottle != empties.offsets
+      none => empties.container == empties.offsets
+    }
+}
+
+pub spec fn Empties.worth(self) -> Int { @count * @ratio.count_as / @ratio.bottles }
+
+// How far these movements lower what a bar holds of a container type.
+pub spec fn credited(credits: [Movement], container: Str) -> Int {
+  credits.sum(credit => if credit.container == container { credit.count } else { 0 })
+}
+
+pub spec fn offered(all: [Empties], container: Str) -> Int {
+  all.sum(empties => if empties.offsets == container { empties.worth() } else { 0 })
+}
+
+pub fn take_all_back(all: [Empties], edit held: Tally) -> List<Movement> {
+  claim result.size == all.size and every i, empties in all { is_record_of(result[i], empties) }
+  claim every container: Text {
+    before = (old held).of(container)
+    credited(result, container) == min(offered(all, container), before)
+      and held.of(container) == before - credited(result, container)
+  }
+
+  var credits = List<Movement>()
+  for empties in all { credits.push(take_back(empties, edit held)) }
+  credits
+}
+
 // Takes what the empties are worth off `held`. Any of that which the bar doesn't hold is surplus.
-pub fn take_back(empties: Empties, edit held: Tally) -> Movement {
+fn take_back(empties: Empties, edit held: Tally) -> Movement {
   claim result.container == empties.offsets
   claim result.kind == if empties.is_broken { ledger.Kind.broken } else { ledger.Kind.returned }
   claim every container: Text {

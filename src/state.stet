@@ -60,6 +60,8 @@ pub fn State.balance(self, bar: Str, container: Str) -> Balance {
 }
 
 pub fn State.held_by(self, bar: Str) -> Tally {
+  claim every container: Text { result.of(container) == @balance(bar, container).held() }
+
   rows = @balances.all().under(bar).to_list()
   Tally { counts: Map.of(rows, (((_, container), balance)) => (container, balance.held())) }
 }

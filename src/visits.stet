@@ -1,15 +1,16 @@
 // The routes for a driver's visit to a bar.
 import json { Json }
-import time { Date }
 import server/http { Created, Reply, Request, Response, SignedIn }
 import server/verbs { Verbs }
+import ./allowance { Basis }
 import ./answers
 import ./ledger { Movement }
+import ./limit_spec
 import ./limits
-import ./loads { Load }
+import ./loads { Load, Tally }
 import ./lookup
 import ./plans { Plan }
-import ./returns { Empties }
+import ./returns { Empties, credited }
 import ./state { database, State }
 import ./units { Code, Count }
 
@@ -29,20 +30,101 @@ data Visit is Json {
   broken: Lines<BrokenLine> = [],
 }
 
-data Outcome { today: Date, credits: List<Movement>, order: List<Load>, plan: Plan }
+// ## What a visit is owed
+// These read only the catalog and the ratios, so they can't depend on a limit.
+
+spec fn is_ours(state: State, container: Str) -> Bool {
+  state.containers.row(container)?.kind is some(:crate | :bottle)
+}
+
+// Whether every line names a known type or a declared exchange.
+spec fn Visit.is_valid(self, state: State) -> Bool {
+  @order.all(line => state.containers.row(line.bottle)?.packing is not none)
+    and @collected.all(line => line.worth(state) is not none)
+    and @broken.all(line => is_ours(state, line.container))
+}
+
+spec fn CollectedLine.worth(self, state: State) -> Int? {
+  offsets = @offsets else @container
+  if offsets == @container {
+    return if is_ours(state, @container) { @count } else { none }
+  }
+
+  ratio = try state.interchanges.row((@container, offsets))
+  @count * ratio.count_as / ratio.bottles
+}
+
+// The credit that the empties earn toward a container type, if the bar holds that many.
+spec fn Visit.worth(self, state: State, container: Str) -> Int {
+  @collected.sum(line => if (line.offsets else line.container) == container {
+    line.worth(state) else 0
+  } else {
+    0
+  }) + @broken.sum(line => if line.container == container { line.count } else { 0 })
+}
+
+// ## Working it out
+
+// `held` is what the bar holds once its empties are off.
+data Outcome {
+  basis: Basis,
+  credits: List<Movement>,
+  order: List<Load>,
+  held: Tally,
+  allowed: Tally,
+  plan: Plan,
+}
 
 // The empties come off first, so that they make room for the order.
 fn work_out(state: State, bar: Str, visit: Visit, now: Moment) -> Outcome {
+  // A limit never blocks a return, or lowers its credit.
+  claim succeeds == (state.bars.row(bar) is not none and visit.is_valid(state))
+  claim if succeeds {
+    every container: Text {
+      before = state.balance(bar, container).held()
+      credited(result.credits, container) == min(visit.worth(state, container), before)
+        and result.held.of(container) == before - credited(result.credits, container)
+    }
+  }
+
+  // The plan is for this order, these holdings and this bar's limits.
+  claim if succeeds {
+    identical(result.plan, plans.plan(result.order, result.held, result.allowed))
+  }
+
+  claim if succeeds {
+    result.order.size == visit.order.size and every i, line in visit.order {
+      limits.load_of(state, line.bottle, line.crates) == result.order[i]
+    }
+  }
+
+  claim if succeeds {
+    state.bars.row(bar) is some(found)
+      and limits.is_basis_of(result.basis, state, bar, found, now)
+      and every container: Text {
+        result.allowed.of(container) == limit_spec.given(state, result.basis, container)
+      }
+  }
+
   basis = limits.basis_of(state, bar, lookup.bar(state, bar), now)
   order = visit.order.map(line => lookup.load(state, line.bottle, line.crates))
-  var held = state.held_by(bar), credits = List<Movement>()
-  for empties in empties_in(state, visit) { credits.push(returns.take_back(empties, edit held)) }
-
-  plan = plans.plan(order, held, limits.by_container(state, basis))
-  Outcome { today: basis.today, credits, order, plan }
+  var held = state.held_by(bar)
+  credits = returns.take_all_back(empties_in(state, visit), edit held)
+  allowed = limits.by_container(state, basis)
+  plan = plans.plan(order, held, allowed)
+  Outcome { basis, credits, order, held, allowed, plan }
 }
 
 fn empties_in(state: State, visit: Visit) -> List<Empties> {
+  claim succeeds
+    == (visit.collected.all(line => line.worth(state) is not none)
+      and visit.broken.all(line => is_ours(state, line.container)))
+  claim if succeeds {
+    every container: Text {
+      returns.offered(result, container) == visit.worth(state, container)
+    }
+  }
+
   collected = visit.collected.map(line => {
     lookup.empties(state, line.container, line.count, line.offsets else line.container)
   })
@@ -64,10 +146,10 @@ fn preview(_: SignedIn<Text>, request: Request, bar: Code, visit: Visit) -> answ
 // An order that's too large is trimmed. Refusing it would refuse the empties that came with it.
 fn record(caller: SignedIn<Text>, request: Request, bar: Code, visit: Visit) -> Response {
   database.write(request, caller, (state, tx) => {
-    Outcome { today, credits, order, plan } = work_out(state, bar, visit, tx.now)
+    Outcome { basis, credits, order, plan, .. } = work_out(state, bar, visit, tx.now)
     id = tx.new_id()
     for credit in credits { state.post(edit tx, bar, id, credit) }
-    for load in plan.unload { state.deliver(edit tx, bar, id, load, today) }
+    for load in plan.unload { state.deliver(edit tx, bar, id, load, basis.today) }
     Created(answers.of(state, credits, order, plan, record: id)).respond()
   })
 }
