@@ -26,6 +26,19 @@ pub data Answer is Json {
   make_room: List<Need>,
 }
 
+// Whether these are the declared substitutes, each with the fewest bottles that earn the credit.
+spec fn are_substitutes(instead: [Substitute], state: State, container: Str, credit: Int) -> Bool {
+  (every offer in instead {
+    state.interchanges.row((offer.bottle, container)) is some(ratio)
+      and offer.count * ratio.count_as / ratio.bottles >= credit
+      and (offer.count == 0 or (offer.count - 1) * ratio.count_as / ratio.bottles < credit)
+  })
+    and every bottle: Text {
+      state.interchanges.row((bottle, container)) is none
+        or any offer in instead { offer.bottle == bottle }
+    }
+}
+
 pub fn of(
   state: State,
   credits: [Movement],
@@ -33,6 +46,26 @@ pub fn of(
   plan: Plan,
   record: Str? = none,
 ) -> Answer {
+  claim result.credits == credits
+  claim result.order.size == order.size and every i, line in result.order {
+    line.bottle == order[i].bottle
+      and line.ordered == order[i].crates
+      and line.unload == plan.unload[i].crates
+      and line.after_empties == plan.after_empties[i].crates
+      and line.unload + line.after_empties + line.over_limit == line.ordered
+  }
+
+  // The driver is asked for just the plan's empties, and for each type once.
+  claim result.make_room.all_distinct(need => need.container)
+  claim every container: Text {
+    plan.empties.of(container) == 0 or any need in result.make_room { need.container == container }
+  }
+
+  claim every need in result.make_room {
+    need.count == plan.empties.of(need.container)
+      and are_substitutes(need.instead, state, need.container, need.count)
+  }
+
   lines = List.filled_by(order.size, i => {
     (ordered, unload, after_empties) =
       (order[i].crates, plan.unload[i].crates, plan.after_empties[i].crates)
@@ -53,6 +86,8 @@ pub fn of(
 }
 
 fn substitutes(state: State, container: Str, count: Size) -> List<Substitute> {
+  claim are_substitutes(result, state, container, count)
+
   declared = state.interchanges.all_with_key(it => it.offsets, container).to_list()
   declared.map((((bottle, _), ratio)) => Substitute { bottle, count: ratio.bottles_for(count) })
 }
