@@ -59,6 +59,14 @@ pub fn State.balance(self, bar: Str, container: Str) -> Balance {
   @balances.get((bar, container)) else Balance {}
 }
 
+pub spec fn State.has_same_balances_except(self, before: State, bar: Str) -> Bool {
+  every other: Text {
+    every container: Text {
+      other == bar or @balance(other, container) == before.balance(other, container)
+    }
+  }
+}
+
 pub fn State.held_by(self, bar: Str) -> Tally {
   claim every container: Text { result.of(container) == @balance(bar, container).held() }
 

@@ -1,6 +1,7 @@
 // The routes for a driver's visit to a bar.
 import json { Json }
 import server/http { Created, Reply, Request, Response, SignedIn }
+import server/saved_state { Tx }
 import server/verbs { Verbs }
 import ./allowance { Basis }
 import ./answers
@@ -87,6 +88,10 @@ fn work_out(state: State, bar: Str, visit: Visit, now: Moment) -> Outcome {
     }
   }
 
+  claim if succeeds {
+    every credit in result.credits { credit.kind is :returned | :broken }
+  }
+
   // The plan is for this order, these holdings and this bar's limits.
   claim if succeeds {
     identical(result.plan, plans.plan(result.order, result.held, result.allowed))
@@ -145,11 +150,78 @@ fn preview(_: SignedIn<Text>, request: Request, bar: Code, visit: Visit) -> answ
 
 // An order that's too large is trimmed. Refusing it would refuse the empties that came with it.
 fn record(caller: SignedIn<Text>, request: Request, bar: Code, visit: Visit) -> Response {
-  database.write(request, caller, (state, tx) => {
-    Outcome { basis, credits, order, plan, .. } = work_out(state, bar, visit, tx.now)
-    id = tx.new_id()
-    for credit in credits { state.post(edit tx, bar, id, credit) }
-    for load in plan.unload { state.deliver(edit tx, bar, id, load, basis.today) }
-    Created(answers.of(state, credits, order, plan, record: id)).respond()
-  })
+  database.write(
+    request,
+    caller,
+    (state, tx) => Created(save(edit state, edit tx, bar, visit)).respond(),
+  )
+}
+
+// How many of a container type this line tells the driver to unload.
+spec fn unloaded(line: answers.Line, state: State, container: Str) -> Int {
+  packing = state.containers.row(line.bottle)?.packing else return 0
+  if container == line.bottle { return line.unload * packing.bottles }
+  if container == packing.crate { line.unload } else { 0 }
+}
+
+fn save(edit state: State, edit tx: Tx, bar: Str, visit: Visit) -> answers.Answer {
+  // Whatever the bar's limits are, its empties are taken and it gets their whole credit.
+  claim succeeds == ((old state).bars.row(bar) is not none and visit.is_valid(old state))
+  claim if succeeds {
+    every container: Text {
+      (before, after) = ((old state).balance(bar, container), state.balance(bar, container))
+      after.returned + after.written_off
+        == before.returned
+          + before.written_off
+          + min(visit.worth(old state, container), before.held())
+    }
+  }
+
+  // The bar is charged for just what the driver is told to unload, and no other bar is touched.
+  claim if succeeds {
+    every container: Text {
+      state.balance(bar, container).delivered
+        == (old state).balance(bar, container).delivered
+          + result.order.sum(line => unloaded(line, old state, container))
+    }
+  }
+
+  claim state.has_same_balances_except(old state, bar)
+
+  Outcome { basis, credits, order, plan, .. } = work_out(state, bar, visit, tx.now)
+  id = tx.new_id()
+  answer = answers.of(state, credits, order, plan, record: id)
+  for done, credit in credits {
+    invariant state.has_same_balances_except(old state, bar)
+    invariant every container: Text {
+      (before, after) = ((old state).balance(bar, container), state.balance(bar, container))
+      after.delivered == before.delivered
+        and after.held() == before.held() - credited(credits[..done], container)
+    }
+
+    state.post(edit tx, bar, id, credit)
+  }
+
+  for done, load in plan.unload {
+    invariant state.has_same_balances_except(old state, bar)
+    invariant every container: Text {
+      (before, after) = ((old state).balance(bar, container), state.balance(bar, container))
+      after.delivered == before.delivered + loads.total(plan.unload[..done], container)
+        and after.returned + after.written_off
+          == before.returned + before.written_off + credited(credits, container)
+    }
+
+    state.deliver(edit tx, bar, id, load, basis.today)
+  }
+
+  prove every container: Text {
+    answer.order.sum(line => unloaded(line, old state, container))
+      == loads.total(plan.unload, container)
+  } by {
+    prove every i, line in answer.order {
+      unloaded(line, old state, container) == loads.share(plan.unload[i], container)
+    }
+  }
+
+  answer
 }
