@@ -59,10 +59,21 @@ pub spec fn stored(state: State, id: Str, now: Moment, container: Str) -> Int {
   })
 }
 
+// Whether each bar ends a change within the limit that it began with, for every type that it got.
+pub spec fn allows(before: State, after: State, now: Moment) -> Bool {
+  every bar: Text {
+    every container: Text {
+      balance = after.balance(bar, container)
+      balance.delivered <= before.balance(bar, container).delivered
+        or balance.held() <= stored(before, bar, now, container)
+    }
+  }
+}
+
 // ## Lemmas
 
-pub proof fn is_within_stored(state: State, id: Str, bar: Bar, now: Moment, basis: Basis) {
-  require identical(state.bars.row(id), some(bar)), limits.is_basis_of(basis, state, id, bar, now)
+pub proof fn is_within_stored(state: State, id: Str, now: Moment, basis: Basis) {
+  require state.bars.row(id) is some(bar) and limits.is_basis_of(basis, state, id, bar, now)
   claim every container: Text {
     given(state, basis, container) <= stored(state, id, now, container)
   }

@@ -5,6 +5,7 @@ import server/saved_state { Tx }
 import server/store
 import ./allowance { Increase, Terms }
 import ./ledger { Balance, Entry, Figure, Movement }
+import ./limit_spec
 import ./limits
 import ./loads { Load, Tally }
 import ./returns { Ratio }
@@ -169,6 +170,11 @@ pub State is saved_state.Stored {
 
     tx.guard_rule("no delivery takes a bar past its limit", deliveries_fit(before, after, tx.now))
 
+    // That guard reads the limit as a visit does, and this reads it from the tables.
+    if not tx.skips_proof {
+      proved require limit_spec.allows(before, after, tx.now)
+    }
+
     as_declared = history.all_changes(before.history, (_, _, entry) => {
       entry is not some(added) or after.is_as_declared(added.movement)
     })
@@ -246,6 +252,13 @@ fn State.full_crates_in(self, movement: Movement) -> Size {
 
 // Only a type that was just delivered is tested, since a bar may be left over a limit that fell.
 fn deliveries_fit(before: State, after: State, now: Moment) -> Bool {
+  // So this never refuses a change that only takes containers back.
+  claim result or any bar: Text {
+    any container: Text {
+      after.balance(bar, container).delivered > before.balance(bar, container).delivered
+    }
+  }
+
   var limits_by_bar = Map<Text, Tally>()
   after.balances.all_changes(before.balances, ((id, container), old_balance, new_balance) => {
     balance = new_balance else Balance {}

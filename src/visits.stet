@@ -187,8 +187,10 @@ fn save(edit state: State, edit tx: Tx, bar: Str, visit: Visit) -> answers.Answe
   }
 
   claim state.has_same_balances_except(old state, bar)
+  claim limit_spec.allows(old state, state, tx.now)
 
   Outcome { basis, credits, order, plan, .. } = work_out(state, bar, visit, tx.now)
+  proof limit_spec.is_within_stored(state, bar, tx.now, basis)
   id = tx.new_id()
   answer = answers.of(state, credits, order, plan, record: id)
   for done, credit in credits {
