@@ -176,23 +176,27 @@ pub State is saved_state.Stored {
     }
 
     as_declared = history.all_changes(before.history, (_, _, entry) => {
-      entry is not some(added) or after.is_as_declared(added.movement)
+      entry is not some(added) or before.is_as_declared(added.movement)
     })
 
-    tx.guard_rule("a bottle offsets only what's declared", as_declared)
+    kept_as_declared = tx.keeps_rule("a bottle offsets only what's declared", as_declared)
+    proved require kept_as_declared
 
     no_write_offs = history.all_new_values(
       before.history,
       entry => entry.movement.kind,
       kind => kind is not :written_off,
     )
-    tx.guard_rule("only a manager writes off what wasn't collected", is_manager or no_write_offs)
+    kept_no_write_offs =
+      tx.keeps_rule("only a manager writes off what wasn't collected", is_manager or no_write_offs)
+    proved require kept_no_write_offs
 
     same_terms = containers.all_changes(before.containers, (_, _, _) => false)
       and interchanges.all_changes(before.interchanges, (_, _, _) => false)
       and increases.all_changes(before.increases, (_, _, _) => false)
       and bars.all_changes(before.bars, (_, _, _) => false)
-    tx.guard_rule("only a manager sets the terms", is_manager or same_terms)
+    kept_same_terms = tx.keeps_rule("only a manager sets the terms", is_manager or same_terms)
+    proved require kept_same_terms
 
     has_few_increases =
       increases.all_changes(before.increases, ((bar, _), _, _) => increases.count_under(bar) <= 200)
@@ -272,7 +276,7 @@ fn deliveries_fit(before: State, after: State, now: Moment) -> Bool {
   })
 }
 
-fn State.is_as_declared(self, movement: Movement) -> Bool {
+pub fn State.is_as_declared(self, movement: Movement) -> Bool {
   given = movement.exchanged else return true
   ratio = @interchanges.get((given.bottle, movement.container)) else return false
   movement.count * ratio.bottles <= given.count * ratio.count_as

@@ -89,7 +89,9 @@ fn work_out(state: State, bar: Str, visit: Visit, now: Moment) -> Outcome {
   }
 
   claim if succeeds {
-    every credit in result.credits { credit.kind is :returned | :broken }
+    every credit in result.credits {
+      credit.kind is :returned | :broken and state.is_as_declared(credit)
+    }
   }
 
   // The plan is for this order, these holdings and this bar's limits.
@@ -127,6 +129,13 @@ fn empties_in(state: State, visit: Visit) -> List<Empties> {
   claim if succeeds {
     every container: Text {
       returns.offered(result, container) == visit.worth(state, container)
+    }
+  }
+
+  claim if succeeds {
+    every empties in result {
+      empties.container == empties.offsets
+        or state.interchanges.row((empties.container, empties.offsets)) == empties.ratio
     }
   }
 
