@@ -1,5 +1,6 @@
 // The routes for a driver's visit to a bar.
 import json { Json }
+import time { Date }
 import server/http { Created, Reply, Request, Response, SignedIn }
 import server/saved_state { Tx }
 import server/verbs { Verbs }
@@ -195,6 +196,20 @@ fn save(edit state: State, edit tx: Tx, bar: Str, visit: Visit) -> answers.Answe
     }
   }
 
+  // Those crates are its purchases on its own date, and no other purchase changes.
+  claim if succeeds and (old state).bars.row(bar) is some(found) {
+    every key: (Text, Date, Text) {
+      crates = result.order.sum(
+        line => if key == (bar, limits.today_at(found, tx.now), line.bottle) {
+          line.unload
+        } else {
+          0
+        }
+      )
+      (state.purchases.row(key) else 0) == ((old state).purchases.row(key) else 0) + crates
+    }
+  }
+
   claim state.has_same_balances_except(old state, bar)
   claim limit_spec.allows(old state, state, tx.now)
 
@@ -220,6 +235,16 @@ fn save(edit state: State, edit tx: Tx, bar: Str, visit: Visit) -> answers.Answe
       after.delivered == before.delivered + loads.total(plan.unload[..done], container)
         and after.returned + after.written_off
           == before.returned + before.written_off + credited(credits, container)
+    }
+
+    invariant every key: (Text, Date, Text) {
+      crates = plan.unload[..done].sum(each => if key == (bar, basis.today, each.bottle) {
+        each.crates
+      } else {
+        0
+      })
+
+      (state.purchases.row(key) else 0) == ((old state).purchases.row(key) else 0) + crates
     }
 
     state.deliver(edit tx, bar, id, load, basis.today)
