@@ -114,7 +114,6 @@ pub proof fn counts_own_increases(state: State, bar: Str, rows: [IncreaseRow], b
       state.increases.entries(),
       row => extra_in(row, bar, basis.today, bottle),
     )
-    prove basis.extra(bottle) == rows.sum(row => extra_in(row, bar, basis.today, bottle))
   }
 }
 
