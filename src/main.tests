@@ -123,6 +123,7 @@ test "staff add and dismiss only those below them" {
     expect manager.delete("/staff/{staff.text_at("staff.2.id")}").status() == 204
     expect driver.get("/containers").status() == 401
     expect manager.get("/staff").json_at("staff.2.is_dismissed") == "true"
+    expect manager.post("/staff", new_person("davi", :driver)).status() == 409
   })
 }
 
@@ -282,6 +283,44 @@ test "more than a bar holds is accepted, and earns no room" {
   })
 }
 
+test "a bar that may hold nothing still gives back every kind of empty" {
+  with_bar((manager, driver) => {
+    expect deliver(driver, "amber", 10) == 10
+    expect manager.put("/interchanges/rival/amber", `{"bottles":3,"count_as":2}`).status() == 200
+    expect manager.put("/bars/ze", `{"name":"Zé"}`).status() == 200
+    reply = visit(driver, """
+      \{"order": [\{"bottle": "amber", "crates": 1}], "broken": [\{"container": "amber", "count": 3}],
+       "collected": [\{"container": "crate-24", "count": 1}, \{"container": "amber", "count": 20},
+                     \{"container": "rival", "count": 9, "offsets": "amber"}]}
+      """)
+    expect reply.status() == 201 and reply.int_at("order.0.unload") == 0
+    expect driver.get("/bars/ze/holdings").json_at("holdings.0")
+      == `{"container":"amber","delivered":240,"returned":26,"written_off":3,`
+        + `"held":211,"limit":0,"excess":211}`
+    expect figure(driver, "crate-24") == 9
+  })
+}
+
+test "a visit has at most 200 lines in a list, and a million in a line" {
+  with_bar((_, driver) => {
+    for (list, line) in [
+      ("order", `{"bottle":"amber","crates":?}`),
+      ("collected", `{"container":"amber","count":?}`),
+      ("broken", `{"container":"amber","count":?}`),
+    ] {
+      for (lines, count, status) in [
+        (200, 1_000_000, 200),
+        (201, 1, 400),
+        (1, 1_000_001, 400),
+        (1, 0, 400),
+      ] {
+        items = List.filled(lines, line.replace("?", "{count}")).join(",")
+        expect driver.post("/bars/ze/plans", "\{\"{list}\":[{items}]}").status() == status
+      }
+    }
+  })
+}
+
 test "a visit with a bad line records nothing" {
   with_bar((_, driver) => {
     for container in ["unknown", "rival"] {
@@ -354,6 +393,38 @@ test "a manager writes off no more than the bar holds" {
     expect manager.post("/bars/ze/write-offs", body).text_at("message") == "The bar holds only 4."
     expect figure(driver, "amber") == 4 and figure(driver, "amber", "written_off") == 20
     expect driver.get("/bars/ze/history").text_at("items.0.reason") == "Stolen"
+  })
+}
+
+test "a write-off and two returns that race take off no more than the bar holds" {
+  with_bar((manager, driver) => {
+    expect deliver(driver, "amber", 1) == 1
+    replies = simulate(only: [], () => tasks.map_index(3, i => {
+      if i > 0 { return exchange(driver, "amber", 4, "amber") }
+      manager.post("/bars/ze/write-offs", `{"container":"amber","count":18,"reason":"Stolen"}`)
+    }))
+
+    // The write-off is refused only if it comes last, and a return never is.
+    credits = replies[1..].map(reply => reply.int_at("credits.0.count")).sorted()
+    figures = (figure(driver, "amber", "returned"), figure(driver, "amber", "written_off"))
+    if replies[0].status() == 201 {
+      expect credits == [2, 4] and figures == (6, 18)
+    } else {
+      expect replies[0].status() == 409 and credits == [4, 4] and figures == (8, 0)
+    }
+  })
+}
+
+test "a write-off that's sent again under its key is recorded once" {
+  with_bar((manager, driver) => {
+    expect deliver(driver, "amber", 1) == 1
+    keyed = manager.with_header("idempotency-key", "theft")
+    body = `{"container":"amber","count":5,"reason":"Stolen"}`
+    for _ in 0..2 {
+      expect keyed.post("/bars/ze/write-offs", body).status() == 201
+    }
+
+    expect figure(driver, "amber", "written_off") == 5
   })
 }
 
@@ -509,6 +580,7 @@ fn set_up_depot(name: Str) -> Customer {
   bottle = `{"id":"?","name":"?","kind":"bottle","packing":{"crate":"crate-12","bottles":6}}`
   for (method, path, body) in [
     ("POST", "/containers", bottle.replace("?", name)),
+    ("POST", "/containers", `{"id":"?-rival","name":"?","kind":"other_brand"}`.replace("?", name)),
     ("PUT", bar, `{"name":"Bar","minimum_crates":{"amber":2,"green":1}}`),
     ("PUT", "/interchanges/rival/amber", `{"bottles":3,"count_as":2}`),
     ("POST", "{bar}/increases", carnival),

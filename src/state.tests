@@ -185,12 +185,28 @@ test "no delivery takes a bar past its limit" {
   expect broken_by(:driver, (state, tx) => deliver_amber(edit state, edit tx, 1)) == ""
   expect broken_by(:driver, (state, tx) => deliver_amber(edit state, edit tx, 2)) == rule
 
+  // A bar that doesn't exist may hold nothing.
+  crate = Movement { container: "crate", kind: :delivered, count: 1 }
+  expect broken_by(:driver, (state, tx) => state.post(edit tx, "nobody", "record", crate)) == rule
+
   // One bottle too many, and then one crate.
   for (container, count) in [("amber", 25), ("crate", 2)] {
     expect broken_by(:driver, (state, tx) => {
       state.post(edit tx, "ze", "record", Movement { container, kind: :delivered, count })
       if container == "amber" { state.purchases.put(("ze", march(1), "amber"), 2) }
     }) == rule
+  }
+}
+
+test "a limit that has fallen refuses deliveries, and nothing else" {
+  for kind in ledger.Kind.all {
+    broken = broken_by(:manager, (state, tx) => {
+      _ = state.bars.update("ze", bar => bar.terms.minimum_crates = Map())
+      state.post(edit tx, "ze", "record", Movement { container: "crate", kind, count: 1 })
+      move_amber(edit state, edit tx, :returned, 1)
+    })
+
+    expect broken == if kind is :delivered { "no delivery takes a bar past its limit" } else { "" }
   }
 }
 
