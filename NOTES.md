@@ -16,16 +16,21 @@ SPEC.md leaves these open. Each says what the service does until the owner decid
 6. **What about containers that a bar held before the service began, or a mistyped visit?** Every
    bar starts at zero, and its older empties come back as surplus. A manager can write off a
    holding that's too high, but only a delivery raises one.
+7. **Should one of our own bottles, handed over in place of another, come off its own holding?** It
+   doesn't: only the type that it offsets is lowered. So a plan offers it as a substitute however
+   few the bar holds, and the bar is still counted as holding those that it handed over.
 
 ## Rules that must always hold
 1. **The books add up.** For each container type, what a bar holds is its deliveries minus its
    returns and write-offs, and is never below zero. Nothing in its history is changed or removed.
 2. **No delivery takes a bar past its limit,** in bottles or in crates, and no crate that would fit
-   is held back.
+   is held back. A limit rests on that bar's own terms, increases and purchases, and its purchases
+   are the full crates that were delivered to it, each on the bar's own date.
 3. **A limit never blocks a return,** even when a festival has ended and left the bar over it.
 4. **A bottle offsets only its own type, or one that it's declared interchangeable with,** and never
    for more than the agreed ratio.
-5. **The empties that a driver is told to collect do make room,** and the bar holds that many.
+5. **The empties that a driver is told to collect do make room,** and the bar holds that many. Any
+   substitute that's offered in their place makes the same room.
 6. **A festival increase counts on its own days only.**
 7. **Only a manager changes what a bar may hold,** or writes off what no driver collected.
 
@@ -33,6 +38,7 @@ SPEC.md leaves these open. Each says what the service does until the owner decid
 - A crate's limit is the sum of the full crates allowed for the bottles that it carries.
 - A visit's empties count before its order. Where an order's lines compete for room, the earlier
   line gets it, and only whole crates are delivered.
+- Whole empties are credited before broken ones, so broken glass is the first to become surplus.
 - An excess restricts only the deliveries that use that type of bottle or crate.
 - A bar's day is that of its `utc_offset`, from -5 to -2. An increase includes its first and last
   days, and increases that overlap add up.

@@ -3,7 +3,7 @@
 import time { Date }
 import ./allowance { Basis, Increase }
 import ./limits
-import ./state { Bar, Container, State }
+import ./state { Container, State }
 
 type PurchaseRow = ((Text, Date, Text), Size)
 type IncreaseRow = ((Text, Text), Increase)

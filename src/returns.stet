@@ -45,10 +45,12 @@ pub spec fn credited(credits: [Movement], container: Str) -> Int {
   credits.sum(credit => if credit.container == container { credit.count } else { 0 })
 }
 
+// The credit that these empties earn toward a container type, if the bar holds that many.
 pub spec fn offered(all: [Empties], container: Str) -> Int {
   all.sum(empties => if empties.offsets == container { empties.worth() } else { 0 })
 }
 
+// Returns a movement for each, and takes them off `held`.
 pub fn take_all_back(all: [Empties], edit held: Tally) -> List<Movement> {
   claim result.size == all.size and every i, empties in all { is_record_of(result[i], empties) }
   claim every container: Text {

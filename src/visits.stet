@@ -149,6 +149,8 @@ fn empties_in(state: State, visit: Visit) -> List<Empties> {
   collected + broken
 }
 
+// ## Answering and saving
+
 // Answers as `record` would, and saves nothing.
 fn preview(_: SignedIn<Text>, request: Request, bar: Code, visit: Visit) -> answers.Answer {
   now = Clock.now()
@@ -174,6 +176,7 @@ spec fn unloaded(line: answers.Line, state: State, container: Str) -> Int {
   if container == packing.crate { line.unload } else { 0 }
 }
 
+// Records a visit, and returns what the driver is told.
 fn save(edit state: State, edit tx: Tx, bar: Str, visit: Visit) -> answers.Answer {
   // Whatever the bar's limits are, its empties are taken and it gets their whole credit.
   claim succeeds == ((old state).bars.row(bar) is not none and visit.is_valid(old state))
