@@ -530,6 +530,20 @@ test "each substitute is counted at its own ratio, and one fewer wouldn't make r
   })
 }
 
+test "a substitute makes the promised room when it's counted crate by crate" {
+  with_bar((manager, driver) => {
+    expect manager.put("/interchanges/rival/amber", `{"bottles":3,"count_as":2}`).status() == 200
+    expect deliver(driver, "amber", 10) == 10
+    expect driver.post("/bars/ze/plans", order_of("amber", 2)).json_at("make_room.0.instead")
+      == `[{"bottle":"rival","count":72}]`
+
+    lines = [23, 23, 16, 10].map(count => counted("rival", count).put("offsets", "amber").finish())
+    body = `{"order":[{"bottle":"amber","crates":2}],"collected":[` + lines.join(",") + "]}"
+    expect visit(driver, body).int_at("order.0.unload") == 2
+    expect figure(driver, "amber", "returned") == 48
+  })
+}
+
 test "a plan says how much of an order no empties would make room for" {
   with_bar((_, driver) => {
     expect deliver(driver, "amber", 3) == 3
