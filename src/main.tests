@@ -637,6 +637,9 @@ type Hours = Int where 1 <= it <= 23
 type Dozens = Int where 1 <= it <= 150
 type Short<Item> = List<Item> where it.size <= 3
 
+// The counts on the lines that an exchange is split into.
+type Parts = List<Dozens> where 1 <= it.size <= 4
+
 // One id begins with the other.
 table BarId | path: Str {
   ze        | "/bars/ze"
@@ -647,7 +650,7 @@ type Pickup =
   | bottles(Bottle, Dozens)
   | crates(Bottle, Few)
   | broken(Bottle, Few)
-  | exchanged(Glass, Dozens, Bottle)
+  | exchanged(Glass, Parts, Bottle)
 
 type BarAction =
   | visit(Short<Pickup>, Short<(Bottle, Few)>)
@@ -681,7 +684,7 @@ fn visit_body(pickups: [Pickup], order: [(Bottle, Few)]) -> Text {
       :bottles(bottle, count) => collected.push(counted(bottle.name, count).finish())
       :crates(bottle, count) => collected.push(counted(bottle.crate, count).finish())
       :broken(bottle, count) => broken.push(counted(bottle.name, count).finish())
-      :exchanged(glass, count, offsets) => {
+      :exchanged(glass, parts, offsets) => for count in parts {
         collected.push(counted(glass.name, count).put("offsets", offsets.name).finish())
       }
     }
@@ -698,15 +701,18 @@ fn visit_body(pickups: [Pickup], order: [(Bottle, Few)]) -> Text {
 
 // Returns the bar once it has handed these over, or none if an exchange isn't declared.
 fn after_pickups(take bar: Model, ratios: Ratios, pickups: [Pickup]) -> Model? {
+  var piles = Map<(Glass, Bottle), Int>()
   for pickup in pickups {
     match pickup {
       :bottles(bottle, count) => bar.take_off(bottle.name, count)
       :crates(bottle, count) => bar.take_off(bottle.crate, count)
       :broken(_, _) => {}
-      :exchanged(glass, count, offsets) => {
-        bar.take_off(offsets.name, try ratios.worth(glass, count, offsets.name))
-      }
+      :exchanged(glass, parts, offsets) => piles.get_or_insert((glass, offsets), 0) += parts.sum()
     }
+  }
+
+  for (glass, offsets), count in piles {
+    bar.take_off(offsets.name, try ratios.worth(glass, count, offsets.name))
   }
 
   for pickup in pickups {
@@ -747,6 +753,11 @@ fn Depot.visit(edit self, id: BarId, pickups: [Pickup], order: [(Bottle, Few)]) 
   }
 
   for part in ["credits", "order", "make_room"] { expect plan.json_at(part) == done.json_at(part) }
+
+  // A bar that holds little would hide a wrong credit from its holdings.
+  surplus = List.filled_by(done.int_at("credits.size"), i => done.int_at("credits.{i}.surplus"))
+  expect surplus.sum() == bar.surplus - @bars[Int(id)].surplus
+
   check_advice(bar, @ratios, order, plan)
   for i, (bottle, crates) in order {
     expect done.int_at("order.{i}.unload") == bar.unload(bottle, crates)
@@ -871,5 +882,30 @@ test "the server agrees with a plain model of two bars" (first_wait: Hours, acti
       depot.act(action)
       for id in BarId.all { depot.compare(id) }
     }
+  })
+}
+
+// The histories above seldom have a visit like these.
+test "exchanges earn as much on many lines as on one" (
+  bottles: Few,
+  count_as: Few,
+  rounds: Short<(Parts, Dozens)>,
+) {
+  with_bar((manager, driver) => {
+    var depot = Depot { bars: [Model()], ratios: Ratios {}, manager, driver }
+    for (glass, offsets) in [(Glass.rival, Bottle.amber), (:rival, :green), (:litre, :amber)] {
+      depot.act(:declare(glass, offsets, bottles, count_as))
+    }
+
+    depot.visit(:ze, [], [(:amber, 10), (:green, 2)])
+    var pickups = List<Pickup>()
+    for (parts, count) in rounds {
+      pickups.push(:exchanged(:rival, parts, :amber))
+      pickups.push(:exchanged(:rival, [count], :green))
+      pickups.push(:exchanged(:litre, [count], :amber))
+    }
+
+    depot.visit(:ze, pickups, [(:amber, 10), (:green, 2)])
+    depot.compare(:ze)
   })
 }

@@ -21,6 +21,7 @@ pub type Model {
   pub utc_offset: Int = -3,
   pub cover_days: Int = 14,
   pub minimums: List<Int> = [10, 2, 0],  // in the order of Bottle's cases
+  pub readonly surplus: Int = 0,         // all that came back beyond what the bar held
   changes: List<Change> = [],
   sales: List<Sale> = [],  // one for each crate
   festivals: List<Festival> = [],
@@ -72,7 +73,9 @@ pub fn Model.add_festival(edit self, first_day: Int, last_day: Int, bottle: Bott
 }
 
 pub fn Model.take_off(edit self, container: Str, count: Int, flow: Flow = :returned) {
-  @changes.push(Change { container, flow, count: min(count, @held(container)) })
+  credited = min(count, @held(container))
+  @changes.push(Change { container, flow, count: credited })
+  @surplus += count - credited
 }
 
 // Unloads one crate at a time, and returns how many fitted.

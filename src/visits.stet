@@ -39,30 +39,38 @@ spec fn is_ours(state: State, container: Str) -> Bool {
   state.containers.row(container)?.kind is some(:crate | :bottle)
 }
 
+spec fn CollectedLine.is_valid(self, state: State) -> Bool {
+  offsets = @offsets else @container
+  if offsets == @container { return is_ours(state, @container) }
+  state.interchanges.row((@container, offsets)) is not none
+}
+
 // Whether every line names a known type or a declared exchange.
 spec fn Visit.is_valid(self, state: State) -> Bool {
   @order.all(line => state.containers.row(line.bottle)?.packing is not none)
-    and @collected.all(line => line.worth(state) is not none)
+    and @collected.all(line => line.is_valid(state))
     and @broken.all(line => is_ours(state, line.container))
 }
 
-spec fn CollectedLine.worth(self, state: State) -> Int? {
-  offsets = @offsets else @container
-  if offsets == @container {
-    return if is_ours(state, @container) { @count } else { none }
-  }
-
-  ratio = try state.interchanges.row((@container, offsets))
-  @count * ratio.count_as / ratio.bottles
+// How many of a container type are handed over to offset this type, on all of the lines together.
+spec fn Visit.handed_over(self, container: Str, offsets: Str) -> Int {
+  @collected.sum(line => {
+    is_match = line.container == container and (line.offsets else line.container) == offsets
+    if is_match { line.count } else { 0 }
+  }) + @broken.sum(line => if line.container == container == offsets { line.count } else { 0 })
 }
 
-// The credit that the empties earn toward a container type, if the bar holds that many.
+// The credit that the empties earn toward a container type, if the bar holds that many. It depends
+// only on how many are handed over, and not on how the driver splits them into lines.
 spec fn Visit.worth(self, state: State, container: Str) -> Int {
-  @collected.sum(line => if (line.offsets else line.container) == container {
-    line.worth(state) else 0
-  } else {
-    0
-  }) + @broken.sum(line => if line.container == container { line.count } else { 0 })
+  @handed_over(container, container) + state.interchanges.entries().sum(row => {
+    ((bottle, offsets), ratio) = row
+    if offsets == container and bottle != offsets {
+      @handed_over(bottle, offsets) * ratio.count_as / ratio.bottles
+    } else {
+      0
+    }
+  })
 }
 
 // ## Working it out
@@ -125,7 +133,7 @@ fn work_out(state: State, bar: Str, visit: Visit, now: Moment) -> Outcome {
 
 fn empties_in(state: State, visit: Visit) -> List<Empties> {
   claim succeeds
-    == (visit.collected.all(line => line.worth(state) is not none)
+    == (visit.collected.all(line => line.is_valid(state))
       and visit.broken.all(line => is_ours(state, line.container)))
   claim if succeeds {
     every container: Text {
