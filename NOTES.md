@@ -38,6 +38,8 @@ SPEC.md leaves these open. Each says what the service does until the owner decid
 - A crate's limit is the sum of the full crates allowed for the bottles that it carries.
 - A visit's empties count before its order. Where an order's lines compete for room, the earlier
   line gets it, and only whole crates are delivered.
+- A visit's lines for the same exchange are added up, and are credited and recorded as one. What
+  they're worth is then rounded down, and the fraction isn't carried to the next visit.
 - Whole empties are credited before broken ones, so broken glass is the first to become surplus.
 - An excess restricts only the deliveries that use that type of bottle or crate.
 - A bar's day is that of its `utc_offset`, from -5 to -2. An increase includes its first and last

@@ -356,6 +356,16 @@ test "another brand's bottles count at the agreed ratio, until it's withdrawn" {
   })
 }
 
+test "an exchange's lines may add up to more than one line can have" {
+  with_bar((manager, driver) => {
+    expect manager.put("/interchanges/rival/amber", `{"bottles":1,"count_as":100}`).status() == 200
+    lines = List.filled(200, counted("rival", 1_000_000).put("offsets", "amber").finish())
+    expect visit(driver, "\{\"collected\":[{lines.join(",")}]}").json_at("credits")
+      == `[{"container":"amber","kind":"returned","count":0,"surplus":20000000000,`
+        + `"exchanged":{"bottle":"rival","count":200000000}}]`
+  })
+}
+
 test "a declaration doesn't work backward, or through another bottle" {
   with_bar((manager, driver) => {
     expect deliver(driver, "amber", 1) == 1 and deliver(driver, "green", 1) == 1
@@ -541,6 +551,8 @@ test "a substitute makes the promised room when it's counted crate by crate" {
     body = `{"order":[{"bottle":"amber","crates":2}],"collected":[` + lines.join(",") + "]}"
     expect visit(driver, body).int_at("order.0.unload") == 2
     expect figure(driver, "amber", "returned") == 48
+    expect driver.get("/bars/ze/history").json_at("items.2.exchanged")
+      == `{"bottle":"rival","count":72}`
   })
 }
 

@@ -18,7 +18,7 @@ const one_for_one = Ratio { bottles: 1, count_as: 1 }
 
 // Some containers of one type that a driver collects, and the type that they're credited to. Crates
 // and bottles are counted separately, so a partial crate is one crate and the bottles in it.
-pub data Empties { container: Text, count: Count, offsets: Text, ratio: Ratio, is_broken: Bool }
+pub data Empties { container: Text, count: Size, offsets: Text, ratio: Ratio, is_broken: Bool }
 
 // Returns empties that are credited to their own type.
 pub fn own(container: Str, count: Count, is_broken: Bool = false) -> Empties {
@@ -48,6 +48,51 @@ pub spec fn credited(credits: [Movement], container: Str) -> Int {
 // The credit that these empties earn toward a container type, if the bar holds that many.
 pub spec fn offered(all: [Empties], container: Str) -> Int {
   all.sum(empties => if empties.offsets == container { empties.worth() } else { 0 })
+}
+
+// How many of a container type these empties have that offset this type.
+pub spec fn handed_over(all: [Empties], container: Str, offsets: Str) -> Int {
+  all.sum(each => if each.container == container and each.offsets == offsets {
+    each.count
+  } else {
+    0
+  })
+}
+
+pub spec fn is_pooled(all: [Empties]) -> Bool {
+  every i in 0..all.size {
+    every j in 0..i { not all[j].is_same_exchange(all[i]) }
+  }
+}
+
+// Puts together the bottles of one type that offset the same other type, so that their worth is
+// rounded down once, however the driver counted them.
+pub fn pool_exchanges(all: [Empties]) -> List<Empties> {
+  claim is_pooled(result)
+  claim every container: Text {
+    every offsets: Text {
+      handed_over(result, container, offsets) == handed_over(all, container, offsets)
+    }
+  }
+
+  claim every pile in result {
+    any empties in all { pile == Empties { ..empties, count: pile.count } }
+  }
+
+  var pooled = List<Empties>()
+  for empties in all {
+    if pooled.find_where(earlier => earlier.is_same_exchange(empties)) is some(at) {
+      pooled[at].count += empties.count
+    } else {
+      pooled.push(empties)
+    }
+  }
+
+  pooled
+}
+
+fn Empties.is_same_exchange(self, other: Empties) -> Bool {
+  @container != @offsets and @container == other.container and @offsets == other.offsets
 }
 
 // Returns a movement for each, and takes them off `held`.
@@ -93,4 +138,55 @@ fn take_back(empties: Empties, edit held: Tally) -> Movement {
     surplus: worth - credited,
     exchanged: if container != offsets { Exchanged { bottle: container, count } } else { none },
   }
+}
+
+// ## Lemmas
+
+// A ratio, by the bottle that's handed over and the one that it offsets.
+type Declared = ((Text, Text), Ratio)
+
+spec fn earned_under(declared: Declared, all: [Empties], container: Str) -> Int {
+  ((bottle, offsets), ratio) = declared
+  if offsets == container and bottle != offsets {
+    handed_over(all, bottle, offsets) * ratio.count_as / ratio.bottles
+  } else {
+    0
+  }
+}
+
+// Once empties are pooled, each ratio is applied to all that's handed over under it.
+pub proof fn rounds_once(all: [Empties], ratios: [Declared], container: Str) {
+  require is_pooled(all), ratios.all_distinct(row => row.0)
+  require every empties in all {
+    if empties.container == empties.offsets {
+      empties.ratio.bottles == empties.ratio.count_as
+    } else {
+      any row in ratios { row == ((empties.container, empties.offsets), empties.ratio) }
+    }
+  }
+
+  claim offered(all, container)
+    == handed_over(all, container, container) + ratios.sum(row => earned_under(row, all, container))
+  decreases all.size
+
+  last = all.last() else return
+  rest = all[..all.size - 1]
+  rounds_once(rest, ratios, container)
+  if last.container == last.offsets {
+    sum_same(
+      ratios,
+      row => earned_under(row, all, container),
+      row => earned_under(row, rest, container),
+    )
+    return
+  }
+
+  at = ratios.find_where(row => row.0 == (last.container, last.offsets)) else return
+  prove handed_over(rest, last.container, last.offsets) == 0
+  sum_differs_at(
+    ratios,
+    at,
+    row => earned_under(row, all, container),
+    row => earned_under(row, rest, container),
+  )
 }

@@ -124,8 +124,10 @@ fn work_out(state: State, bar: Str, visit: Visit, now: Moment) -> Outcome {
 
   basis = limits.basis_of(state, bar, lookup.bar(state, bar), now)
   order = visit.order.map(line => lookup.load(state, line.bottle, line.crates))
+  empties = returns.pool_exchanges(empties_in(state, visit))
+  proof earn_their_worth(empties, state, visit)
   var held = state.held_by(bar)
-  credits = returns.take_all_back(empties_in(state, visit), edit held)
+  credits = returns.take_all_back(empties, edit held)
   allowed = limits.by_container(state, basis)
   plan = plans.plan(order, held, allowed)
   Outcome { basis, credits, order, held, allowed, plan }
@@ -136,16 +138,7 @@ fn empties_in(state: State, visit: Visit) -> List<Empties> {
     == (visit.collected.all(line => line.is_valid(state))
       and visit.broken.all(line => is_ours(state, line.container)))
   claim if succeeds {
-    every container: Text {
-      returns.offered(result, container) == visit.worth(state, container)
-    }
-  }
-
-  claim if succeeds {
-    every empties in result {
-      empties.container == empties.offsets
-        or state.interchanges.row((empties.container, empties.offsets)) == empties.ratio
-    }
+    visit.adds_up_to(result) and are_at_their_ratios(result, state)
   }
 
   collected = visit.collected.map(line => {
@@ -155,6 +148,33 @@ fn empties_in(state: State, visit: Visit) -> List<Empties> {
   broken =
     visit.broken.map(line => lookup.own_empties(state, line.container, line.count, is_broken: true))
   collected + broken
+}
+
+spec fn are_at_their_ratios(all: [Empties], state: State) -> Bool {
+  every empties in all {
+    if empties.container == empties.offsets {
+      empties.ratio.bottles == empties.ratio.count_as
+    } else {
+      state.interchanges.row((empties.container, empties.offsets)) == empties.ratio
+    }
+  }
+}
+
+spec fn Visit.adds_up_to(self, all: [Empties]) -> Bool {
+  every container: Text {
+    every offsets: Text {
+      returns.handed_over(all, container, offsets) == @handed_over(container, offsets)
+    }
+  }
+}
+
+proof fn earn_their_worth(all: [Empties], state: State, visit: Visit) {
+  require returns.is_pooled(all), are_at_their_ratios(all, state), visit.adds_up_to(all)
+  claim every container: Text {
+    returns.offered(all, container) == visit.worth(state, container)
+  } by {
+    returns.rounds_once(all, state.interchanges.entries(), container)
+  }
 }
 
 // ## Answering and saving
