@@ -897,7 +897,28 @@ test "the server agrees with a plain model of two bars" (first_wait: Hours, acti
   })
 }
 
-// The histories above seldom have a visit like these.
+// The histories above seldom collect anything, so the next two tests draw just that.
+test "a stocked bar's empties are credited as the model says" (
+  first: Pickup,
+  more: Short<Pickup>,
+  order: Short<(Bottle, Few)>,
+) {
+  with_bar((manager, driver) => {
+    var depot = Depot { bars: [Model()], ratios: Ratios {}, manager, driver }
+    depot.act_at(:ze, :terms(14, [3, 2, 1], -3))
+    for i, glass in Glass.all {
+      for j, offsets in Bottle.all { depot.act(:declare(glass, offsets, i + 2, j + 1)) }
+    }
+
+    // By the last visits, the bar often holds less than it hands over.
+    depot.visit(:ze, [], [(:amber, 3), (:green, 2), (:litre, 1)])
+    for _ in 0..3 {
+      depot.visit(:ze, [first, :broken(:amber, 5), :bottles(:amber, 30)] + more, order)
+      depot.compare(:ze)
+    }
+  })
+}
+
 test "exchanges earn as much on many lines as on one" (
   bottles: Few,
   count_as: Few,
