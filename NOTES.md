@@ -11,14 +11,25 @@ SPEC.md leaves these open. Each says what the service does until the owner decid
 3. **Is broken glass a return or a write-off?** A write-off. It makes room as a return does.
 4. **Who agrees a ratio?** The distributor declares one for each pair of bottles, for all bars. It
    works in one direction, and a fraction of a bottle earns nothing.
-5. **Do festival purchases count as recent purchases?** Yes, so a limit stays somewhat higher for
-   28 days after a festival.
+5. **Do festival purchases count as recent purchases?** Yes, so an increase compounds, and outlasts
+   its festival by up to 28 days. Take a bar with a minimum of 10 crates and 30 extra for a week,
+   which returns nothing. It can reach 60 crates, and its limit is then 30. With 28 days of cover it
+   can reach 220, and shows no excess for three more weeks. The alternative is to leave out of its
+   purchases the crates that fitted only because of an increase.
 6. **What about containers that a bar held before the service began, or a mistyped visit?** Every
    bar starts at zero, and its older empties come back as surplus. A manager can write off a
-   holding that's too high, but only a delivery raises one.
+   holding that's too high, but only a delivery raises one. So a return of 240 that should have been
+   24 can't be undone, and leaves the bar room for 216 too many. The alternative is to let a manager
+   record an opening balance or reverse a visit.
 7. **Should one of our own bottles, handed over in place of another, come off its own holding?** It
    doesn't: only the type that it offsets is lowered. So a plan offers it as a substitute however
-   few the bar holds, and the bar is still counted as holding those that it handed over.
+   few the bar holds, and the bar is still counted as holding those that it handed over. That's so
+   even if they earn nothing: 48 green bottles entered against amber, at a bar that holds no amber,
+   are all surplus, and still count against its limit for green until a manager writes them off. The
+   alternative is to take any that the other type can't use off their own holding.
+8. **Who can dismiss an owner?** Nobody. Starting with a new `OWNER_NAME` adds another owner, but the
+   first one's password and sessions still work, even if they've been stolen. The alternative is to
+   let one owner dismiss another.
 
 ## Rules that must always hold
 1. **The books add up.** For each container type, what a bar holds is its deliveries minus its
@@ -49,7 +60,8 @@ SPEC.md leaves these open. Each says what the service does until the owner decid
 - A visit that names an unknown type or an undeclared exchange is refused whole, with 422.
 - A manager can't write off more than a bar holds.
 - Container types and bars are never removed. A dismissed person's name stays taken, and nobody can
-  reset another's password, so someone who forgets theirs is dismissed and added under a new name.
+  reset another's password, so a driver or a manager who forgets theirs is dismissed and added
+  under a new name.
 - There are at most 200 container types, 2,000 interchanges and 200 increases for each bar. Each of
   a visit's lists has at most 200 lines, a count is 1 to 1,000,000, a crate has 1 to 100 bottles,
   and each side of a ratio is 1 to 100.
