@@ -3,14 +3,6 @@
 ## Open questions
 SPEC.md leaves these open. Each says what the service does until the owner decides otherwise.
 
-1. **How large is a limit?** For each type of bottle, a bar may hold 14 days' worth of the full
-   crates that it bought in the 28 days before today, rounded up. A manager can change the 14 for a
-   bar, and give it a minimum, without which a new bar can't be sent anything.
-2. **What if a bar hands back more than it holds?** The return is accepted. Its holding stops at
-   zero, and the rest is recorded as surplus, which earns no room for later.
-3. **Is broken glass a return or a write-off?** A write-off. It makes room as a return does.
-4. **Who agrees a ratio?** The distributor declares one for each pair of bottles, for all bars. It
-   works in one direction, and a fraction of a bottle earns nothing.
 5. **Do festival purchases count as recent purchases?** Yes, so an increase compounds, and outlasts
    its festival by up to 28 days. Take a bar with a minimum of 10 crates and 30 extra for a week,
    which returns nothing. It can reach 60 crates, and its limit is then 30. With 28 days of cover it
@@ -46,6 +38,14 @@ SPEC.md leaves these open. Each says what the service does until the owner decid
 7. **Only a manager changes what a bar may hold,** or writes off what no driver collected.
 
 ## Other rules
+- For each type of bottle, a bar may hold 14 days' worth of the full crates that it bought in the 28
+  days before today, rounded up. A manager can change the 14 for a bar, and give it a minimum,
+  without which a new bar can't be sent anything.
+- A bar may hand back more than it holds. Its holding stops at zero, and the rest is recorded as
+  surplus, which earns no room for later.
+- Broken glass is a write-off, and makes room as a return does.
+- The distributor declares one ratio for each pair of bottles, for all bars. It works in one
+  direction, and a fraction of a bottle earns nothing.
 - A crate's limit is the sum of the full crates allowed for the bottles that it carries.
 - A visit's empties count before its order. Where an order's lines compete for room, the earlier
   line gets it, and only whole crates are delivered.
