@@ -4,7 +4,9 @@ import tasks
 import time
 import server/access_test { Customer }
 import server/request_search
-import server/scenarios { Reply, TestClient, anonymous, as_user, day, kill, start, wait }
+import server/scenarios {
+  Reply, TestClient, anonymous, as_user, day, kill, move_clock, start, wait,
+}
 import ./model { Bottle, Flow, Glass, Model, Ratios }
 
 with scenarios
@@ -485,6 +487,40 @@ test "only a manager grants or cancels an increase" {
     expect manager.delete("/bars/other/increases/{id}").status() == 404
     expect manager.delete("{path}/{id}").status() == 204
     expect figure(driver, "crate-24", "limit") == 12
+  })
+}
+
+// Runs a scene from June 20, in which "ze" has these terms and 30 extra crates of amber for a week.
+fn with_june_festival(terms: Str, scene: fn(TestClient, TestClient)) {
+  with_server(() => {
+    move_clock(day * 111)
+    manager = hire(log_in("olga"), "mara", :manager)
+    add_containers(manager)
+    expect manager.put("/bars/ze", terms).status() == 201
+    festival =
+      `{"name":"São João","first_day":"2027-06-20","last_day":"2027-06-26","crates":{"amber":30}}`
+    expect manager.post("/bars/ze/increases", festival).status() == 201
+    scene(manager, hire(manager, "davi", :driver))
+  })
+}
+
+// Returns some figures from how the bar's limit for a bottle comes about.
+fn limit_figures(client: TestClient, bottle: Bottle, fields: [Str]) -> List<Int> {
+  shown = client.get("/bars/ze/limits")
+  fields.map(field => shown.int_at("bottles.{Int(bottle)}.{field}"))
+}
+
+test "a festival's increase doesn't feed itself, or outlast the festival" {
+  with_june_festival(`{"name":"Zé","cover_days":28,"minimum_crates":{"amber":10}}`, (_, driver) => {
+    var unloaded = List<Int>()
+    for _ in 20..=26 {
+      unloaded.push(deliver(driver, "amber", 100))
+      wait(day, jumps: 2)
+    }
+
+    expect unloaded == [40, 0, 0, 0, 0, 0, 0]
+    expect limit_figures(driver, :amber, ["bought", "on_increase", "crates"]) == [10, 30, 10]
+    expect figure(driver, "amber", "excess") == 720 and figure(driver, "crate-24", "excess") == 30
   })
 }
 
