@@ -59,6 +59,12 @@ pub spec fn stored(state: State, id: Str, now: Moment, container: Str) -> Int {
   })
 }
 
+// The full crates of this bottle that the tables allow a bar, without any increase.
+pub spec fn ordinary(state: State, id: Str, now: Moment, bottle: Str) -> Int {
+  bar = state.bars.row(id) else return 0
+  bar.terms.crates_allowed(bottle, bought(state, id, limits.today_at(bar, now), bottle), 0)
+}
+
 // Whether each bar ends a change within the limit that it began with, for every type that it got.
 pub spec fn allows(before: State, after: State, now: Moment) -> Bool {
   every bar: Text {

@@ -978,3 +978,30 @@ test "exchanges earn as much on many lines as on one" (
     depot.compare(:ze)
   })
 }
+
+// Nor do they often deliver during a festival.
+test "only the crates within a bar's ordinary limit count as purchases" (
+  cover_days: Days,
+  minimums: [Few; 3],
+  extra: [Few; 3],
+  rounds: Short<(Bottle, Dozens, Few, Few, Hours)>,
+) {
+  with_bar((manager, driver) => {
+    var depot = Depot { bars: [Model()], ratios: Ratios {}, manager, driver }
+    depot.act_at(:ze, :terms(cover_days, minimums, -3))
+    for i, bottle in Bottle.all { depot.act_at(:ze, :festival(0, 2, bottle, extra[i])) }
+    for (bottle, count, first, second, hours) in rounds {
+      depot.visit(:ze, [], [(bottle, first)])
+      empties: List<Pickup> = [:bottles(bottle, count), :broken(bottle, 1), :crates(bottle, first)]
+      depot.visit(:ze, empties, [(bottle, second), (:green, 1), (bottle, first)])
+      depot.wait(hours + 12)
+      depot.compare(:ze)
+    }
+
+    // The festival's purchases are still recent, and then they begin to drop out.
+    for days in [3, 24] {
+      depot.wait(24 * days)
+      depot.compare(:ze)
+    }
+  })
+}

@@ -13,7 +13,7 @@ pub type Glass = amber | green | litre | rival
 pub type Flow = delivered | returned | written_off
 
 data Change { container: Text, flow: Flow, count: Int }
-data Sale { day: Int, bottle: Bottle }
+data Sale { day: Int, bottle: Bottle, is_on_increase: Bool }
 data Festival { first_day: Int, last_day: Int, bottle: Bottle, crates: Int }
 
 pub type Model {
@@ -41,14 +41,23 @@ pub fn Model.held(self, container: Str) -> Int {
   @total(container, :delivered) - @total(container, :returned) - @total(container, :written_off)
 }
 
-pub fn Model.bought(self, bottle: Bottle) -> Int {
-  @sales.count(sale => sale.bottle == bottle and @today() - 28 <= sale.day < @today())
+fn Model.recent_sales(self, bottle: Bottle) -> List<Sale> {
+  @sales.filter(sale => sale.bottle == bottle and @today() - 28 <= sale.day < @today())
 }
 
-fn Model.crates_allowed(self, bottle: Bottle) -> Int {
+pub fn Model.bought(self, bottle: Bottle) -> Int {
+  @recent_sales(bottle).count(sale => not sale.is_on_increase)
+}
+
+fn Model.ordinary_crates(self, bottle: Bottle) -> Int {
   bought = @bought(bottle)
   var crates = @minimums[Int(bottle)]
   while crates * 28 < bought * @cover_days { crates += 1 }
+  crates
+}
+
+fn Model.crates_allowed(self, bottle: Bottle) -> Int {
+  var crates = @ordinary_crates(bottle)
   for festival in @festivals {
     if festival.bottle == bottle and festival.first_day <= @today() <= festival.last_day {
       crates += festival.crates
@@ -85,7 +94,8 @@ pub fn Model.unload(edit self, bottle: Bottle, crates: Int) -> Int {
     if @held(bottle.crate) + 1 > @limit(bottle.crate) { return done }
     @changes.push(Change { container: bottle.name, flow: :delivered, count: bottle.per_crate })
     @changes.push(Change { container: bottle.crate, flow: :delivered, count: 1 })
-    @sales.push(Sale { day: @today(), bottle })
+    is_on_increase = @held(bottle.name) > @ordinary_crates(bottle) * bottle.per_crate
+    @sales.push(Sale { day: @today(), bottle, is_on_increase })
   }
 
   crates

@@ -241,6 +241,19 @@ fn save(edit state: State, edit tx: Tx, bar: Str, visit: Visit) -> answers.Answe
     }
   }
 
+  // The crates that can raise a later limit leave the bar within its ordinary limit.
+  claim if succeeds and (old state).bars.row(bar) is some(found) {
+    every bottle: Text {
+      key = (bar, limits.today_at(found, tx.now), bottle)
+      counted = (state.purchases.row(key) else 0) - ((old state).purchases.row(key) else 0)
+      kept = (old state).balance(bar, bottle).held() - credited(result.credits, bottle)
+      per_crate = (old state).containers.row(bottle)?.packing?.bottles else 0
+      counted == 0
+        or kept + counted * per_crate
+          <= limit_spec.ordinary(old state, bar, tx.now, bottle) * per_crate
+    }
+  }
+
   claim state.has_same_balances_except(old state, bar)
   claim limit_spec.allows(old state, state, tx.now)
 
