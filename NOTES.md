@@ -3,11 +3,6 @@
 ## Open questions
 SPEC.md leaves these open. Each says what the service does until the owner decides otherwise.
 
-5. **Do festival purchases count as recent purchases?** Yes, so an increase compounds, and outlasts
-   its festival by up to 28 days. Take a bar with a minimum of 10 crates and 30 extra for a week,
-   which returns nothing. It can reach 60 crates, and its limit is then 30. With 28 days of cover it
-   can reach 220, and shows no excess for three more weeks. The alternative is to leave out of its
-   purchases the crates that fitted only because of an increase.
 6. **What about containers that a bar held before the service began, or a mistyped visit?** Every
    bar starts at zero, and its older empties come back as surplus. A manager can write off a
    holding that's too high, but only a delivery raises one. So a return of 240 that should have been
@@ -28,7 +23,7 @@ SPEC.md leaves these open. Each says what the service does until the owner decid
    returns and write-offs, and is never below zero. Nothing in its history is changed or removed.
 2. **No delivery takes a bar past its limit,** in bottles or in crates, and no crate that would fit
    is held back. A limit rests on that bar's own terms, increases and purchases, and its purchases
-   are the full crates that were delivered to it, each on the bar's own date.
+   are full crates that were delivered to it, each on the bar's own date.
 3. **A limit never blocks a return,** even when a festival has ended and left the bar over it.
 4. **A bottle offsets only its own type, or one that it's declared interchangeable with,** and never
    for more than the agreed ratio.
@@ -36,11 +31,17 @@ SPEC.md leaves these open. Each says what the service does until the owner decid
    substitute that's offered in their place makes the same room.
 6. **A festival increase counts on its own days only.**
 7. **Only a manager changes what a bar may hold,** or writes off what no driver collected.
+8. **A crate that takes a bar past its ordinary limit never raises a later limit,** and every other
+   delivered crate counts as a purchase. The ordinary limit for a bottle is that day's limit without
+   any increase.
 
 ## Other rules
 - For each type of bottle, a bar may hold 14 days' worth of the full crates that it bought in the 28
   days before today, rounded up. A manager can change the 14 for a bar, and give it a minimum,
   without which a new bar can't be sent anything.
+- A visit's crates are taken one at a time, after its empties. One is a purchase if it leaves the
+  bar's holding of that bottle within the ordinary limit, whatever it holds of crates, and is
+  otherwise on increase. That's settled at delivery, and no saved purchase is ever recounted.
 - A bar may hand back more than it holds. Its holding stops at zero, and the rest is recorded as
   surplus, which earns no room for later.
 - Broken glass is a write-off, and makes room as a return does.

@@ -20,6 +20,7 @@ pub data Terms { cover_days: CoverDays, minimum_crates: CratesByBottle }
 pub data Increase is Json { name: Name, first_day: Date, last_day: Date, crates: CratesByBottle }
   where first_day <= last_day, "can't end before it begins"
 
+// Crates that were delivered within the bar's ordinary limit.
 pub data Purchase { day: Date, bottle: Text, crates: Size }
 
 // What a bar's limits depend on.
@@ -85,9 +86,19 @@ pub fn Basis.allowance(self, bottle: Str) -> Allowance {
   Allowance { bottle, bought, earned, minimum, extra, crates: max(earned, minimum) + extra }
 }
 
+// The full crates of this bottle that the bar may hold today without any increase.
+pub fn Basis.ordinary(self, bottle: Str) -> Size {
+  claim result == @terms.crates_allowed(bottle, @bought(bottle), 0)
+
+  allowed = @allowance(bottle)
+  allowed.crates - allowed.extra
+}
+
 fn Increase.extra_on(self, day: Date, bottle: Str) -> Size {
   if @first_day <= day <= @last_day { @crates.get(bottle) else 0 } else { 0 }
 }
 
 // Today doesn't count, or a driver could raise the limit by unloading an order in parts.
-fn is_recent(day: Date, today: Date) -> Bool { 1 <= time.days_between(day, today) <= window_days }
+pub fn is_recent(day: Date, today: Date) -> Bool {
+  1 <= time.days_between(day, today) <= window_days
+}

@@ -1,4 +1,5 @@
 // The routes for bars and their terms.
+import format { Flat }
 import json { Json }
 import time { Date }
 import server/http { Request, Response, SignedIn, Staff }
@@ -58,12 +59,18 @@ fn put(caller: Staff<Text>, request: Request, bar: Code, body: BarBody) -> Respo
   })
 }
 
-data Limits is Json { today: Date, bottles: List<Allowance> }
+data LimitView is Json { allowance: Flat<Allowance>, on_increase: Size }
+data Limits is Json { today: Date, bottles: List<LimitView> }
 
 fn show_limits(_: SignedIn<Text>, request: Request, bar: Code) -> Limits {
   now = Clock.now()
   database.read(request, state => {
     basis = limits.basis_of(state, bar, lookup.bar(state, bar), now)
-    Limits { today: basis.today, bottles: limits.allowances(state, basis) }
+    on_increase = limits.on_increase(state, bar, basis.today)
+    bottles = limits.allowances(state, basis).map(allowed => {
+      LimitView { allowance: Flat(allowed), on_increase: on_increase.of(allowed.bottle) }
+    })
+
+    Limits { today: basis.today, bottles }
   })
 }

@@ -19,7 +19,16 @@ pub data Movement is Json {
 }
 
 // A line of a bar's history. The lines that one request made share a `record`.
-pub data Entry { bar: Text, record: Text, at: Moment, by: Text, movement: Movement }
+pub data Entry {
+  bar: Text,
+  record: Text,
+  at: Moment,
+  by: Text,
+  movement: Movement,
+
+  // In a delivery of bottles, the full crates that took the bar past its ordinary limit.
+  on_increase: Size = 0,
+}
 
 pub data Balance { delivered: Size = 0, returned: Size = 0, written_off: Size = 0 }
   where returned + written_off <= delivered

@@ -27,8 +27,7 @@ pub fn basis_of(state: State, id: Str, bar: Bar, now: Moment) -> Basis {
   claim is_basis_of(result, state, id, bar, now)
 
   today = today_at(bar, now)
-  first_day = today.plus_days(-window_days) else panic("the clock is past the year 0")
-  recent = state.purchases.all().under(id).from((id, first_day)).to_list()
+  recent = state.purchases.all().under(id).from((id, first_recent_day(today))).to_list()
   purchases = recent.map((((_, day, bottle), crates)) => Purchase { day, bottle, crates })
   granted = state.increases.all().under(id).to_list()
   increases = granted.map(((_, increase)) => increase)
@@ -36,6 +35,21 @@ pub fn basis_of(state: State, id: Str, bar: Bar, now: Moment) -> Basis {
   proof limit_spec.counts_own_purchases(state, id, recent, basis)
   proof limit_spec.counts_own_increases(state, id, granted, basis)
   basis
+}
+
+fn first_recent_day(today: Date) -> Date {
+  today.plus_days(-window_days) else panic("the clock is past the year 0")
+}
+
+// The recent crates of each bottle that weren't purchases. No limit depends on these.
+pub fn on_increase(state: State, id: Str, today: Date) -> Tally {
+  var crates = Tally {}
+  rows = state.on_increase.all().under(id).from((id, first_recent_day(today))).to_list()
+  for ((_, day, bottle), count) in rows {
+    if allowance.is_recent(day, today) { crates.add(bottle, count) }
+  }
+
+  crates
 }
 
 // Returns none unless this is a bottle that the distributor delivers.

@@ -4,6 +4,16 @@ import ./units { PerCrate }
 // Some full crates of one type of bottle.
 pub data Load { bottle: Text, crate: Text, per_crate: PerCrate, crates: Size } where bottle != crate
 
+// Returns how many of these crates leave a bar that holds `held` of their bottles within a limit of
+// so many full crates.
+pub fn Load.crates_within(self, limit: Size, held: Size) -> Size {
+  claim result <= @crates and every nth in 1..=@crates {
+    (nth <= result) == (held + nth * @per_crate <= limit * @per_crate)
+  }
+
+  (limit - held.ceil_div(@per_crate)).clamp(0, @crates)
+}
+
 // A count for each container type, which is 0 unless it's been set.
 pub data Tally { counts: Map<Text, Size> = Map() }
 

@@ -145,7 +145,7 @@ test "a driver replaces the password that their manager chose" {
 test "only a manager sets a bar's terms, and only for bottles that we deliver" {
   with_bar((manager, driver) => {
     expect driver.get("/bars/ze/limits").json_at("bottles.0")
-      == `{"bottle":"amber","bought":0,"earned":0,"minimum":10,"extra":0,"crates":10}`
+      == `{"bottle":"amber","bought":0,"earned":0,"minimum":10,"extra":0,"crates":10,"on_increase":0}`
 
     body = `{"name":"Zé","minimum_crates":{"amber":3}}`
     expect driver.put("/bars/ze", body).status() == 403
@@ -234,9 +234,9 @@ test "a bar's purchases, festivals and holdings aren't another's" {
 
     wait(day)
     expect driver.get("/bars/ze-2/limits").json_at("bottles.0")
-      == `{"bottle":"amber","bought":90,"earned":45,"minimum":90,"extra":30,"crates":120}`
+      == `{"bottle":"amber","bought":90,"earned":45,"minimum":90,"extra":30,"crates":120,"on_increase":0}`
     expect driver.get("/bars/ze/limits").json_at("bottles.0")
-      == `{"bottle":"amber","bought":0,"earned":0,"minimum":10,"extra":0,"crates":10}`
+      == `{"bottle":"amber","bought":0,"earned":0,"minimum":10,"extra":0,"crates":10,"on_increase":0}`
     expect driver.get("/bars/ze/increases").int_at("increases.size") == 0
     expect driver.get("/bars/ze/history").int_at("items.size") == 0
     expect figure(driver, "amber") == 0
@@ -451,12 +451,11 @@ test "when a festival ends, the excess restricts deliveries but not returns" {
     wait(day)
     expect deliver(driver, "amber", 50) == 40
 
-    // The bar's midnight is three hours after UTC's. By then its purchases have earned it 20
-    // crates.
+    // The bar's midnight is three hours after UTC's.
     wait(day + 17h + 50m)
-    expect figure(driver, "amber", "limit") == 50 * 24
+    expect figure(driver, "amber", "limit") == 40 * 24
     wait(20m)
-    expect figure(driver, "amber", "excess") == 20 * 24
+    expect figure(driver, "amber", "excess") == 30 * 24
 
     reply = visit(
       driver,
@@ -467,7 +466,7 @@ test "when a festival ends, the excess restricts deliveries but not returns" {
 
     _ = visit(
       driver,
-      `{"collected":[{"container":"amber","count":428},{"container":"crate-24","count":22}]}`,
+      `{"collected":[{"container":"amber","count":668},{"container":"crate-24","count":32}]}`,
     )
     expect deliver(driver, "amber", 5) == 2
   })
@@ -521,6 +520,43 @@ test "a festival's increase doesn't feed itself, or outlast the festival" {
     expect unloaded == [40, 0, 0, 0, 0, 0, 0]
     expect limit_figures(driver, :amber, ["bought", "on_increase", "crates"]) == [10, 30, 10]
     expect figure(driver, "amber", "excess") == 720 and figure(driver, "crate-24", "excess") == 30
+  })
+}
+
+test "a visit's crates are counted one at a time, after its empties" {
+  with_june_festival(`{"name":"Zé","minimum_crates":{"amber":10}}`, (_, driver) => {
+    expect deliver(driver, "amber", 6) == 6
+    reply = visit(driver, visit_body([:bottles(:amber, 14)], [(:amber, 3), (:amber, 5)]))
+    expect reply.int_at("order.0.unload") == 3 and reply.int_at("order.1.unload") == 5
+    expect limit_figures(driver, :amber, ["bought", "on_increase"]) == [0, 0]
+
+    wait(day, jumps: 2)
+    expect limit_figures(driver, :amber, ["bought", "on_increase", "earned", "crates"])
+      == [10, 4, 5, 40]
+    for (days, figures) in [(27, [10, 4]), (1, [0, 0])] {
+      wait(day * days, jumps: 2)
+      expect limit_figures(driver, :amber, ["bought", "on_increase"]) == figures
+    }
+  })
+}
+
+test "what's on increase is settled at delivery, and for each bottle" {
+  with_june_festival(`{"name":"Zé","minimum_crates":{"amber":10,"green":5}}`, (manager, driver) => {
+    _ = visit(driver, `{"order":[{"bottle":"amber","crates":40},{"bottle":"green","crates":5}]}`)
+    reply = visit(driver, """
+      \{"order": [\{"bottle": "amber", "crates": 40}],
+       "collected": [\{"container": "amber", "count": 960}, \{"container": "crate-24", "count": 40}]}
+      """)
+    expect reply.int_at("order.0.unload") == 40
+    id = manager.get("/bars/ze/increases").text_at("increases.0.id")
+    expect manager.delete("/bars/ze/increases/{id}").status() == 204
+
+    kill()
+    start([])
+    wait(day, jumps: 2)
+    expect limit_figures(driver, :amber, ["bought", "on_increase", "crates"]) == [20, 60, 10]
+    expect limit_figures(driver, :green, ["bought", "on_increase"]) == [5, 0]
+    expect figure(driver, "amber", "delivered") == 80 * 24
   })
 }
 
@@ -908,6 +944,7 @@ fn Depot.compare(self, id: BarId) {
   expect reasons.text_at("today") == date_of(bar.today())
   for i, bottle in Bottle.all {
     expect reasons.int_at("bottles.{i}.bought") == bar.bought(bottle)
+    expect reasons.int_at("bottles.{i}.on_increase") == bar.on_increase(bottle)
   }
 }
 

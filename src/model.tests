@@ -49,6 +49,10 @@ pub fn Model.bought(self, bottle: Bottle) -> Int {
   @recent_sales(bottle).count(sale => not sale.is_on_increase)
 }
 
+pub fn Model.on_increase(self, bottle: Bottle) -> Int {
+  @recent_sales(bottle).count(sale => sale.is_on_increase)
+}
+
 fn Model.ordinary_crates(self, bottle: Bottle) -> Int {
   bought = @bought(bottle)
   var crates = @minimums[Int(bottle)]

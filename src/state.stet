@@ -3,7 +3,7 @@ import json { Json }
 import time { Date }
 import server/saved_state { Tx }
 import server/store
-import ./allowance { Increase, Terms }
+import ./allowance { Basis, Increase, Terms }
 import ./ledger { Balance, Entry, Figure, Movement }
 import ./limit_spec
 import ./limits
@@ -48,8 +48,10 @@ pub type State {
   // By bar and id, oldest first.
   pub readonly history: store.Table<(Text, Text), Entry, store.OnDisk> = store.Table(),
 
-  // The full crates that were delivered, by bar, day and bottle.
+  // The full crates that were delivered, by bar, day and bottle. Only `purchases` raise a limit,
+  // and the crates that took the bar past its ordinary limit are in `on_increase`.
   pub readonly purchases: store.Table<(Text, Date, Text), Size, store.OnDisk> = store.Table(),
+  pub readonly on_increase: store.Table<(Text, Date, Text), Size, store.OnDisk> = store.Table(),
 }
 
 pub State is store.Tables
@@ -68,6 +70,11 @@ pub spec fn State.has_same_balances_except(self, before: State, bar: Str) -> Boo
   }
 }
 
+// All the full crates of a bottle that a bar got on a day.
+pub spec fn State.crates_sent(self, key: (Text, Date, Text)) -> Int {
+  (@purchases.row(key) else 0) + (@on_increase.row(key) else 0)
+}
+
 pub fn State.held_by(self, bar: Str) -> Tally {
   claim every container: Text { result.of(container) == @balance(bar, container).held() }
 
@@ -76,22 +83,46 @@ pub fn State.held_by(self, bar: Str) -> Tally {
 }
 
 // Adds a line to a bar's history, and moves its balance to match.
-pub fn State.post(edit self, edit tx: Tx, bar: Str, record: Str, movement: Movement) {
+pub fn State.post(
+  edit self,
+  edit tx: Tx,
+  bar: Str,
+  record: Str,
+  movement: Movement,
+  on_increase: Size = 0,
+) {
   @balances.put((bar, movement.container), @balance(bar, movement.container).after(movement))
-  @history.insert((bar, tx.new_id()), Entry { bar, record, at: tx.now, by: tx.user_id, movement })
+  entry = Entry { bar, record, at: tx.now, by: tx.user_id, movement, on_increase }
+  @history.insert((bar, tx.new_id()), entry)
 }
 
-pub fn State.deliver(edit self, edit tx: Tx, bar: Str, record: Str, load: Load, today: Date) {
+// Charges a bar for a load, and settles which of its crates count as purchases.
+pub fn State.deliver(edit self, edit tx: Tx, bar: Str, record: Str, load: Load, basis: Basis) {
+  claim every key: (Text, Date, Text) {
+    bought = (@purchases.row(key) else 0) - ((old self).purchases.row(key) else 0)
+    on_increase = (@on_increase.row(key) else 0) - ((old self).on_increase.row(key) else 0)
+    if key == (bar, basis.today, load.bottle) {
+      held = (old self).balance(bar, load.bottle).held()
+      bought == load.crates_within(basis.ordinary(load.bottle), held)
+        and bought + on_increase == load.crates
+    } else {
+      bought == 0 and on_increase == 0
+    }
+  }
+
   Load { bottle, crate, per_crate, crates } = load
   if crates == 0 { return }
+  bought = load.crates_within(basis.ordinary(bottle), @balance(bar, bottle).held())
+  on_increase = crates - bought
   @post(edit tx, bar, record, Movement { container: crate, kind: :delivered, count: crates })
-  @post(edit tx, bar, record, Movement {
-    container: bottle,
-    kind: :delivered,
-    count: crates * per_crate,
-  })
+  bottles = Movement { container: bottle, kind: :delivered, count: crates * per_crate }
+  @post(edit tx, bar, record, bottles, on_increase)
 
-  @purchases.put((bar, today, bottle), (@purchases.get((bar, today, bottle)) else 0) + crates)
+  key = (bar, basis.today, bottle)
+  if bought > 0 { @purchases.put(key, (@purchases.get(key) else 0) + bought) }
+  if on_increase > 0 {
+    @on_increase.put(key, (@on_increase.get(key) else 0) + on_increase)
+  }
 }
 
 pub State is saved_state.Stored {
@@ -99,7 +130,8 @@ pub State is saved_state.Stored {
 
   fn rules(before: State, after: State, edit tx: Tx) {
     // A new table won't compile until it's listed here.
-    State { containers, bars, increases, interchanges, balances, history, purchases } = after
+    State { containers, bars, increases, interchanges, balances, history, purchases, on_increase } =
+      after
     is_manager = tx.role >= Role.manager.rank
 
     // Everything else is counted in these types, so a change to one would rewrite the past.
@@ -161,12 +193,22 @@ pub State is saved_state.Stored {
     were_delivered = history.totals_match(
       before.history,
       key: entry => (entry.bar, after.local_day_of(entry), entry.movement.container),
-      amount: entry => after.full_crates_in(entry.movement),
+      amount: entry => after.full_crates_in(entry.movement) - entry.on_increase,
       totals: purchases,
       totals_before: before.purchases,
       total: crates => crates,
     )
-    tx.guard_rule("a day's purchases are its deliveries", were_delivered)
+    tx.guard_rule("a day's purchases are its deliveries, less those on increase", were_delivered)
+
+    were_on_increase = history.totals_match(
+      before.history,
+      key: entry => (entry.bar, after.local_day_of(entry), entry.movement.container),
+      amount: entry => entry.on_increase,
+      totals: on_increase,
+      totals_before: before.on_increase,
+      total: crates => crates,
+    )
+    tx.guard_rule("a day's crates on increase are those in its history", were_on_increase)
 
     tx.guard_rule("no delivery takes a bar past its limit", deliveries_fit(before, after, tx.now))
 

@@ -22,15 +22,17 @@ fn move_amber(
 
 fn deliver_amber(edit state: State, edit tx: Tx, crates: Size, day: Date = march(1)) {
   load = Load { bottle: "amber", crate: "crate", per_crate: 24, crates }
-  state.deliver(edit tx, "ze", "record", load, day)
+  bar = state.bars.get("ze") else panic("the sample has it")
+  basis = Basis { ..limits.basis_of(state, "ze", bar, tx.now), today: day }
+  state.deliver(edit tx, "ze", "record", load, basis)
 }
 
-fn add_increase(edit state: State, id: Str) {
+fn add_increase(edit state: State, id: Str, crates: allowance.CratesByBottle = Map()) {
   state.increases.put(("ze", id), Increase {
     name: "Festa",
     first_day: march(1),
     last_day: march(1),
-    crates: Map(),
+    crates,
   })
 }
 
@@ -167,8 +169,8 @@ test "an entry says who made it, and when" {
   }
 }
 
-test "a day's purchases are its deliveries" {
-  rule = "a day's purchases are its deliveries"
+test "a day's purchases are its deliveries, less those on increase" {
+  rule = "a day's purchases are its deliveries, less those on increase"
   expect broken_by(:driver, (state, tx) => deliver_amber(edit state, edit tx, 1, march(1))) == ""
   expect broken_by(:driver, (state, tx) => deliver_amber(edit state, edit tx, 1, march(2))) == rule
   expect broken_by(:driver, (state, tx) => move_amber(edit state, edit tx, :delivered, 24)) == rule
@@ -178,6 +180,26 @@ test "a day's purchases are its deliveries" {
   expect broken_by(:manager, (state, _) => state.purchases.remove(key)) == rule
   expect broken_by(:manager, (state, _) => state.purchases.put(("ana", march(1), "amber"), 1))
     == rule
+}
+
+test "a day's crates on increase are those in its history" {
+  rule = "a day's crates on increase are those in its history"
+  key = ("ze", march(1), "amber")
+  expect broken_by(:manager, (state, _) => state.on_increase.put(key, 1)) == rule
+
+  // Of two more crates, one is on increase, and it can't be dropped or be a purchase too.
+  for (purchases, on_increase, broken) in [
+    (2, 1, ""),
+    (2, 0, rule),
+    (3, 1, "a day's purchases are its deliveries, less those on increase"),
+  ] {
+    expect broken_by(:manager, (state, tx) => {
+      add_increase(edit state, "1", Map.of_pairs([("amber", 1)]))
+      deliver_amber(edit state, edit tx, 2)
+      state.purchases.put(key, purchases)
+      state.on_increase.put(key, on_increase)
+    }) == broken
+  }
 }
 
 test "no delivery takes a bar past its limit" {

@@ -227,7 +227,7 @@ fn save(edit state: State, edit tx: Tx, bar: Str, visit: Visit) -> answers.Answe
     }
   }
 
-  // Those crates are its purchases on its own date, and no other purchase changes.
+  // Each of those crates is a purchase or on increase, on its own date, and no others change.
   claim if succeeds and (old state).bars.row(bar) is some(found) {
     every key: (Text, Date, Text) {
       crates = result.order.sum(
@@ -237,7 +237,7 @@ fn save(edit state: State, edit tx: Tx, bar: Str, visit: Visit) -> answers.Answe
           0
         }
       )
-      (state.purchases.row(key) else 0) == ((old state).purchases.row(key) else 0) + crates
+      state.crates_sent(key) == (old state).crates_sent(key) + crates
     }
   }
 
@@ -288,10 +288,10 @@ fn save(edit state: State, edit tx: Tx, bar: Str, visit: Visit) -> answers.Answe
         0
       })
 
-      (state.purchases.row(key) else 0) == ((old state).purchases.row(key) else 0) + crates
+      state.crates_sent(key) == (old state).crates_sent(key) + crates
     }
 
-    state.deliver(edit tx, bar, id, load, basis.today)
+    state.deliver(edit tx, bar, id, load, basis)
   }
 
   prove every container: Text {
