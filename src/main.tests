@@ -384,6 +384,29 @@ test "a declaration doesn't work backward, or through another bottle" {
   })
 }
 
+// Runs a scene in which "ze" holds these full crates, and 3 green count as 2 amber.
+fn with_stock(amber: Int, green: Int, scene: fn(TestClient)) {
+  with_bar((manager, driver) => {
+    expect manager.put("/interchanges/green/amber", `{"bottles":3,"count_as":2}`).status() == 200
+    for (bottle, crates) in [("amber", amber), ("green", green)] {
+      if crates > 0 { expect deliver(driver, bottle, crates) == crates }
+    }
+
+    scene(driver)
+  })
+}
+
+test "our own bottles come off their own holding if the type that they offset can't use them" {
+  with_stock(amber: 0, green: 2, driver => {
+    body = visit_body([:crates(:green, 2), :exchanged(:green, [48], :amber)], [(:green, 2)])
+    reply = visit(driver, body)
+    expect reply.json_at("credits")
+      == `[{"container":"crate-24","kind":"returned","count":2,"surplus":0},`
+        + `{"container":"green","kind":"returned","count":48,"surplus":0}]`
+    expect reply.int_at("order.0.unload") == 2
+  })
+}
+
 test "only a manager declares an interchange, and only of a bottle for another of ours" {
   with_bar((manager, driver) => {
     ratio = `{"bottles":1,"count_as":1}`
