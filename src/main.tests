@@ -7,7 +7,7 @@ import server/request_search
 import server/scenarios {
   Reply, TestClient, anonymous, as_user, day, kill, move_clock, start, wait,
 }
-import ./model { Bottle, Flow, Glass, Model, Ratios }
+import ./model { Bottle, Flow, Given, Glass, Model, Ratios }
 
 with scenarios
 
@@ -810,18 +810,43 @@ fn visit_body(pickups: [Pickup], order: [(Bottle, Few)]) -> Text {
 fn after_pickups(take bar: Model, ratios: Ratios, pickups: [Pickup]) -> Model? {
   var piles = Map<(Glass, Bottle), Int>()
   for pickup in pickups {
-    match pickup {
-      :bottles(bottle, count) => bar.take_off(bottle.name, count)
-      :crates(bottle, count) => bar.take_off(bottle.crate, count)
-      :broken(_, _) => {}
-      :exchanged(glass, parts, offsets) => piles.get_or_insert((glass, offsets), 0) += parts.sum()
+    if pickup is :exchanged(glass, parts, offsets) and glass.name != offsets.name {
+      piles.get_or_insert((glass, offsets), 0) += parts.sum()
     }
   }
 
-  for (glass, offsets), count in piles {
-    bar.take_off(offsets.name, try ratios.worth(glass, count, offsets.name))
+  for pickup in pickups {
+    match pickup {
+      :bottles(bottle, count) => bar.take_off(bottle.name, count)
+      :crates(bottle, count) => bar.take_off(bottle.crate, count)
+      :exchanged(glass, parts, offsets) if glass.name == offsets.name => {
+        for count in parts { bar.take_off(glass.name, count) }
+      }
+      :exchanged(:rival, _, offsets) => {
+        count = piles.get((:rival, offsets)) else continue
+        piles.retain((pair, _) => pair != (Glass.rival, offsets))
+        worth = try ratios.worth(:rival, count, offsets.name)
+        bar.take_off(offsets.name, worth, exchanged: Given { bottle: "rival", count })
+      }
+      else => {}
+    }
   }
 
+  // Our own bottles are put back one at a time, for as long as that loses no credit.
+  var unused = List<(Glass, Int)>()
+  for (glass, offsets), count in piles {
+    credit = min(try ratios.worth(glass, count, offsets.name), bar.held(offsets.name))
+    var used = count
+    while used > 0 and (try ratios.worth(glass, used - 1, offsets.name)) >= credit { used -= 1 }
+    if used > 0 {
+      worth = try ratios.worth(glass, used, offsets.name)
+      bar.take_off(offsets.name, worth, exchanged: Given { bottle: glass.name, count: used })
+    }
+
+    if used < count { unused.push((glass, count - used)) }
+  }
+
+  for (glass, count) in unused { bar.take_off(glass.name, count) }
   for pickup in pickups {
     if pickup is :broken(bottle, count) { bar.take_off(bottle.name, count, :written_off) }
   }
@@ -862,8 +887,7 @@ fn Depot.visit(edit self, id: BarId, pickups: [Pickup], order: [(Bottle, Few)]) 
   for part in ["credits", "order", "make_room"] { expect plan.json_at(part) == done.json_at(part) }
 
   // A bar that holds little would hide a wrong credit from its holdings.
-  surplus = List.filled_by(done.int_at("credits.size"), i => done.int_at("credits.{i}.surplus"))
-  expect surplus.sum() == bar.surplus - @bars[Int(id)].surplus
+  expect done.json_at("credits") == json.encode(copy bar.credits[@bars[Int(id)].credits.size..])
 
   check_advice(bar, @ratios, order, plan)
   for i, (bottle, crates) in order {
@@ -993,7 +1017,7 @@ test "the server agrees with a plain model of two bars" (first_wait: Hours, acti
   })
 }
 
-// The histories above seldom collect anything, so the next two tests draw just that.
+// The histories above seldom collect anything, so the next three tests draw just that.
 test "a stocked bar's empties are credited as the model says" (
   first: Pickup,
   more: Short<Pickup>,
@@ -1036,6 +1060,35 @@ test "exchanges earn as much on many lines as on one" (
 
     depot.visit(:ze, pickups, [(:amber, 10), (:green, 2)])
     depot.compare(:ze)
+  })
+}
+
+test "our own bottles are used in exchanges, and the rest are returned as their own type" (
+  stock: [Few; 3],
+  terms: [Few; 6],
+  first: (Bottle, Parts, Bottle),
+  more: Short<(Bottle, Parts, Bottle)>,
+  others: Short<Pickup>,
+) {
+  with_bar((manager, driver) => {
+    var depot = Depot { bars: [Model()], ratios: Ratios {}, manager, driver }
+    depot.act_at(:ze, :terms(14, stock, -3))
+    for i, glass in Glass.all {
+      for j, offsets in Bottle.all {
+        depot.act(:declare(glass, offsets, terms[i], terms[(i + j + 2) % 6]))
+      }
+    }
+
+    depot.visit(:ze, [], [(:amber, stock[0]), (:green, stock[1]), (:litre, stock[2])])
+    var pickups: List<Pickup> = [:exchanged(:green, first.1, :amber)]
+    for (bottle, parts, offsets) in [first] + more {
+      pickups.push(:exchanged(Glass.all[Int(bottle)], parts, offsets))
+    }
+
+    for _ in 0..3 {
+      depot.visit(:ze, pickups + others, [(:green, 1)])
+      depot.compare(:ze)
+    }
   })
 }
 

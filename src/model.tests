@@ -1,5 +1,6 @@
 // A slow, plain model of a bar and of the ratios, written from SPEC.md and NOTES.md. It shares no
 // code with the server, and src/main.tests compares the two.
+import json { Json }
 
 pub table Bottle | crate: Str | per_crate: Int {
   amber          | "crate-24" | 24
@@ -16,12 +17,16 @@ data Change { container: Text, flow: Flow, count: Int }
 data Sale { day: Int, bottle: Bottle, is_on_increase: Bool }
 data Festival { first_day: Int, last_day: Int, bottle: Bottle, crates: Int }
 
+// An item of a visit's `credits`.
+pub data Credit is Json { container: Text, kind: Text, count: Int, surplus: Int, exchanged: Given? }
+pub data Given is Json { bottle: Text, count: Int }
+
 pub type Model {
   pub utc_hour: Int = 9,  // since day 0 began in UTC
   pub utc_offset: Int = -3,
   pub cover_days: Int = 14,
   pub minimums: List<Int> = [10, 2, 0],  // in the order of Bottle's cases
-  pub readonly surplus: Int = 0,         // all that came back beyond what the bar held
+  pub readonly credits: List<Credit> = [],
   changes: List<Change> = [],
   sales: List<Sale> = [],  // one for each crate
   festivals: List<Festival> = [],
@@ -85,10 +90,17 @@ pub fn Model.add_festival(edit self, first_day: Int, last_day: Int, bottle: Bott
   @festivals.push(Festival { first_day, last_day, bottle, crates })
 }
 
-pub fn Model.take_off(edit self, container: Str, count: Int, flow: Flow = :returned) {
-  credited = min(count, @held(container))
-  @changes.push(Change { container, flow, count: credited })
-  @surplus += count - credited
+pub fn Model.take_off(
+  edit self,
+  container: Str,
+  worth: Int,
+  flow: Flow = :returned,
+  exchanged: Given? = none,
+) {
+  count = min(worth, @held(container))
+  @changes.push(Change { container, flow, count })
+  kind = if flow is :returned { "returned" } else { "broken" }
+  @credits.push(Credit { container, kind, count, surplus: worth - count, exchanged })
 }
 
 // Unloads one crate at a time, and returns how many fitted.

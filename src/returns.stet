@@ -45,6 +45,21 @@ pub spec fn credited(credits: [Movement], container: Str) -> Int {
   credits.sum(credit => if credit.container == container { credit.count } else { 0 })
 }
 
+// How many bottles of this type these movements used to offset other types.
+pub spec fn used(credits: [Movement], bottle: Str) -> Int {
+  credits.sum(credit => {
+    if credit.exchanged is some(given) and given.bottle == bottle { given.count } else { 0 }
+  })
+}
+
+// How many containers of this type these movements took back as that type, even as surplus.
+pub spec fn taken_as_own(credits: [Movement], container: Str) -> Int {
+  credits.sum(credit => {
+    is_own = credit.container == container and credit.exchanged is none
+    if is_own { credit.count + credit.surplus } else { 0 }
+  })
+}
+
 // The credit that these empties earn toward a container type, if the bar holds that many.
 pub spec fn offered(all: [Empties], container: Str) -> Int {
   all.sum(empties => if empties.offsets == container { empties.worth() } else { 0 })

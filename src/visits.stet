@@ -60,8 +60,8 @@ spec fn Visit.handed_over(self, container: Str, offsets: Str) -> Int {
   }) + @broken.sum(line => if line.container == container == offsets { line.count } else { 0 })
 }
 
-// The credit that the empties earn toward a container type, if the bar holds that many. It depends
-// only on how many are handed over, and not on how the driver splits them into lines.
+// The credit that the empties earn toward the type that they're entered against, if the bar holds
+// that many. It depends only on how many are handed over, and not on how they're split into lines.
 spec fn Visit.worth(self, state: State, container: Str) -> Int {
   @handed_over(container, container) + state.interchanges.entries().sum(row => {
     ((bottle, offsets), ratio) = row
@@ -71,6 +71,26 @@ spec fn Visit.worth(self, state: State, container: Str) -> Int {
       0
     }
   })
+}
+
+// How many bottles of this type are handed over to offset other types.
+spec fn Visit.in_exchange(self, bottle: Str) -> Int {
+  @collected.sum(line => {
+    if line.container == bottle and (line.offsets else bottle) != bottle { line.count } else { 0 }
+  })
+}
+
+// How many of those these credits don't use.
+spec fn Visit.unused(self, credits: [Movement], bottle: Str) -> Int {
+  @in_exchange(bottle) - returns.used(credits, bottle)
+}
+
+// Whether an exchange of our own bottles would have earned less with one bottle fewer.
+spec fn wastes_none(credit: Movement, state: State) -> Bool {
+  given = credit.exchanged else return true
+  ratio = state.interchanges.row((given.bottle, credit.container)) else return false
+  state.containers.row(given.bottle)?.kind != :bottle
+    or (given.count > 0 and (given.count - 1) * ratio.count_as / ratio.bottles < credit.count)
 }
 
 // ## Working it out
@@ -92,7 +112,8 @@ fn work_out(state: State, bar: Str, visit: Visit, now: Moment) -> Outcome {
   claim if succeeds {
     every container: Text {
       before = state.balance(bar, container).held()
-      credited(result.credits, container) == min(visit.worth(state, container), before)
+      due = visit.worth(state, container) + visit.unused(result.credits, container)
+      credited(result.credits, container) == min(due, before)
         and result.held.of(container) == before - credited(result.credits, container)
     }
   }
@@ -100,6 +121,23 @@ fn work_out(state: State, bar: Str, visit: Visit, now: Moment) -> Outcome {
   claim if succeeds {
     every credit in result.credits {
       credit.kind is :returned | :broken and state.is_as_declared(credit)
+    }
+  }
+
+  // Each container is recorded once, in an exchange or as its own type.
+  claim if succeeds {
+    every container: Text {
+      unused = visit.unused(result.credits, container)
+      unused >= 0
+        and returns.taken_as_own(result.credits, container)
+          == visit.handed_over(container, container) + unused
+    }
+  }
+
+  // None of ours is thrown away on an exchange, or is surplus while the bar still holds its type.
+  claim if succeeds {
+    every credit in result.credits {
+      wastes_none(credit, state) and (credit.surplus == 0 or result.held.of(credit.container) == 0)
     }
   }
 
@@ -211,10 +249,9 @@ fn save(edit state: State, edit tx: Tx, bar: Str, visit: Visit) -> answers.Answe
   claim if succeeds {
     every container: Text {
       (before, after) = ((old state).balance(bar, container), state.balance(bar, container))
+      due = visit.worth(old state, container) + visit.unused(result.credits, container)
       after.returned + after.written_off
-        == before.returned
-          + before.written_off
-          + min(visit.worth(old state, container), before.held())
+        == before.returned + before.written_off + min(due, before.held())
     }
   }
 
