@@ -8,12 +8,6 @@ SPEC.md leaves these open. Each says what the service does until the owner decid
    holding that's too high, but only a delivery raises one. So a return of 240 that should have been
    24 can't be undone, and leaves the bar room for 216 too many. The alternative is to let a manager
    record an opening balance or reverse a visit.
-7. **Should one of our own bottles, handed over in place of another, come off its own holding?** It
-   doesn't: only the type that it offsets is lowered. So a plan offers it as a substitute however
-   few the bar holds, and the bar is still counted as holding those that it handed over. That's so
-   even if they earn nothing: 48 green bottles entered against amber, at a bar that holds no amber,
-   are all surplus, and still count against its limit for green until a manager writes them off. The
-   alternative is to take any that the other type can't use off their own holding.
 8. **Who can dismiss an owner?** Nobody. Starting with a new `OWNER_NAME` adds another owner, but the
    first one's password and sessions still work, even if they've been stolen. The alternative is to
    let one owner dismiss another.
@@ -34,6 +28,8 @@ SPEC.md leaves these open. Each says what the service does until the owner decid
 8. **A crate that takes a bar past its ordinary limit never raises a later limit,** and every other
    delivered crate counts as a purchase. The ordinary limit for a bottle is that day's limit without
    any increase.
+9. **Each of our own bottles that's handed over is credited once at most,** and is never surplus
+   while the bar still holds its type, except for what a ratio's rounding leaves.
 
 ## Other rules
 - For each type of bottle, a bar may hold 14 days' worth of the full crates that it bought in the 28
@@ -52,12 +48,19 @@ SPEC.md leaves these open. Each says what the service does until the owner decid
   line gets it, and only whole crates are delivered.
 - A visit's lines for the same exchange are added up, and are credited and recorded as one. What
   they're worth is then rounded down, and the fraction isn't carried to the next visit.
-- Whole empties are credited before broken ones, so broken glass is the first to become surplus.
+- A visit's empties are credited and listed in this order, and old entries aren't recredited:
+  1. Whole empties of their own type, and other brands' bottles, in the order of their lines.
+  2. Exchanges of our own bottles, in the order of their first lines. Each uses the fewest of its
+     bottles that earn all the credit that it can get, and is recorded as if just those had been
+     entered, or not at all if it uses none.
+  3. Each such exchange's unused bottles, as a plain return of their own type.
+  4. Broken glass, which is therefore the first to become surplus.
+- A plan may offer one of our own bottles as a substitute, however few the bar holds.
 - An excess restricts only the deliveries that use that type of bottle or crate.
 - A bar's day is that of its `utc_offset`, from -5 to -2. An increase includes its first and last
   days, and increases that overlap add up.
-- Bottles that offset another type lower only that type's holding. Declarations don't chain, crates
-  are never interchangeable, and another brand's broken glass isn't accepted.
+- Bottles that are used to offset another type lower only that type's holding. Declarations don't
+  chain, crates are never interchangeable, and another brand's broken glass isn't accepted.
 - A visit that names an unknown type or an undeclared exchange is refused whole, with 422.
 - A manager can't write off more than a bar holds.
 - Container types and bars are never removed. A dismissed person's name stays taken, and nobody can

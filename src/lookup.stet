@@ -53,5 +53,6 @@ pub fn empties(state: State, id: Str, count: Count, offsets: Str) -> Empties {
   if offsets == id { return own_empties(state, id, count) }
   ratio = state.interchanges.get((id, offsets))
     else fail error.new(422, "Those two types aren't interchangeable.", code: "not_interchangeable")
-  Empties { container: id, count, offsets, ratio, is_broken: false }
+  turn: returns.Turn = if state.containers.get(id)?.kind == :bottle { :exchange } else { :first }
+  Empties { container: id, count, offsets, ratio, turn }
 }

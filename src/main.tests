@@ -407,6 +407,37 @@ test "our own bottles come off their own holding if the type that they offset ca
   })
 }
 
+test "an exchange of our own bottles comes after whole empties, and before broken glass" {
+  with_stock(amber: 1, green: 2, driver => {
+    pickups: List<Pickup> = [
+      :exchanged(:green, [40], :amber),
+      :bottles(:amber, 10),
+      :broken(:amber, 3),
+    ]
+    expect visit(driver, visit_body(pickups, [])).json_at("credits")
+      == `[{"container":"amber","kind":"returned","count":10,"surplus":0},`
+        + `{"container":"amber","kind":"returned","count":14,"surplus":0,`
+        + `"exchanged":{"bottle":"green","count":21}},`
+        + `{"container":"green","kind":"returned","count":19,"surplus":0},`
+        + `{"container":"amber","kind":"broken","count":0,"surplus":3}]`
+    expect figure(driver, "amber") == 0 and figure(driver, "green") == 29
+  })
+}
+
+test "an exchange of our own bottles uses the fewest that earn its credit" {
+  with_stock(amber: 1, green: 2, driver => {
+    plan = driver.post("/bars/ze/plans", visit_body([:exchanged(:green, [4], :amber)], []))
+    expect plan.json_at("credits")
+      == `[{"container":"amber","kind":"returned","count":2,"surplus":0,`
+        + `"exchanged":{"bottle":"green","count":3}},`
+        + `{"container":"green","kind":"returned","count":1,"surplus":0}]`
+    expect visit(driver, visit_body([:exchanged(:green, [60, 40], :amber)], [])).json_at("credits")
+      == `[{"container":"amber","kind":"returned","count":24,"surplus":0,`
+        + `"exchanged":{"bottle":"green","count":36}},`
+        + `{"container":"green","kind":"returned","count":48,"surplus":16}]`
+  })
+}
+
 test "only a manager declares an interchange, and only of a bottle for another of ours" {
   with_bar((manager, driver) => {
     ratio = `{"bottles":1,"count_as":1}`

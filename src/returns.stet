@@ -1,7 +1,7 @@
 // Credits a bar for its empties. Nothing here is given a limit, so no limit can block a return.
 import ./ledger { Exchanged, Movement }
 import ./loads { Tally }
-import ./units { Count, RatioTerm }
+import ./units { RatioTerm }
 
 // This many `bottles` of one type `count_as` that many of another.
 pub data Ratio { bottles: RatioTerm, count_as: RatioTerm }
@@ -14,21 +14,32 @@ pub fn Ratio.bottles_for(self, credit: Size) -> Size {
   (credit * @bottles).ceil_div(@count_as)
 }
 
+// Returns the fewest of `count` bottles that earn all that they can off a holding of `held`.
+fn Ratio.bottles_used(self, count: Size, held: Size) -> Size {
+  @bottles_for(min(count * @count_as / @bottles, held))
+}
+
 const one_for_one = Ratio { bottles: 1, count_as: 1 }
 
 // Some containers of one type that a driver collects, and the type that they're credited to. Crates
 // and bottles are counted separately, so a partial crate is one crate and the bottles in it.
-pub data Empties { container: Text, count: Size, offsets: Text, ratio: Ratio, is_broken: Bool }
+pub data Empties { container: Text, count: Size, offsets: Text, ratio: Ratio, turn: Turn }
+
+// When some empties are credited. `first` is for whole ones of their own type, and other brands'
+// bottles. `exchange` is for our own bottles in place of another type.
+pub type Turn = first | exchange | broken
 
 // Returns empties that are credited to their own type.
-pub fn own(container: Str, count: Count, is_broken: Bool = false) -> Empties {
-  Empties { container, count, offsets: container, ratio: one_for_one, is_broken }
+pub fn own(container: Str, count: Size, is_broken: Bool = false) -> Empties {
+  turn: Turn = if is_broken { :broken } else { :first }
+  Empties { container, count, offsets: container, ratio: one_for_one, turn }
 }
 
 // Whether a movement is the record of these empties, at their ratio and rounded down.
 pub spec fn is_record_of(credit: Movement, empties: Empties) -> Bool {
   credit.container == empties.offsets
-    and credit.kind == (if empties.is_broken { ledger.Kind.broken } else { ledger.Kind.returned })
+    and credit.kind
+      == (if empties.turn is :broken { ledger.Kind.broken } else { ledger.Kind.returned })
     and credit.count + credit.surplus == empties.worth()
     and match credit.exchanged {
       some(given) => given.bottle == empties.container
@@ -110,8 +121,32 @@ fn Empties.is_same_exchange(self, other: Empties) -> Bool {
   @container != @offsets and @container == other.container and @offsets == other.offsets
 }
 
-// Returns a movement for each, and takes them off `held`.
+// Takes a visit's pooled empties off `held`, and returns their movements in the order of crediting.
 pub fn take_all_back(all: [Empties], edit held: Tally) -> List<Movement> {
+  first = take_each_back(all.filter(each => each.turn is :first), edit held)
+  (exchanged, unused) = exchange_ours(all.filter(each => each.turn is :exchange), edit held)
+  rest = take_each_back(unused + all.filter(each => each.turn is :broken), edit held)
+  first + exchanged + rest
+}
+
+// Each exchange takes just the bottles that it needs. Returns its movement if it needs any, and
+// the others as empties of their own type.
+fn exchange_ours(exchanges: [Empties], edit held: Tally) -> (List<Movement>, List<Empties>) {
+  var credits = List<Movement>(), unused = List<Empties>()
+  for exchange in exchanges {
+    count = exchange.ratio.bottles_used(exchange.count, held.of(exchange.offsets))
+    if count > 0 {
+      credits.push(take_back(Empties { ..exchange, count }, edit held))
+    }
+
+    if count < exchange.count { unused.push(own(exchange.container, exchange.count - count)) }
+  }
+
+  (credits, unused)
+}
+
+// Returns a movement for each, and takes them off `held`.
+fn take_each_back(all: [Empties], edit held: Tally) -> List<Movement> {
   claim result.size == all.size and every i, empties in all { is_record_of(result[i], empties) }
   claim every container: Text {
     before = (old held).of(container)
@@ -127,7 +162,8 @@ pub fn take_all_back(all: [Empties], edit held: Tally) -> List<Movement> {
 // Takes what the empties are worth off `held`. Any of that which the bar doesn't hold is surplus.
 fn take_back(empties: Empties, edit held: Tally) -> Movement {
   claim result.container == empties.offsets
-  claim result.kind == if empties.is_broken { ledger.Kind.broken } else { ledger.Kind.returned }
+  claim result.kind
+    == if empties.turn is :broken { ledger.Kind.broken } else { ledger.Kind.returned }
   claim every container: Text {
     held.of(container)
       == (old held).of(container) - if container == result.container { result.count } else { 0 }
@@ -142,13 +178,13 @@ fn take_back(empties: Empties, edit held: Tally) -> Movement {
   // A bar is never denied credit for what it holds.
   claim result.surplus == 0 or held.of(result.container) == 0
 
-  Empties { container, count, offsets, ratio, is_broken } = empties
+  Empties { container, count, offsets, ratio, turn } = empties
   worth = count * ratio.count_as / ratio.bottles
   credited = min(worth, held.of(offsets))
   held.add(offsets, -credited)
   Movement {
     container: offsets,
-    kind: if is_broken { :broken } else { :returned },
+    kind: if turn is :broken { :broken } else { :returned },
     count: credited,
     surplus: worth - credited,
     exchanged: if container != offsets { Exchanged { bottle: container, count } } else { none },
