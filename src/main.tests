@@ -682,6 +682,33 @@ test "a substitute makes the promised room when it's counted crate by crate" {
   })
 }
 
+test "a substitute doesn't use up the leftover bottle that makes another line's room" {
+  with_stock(amber: 10, green: 2, driver => {
+    // Of the 4 green against amber, 1 is left over, and it completes a crate of green.
+    pickups: List<Pickup> = [
+      :crates(:amber, 2),
+      :bottles(:amber, 21),
+      :bottles(:green, 23),
+      :exchanged(:green, [4], :amber),
+    ]
+    order: List<(Bottle, Few)> = [(:amber, 1), (:green, 1)]
+    plan = driver.post("/bars/ze/plans", visit_body(pickups, order))
+    expect plan.int_at("order.0.after_empties") == 1 and plan.int_at("order.1.unload") == 1
+
+    offered = Dozens(plan.int_at("make_room.0.instead.0.count"))
+    done = driver.post(
+      "/bars/ze/plans",
+      visit_body(pickups + [:exchanged(:green, [offered], :amber)], order),
+    )
+    expect done.int_at("order.0.unload") == 1 and done.int_at("order.1.unload") == 1
+    expect offered == 3
+
+    // With no green on order, 2 are enough.
+    expect driver.post("/bars/ze/plans", visit_body(pickups, [(:amber, 1)])).json_at("make_room")
+      == `[{"container":"amber","count":1,"instead":[{"bottle":"green","count":2}]}]`
+  })
+}
+
 test "a plan says how much of an order no empties would make room for" {
   with_bar((_, driver) => {
     expect deliver(driver, "amber", 3) == 3
