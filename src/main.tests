@@ -912,26 +912,79 @@ fn after_pickups(take bar: Model, ratios: Ratios, pickups: [Pickup]) -> Model? {
   bar
 }
 
-// Had the driver also collected the empties that a plan asks for, all that it promised would fit.
-fn check_advice(take bar: Model, ratios: Ratios, order: [(Bottle, Few)], plan: Reply) {
-  for i in 0..plan.int_at("make_room.size") {
+// A visit to the model of a bar as it was before, and the server's plan for it.
+data Advice {
+  bar: Model,
+  ratios: Ratios,
+  pickups: List<Pickup>,
+  order: List<(Bottle, Few)>,
+  plan: Reply,
+}
+
+// Whether each line would unload what the plan promised, had the driver also collected the empties
+// that it asks for. `instead` has the counts of this glass that replace some of those, by type.
+fn Advice.is_kept(self, glass: Glass, instead: Map<Text, Int>) -> Bool {
+  var pickups = copy @pickups
+  for offsets, count in instead {
+    bottle = Bottle.from_name(offsets) else panic("only a bottle has substitutes")
+    for done in 0..count by 150 {
+      pickups.push(:exchanged(glass, [min(count - done, 150)], bottle))
+    }
+  }
+
+  var bar = after_pickups(@bar, @ratios, pickups) else return false
+  for i in 0..@plan.int_at("make_room.size") {
+    container = @plan.text_at("make_room.{i}.container")
+    if not instead.has(container) { bar.take_off(container, @plan.int_at("make_room.{i}.count")) }
+  }
+
+  for i, (bottle, crates) in @order {
+    promised = @plan.int_at("order.{i}.unload") + @plan.int_at("order.{i}.after_empties")
+    expect @plan.int_at("order.{i}.over_limit") == crates - promised
+    if bar.unload(bottle, crates) != promised { return false }
+  }
+
+  true
+}
+
+// `emptied` is the bar once the visit's own empties are off.
+fn Advice.check(self, emptied: Model) {
+  var offers = Map<Glass, Map<Text, Int>>()
+  for i in 0..@plan.int_at("make_room.size") {
     need = "make_room.{i}"
-    (container, count) = (plan.text_at("{need}.container"), plan.int_at("{need}.count"))
-    expect 1 <= count <= bar.held(container)
-    bar.take_off(container, count)
+    (container, count) = (@plan.text_at("{need}.container"), @plan.int_at("{need}.count"))
+    expect 1 <= count <= emptied.held(container)
 
-    instead = List.filled_by(plan.int_at("{need}.instead.size"), j => {
-      (plan.text_at("{need}.instead.{j}.bottle"), plan.int_at("{need}.instead.{j}.count"))
-    })
+    substitutes = @ratios.substitutes(container, count)
+    expect @plan.int_at("{need}.instead.size") == substitutes.size
+    for j, (glass, fewest) in substitutes {
+      expect @plan.text_at("{need}.instead.{j}.bottle") == glass.name
+      offered = @plan.int_at("{need}.instead.{j}.count")
+      expect offered >= fewest and @is_kept(glass, Map.of_pairs([(container, offered)]))
+      offers.get_or_insert(glass, Map())[container] = offered
 
-    expect instead == ratios.substitutes(container, count)
+      // More than the ratio asks is offered only if it's needed, perhaps beside another offer.
+      if offered > fewest and @types_offset_by(glass) < 2 {
+        for fewer in fewest..offered {
+          expect not @is_kept(glass, Map.of_pairs([(container, fewer)]))
+        }
+      }
+    }
   }
 
-  for i, (bottle, crates) in order {
-    promised = plan.int_at("order.{i}.unload") + plan.int_at("order.{i}.after_empties")
-    expect bar.unload(bottle, crates) == promised
-    expect plan.int_at("order.{i}.over_limit") == crates - promised
-  }
+  expect @is_kept(:rival, Map())
+  for glass, instead in offers { expect @is_kept(glass, instead) }
+}
+
+// How many other types the visit exchanges this bottle for, if it's one of ours.
+fn Advice.types_offset_by(self, glass: Glass) -> Int {
+  Bottle.all.count(bottle => {
+    glass is not :rival
+      and glass.name != bottle.name
+      and @pickups.any(
+        each => each is :exchanged(given, _, offsets) and given == glass and offsets == bottle
+      )
+  })
 }
 
 fn Depot.visit(edit self, id: BarId, pickups: [Pickup], order: [(Bottle, Few)]) {
@@ -947,7 +1000,7 @@ fn Depot.visit(edit self, id: BarId, pickups: [Pickup], order: [(Bottle, Few)]) 
   // A bar that holds little would hide a wrong credit from its holdings.
   expect done.json_at("credits") == json.encode(copy bar.credits[@bars[Int(id)].credits.size..])
 
-  check_advice(bar, @ratios, order, plan)
+  Advice { bar: @bars[Int(id)], ratios: @ratios, pickups, order, plan }.check(bar)
   for i, (bottle, crates) in order {
     expect done.int_at("order.{i}.unload") == bar.unload(bottle, crates)
   }
@@ -1075,7 +1128,7 @@ test "the server agrees with a plain model of two bars" (first_wait: Hours, acti
   })
 }
 
-// The histories above seldom collect anything, so the next three tests draw just that.
+// The histories above seldom collect anything, so the next four tests draw just that.
 test "a stocked bar's empties are credited as the model says" (
   first: Pickup,
   more: Short<Pickup>,
@@ -1147,6 +1200,32 @@ test "our own bottles are used in exchanges, and the rest are returned as their 
       depot.visit(:ze, pickups + others, [(:green, 1)])
       depot.compare(:ze)
     }
+  })
+}
+
+test "a substitute keeps a plan's promise, beside exchanges that leave bottles over" (
+  ratios: [(Few, Few); 2],
+  counts: [Few; 2],
+  amber: Few,
+  green: Few,
+  crates: Few,
+  has_litres: Bool,
+) {
+  with_bar((manager, driver) => {
+    var depot = Depot { bars: [Model()], ratios: Ratios {}, manager, driver }
+    depot.act_at(:ze, :terms(14, [3, 2, 3], -3))
+    depot.act(:declare(:green, :amber, ratios[0].0, ratios[0].1))
+    depot.act(:declare(:green, :litre, ratios[1].0, ratios[1].1))
+    depot.visit(:ze, [], [(:amber, 3), (:green, 2), (:litre, 3)])
+
+    // These leave the bar within a few bottles of room for a crate of green.
+    var pickups: List<Pickup> = [
+      :bottles(:green, 14 + green),
+      :bottles(:amber, amber),
+      :exchanged(:green, [counts[0]], :amber),
+    ]
+    if has_litres { pickups.push(:exchanged(:green, [counts[1]], :litre)) }
+    depot.visit(:ze, pickups, [(:amber, crates), (:green, 1), (:litre, 2)])
   })
 }
 

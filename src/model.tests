@@ -128,13 +128,13 @@ pub fn Ratios.worth(self, glass: Glass, count: Int, offsets: Str) -> Int? {
 }
 
 // Returns the fewest of each other bottle that earn this credit.
-pub fn Ratios.substitutes(self, offsets: Str, credit: Int) -> List<(Text, Int)> {
-  var found = List<(Text, Int)>()
+pub fn Ratios.substitutes(self, offsets: Str, credit: Int) -> List<(Glass, Int)> {
+  var found = List<(Glass, Int)>()
   for glass in Glass.all {
     if not @declared.has((glass.name, offsets)) { continue }
     var count = 0
     while @worth(glass, count, offsets) is some(worth) and worth < credit { count += 1 }
-    found.push((glass.name, count))
+    found.push((glass, count))
   }
 
   found
