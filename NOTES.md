@@ -56,6 +56,9 @@ SPEC.md leaves these open. Each says what the service does until the owner decid
   3. Each such exchange's unused bottles, as a plain return of their own type.
   4. Broken glass, which is therefore the first to become surplus.
 - A plan may offer one of our own bottles as a substitute, however few the bar holds.
+- A substitute's count is the fewest that earn the credit at its ratio. It's raised if that many,
+  added to the visit's own exchange of those bottles, would use up unused ones whose room the order
+  needs.
 - An excess restricts only the deliveries that use that type of bottle or crate.
 - A bar's day is that of its `utc_offset`, from -5 to -2. An increase includes its first and last
   days, and increases that overlap add up.

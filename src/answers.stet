@@ -2,6 +2,7 @@
 import json { Json }
 import ./ledger { Movement }
 import ./loads { Load }
+import ./margins { Margins }
 import ./plans { Plan }
 import ./state { State }
 
@@ -26,12 +27,20 @@ pub data Answer is Json {
   make_room: List<Need>,
 }
 
-// Whether these are the declared substitutes, each with the fewest bottles that earn the credit.
-spec fn are_substitutes(instead: [Substitute], state: State, container: Str, credit: Int) -> Bool {
+// Whether these are the declared substitutes, each with the fewest bottles that earn the credit and
+// its margin on top.
+spec fn are_substitutes(
+  instead: [Substitute],
+  state: State,
+  margins: Margins,
+  container: Str,
+  credit: Int,
+) -> Bool {
   (every offer in instead {
+    count = offer.count - (margins.get((offer.bottle, container)) else 0)
     state.interchanges.row((offer.bottle, container)) is some(ratio)
-      and offer.count * ratio.count_as / ratio.bottles >= credit
-      and (offer.count == 0 or (offer.count - 1) * ratio.count_as / ratio.bottles < credit)
+      and count * ratio.count_as / ratio.bottles >= credit
+      and (count == 0 or (count - 1) * ratio.count_as / ratio.bottles < credit)
   })
     and every bottle: Text {
       state.interchanges.row((bottle, container)) is none
@@ -44,6 +53,7 @@ pub fn of(
   credits: [Movement],
   order: [Load],
   plan: Plan,
+  margins: Margins,
   record: Str? = none,
 ) -> Answer {
   claim result.credits == credits
@@ -63,7 +73,7 @@ pub fn of(
 
   claim every need in result.make_room {
     need.count == plan.empties.of(need.container)
-      and are_substitutes(need.instead, state, need.container, need.count)
+      and are_substitutes(need.instead, state, margins, need.container, need.count)
   }
 
   lines = List.filled_by(order.size, i => {
@@ -79,15 +89,18 @@ pub fn of(
   })
 
   make_room = plan.empties.counts.map((container, count) => {
-    Need { container, count, instead: substitutes(state, container, count) }
+    Need { container, count, instead: substitutes(state, margins, container, count) }
   })
 
   Answer { record, credits, order: lines, make_room }
 }
 
-fn substitutes(state: State, container: Str, count: Size) -> List<Substitute> {
-  claim are_substitutes(result, state, container, count)
+fn substitutes(state: State, margins: Margins, container: Str, count: Size) -> List<Substitute> {
+  claim are_substitutes(result, state, margins, container, count)
 
   declared = state.interchanges.all_with_key(it => it.offsets, container).to_list()
-  declared.map((((bottle, _), ratio)) => Substitute { bottle, count: ratio.bottles_for(count) })
+  declared.map((((bottle, _), ratio)) => {
+    margin = margins.get((bottle, container)) else 0
+    Substitute { bottle, count: ratio.bottles_for(count) + margin }
+  })
 }

@@ -14,11 +14,6 @@ pub fn Ratio.bottles_for(self, credit: Size) -> Size {
   (credit * @bottles).ceil_div(@count_as)
 }
 
-// Returns the fewest of `count` bottles that earn all that they can off a holding of `held`.
-fn Ratio.bottles_used(self, count: Size, held: Size) -> Size {
-  @bottles_for(min(count * @count_as / @bottles, held))
-}
-
 const one_for_one = Ratio { bottles: 1, count_as: 1 }
 
 // Some containers of one type that a driver collects, and the type that they're credited to. Crates
@@ -121,28 +116,42 @@ fn Empties.is_same_exchange(self, other: Empties) -> Bool {
   @container != @offsets and @container == other.container and @offsets == other.offsets
 }
 
-// Takes a visit's pooled empties off `held`, and returns their movements in the order of crediting.
-pub fn take_all_back(all: [Empties], edit held: Tally) -> List<Movement> {
-  first = take_each_back(all.filter(each => each.turn is :first), edit held)
-  (exchanged, unused) = exchange_ours(all.filter(each => each.turn is :exchange), edit held)
-  rest = take_each_back(unused + all.filter(each => each.turn is :broken), edit held)
-  first + exchanged + rest
+// An exchange of our own bottles, and what the bar held of the type that it offsets at its turn.
+pub data Exchange { empties: Empties, held: Size }
+
+// Returns how many of its bottles the exchange would leave unused, if it had this many more.
+pub fn Exchange.unused(self, more: Size = 0) -> Size {
+  Empties { count, ratio, .. } = @empties
+  count + more - ratio.bottles_for(min((count + more) * ratio.count_as / ratio.bottles, @held))
 }
 
-// Each exchange takes just the bottles that it needs. Returns its movement if it needs any, and
-// the others as empties of their own type.
-fn exchange_ours(exchanges: [Empties], edit held: Tally) -> (List<Movement>, List<Empties>) {
-  var credits = List<Movement>(), unused = List<Empties>()
-  for exchange in exchanges {
-    count = exchange.ratio.bottles_used(exchange.count, held.of(exchange.offsets))
+// Takes a visit's pooled empties off `held`. Returns their movements in the order of crediting, and
+// the exchanges of our own bottles.
+pub fn take_all_back(all: [Empties], edit held: Tally) -> (List<Movement>, List<Exchange>) {
+  first = take_each_back(all.filter(each => each.turn is :first), edit held)
+  (exchanged, exchanges) = exchange_ours(all.filter(each => each.turn is :exchange), edit held)
+  unused = exchanges
+    .filter(exchange => exchange.unused() > 0)
+    .map(exchange => own(exchange.empties.container, exchange.unused()))
+  rest = take_each_back(unused + all.filter(each => each.turn is :broken), edit held)
+  (first + exchanged + rest, exchanges)
+}
+
+// Each exchange uses the fewest of its bottles that earn all that it can get, and has a movement
+// only if it uses any.
+fn exchange_ours(all: [Empties], edit held: Tally) -> (List<Movement>, List<Exchange>) {
+  var credits = List<Movement>(), exchanges = List<Exchange>()
+  for empties in all {
+    exchange = Exchange { empties, held: held.of(empties.offsets) }
+    count = empties.count - exchange.unused()
     if count > 0 {
-      credits.push(take_back(Empties { ..exchange, count }, edit held))
+      credits.push(take_back(Empties { ..empties, count }, edit held))
     }
 
-    if count < exchange.count { unused.push(own(exchange.container, exchange.count - count)) }
+    exchanges.push(exchange)
   }
 
-  (credits, unused)
+  (credits, exchanges)
 }
 
 // Returns a movement for each, and takes them off `held`.

@@ -11,6 +11,7 @@ import ./limit_spec
 import ./limits
 import ./loads { Load, Tally }
 import ./lookup
+import ./margins { Margins }
 import ./plans { Plan }
 import ./returns { Empties, credited }
 import ./state { database, State }
@@ -103,6 +104,7 @@ data Outcome {
   held: Tally,
   allowed: Tally,
   plan: Plan,
+  margins: Margins,
 }
 
 // The empties come off first, so that they make room for the order.
@@ -165,10 +167,11 @@ fn work_out(state: State, bar: Str, visit: Visit, now: Moment) -> Outcome {
   empties = returns.pool_exchanges(empties_in(state, visit))
   proof earn_their_worth(empties, state, visit)
   var held = state.held_by(bar)
-  credits = returns.take_all_back(empties, edit held)
+  (credits, exchanges) = returns.take_all_back(empties, edit held)
   allowed = limits.by_container(state, basis)
   plan = plans.plan(order, held, allowed)
-  Outcome { basis, credits, order, held, allowed, plan }
+  offered = margins.of(exchanges, credits, plan, held, allowed)
+  Outcome { basis, credits, order, held, allowed, plan, margins: offered }
 }
 
 fn empties_in(state: State, visit: Visit) -> List<Empties> {
@@ -221,8 +224,8 @@ proof fn earn_their_worth(all: [Empties], state: State, visit: Visit) {
 fn preview(_: SignedIn<Text>, request: Request, bar: Code, visit: Visit) -> answers.Answer {
   now = Clock.now()
   database.read(request, state => {
-    Outcome { credits, order, plan, .. } = work_out(state, bar, visit, now)
-    answers.of(state, credits, order, plan)
+    Outcome { credits, order, plan, margins, .. } = work_out(state, bar, visit, now)
+    answers.of(state, credits, order, plan, margins)
   })
 }
 
@@ -294,10 +297,10 @@ fn save(edit state: State, edit tx: Tx, bar: Str, visit: Visit) -> answers.Answe
   claim state.has_same_balances_except(old state, bar)
   claim limit_spec.allows(old state, state, tx.now)
 
-  Outcome { basis, credits, order, plan, .. } = work_out(state, bar, visit, tx.now)
+  Outcome { basis, credits, order, plan, margins, .. } = work_out(state, bar, visit, tx.now)
   proof limit_spec.is_within_stored(state, bar, tx.now, basis)
   id = tx.new_id()
-  answer = answers.of(state, credits, order, plan, record: id)
+  answer = answers.of(state, credits, order, plan, margins, record: id)
   for done, credit in credits {
     invariant state.has_same_balances_except(old state, bar)
     invariant every container: Text {
