@@ -129,6 +129,38 @@ test "staff add and dismiss only those below them" {
   })
 }
 
+fn start_with_owner(name: Str) {
+  start(["OWNER_NAME={name}", "OWNER_PASSWORD={name} password"])
+}
+
+// Has a client try to dismiss the person at this place in the list of staff, and returns the
+// status.
+fn dismiss(client: TestClient, at: Int) -> Int {
+  client.delete("/staff/{client.get("/staff").text_at("staff.{at}.id")}").status()
+}
+
+fn login_status(name: Str) -> Int {
+  anonymous().post("/login", "name={name}&password={name}+password", :form).status()
+}
+
+test "a new owner shuts out an earlier one, who can't strike first" {
+  with_server(() => {
+    olga = log_in("olga")
+    start_with_owner("paula")
+    paula = log_in("paula")
+    expect dismiss(olga, 1) == 403 and dismiss(paula, 1) == 403
+    expect paula.post("/staff", new_person("otto", :owner)).status() == 403
+    expect dismiss(paula, 0) == 204
+    expect olga.get("/containers").status() == 401 and login_status("olga") == 403
+
+    start_with_owner("olga")
+    expect olga.get("/containers").status() == 401 and login_status("olga") == 403
+
+    start_with_owner("rita")
+    expect dismiss(paula, 2) == 403 and dismiss(log_in("rita"), 1) == 204
+  })
+}
+
 test "a driver replaces the password that their manager chose" {
   with_server(() => {
     driver = hire(log_in("olga"), "davi", :driver)
