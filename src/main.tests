@@ -161,6 +161,96 @@ test "a new owner shuts out an earlier one, who can't strike first" {
   })
 }
 
+// If OLD_NAME is set, this first adds that owner as earlier releases did, with the same rank for
+// all.
+fn main_with_old_owner() -> u8 {
+  add_old_owner() catch e { panic("the old owner wasn't added: {e}") }
+  main()
+}
+
+fn add_old_owner() {
+  with saved_state.Store = saved_state_disk.open(database) {
+    members.add_admin_from_env("OLD_NAME", "OWNER_PASSWORD", database, role: 2)
+  }
+}
+
+test "owners that an earlier release added can't dismiss each other, and a new one can" {
+  settings: List<Str> = ["OLD_NAME=olga", "OWNER_NAME=olga", "OWNER_PASSWORD=olga password"]
+  scenarios.run(main_with_old_owner, settings: settings, () => {
+    start(["OLD_NAME=paula", "OWNER_NAME=paula", "OWNER_PASSWORD=paula password"])
+    expect dismiss(log_in("olga"), 1) == 403 and dismiss(log_in("paula"), 0) == 403
+
+    start_with_owner("rita")
+    rita = log_in("rita")
+    expect dismiss(log_in("paula"), 2) == 403
+    expect dismiss(rita, 0) == 204 and dismiss(rita, 1) == 204
+  })
+}
+
+type Owner = olga | paula | rita | sara
+type OwnerStep = start_with(Owner) | dismiss(Owner, Owner)
+type OwnerSteps = List<OwnerStep> where it.size <= 8
+
+test "just an owner who was added later can dismiss an owner" (second: Owner, steps: OwnerSteps) {
+  with_server(() => {
+    manager = hire(log_in("olga"), "mara", :manager)
+    var added: List<Owner> = [:olga], clients: List<TestClient> = [log_in("olga")]
+    var dismissed = Set<Int>()
+    opening: List<OwnerStep> = [:start_with(second), :start_with(:rita)]
+    closing: List<OwnerStep> = [:dismiss(second, :rita), :dismiss(:rita, second)]
+    for step in opening + steps + closing {
+      match step {
+        :start_with(owner) => {
+          start_with_owner(owner.name)
+          if added.has(owner) { continue }
+          added.push(owner)
+          clients.push(log_in(owner.name))
+        }
+        :dismiss(by, whom) => {
+          i = added.find(by) else continue
+          j = added.find(whom) else continue
+          id = manager.get("/staff").text_at("staff.{place_of(j)}.id")
+          status = if dismissed.has(i) { 401 } else if j < i { 204 } else { 403 }
+          expect clients[i].delete("/staff/{id}").status() == status
+          if status == 204 { dismissed.add(j) }
+        }
+      }
+    }
+
+    staff = manager.get("/staff")
+    expect staff.int_at("staff.size") == added.size + 1
+    for i, client in clients {
+      expect staff.text_at("staff.{place_of(i)}.role") == "owner"
+      expect staff.json_at("staff.{place_of(i)}.is_dismissed") == "{dismissed.has(i)}"
+      expect dismiss(manager, place_of(i)) == 403
+      expect client.post("/staff", new_person("otto", :owner)).status()
+        == if dismissed.has(i) { 401 } else { 403 }
+    }
+  })
+}
+
+// The manager is listed after the first owner.
+fn place_of(owner: Int) -> Int {
+  if owner == 0 { 0 } else { owner + 1 }
+}
+
+test "an owner who is dismissed while dismissing another does so wholly or not at all" {
+  with_server(() => {
+    olga = log_in("olga")
+    for name in ["paula", "rita"] { start_with_owner(name) }
+    later = [log_in("paula"), log_in("rita")]
+    staff = olga.get("/staff")
+    statuses = simulate(only: [], () => tasks.map_index(2, i => {
+      later[i].delete("/staff/{staff.text_at("staff.{i}.id")}").status()
+    }))
+
+    // Paula dismisses Olga unless Rita has got to her first.
+    expect statuses == [204, 204] or statuses == [401, 204]
+    expect olga.get("/staff").status() == if statuses[0] == 204 { 401 } else { 200 }
+    expect later[0].get("/staff").status() == 401 and later[1].get("/staff").status() == 200
+  })
+}
+
 test "a driver replaces the password that their manager chose" {
   with_server(() => {
     driver = hire(log_in("olga"), "davi", :driver)
