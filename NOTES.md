@@ -1,16 +1,13 @@
 # Notes
 
 ## Open questions
-SPEC.md leaves these open. Each says what the service does until the owner decides otherwise.
+SPEC.md leaves this open. It says what the service does until the owner decides otherwise.
 
-6. **What about containers that a bar held before the service began, or a mistyped visit?** Every
+1. **What about containers that a bar held before the service began, or a mistyped visit?** Every
    bar starts at zero, and its older empties come back as surplus. A manager can write off a
    holding that's too high, but only a delivery raises one. So a return of 240 that should have been
    24 can't be undone, and leaves the bar room for 216 too many. The alternative is to let a manager
    record an opening balance or reverse a visit.
-8. **Who can dismiss an owner?** Nobody. Starting with a new `OWNER_NAME` adds another owner, but the
-   first one's password and sessions still work, even if they've been stolen. The alternative is to
-   let one owner dismiss another.
 
 ## Rules that must always hold
 1. **The books add up.** For each container type, what a bar holds is its deliveries minus its
@@ -30,6 +27,7 @@ SPEC.md leaves these open. Each says what the service does until the owner decid
    any increase.
 9. **Each of our own bottles that's handed over is credited once at most,** and is never surplus
    while the bar still holds its type, except for what a ratio's rounding leaves.
+10. **Nobody can dismiss an owner but an owner who was added later.**
 
 ## Other rules
 - For each type of bottle, a bar may hold 14 days' worth of the full crates that it bought in the 28
@@ -69,6 +67,8 @@ SPEC.md leaves these open. Each says what the service does until the owner decid
 - Container types and bars are never removed. A dismissed person's name stays taken, and nobody can
   reset another's password, so a driver or a manager who forgets theirs is dismissed and added
   under a new name.
+- An owner is added only by a start with a new `OWNER_NAME`, and may dismiss any earlier owner.
+  Owners that were added before that was possible can't dismiss each other.
 - There are at most 200 container types, 2,000 interchanges and 200 increases for each bar. Each of
   a visit's lists has at most 200 lines, a count is 1 to 1,000,000, a crate has 1 to 100 bottles,
   and each side of a ratio is 1 to 100.

@@ -34,7 +34,7 @@ data Person is Json { id: Text, name: Text, role: Role, is_dismissed: Bool }
 data People is Json { staff: List<Person> }
 
 fn person_of(member: Member) -> Person {
-  role = Role.all.first_where(each => each.rank == member.role) else panic("every rank is a Role's")
+  role = Role.of_rank(member.role)
   Person { id: member.id, name: member.name, role, is_dismissed: member.disabled }
 }
 
@@ -45,8 +45,8 @@ fn list(_: Staff<Text>) -> People {
 data NewPerson is Json { name: Text, password: Text, role: Role }
 
 fn hire(caller: Staff<Text>, request: Request, new: NewPerson) -> Response {
-  // Otherwise they could make an account that they can't dismiss.
-  if new.role.rank >= caller.role {
+  // Otherwise they could make an owner, or an account that they can't dismiss.
+  if new.role.rank >= Role.of_rank(caller.role).rank {
     fail error.forbidden("You can only add someone in a lower role.", code: "outranked")
   }
 

@@ -46,7 +46,8 @@ fn main() {
   // Check the settings first, since opening the data may upgrade it, and that can't be undone.
   http_config.validate(host)
   with saved_state.Store = saved_state_disk.open(database) {
-    members.add_admin_from_env("OWNER_NAME", "OWNER_PASSWORD", database, role: Role.owner.rank)
+    rank = roles.rank_of_new_owner(database.members().list().items.map(member => member.role))
+    members.add_admin_from_env("OWNER_NAME", "OWNER_PASSWORD", database, role: rank)
     cores.each(config.core_count(port), _ => {
       http.serve(
         host,
