@@ -119,5 +119,12 @@ fn main() {
     panic("the visit is lost")
   }
 
+  // The bar now holds every bottle, so the exchanges earn credit.
+  began_again = Clock.monotonic()
+  again = api.post_json<Answer>("/bars/big/visits", largest_visit())
+  Log.line("the same visit to a stocked bar took {Clock.monotonic() - began_again}")
+  if again.order.any(line => line.unload != largest_count) { panic("the order wasn't unloaded") }
+  _ = api.get("/bars/big/limits")
+
   if exec.stop(server, :term, 10s) is not :exited(0) { panic("the server didn't stop cleanly") }
 }
