@@ -64,6 +64,10 @@ pub spec fn Basis.crates_allowed(self, bottle: Str) -> Int {
   @terms.crates_allowed(bottle, @bought(bottle), @extra(bottle))
 }
 
+pub spec fn Basis.ordinary_crates(self, bottle: Str) -> Int {
+  @terms.crates_allowed(bottle, @bought(bottle), 0)
+}
+
 pub fn Basis.allowance(self, bottle: Str) -> Allowance {
   claim result.bottle == bottle and result.crates == @crates_allowed(bottle)
   claim result.bought == @bought(bottle) and result.extra == @extra(bottle)
@@ -88,7 +92,7 @@ pub fn Basis.allowance(self, bottle: Str) -> Allowance {
 
 // The full crates of this bottle that the bar may hold today without any increase.
 pub fn Basis.ordinary(self, bottle: Str) -> Size {
-  claim result == @terms.crates_allowed(bottle, @bought(bottle), 0)
+  claim result == @ordinary_crates(bottle)
 
   allowed = @allowance(bottle)
   allowed.crates - allowed.extra

@@ -83,6 +83,10 @@ pub proof fn is_within_stored(state: State, id: Str, now: Moment, basis: Basis) 
   claim every container: Text {
     given(state, basis, container) <= stored(state, id, now, container)
   }
+
+  claim every bottle: Text {
+    basis.ordinary_crates(bottle) <= ordinary(state, id, now, bottle)
+  }
 }
 
 pub proof fn counts_own_purchases(state: State, bar: Str, rows: [PurchaseRow], basis: Basis) {

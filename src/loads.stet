@@ -4,12 +4,16 @@ import ./units { PerCrate }
 // Some full crates of one type of bottle.
 pub data Load { bottle: Text, crate: Text, per_crate: PerCrate, crates: Size } where bottle != crate
 
-// Returns how many of these crates leave a bar that holds `held` of their bottles within a limit of
-// so many full crates.
+// Whether just the first `count` of these crates leave a bar that holds `held` of their bottles
+// within a limit of so many full crates.
+pub spec fn Load.has_within(self, count: Int, limit: Int, held: Int) -> Bool {
+  0 <= count <= @crates
+    and (count == 0 or held + count * @per_crate <= limit * @per_crate)
+    and (count == @crates or held + (count + 1) * @per_crate > limit * @per_crate)
+}
+
 pub fn Load.crates_within(self, limit: Size, held: Size) -> Size {
-  claim result <= @crates and every nth in 1..=@crates {
-    (nth <= result) == (held + nth * @per_crate <= limit * @per_crate)
-  }
+  claim @has_within(result, limit, held)
 
   (limit - held.ceil_div(@per_crate)).clamp(0, @crates)
 }

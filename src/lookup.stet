@@ -42,6 +42,10 @@ pub fn empties(state: State, id: Str, count: Count, offsets: Str) -> Empties {
     result.container == id and result.count == count and result.offsets == offsets
   }
 
+  claim if succeeds {
+    (result.turn is :exchange) == (offsets != id and state.containers.row(id)?.kind == :bottle)
+  }
+
   claim if offsets == id {
     fails or result.ratio.bottles == result.ratio.count_as
   } else if state.interchanges.row((id, offsets)) is some(declared) {

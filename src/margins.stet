@@ -19,6 +19,14 @@ pub fn of(
   held: Tally,
   limits: Tally,
 ) -> Margins {
+  claim every (bottle, offsets), margin in result {
+    margin == 0 or any exchange in exchanges {
+      exchange.empties.container == bottle
+        and exchange.empties.offsets == offsets
+        and exchange.empties.count > 0
+    }
+  }
+
   // How many fewer of each type could come back, with all that's sent still fitting.
   sent = loads.tally_of(plan.unload + plan.after_empties)
   var spare = Tally {}
@@ -31,7 +39,7 @@ pub fn of(
   var margins = Margins()
   for exchange in exchanges {
     Empties { container, offsets, ratio, .. } = exchange.empties
-    if sent.of(container) == 0 { continue }
+    if sent.of(container) == 0 or exchange.unused() == 0 { continue }
     fewest = ratio.bottles_for(plan.empties.of(offsets))
 
     // This ends by the next multiple of `ratio.bottles`, which adds no fraction.

@@ -19,6 +19,7 @@ const one_for_one = Ratio { bottles: 1, count_as: 1 }
 // Some containers of one type that a driver collects, and the type that they're credited to. Crates
 // and bottles are counted separately, so a partial crate is one crate and the bottles in it.
 pub data Empties { container: Text, count: Size, offsets: Text, ratio: Ratio, turn: Turn }
+  where container != offsets or (ratio.bottles == ratio.count_as and turn is not :exchange)
 
 // When some empties are credited. `first` is for whole ones of their own type, and other brands'
 // bottles. `exchange` is for our own bottles in place of another type.
@@ -80,6 +81,27 @@ pub spec fn handed_over(all: [Empties], container: Str, offsets: Str) -> Int {
   })
 }
 
+// How many bottles of this type these empties have that offset other types.
+pub spec fn in_exchange(all: [Empties], bottle: Str) -> Int {
+  all.sum(each => if each.container == bottle and each.offsets != bottle { each.count } else { 0 })
+}
+
+// Whether a movement takes some of these empties back for no more than their ratio. If they're ours
+// in exchange, one fewer would have earned less.
+pub spec fn is_credit_for(credit: Movement, empties: Empties) -> Bool {
+  Ratio { bottles, count_as } = empties.ratio
+  credit.container == empties.offsets
+    and credit.kind is :returned | :broken
+    and match credit.exchanged {
+      some(given) => given.bottle == empties.container
+        and given.bottle != empties.offsets
+        and credit.count * bottles <= given.count * count_as
+        and (empties.turn is not :exchange
+          or (given.count > 0 and (given.count - 1) * count_as / bottles < credit.count))
+      none => empties.container == empties.offsets
+    }
+}
+
 pub spec fn is_pooled(all: [Empties]) -> Bool {
   every i in 0..all.size {
     every j in 0..i { not all[j].is_same_exchange(all[i]) }
@@ -96,6 +118,7 @@ pub fn pool_exchanges(all: [Empties]) -> List<Empties> {
     }
   }
 
+  claim every bottle: Text { in_exchange(result, bottle) == in_exchange(all, bottle) }
   claim every pile in result {
     any empties in all { pile == Empties { ..empties, count: pile.count } }
   }
@@ -128,30 +151,125 @@ pub fn Exchange.unused(self, more: Size = 0) -> Size {
 // Takes a visit's pooled empties off `held`. Returns their movements in the order of crediting, and
 // the exchanges of our own bottles.
 pub fn take_all_back(all: [Empties], edit held: Tally) -> (List<Movement>, List<Exchange>) {
-  first = take_each_back(all.filter(each => each.turn is :first), edit held)
-  (exchanged, exchanges) = exchange_ours(all.filter(each => each.turn is :exchange), edit held)
-  unused = exchanges
-    .filter(exchange => exchange.unused() > 0)
-    .map(exchange => own(exchange.empties.container, exchange.unused()))
-  rest = take_each_back(unused + all.filter(each => each.turn is :broken), edit held)
-  (first + exchanged + rest, exchanges)
+  claim every container: Text {
+    before = (old held).of(container)
+    unused = in_exchange(all, container) - used(result.0, container)
+    unused >= 0
+      and taken_as_own(result.0, container) == handed_over(all, container, container) + unused
+      and credited(result.0, container) == min(offered(all, container) + unused, before)
+      and held.of(container) == before - credited(result.0, container)
+  }
+
+  claim every credit in result.0 { credit.surplus == 0 or held.of(credit.container) == 0 }
+  claim every credit in result.0 {
+    credit.kind is :returned | :broken
+      and (credit.exchanged is none or any empties in all { is_credit_for(credit, empties) })
+  }
+
+  claim every exchange in result.1 {
+    all.has(exchange.empties) and exchange.empties.turn is :exchange
+  }
+
+  whole = all.filter(each => each.turn is :first)
+  ours = all.filter(each => each.turn is :exchange)
+  glass = all.filter(each => each.turn is :broken)
+  proof add_up_by_turn(all)
+  first = take_each_back(whole, edit held)
+  spec after_first = held
+  (exchanged, unused, exchanges) = exchange_ours(ours, edit held)
+  spec after_ours = held
+  returned = take_each_back(unused, edit held)
+  spec after_unused = held
+  broken = take_each_back(glass, edit held)
+  prove every id: Text {
+    held.of(id) <= after_unused.of(id) <= after_ours.of(id) <= after_first.of(id)
+  }
+
+  spec credits = first + exchanged + returned + broken
+  prove every id: Text {
+    credited(credits, id)
+      == credited(first, id)
+        + credited(exchanged, id)
+        + credited(returned, id)
+        + credited(broken, id)
+  }
+
+  prove every id: Text {
+    used(credits, id)
+      == used(first, id) + used(exchanged, id) + used(returned, id) + used(broken, id)
+  }
+
+  prove every id: Text {
+    taken_as_own(credits, id)
+      == taken_as_own(first, id)
+        + taken_as_own(exchanged, id)
+        + taken_as_own(returned, id)
+        + taken_as_own(broken, id)
+  }
+
+  prove every id: Text {
+    in_exchange(all, id) - used(credits, id) == offered(unused, id)
+  }
+
+  prove every credit in first {
+    any empties in all { is_credit_for(credit, empties) }
+  }
+
+  prove every credit in exchanged {
+    any empties in all { is_credit_for(credit, empties) }
+  }
+
+  prove every credit in broken {
+    any empties in all { is_credit_for(credit, empties) }
+  }
+
+  prove every credit in returned { credit.exchanged is none }
+  (first + exchanged + returned + broken, exchanges)
 }
 
 // Each exchange uses the fewest of its bottles that earn all that it can get, and has a movement
-// only if it uses any.
-fn exchange_ours(all: [Empties], edit held: Tally) -> (List<Movement>, List<Exchange>) {
-  var credits = List<Movement>(), exchanges = List<Exchange>()
+// only if it uses any. The other bottles are returned as empties of their own type.
+fn exchange_ours(
+  all: [Empties],
+  edit held: Tally,
+) -> (List<Movement>, List<Empties>, List<Exchange>) {
+  proved require every empties in all { empties.turn is :exchange }
+  claim every container: Text {
+    before = (old held).of(container)
+    credited(result.0, container) == min(offered(all, container), before)
+      and held.of(container) == before - credited(result.0, container)
+  }
+
+  claim every bottle: Text {
+    unused = in_exchange(all, bottle) - used(result.0, bottle)
+    unused >= 0
+      and taken_as_own(result.0, bottle) == 0
+      and handed_over(result.1, bottle, bottle) == unused
+      and offered(result.1, bottle) == unused
+      and in_exchange(result.1, bottle) == 0
+  }
+
+  claim every exchange in result.2 { all.has(exchange.empties) }
+  claim every empties in result.1 { empties.container == empties.offsets }
+  claim every credit in result.0 { credit.surplus == 0 or held.of(credit.container) == 0 }
+  claim every credit in result.0 {
+    any empties in all { is_credit_for(credit, empties) }
+  }
+
+  var credits = List<Movement>(), unused = List<Empties>(), exchanges = List<Exchange>()
   for empties in all {
     exchange = Exchange { empties, held: held.of(empties.offsets) }
-    count = empties.count - exchange.unused()
+    left = exchange.unused()
+    count = empties.count - left
     if count > 0 {
       credits.push(take_back(Empties { ..empties, count }, edit held))
     }
 
+    if left > 0 { unused.push(own(empties.container, left)) }
     exchanges.push(exchange)
   }
 
-  (credits, exchanges)
+  (credits, unused, exchanges)
 }
 
 // Returns a movement for each, and takes them off `held`.
@@ -162,6 +280,13 @@ fn take_each_back(all: [Empties], edit held: Tally) -> List<Movement> {
     credited(result, container) == min(offered(all, container), before)
       and held.of(container) == before - credited(result, container)
   }
+
+  claim every container: Text {
+    used(result, container) == in_exchange(all, container)
+      and taken_as_own(result, container) == handed_over(all, container, container)
+  }
+
+  claim every credit in result { credit.surplus == 0 or held.of(credit.container) == 0 }
 
   var credits = List<Movement>()
   for empties in all { credits.push(take_back(empties, edit held)) }
@@ -201,6 +326,22 @@ fn take_back(empties: Empties, edit held: Tally) -> Movement {
 }
 
 // ## Lemmas
+
+proof fn add_up_by_turn(all: [Empties]) {
+  spec first = all.filter(each => each.turn is :first)
+  spec ours = all.filter(each => each.turn is :exchange)
+  spec broken = all.filter(each => each.turn is :broken)
+  claim every id: Text {
+    offered(all, id) == offered(first, id) + offered(ours, id) + offered(broken, id)
+      and in_exchange(all, id)
+        == in_exchange(first, id) + in_exchange(ours, id) + in_exchange(broken, id)
+      and handed_over(all, id, id) == handed_over(first, id, id) + handed_over(broken, id, id)
+  }
+
+  decreases all.size
+
+  if not all.is_empty() { add_up_by_turn(all[..all.size - 1]) }
+}
 
 // A ratio, by the bottle that's handed over and the one that it offsets.
 type Declared = ((Text, Text), Ratio)

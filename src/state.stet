@@ -70,9 +70,11 @@ pub spec fn State.has_same_balances_except(self, before: State, bar: Str) -> Boo
   }
 }
 
+pub spec fn State.crates_bought(self, key: (Text, Date, Text)) -> Int { @purchases.row(key) else 0 }
+
 // All the full crates of a bottle that a bar got on a day.
 pub spec fn State.crates_sent(self, key: (Text, Date, Text)) -> Int {
-  (@purchases.row(key) else 0) + (@on_increase.row(key) else 0)
+  @crates_bought(key) + (@on_increase.row(key) else 0)
 }
 
 pub fn State.held_by(self, bar: Str) -> Tally {
@@ -98,15 +100,22 @@ pub fn State.post(
 
 // Charges a bar for a load, and settles which of its crates count as purchases.
 pub fn State.deliver(edit self, edit tx: Tx, bar: Str, record: Str, load: Load, basis: Basis) {
+  claim @has_same_balances_except(old self, bar)
+  claim every container: Text {
+    (before, after) = ((old self).balance(bar, container), @balance(bar, container))
+    after.delivered == before.delivered + loads.share(load, container)
+      and after.returned == before.returned
+      and after.written_off == before.written_off
+  }
+
   claim every key: (Text, Date, Text) {
-    bought = (@purchases.row(key) else 0) - ((old self).purchases.row(key) else 0)
-    on_increase = (@on_increase.row(key) else 0) - ((old self).on_increase.row(key) else 0)
+    bought = @crates_bought(key) - (old self).crates_bought(key)
+    sent = @crates_sent(key) - (old self).crates_sent(key)
     if key == (bar, basis.today, load.bottle) {
       held = (old self).balance(bar, load.bottle).held()
-      bought == load.crates_within(basis.ordinary(load.bottle), held)
-        and bought + on_increase == load.crates
+      sent == load.crates and load.has_within(bought, basis.ordinary_crates(load.bottle), held)
     } else {
-      bought == 0 and on_increase == 0
+      sent == 0 and bought == 0
     }
   }
 
@@ -117,12 +126,21 @@ pub fn State.deliver(edit self, edit tx: Tx, bar: Str, record: Str, load: Load, 
   @post(edit tx, bar, record, Movement { container: crate, kind: :delivered, count: crates })
   bottles = Movement { container: bottle, kind: :delivered, count: crates * per_crate }
   @post(edit tx, bar, record, bottles, on_increase)
+  add_crates(edit @purchases, (bar, basis.today, bottle), bought)
+  add_crates(edit @on_increase, (bar, basis.today, bottle), on_increase)
+}
 
-  key = (bar, basis.today, bottle)
-  if bought > 0 { @purchases.put(key, (@purchases.get(key) else 0) + bought) }
-  if on_increase > 0 {
-    @on_increase.put(key, (@on_increase.get(key) else 0) + on_increase)
+fn add_crates(
+  edit days: store.Table<(Text, Date, Text), Size, store.OnDisk>,
+  key: (Text, Date, Text),
+  crates: Size,
+) {
+  claim every other: (Text, Date, Text) {
+    (days.row(other) else 0)
+      == ((old days).row(other) else 0) + if other == key { crates } else { 0 }
   }
+
+  if crates > 0 { days.put(key, (days.get(key) else 0) + crates) }
 }
 
 pub State is saved_state.Stored {

@@ -143,6 +143,15 @@ fn work_out(state: State, bar: Str, visit: Visit, now: Moment) -> Outcome {
     }
   }
 
+  // Only an exchange of our own bottles that the visit already has can raise a substitute's count.
+  claim if succeeds {
+    every (bottle, offsets), margin in result.margins {
+      margin == 0
+        or (state.containers.row(bottle)?.kind == :bottle
+          and visit.handed_over(bottle, offsets) > 0)
+    }
+  }
+
   // The plan is for this order, these holdings and this bar's limits.
   claim if succeeds {
     identical(result.plan, plans.plan(result.order, result.held, result.allowed))
@@ -180,6 +189,20 @@ fn empties_in(state: State, visit: Visit) -> List<Empties> {
       and visit.broken.all(line => is_ours(state, line.container)))
   claim if succeeds {
     visit.adds_up_to(result) and are_at_their_ratios(result, state)
+  }
+
+  claim if succeeds {
+    every bottle: Text {
+      returns.in_exchange(result, bottle) == visit.in_exchange(bottle)
+    }
+  }
+
+  claim if succeeds {
+    every empties in result {
+      is_exchange = empties.container != empties.offsets
+      (empties.turn is :exchange)
+        == (is_exchange and state.containers.row(empties.container)?.kind == :bottle)
+    }
   }
 
   collected = visit.collected.map(line => {
@@ -285,9 +308,9 @@ fn save(edit state: State, edit tx: Tx, bar: Str, visit: Visit) -> answers.Answe
   claim if succeeds and (old state).bars.row(bar) is some(found) {
     every bottle: Text {
       key = (bar, limits.today_at(found, tx.now), bottle)
-      counted = (state.purchases.row(key) else 0) - ((old state).purchases.row(key) else 0)
+      counted = state.crates_bought(key) - (old state).crates_bought(key)
       kept = (old state).balance(bar, bottle).held() - credited(result.credits, bottle)
-      per_crate = (old state).containers.row(bottle)?.packing?.bottles else 0
+      per_crate = bottles_per_crate(old state, bottle)
       counted == 0
         or kept + counted * per_crate
           <= limit_spec.ordinary(old state, bar, tx.now, bottle) * per_crate
@@ -312,28 +335,7 @@ fn save(edit state: State, edit tx: Tx, bar: Str, visit: Visit) -> answers.Answe
     state.post(edit tx, bar, id, credit)
   }
 
-  for done, load in plan.unload {
-    invariant state.has_same_balances_except(old state, bar)
-    invariant every container: Text {
-      (before, after) = ((old state).balance(bar, container), state.balance(bar, container))
-      after.delivered == before.delivered + loads.total(plan.unload[..done], container)
-        and after.returned + after.written_off
-          == before.returned + before.written_off + credited(credits, container)
-    }
-
-    invariant every key: (Text, Date, Text) {
-      crates = plan.unload[..done].sum(each => if key == (bar, basis.today, each.bottle) {
-        each.crates
-      } else {
-        0
-      })
-
-      state.crates_sent(key) == (old state).crates_sent(key) + crates
-    }
-
-    state.deliver(edit tx, bar, id, load, basis)
-  }
-
+  unload_all(edit state, edit tx, bar, id, plan.unload, basis)
   prove every container: Text {
     answer.order.sum(line => unloaded(line, old state, container))
       == loads.total(plan.unload, container)
@@ -344,4 +346,52 @@ fn save(edit state: State, edit tx: Tx, bar: Str, visit: Visit) -> answers.Answe
   }
 
   answer
+}
+
+spec fn bottles_per_crate(state: State, bottle: Str) -> Int {
+  state.containers.row(bottle)?.packing?.bottles else 0
+}
+
+// How many full crates of these loads are filed under this key, if they're sent to `bar` today.
+spec fn crates_under(key: (Text, Date, Text), unload: [Load], bar: Str, today: Date) -> Int {
+  unload.sum(load => if key == (bar, today, load.bottle) { load.crates } else { 0 })
+}
+
+// Delivers the loads in order, so that each sees the holding that those before it leave.
+fn unload_all(edit state: State, edit tx: Tx, bar: Str, record: Str, unload: [Load], basis: Basis) {
+  proved require every load in unload { load.per_crate == bottles_per_crate(state, load.bottle) }
+  claim is_delivery_of(unload, old state, state, bar, basis.today)
+  claim buys_within_ordinary(old state, state, bar, basis)
+
+  for done, load in unload {
+    invariant is_delivery_of(unload[..done], old state, state, bar, basis.today)
+    invariant buys_within_ordinary(old state, state, bar, basis)
+
+    state.deliver(edit tx, bar, record, load, basis)
+  }
+}
+
+spec fn is_delivery_of(unload: [Load], before: State, after: State, bar: Str, today: Date) -> Bool {
+  after.has_same_balances_except(before, bar)
+    and (every container: Text {
+      (was, now) = (before.balance(bar, container), after.balance(bar, container))
+      now.delivered == was.delivered + loads.total(unload, container)
+        and now.returned == was.returned
+        and now.written_off == was.written_off
+    })
+    and every key: (Text, Date, Text) {
+      after.crates_sent(key) == before.crates_sent(key) + crates_under(key, unload, bar, today)
+    }
+}
+
+// Whether the bar holds the crates that it has just bought, and they're within its ordinary limit.
+spec fn buys_within_ordinary(before: State, after: State, bar: Str, basis: Basis) -> Bool {
+  every bottle: Text {
+    key = (bar, basis.today, bottle)
+    counted = after.crates_bought(key) - before.crates_bought(key)
+    per_crate = bottles_per_crate(before, bottle)
+    held = before.balance(bar, bottle).held() + counted * per_crate
+    held <= after.balance(bar, bottle).held()
+      and (counted == 0 or held <= basis.ordinary_crates(bottle) * per_crate)
+  }
 }
