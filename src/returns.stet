@@ -185,28 +185,8 @@ pub fn take_all_back(all: [Empties], edit held: Tally) -> (List<Movement>, List<
     held.of(id) <= after_unused.of(id) <= after_ours.of(id) <= after_first.of(id)
   }
 
+  proof add_up_by_part(first, exchanged, returned, broken)
   spec credits = first + exchanged + returned + broken
-  prove every id: Text {
-    credited(credits, id)
-      == credited(first, id)
-        + credited(exchanged, id)
-        + credited(returned, id)
-        + credited(broken, id)
-  }
-
-  prove every id: Text {
-    used(credits, id)
-      == used(first, id) + used(exchanged, id) + used(returned, id) + used(broken, id)
-  }
-
-  prove every id: Text {
-    taken_as_own(credits, id)
-      == taken_as_own(first, id)
-        + taken_as_own(exchanged, id)
-        + taken_as_own(returned, id)
-        + taken_as_own(broken, id)
-  }
-
   prove every id: Text {
     in_exchange(all, id) - used(credits, id) == offered(unused, id)
   }
@@ -341,6 +321,16 @@ proof fn add_up_by_turn(all: [Empties]) {
   decreases all.size
 
   if not all.is_empty() { add_up_by_turn(all[..all.size - 1]) }
+}
+
+proof fn add_up_by_part(a: [Movement], b: [Movement], c: [Movement], d: [Movement]) {
+  spec all = a + b + c + d
+  claim every id: Text {
+    credited(all, id) == credited(a, id) + credited(b, id) + credited(c, id) + credited(d, id)
+      and used(all, id) == used(a, id) + used(b, id) + used(c, id) + used(d, id)
+      and taken_as_own(all, id)
+        == taken_as_own(a, id) + taken_as_own(b, id) + taken_as_own(c, id) + taken_as_own(d, id)
+  }
 }
 
 // A ratio, by the bottle that's handed over and the one that it offsets.

@@ -363,8 +363,7 @@ fn unload_all(edit state: State, edit tx: Tx, bar: Str, record: Str, unload: [Lo
   claim is_delivery_of(unload, old state, state, bar, basis.today)
   claim buys_within_ordinary(old state, state, bar, basis)
 
-  for done, load in unload {
-    invariant is_delivery_of(unload[..done], old state, state, bar, basis.today)
+  for load in unload {
     invariant buys_within_ordinary(old state, state, bar, basis)
 
     state.deliver(edit tx, bar, record, load, basis)
