@@ -1,33 +1,33 @@
 # Notes
 
 ## Open questions
-SPEC.md leaves this open. It says what the service does until the owner decides otherwise.
-
-1. **What about containers that a bar held before the service began, or a mistyped visit?** Every
-   bar starts at zero, and its older empties come back as surplus. A manager can write off a
-   holding that's too high, but only a delivery raises one. So a return of 240 that should have been
-   24 can't be undone, and leaves the bar room for 216 too many. The alternative is to let a manager
-   record an opening balance or reverse a visit.
+None.
 
 ## Rules that must always hold
 1. **The books add up.** For each container type, what a bar holds is its deliveries minus its
-   returns and write-offs, and is never below zero. Nothing in its history is changed or removed.
+   returns and write-offs, and is never below zero. What it held at its opening counts as delivered.
+   Nothing in its history is changed or removed.
 2. **No delivery takes a bar past its limit,** in bottles or in crates, and no crate that would fit
    is held back. A limit rests on that bar's own terms, increases and purchases, and its purchases
-   are full crates that were delivered to it, each on the bar's own date.
+   are full crates that were delivered to it or that its opening lists, each on the bar's own date.
+   An opening or a reversal isn't a delivery, so no limit trims or blocks it, and it may leave an
+   excess.
 3. **A limit never blocks a return,** even when a festival has ended and left the bar over it.
 4. **A bottle offsets only its own type, or one that it's declared interchangeable with,** and never
    for more than the agreed ratio.
 5. **The empties that a driver is told to collect do make room,** and the bar holds that many. Any
    substitute that's offered in their place makes the same room.
 6. **A festival increase counts on its own days only.**
-7. **Only a manager changes what a bar may hold,** or writes off what no driver collected.
+7. **Only a manager changes what a bar may hold,** writes off what no driver collected, opens an
+   account or reverses anything.
 8. **A crate that takes a bar past its ordinary limit never raises a later limit,** and every other
-   delivered crate counts as a purchase. The ordinary limit for a bottle is that day's limit without
-   any increase.
+   delivered crate counts as a purchase, unless it's reversed. The ordinary limit for a bottle is
+   that day's limit without any increase.
 9. **Each of our own bottles that's handed over is credited once at most,** and is never surplus
    while the bar still holds its type, except for what a ratio's rounding leaves.
 10. **Nobody can dismiss an owner but an owner who was added later.**
+11. **A reversal takes back exactly what its entries and purchases added, and nothing is reversed
+    twice.** README.md gives the one limit, for deliveries that were saved without their day.
 
 ## Other rules
 - For each type of bottle, a bar may hold 14 days' worth of the full crates that it bought in the 28
@@ -35,7 +35,8 @@ SPEC.md leaves this open. It says what the service does until the owner decides 
   without which a new bar can't be sent anything.
 - A visit's crates are taken one at a time, after its empties. One is a purchase if it leaves the
   bar's holding of that bottle within the ordinary limit, whatever it holds of crates, and is
-  otherwise on increase. That's settled at delivery, and no saved purchase is ever recounted.
+  otherwise on increase. That's settled at delivery, and only a reversal takes a crate off
+  either count.
 - A bar may hand back more than it holds. Its holding stops at zero, and the rest is recorded as
   surplus, which earns no room for later.
 - Broken glass is a write-off, and makes room as a return does.
@@ -64,11 +65,24 @@ SPEC.md leaves this open. It says what the service does until the owner decides 
   chain, crates are never interchangeable, and another brand's broken glass isn't accepted.
 - A visit that names an unknown type or an undeclared exchange is refused whole, with 422.
 - A manager can't write off more than a bar holds.
+- A bar has one opening, even if it already has visits, and can have another only once that's
+  reversed. While one stands, another is 409 before its days and types are looked at.
+- An opening's `held` is of our own types, and isn't a purchase. Its `bought` is of our bottles, on
+  days 1 to 28 before the bar's today. It counts at once and changes no holding, and lines for the
+  same day and bottle add up. Anything else, or an opening with nothing in it, is 422.
+- A reversal adds an entry for each one that it reverses, in their order, and lowers the figure that
+  the old one raised. Surplus isn't put back, and today's ratios don't matter.
+- Reversed crates come off the day that they were counted on, even if `utc_offset` has changed.
+  Nothing else is worked out again: other entries keep their credit and surplus, and other crates
+  stay purchases or on increase.
+- A reversal is 409 if the whole of it would leave a holding below zero, or if it finds nothing to
+  reverse: that's been done, the record has no such part, or it's itself a reversal. Only a visit
+  has parts. A record that the bar doesn't have is 404, as is a visit that saved nothing.
 - Container types and bars are never removed. A dismissed person's name stays taken, and nobody can
   reset another's password, so a driver or a manager who forgets theirs is dismissed and added
   under a new name.
 - An owner is added only by a start with a new `OWNER_NAME`, and may dismiss any earlier owner.
   Owners that were added before that was possible can't dismiss each other.
 - There are at most 200 container types, 2,000 interchanges and 200 increases for each bar. Each of
-  a visit's lists has at most 200 lines, a count is 1 to 1,000,000, a crate has 1 to 100 bottles,
-  and each side of a ratio is 1 to 100.
+  a visit's or an opening's lists has at most 200 lines, a count is 1 to 1,000,000, a crate has 1 to
+  100 bottles, and each side of a ratio is 1 to 100.
