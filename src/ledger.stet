@@ -1,8 +1,10 @@
 // The rows that record what a bar was sent and what it gave back.
 import json { Json }
+import ./units { Code, Count }
 
 // `broken` is a write-off of glass that a driver collected, and `written_off` is a manager's.
-pub type Kind = delivered | returned | broken | written_off
+// `opening` is what the bar already had when its account was opened.
+pub type Kind = delivered | returned | broken | written_off | opening
 
 // The bottles that were handed over in place of those that a movement credits.
 pub data Exchanged is Json { bottle: Text, count: Size }
@@ -30,8 +32,23 @@ pub data Entry {
   on_increase: Size = 0,
 }
 
-pub data Balance { delivered: Size = 0, returned: Size = 0, written_off: Size = 0 }
-  where returned + written_off <= delivered
+// A count for each container type.
+pub type Held = Map<Code, Count> where it.size <= 200
+
+// What a bar had before the service began to count. Each type in `held` has an entry under
+// `record`.
+pub data Opening { record: Text, at: Moment, by: Text, held: Held }
+
+// `opened` is the part of `delivered` that came from an opening.
+pub data Balance {
+  delivered: Size = 0,
+  returned: Size = 0,
+  written_off: Size = 0,
+  opened: Size = 0,
+} where returned + written_off <= delivered
+
+// What drivers have delivered, which is all that a limit restricts.
+pub fn Balance.unloaded(self) -> Int { @delivered - @opened }
 
 pub fn Balance.held(self) -> Size { @delivered - @returned - @written_off }
 
@@ -39,6 +56,7 @@ pub fn Balance.after(self, movement: Movement) -> Balance {
   count = movement.count
   match movement.kind {
     :delivered => Balance { ..self, delivered: @delivered + count }
+    :opening => Balance { ..self, delivered: @delivered + count, opened: @opened + count }
     :returned => Balance { ..self, returned: @returned + count }
     :broken | :written_off => Balance { ..self, written_off: @written_off + count }
   }
@@ -46,17 +64,18 @@ pub fn Balance.after(self, movement: Movement) -> Balance {
 
 // How much this adds to what the bar holds.
 pub fn Movement.change(self) -> Int {
-  if @kind is :delivered { @count } else { -@count }
+  if @kind is :delivered | :opening { @count } else { -@count }
 }
 
-// The three running totals of a Balance.
-pub type Figure = delivered | returned | written_off
+// The running totals of a Balance.
+pub type Figure = delivered | returned | written_off | opened
 
 pub fn Balance.of(self, figure: Figure) -> Size {
   match figure {
     :delivered => @delivered
     :returned => @returned
     :written_off => @written_off
+    :opened => @opened
   }
 }
 
@@ -65,6 +84,7 @@ pub fn Movement.adds_to(self, figure: Figure) -> Size {
   match (@kind, figure) {
     (:delivered, :delivered) | (:returned, :returned) => @count
     (:broken, :written_off) | (:written_off, :written_off) => @count
+    (:opening, :delivered) | (:opening, :opened) => @count
     else => 0
   }
 }

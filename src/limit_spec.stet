@@ -65,12 +65,13 @@ pub spec fn ordinary(state: State, id: Str, now: Moment, bottle: Str) -> Int {
   bar.terms.crates_allowed(bottle, bought(state, id, limits.today_at(bar, now), bottle), 0)
 }
 
-// Whether each bar ends a change within the limit that it began with, for every type that it got.
+// Whether each bar ends a change within the limit that it began with, for every type that a driver
+// unloaded there.
 pub spec fn allows(before: State, after: State, now: Moment) -> Bool {
   every bar: Text {
     every container: Text {
       balance = after.balance(bar, container)
-      balance.delivered <= before.balance(bar, container).delivered
+      balance.unloaded() <= before.balance(bar, container).unloaded()
         or balance.held() <= stored(before, bar, now, container)
     }
   }

@@ -25,6 +25,12 @@ pub fn container(state: State, id: Str) -> Container {
     else fail error.new(422, "There's no such container type.", code: "unknown_container")
 }
 
+pub fn check_ours(state: State, id: Str) {
+  if container(state, id).kind is :other_brand {
+    fail error.new(422, "A bar can't hold another brand's bottles.", code: "other_brand")
+  }
+}
+
 pub fn own_empties(state: State, id: Str, count: Count, is_broken: Bool = false) -> Empties {
   if container(state, id).kind is :other_brand {
     fail error.new(

@@ -16,6 +16,7 @@ import ./containers
 import ./holdings
 import ./increases
 import ./interchanges
+import ./openings
 import ./roles { Role }
 import ./state { database }
 import ./visits
@@ -28,6 +29,7 @@ fn add_routes(edit router: http.Router<Text>) {
   increases.add_routes(edit router)
   holdings.add_routes(edit router)
   visits.add_routes(edit router)
+  openings.add_routes(edit router)
   router.health("/healthz", () => true)
 }
 

@@ -839,6 +839,110 @@ test "a plan says how much of an order no empties would make room for" {
   })
 }
 
+// ## Openings
+
+// Runs a scene from 06:00 on June 1, in which "ze" has this minimum of amber, and 3 green count as
+// 2 amber.
+fn with_june_bar(minimum: Int, scene: fn(TestClient, TestClient)) {
+  with_server(() => {
+    move_clock(day * 92)
+    manager = hire(log_in("olga"), "mara", :manager)
+    add_containers(manager)
+    expect manager.put("/interchanges/green/amber", `{"bottles":3,"count_as":2}`).status() == 200
+    expect manager.put("/bars/ze", terms_with(minimum)).status() == 201
+    scene(manager, hire(manager, "davi", :driver))
+  })
+}
+
+fn terms_with(minimum: Int, utc_offset: Int = -3) -> Text {
+  crates = if minimum > 0 { json.object().put("amber", minimum) } else { json.object() }
+  json.object()
+    .put("name", "Zé")
+    .put("utc_offset", utc_offset)
+    .object("minimum_crates", crates)
+    .finish()
+}
+
+fn open(client: TestClient, body: Str) -> Reply { client.post("/bars/ze/opening", body) }
+
+// Returns one figure for amber, and the same for its crate.
+fn amber_and_crates(client: TestClient, field: Str = "held") -> (Int, Int) {
+  (figure(client, "amber", field), figure(client, "crate-24", field))
+}
+
+// Collects amber bottles and their crates, and orders full ones if `ordered` isn't 0.
+fn swap_amber(driver: TestClient, bottles: Int, crates: Int, ordered: Int = 0) -> Reply {
+  collected = [counted("amber", bottles).finish(), counted("crate-24", crates).finish()].join(",")
+  order = if ordered > 0 { `{"bottle":"amber","crates":` + "{ordered}}" } else { "" }
+  visit(driver, "\{\"collected\":[{collected}],\"order\":[{order}]}")
+}
+
+test "what a bar held at its opening isn't a purchase, and may leave an excess" {
+  with_june_bar(10, (manager, driver) => {
+    expect driver.get("/bars/ze/opening").status() == 404
+    body = `{"held":{"amber":480,"crate-24":20}}`
+    opened = open(manager, body)
+    expect opened.status() == 201 and opened.json_at("held") == `{"amber":480,"crate-24":20}`
+    expect amber_and_crates(driver, "excess") == (240, 10)
+
+    kill()
+    start([])
+    expect driver.get("/bars/ze/opening").body == opened.body
+    history = driver.get("/bars/ze/history")
+    expect history.int_at("items.size") == 2
+    for i, (container, count) in [("crate-24", 20), ("amber", 480)] {
+      expect history.text_at("items.{i}.kind") == "opening"
+      expect history.text_at("items.{i}.record") == opened.text_at("record")
+      expect history.text_at("items.{i}.container") == container
+      expect history.int_at("items.{i}.count") == count
+    }
+
+    wait(day, jumps: 2)
+    expect limit_figures(driver, :amber, ["bought"]) == [0]
+    expect open(manager, body).status() == 409
+    expect swap_amber(driver, 264, 11, ordered: 5).int_at("order.0.unload") == 1
+    expect amber_and_crates(driver) == (240, 10)
+  })
+}
+
+test "an opening adds to what visits have left, and of two at once just one is saved" {
+  with_june_bar(10, (manager, driver) => {
+    expect deliver(driver, "amber", 1) == 1
+    statuses = simulate(only: [], () => tasks.map_index(2, _ => {
+      open(manager, `{"held":{"amber":100}}`).status()
+    }))
+
+    expect statuses.sorted() == [201, 409]
+    expect amber_and_crates(driver, "delivered") == (124, 1)
+  })
+}
+
+test "an opening that's refused saves nothing" {
+  with_june_bar(0, (manager, driver) => {
+    for (body, status) in [
+      (`{}`, 422),
+      (`{"held":{}}`, 422),
+      (`{"held":{"amber":1,"rival":1}}`, 422),
+      (`{"held":{"amber":1,"unknown":1}}`, 422),
+      (`{"held":{"amber":0}}`, 400),
+      (`{"held":{"amber":1000001}}`, 400),
+      (`{"held":{"amber":1,"amber":2}}`, 400),
+    ] {
+      expect open(manager, body).status() == status
+    }
+
+    for (lines, status) in [(200, 422), (201, 400)] {
+      held = List.filled_by(lines, i => "\"type-{i}\":1").join(",")
+      expect open(manager, "\{\"held\":\{{held}}}").status() == status
+    }
+
+    expect open(driver, `{"held":{"amber":1}}`).status() == 403
+    expect manager.post("/bars/nobody/opening", `{"held":{"amber":1}}`).status() == 404
+    expect driver.get("/bars/ze/opening").status() == 404
+    expect driver.get("/bars/ze/history").int_at("items.size") == 0
+  })
+}
+
 // ## Failures and access
 
 // Returns one crate and takes two, under an idempotency key.
@@ -890,6 +994,7 @@ fn set_up_depot(name: Str) -> Customer {
     ("POST", "{bar}/visits", `{"collected":[{"container":"rival","count":3,"offsets":"amber"}]}`),
     ("POST", "{bar}/visits", `{"broken":[{"container":"amber","count":3}]}`),
     ("POST", "{bar}/write-offs", `{"container":"amber","count":1,"reason":"Lost"}`),
+    ("POST", "{bar}/opening", `{"held":{"amber":30}}`),
   ] {
     expect manager.call(method, path, body).status() is 200 | 201
   }

@@ -4,7 +4,7 @@ import time { Date }
 import server/saved_state { Tx }
 import server/store
 import ./allowance { Basis, Increase, Terms }
-import ./ledger { Balance, Entry, Figure, Movement }
+import ./ledger { Balance, Entry, Figure, Movement, Opening }
 import ./limit_spec
 import ./limits
 import ./loads { Load, Tally }
@@ -52,6 +52,9 @@ pub type State {
   // and the crates that took the bar past its ordinary limit are in `on_increase`.
   pub readonly purchases: store.Table<(Text, Date, Text), Size, store.OnDisk> = store.Table(),
   pub readonly on_increase: store.Table<(Text, Date, Text), Size, store.OnDisk> = store.Table(),
+
+  // By bar.
+  pub readonly openings: store.Table<Text, Opening, store.OnDisk> = store.Table(),
 }
 
 pub State is store.Tables
@@ -130,6 +133,13 @@ pub fn State.deliver(edit self, edit tx: Tx, bar: Str, record: Str, load: Load, 
   add_crates(edit @on_increase, (bar, basis.today, bottle), on_increase)
 }
 
+pub fn State.open(edit self, edit tx: Tx, bar: Str, opening: Opening) {
+  @openings.insert(bar, opening)
+  for container, count in opening.held {
+    @post(edit tx, bar, opening.record, Movement { container, kind: :opening, count })
+  }
+}
+
 fn add_crates(
   edit days: store.Table<(Text, Date, Text), Size, store.OnDisk>,
   key: (Text, Date, Text),
@@ -148,8 +158,18 @@ pub State is saved_state.Stored {
 
   fn rules(before: State, after: State, edit tx: Tx) {
     // A new table won't compile until it's listed here.
-    State { containers, bars, increases, interchanges, balances, history, purchases, on_increase } =
-      after
+    State {
+      containers,
+      bars,
+      increases,
+      interchanges,
+      balances,
+      history,
+      purchases,
+      on_increase,
+      openings,
+    } = after
+
     is_manager = tx.role >= Role.manager.rank
 
     // Everything else is counted in these types, so a change to one would rewrite the past.
@@ -187,6 +207,7 @@ pub State is saved_state.Stored {
     figures_add_up = follows_history(before, after, :delivered)
       and follows_history(before, after, :returned)
       and follows_history(before, after, :written_off)
+      and follows_history(before, after, :opened)
     kept_figures_add_up = tx.keeps_rule("each figure is the sum of its own entries", figures_add_up)
     proved require kept_figures_add_up
 
@@ -251,6 +272,20 @@ pub State is saved_state.Stored {
       tx.keeps_rule("only a manager writes off what wasn't collected", is_manager or no_write_offs)
     proved require kept_no_write_offs
 
+    is_opened_once = openings.all_old_rows(before.openings, _ => false)
+    kept_is_opened_once = tx.keeps_rule("a bar has one opening", is_opened_once)
+    proved require kept_is_opened_once
+
+    no_corrections = openings.all_changes(before.openings, (_, _, _) => false)
+      and history.all_new_values(
+        before.history,
+        entry => entry.movement.kind,
+        kind => kind is not :opening,
+      )
+    kept_no_corrections =
+      tx.keeps_rule("only a manager opens an account", is_manager or no_corrections)
+    proved require kept_no_corrections
+
     same_terms = containers.all_changes(before.containers, (_, _, _) => false)
       and interchanges.all_changes(before.interchanges, (_, _, _) => false)
       and increases.all_changes(before.increases, (_, _, _) => false)
@@ -314,19 +349,20 @@ fn State.full_crates_in(self, movement: Movement) -> Size {
   if movement.kind is :delivered { movement.count / packing.bottles } else { 0 }
 }
 
-// Only a type that was just delivered is tested, since a bar may be left over a limit that fell.
+// Only a type that was just unloaded is tested, since a bar may be left over a limit that fell, or
+// be opened over one.
 fn deliveries_fit(before: State, after: State, now: Moment) -> Bool {
   // So this never refuses a change that only takes containers back.
   claim result or any bar: Text {
     any container: Text {
-      after.balance(bar, container).delivered > before.balance(bar, container).delivered
+      after.balance(bar, container).unloaded() > before.balance(bar, container).unloaded()
     }
   }
 
   var limits_by_bar = Map<Text, Tally>()
   after.balances.all_changes(before.balances, ((id, container), old_balance, new_balance) => {
     balance = new_balance else Balance {}
-    if balance.delivered <= (old_balance?.delivered else 0) { return true }
+    if balance.unloaded() <= (old_balance?.unloaded() else 0) { return true }
     bar = after.bars.get(id) else return false
     allowed = limits_by_bar.get_or_insert_by(id, () => {
       limits.by_container(after, limits.basis_of(after, id, bar, now))

@@ -53,7 +53,10 @@ fn sample_state() -> State {
 
 // Returns the rule that this edit of the sample breaks, or "" if it breaks none.
 fn broken_by(role: Role, make_edit: fn(edit State, edit Tx)) -> Text {
-  before = sample_state()
+  broken_in(sample_state(), role, make_edit)
+}
+
+fn broken_in(before: State, role: Role, make_edit: fn(edit State, edit Tx)) -> Text {
   var after = copy before, tx = saved_state.fake_tx("ann", evening, role.rank)
   make_edit(edit after, edit tx)
   saved_state.run_rules(before, after, edit tx)
@@ -127,15 +130,16 @@ test "what a bar holds is the sum of its history" {
 
 test "each figure is the sum of its own entries" {
   // Once 4 bottles are broken, each of these leaves the right number held.
-  for (delivered, returned, written_off, broken) in [
-    (24, 0, 4, ""),
-    (24, 4, 0, "each figure is the sum of its own entries"),
-    (25, 1, 4, "each figure is the sum of its own entries"),
-    (20, 0, 0, "each figure is the sum of its own entries"),
+  for (delivered, returned, written_off, opened, broken) in [
+    (24, 0, 4, 0, ""),
+    (24, 4, 0, 0, "each figure is the sum of its own entries"),
+    (25, 1, 4, 0, "each figure is the sum of its own entries"),
+    (20, 0, 0, 0, "each figure is the sum of its own entries"),
+    (24, 0, 4, 1, "each figure is the sum of its own entries"),
   ] {
     expect broken_by(:driver, (state, tx) => {
       move_amber(edit state, edit tx, :broken, 4)
-      state.balances.put(("ze", "amber"), Balance { delivered, returned, written_off })
+      state.balances.put(("ze", "amber"), Balance { delivered, returned, written_off, opened })
     }) == broken
   }
 }
@@ -270,4 +274,46 @@ test "a bar has at most 200 increases" {
     == ""
   expect broken_by(:manager, (state, _) => for i in 0..201 { add_increase(edit state, "{i}") })
     == "The bar has too many increases. Delete some that have ended."
+}
+
+// An opening with far more amber than "ze" may hold.
+fn opening_by(edit tx: Tx) -> Opening {
+  Opening { record: tx.new_id(), at: tx.now, by: tx.user_id, held: Map.of_pairs([("amber", 500)]) }
+}
+
+fn open(edit state: State, edit tx: Tx) {
+  opening = opening_by(edit tx)
+  state.open(edit tx, "ze", opening)
+}
+
+test "only a manager opens an account" {
+  rule = "only a manager opens an account"
+  expect broken_by(:manager, (state, tx) => open(edit state, edit tx)) == ""
+  expect broken_by(:driver, (state, tx) => open(edit state, edit tx)) == rule
+  expect broken_by(:driver, (state, tx) => move_amber(edit state, edit tx, :opening, 1)) == rule
+  expect broken_by(:driver, (state, tx) => state.openings.put("ze", opening_by(edit tx))) == rule
+}
+
+test "an opening doesn't excuse a delivery that's past the limit" {
+  expect broken_by(:manager, (state, tx) => {
+    deliver_amber(edit state, edit tx, 2)
+    open(edit state, edit tx)
+  }) == "no delivery takes a bar past its limit"
+}
+
+// The sample, once its bar has an opening.
+fn opened_state() -> State {
+  var state = sample_state(), tx = saved_state.fake_tx("ann", evening - 30m)
+  open(edit state, edit tx)
+  state
+}
+
+test "a bar has one opening" {
+  rule = "a bar has one opening"
+  expect broken_in(opened_state(), :manager, (state, _) => state.openings.remove("ze")) == rule
+  expect broken_in(
+    opened_state(),
+    :manager,
+    (state, tx) => state.openings.put("ze", opening_by(edit tx)),
+  ) == rule
 }
