@@ -1,6 +1,7 @@
 // The rows that record what a bar was sent and what it gave back.
 import json { Json }
-import ./units { Code, Count }
+import time { Date }
+import ./units { Code, Count, Lines }
 
 // `broken` is a write-off of glass that a driver collected, and `written_off` is a manager's.
 // `opening` is what the bar already had when its account was opened.
@@ -35,9 +36,12 @@ pub data Entry {
 // A count for each container type.
 pub type Held = Map<Code, Count> where it.size <= 200
 
+// Full crates that a bar bought before its opening.
+pub data Bought is Json { day: Date, bottle: Code, crates: Count }
+
 // What a bar had before the service began to count. Each type in `held` has an entry under
 // `record`.
-pub data Opening { record: Text, at: Moment, by: Text, held: Held }
+pub data Opening { record: Text, at: Moment, by: Text, held: Held, bought: Lines<Bought> }
 
 // `opened` is the part of `delivered` that came from an opening.
 pub data Balance {

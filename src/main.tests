@@ -877,12 +877,53 @@ fn swap_amber(driver: TestClient, bottles: Int, crates: Int, ordered: Int = 0) -
   visit(driver, "\{\"collected\":[{collected}],\"order\":[{order}]}")
 }
 
+// The JSON of an opening's `bought`, with these crates of amber on each of these days.
+fn amber_bought(crates: Int, days: [Str]) -> Text {
+  lines = days.map(
+    date => json.object()
+      .put("day", "2027-{date}")
+      .put("bottle", "amber")
+      .put("crates", crates)
+      .finish()
+  )
+  "[{lines.join(",")}]"
+}
+
+test "an opening's purchases count at once, each for its own 28 days" {
+  with_june_bar(0, (manager, driver) => {
+    bought = amber_bought(40, ["05-04", "05-11", "05-18", "05-25"])
+    opened = open(manager, `{"held":{"amber":1200,"crate-24":50},"bought":` + bought + "}")
+    expect opened.status() == 201 and opened.json_at("bought") == bought
+    expect driver.get("/bars/ze/opening").body == opened.body
+    expect limit_figures(driver, :amber, ["bought", "crates"]) == [160, 80]
+    expect figure(driver, "amber", "delivered") == 1_200 and figure(driver, "amber") == 1_200
+    expect deliver(driver, "amber", 40) == 30
+
+    wait(day, jumps: 2)
+    expect limit_figures(driver, :amber, ["bought", "crates"]) == [150, 75]
+    expect amber_and_crates(driver, "excess") == (120, 5)
+  })
+}
+
+test "an opening's days are the bar's own, and its lines add to a day's deliveries" {
+  with_june_bar(10, (manager, driver) => {
+    expect deliver(driver, "amber", 2) == 2
+    wait(day + 17h + 50m, jumps: 2)  // It's 23:50 on June 2, and already June 3 in UTC.
+    expect open(manager, `{"bought":` + amber_bought(5, ["06-02"]) + "}").status() == 422
+    opened = open(manager, `{"bought":` + amber_bought(5, ["05-05", "06-01", "06-01"]) + "}")
+    expect opened.json_at("held") == "\{}"
+    expect limit_figures(driver, :amber, ["bought", "on_increase"]) == [17, 0]
+    expect amber_and_crates(driver) == (48, 2)
+  })
+}
+
 test "what a bar held at its opening isn't a purchase, and may leave an excess" {
   with_june_bar(10, (manager, driver) => {
     expect driver.get("/bars/ze/opening").status() == 404
     body = `{"held":{"amber":480,"crate-24":20}}`
     opened = open(manager, body)
     expect opened.status() == 201 and opened.json_at("held") == `{"amber":480,"crate-24":20}`
+    expect opened.json_at("bought") == "[]"
     expect amber_and_crates(driver, "excess") == (240, 10)
 
     kill()
@@ -921,7 +962,7 @@ test "an opening that's refused saves nothing" {
   with_june_bar(0, (manager, driver) => {
     for (body, status) in [
       (`{}`, 422),
-      (`{"held":{}}`, 422),
+      (`{"held":{},"bought":[]}`, 422),
       (`{"held":{"amber":1,"rival":1}}`, 422),
       (`{"held":{"amber":1,"unknown":1}}`, 422),
       (`{"held":{"amber":0}}`, 400),
@@ -931,7 +972,24 @@ test "an opening that's refused saves nothing" {
       expect open(manager, body).status() == status
     }
 
+    valid = `{"held":{"amber":1},"bought":` + amber_bought(7, ["05-31", "05-04"]) + "}"
+    for (part, replacement, status) in [
+      ("05-04", "05-03", 422),
+      ("05-04", "06-01", 422),
+      ("2027-05-04", "9999-12-31", 422),
+      ("05-04", "02-30", 400),
+      (`:"amber"`, `:"crate-24"`, 422),
+      (`:"amber"`, `:"rival"`, 422),
+      (`:"amber"`, `:"unknown"`, 422),
+      (":7", ":0", 400),
+      (":7", ":1000001", 400),
+    ] {
+      expect open(manager, valid.replace(part, replacement)).status() == status
+    }
+
     for (lines, status) in [(200, 422), (201, 400)] {
+      bought = amber_bought(1, List.filled(lines, "06-01"[..]))
+      expect open(manager, `{"bought":` + bought + "}").status() == status
       held = List.filled_by(lines, i => "\"type-{i}\":1").join(",")
       expect open(manager, "\{\"held\":\{{held}}}").status() == status
     }
@@ -939,6 +997,7 @@ test "an opening that's refused saves nothing" {
     expect open(driver, `{"held":{"amber":1}}`).status() == 403
     expect manager.post("/bars/nobody/opening", `{"held":{"amber":1}}`).status() == 404
     expect driver.get("/bars/ze/opening").status() == 404
+    expect limit_figures(driver, :amber, ["bought"]) == [0]
     expect driver.get("/bars/ze/history").int_at("items.size") == 0
   })
 }
@@ -994,7 +1053,7 @@ fn set_up_depot(name: Str) -> Customer {
     ("POST", "{bar}/visits", `{"collected":[{"container":"rival","count":3,"offsets":"amber"}]}`),
     ("POST", "{bar}/visits", `{"broken":[{"container":"amber","count":3}]}`),
     ("POST", "{bar}/write-offs", `{"container":"amber","count":1,"reason":"Lost"}`),
-    ("POST", "{bar}/opening", `{"held":{"amber":30}}`),
+    ("POST", "{bar}/opening", `{"held":{"amber":30},"bought":` + amber_bought(4, ["02-20"]) + "}"),
   ] {
     expect manager.call(method, path, body).status() is 200 | 201
   }

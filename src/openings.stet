@@ -4,21 +4,23 @@ import json { Json }
 import server/http { Created, Reply, Request, Response, SignedIn, Staff }
 import server/saved_state { Tx }
 import server/verbs { Verbs }
-import ./ledger { Held, Opening }
+import ./allowance
+import ./ledger { Bought, Held, Opening }
+import ./limits
 import ./lookup
 import ./state { database, State }
-import ./units { Code }
+import ./units { Code, Lines }
 
 pub fn add_routes(edit router: http.Router<Text>) {
   router.read("GET /bars/:bar/opening", show)
   router.write("POST /bars/:bar/opening", open)
 }
 
-data OpeningBody is Json { held: Held = Map() }
-data OpeningView is Json { record: Text, held: Held }
+data OpeningBody is Json { held: Held = Map(), bought: Lines<Bought> = [] }
+data OpeningView is Json { record: Text, held: Held, bought: Lines<Bought> }
 
 fn view_of(opening: Opening) -> OpeningView {
-  OpeningView { record: opening.record, held: opening.held }
+  OpeningView { record: opening.record, held: opening.held, bought: opening.bought }
 }
 
 fn show(_: SignedIn<Text>, request: Request, bar: Code) -> OpeningView {
@@ -33,17 +35,25 @@ fn open(caller: Staff<Text>, request: Request, bar: Code, body: OpeningBody) -> 
 
 // This isn't a delivery, so it doesn't look at the bar's limits.
 fn save(edit state: State, edit tx: Tx, bar: Str, body: OpeningBody) -> Opening {
-  _ = lookup.bar(state, bar)
+  OpeningBody { held, bought } = body
+  today = limits.today_at(lookup.bar(state, bar), tx.now)
   if state.openings.has(bar) {
     fail error.conflict("The bar already has an opening.", code: "already_opened")
   }
 
-  if body.held.is_empty() {
+  if held.is_empty() and bought.is_empty() {
     fail error.new(422, "The opening has nothing in it.", code: "empty_opening")
   }
 
-  for container, _ in body.held { lookup.check_ours(state, container) }
-  opening = Opening { record: tx.new_id(), at: tx.now, by: tx.user_id, held: body.held }
+  for container, _ in held { lookup.check_ours(state, container) }
+  for line in bought {
+    lookup.check_bottle(state, line.bottle)
+    if not allowance.is_recent(line.day, today) {
+      fail error.new(422, "A purchase has to be 1 to 28 days before today.", code: "bad_day")
+    }
+  }
+
+  opening = Opening { record: tx.new_id(), at: tx.now, by: tx.user_id, held, bought }
   state.open(edit tx, bar, opening)
   opening
 }

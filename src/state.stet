@@ -8,6 +8,7 @@ import ./ledger { Balance, Entry, Figure, Movement, Opening }
 import ./limit_spec
 import ./limits
 import ./loads { Load, Tally }
+import ./recount
 import ./returns { Ratio }
 import ./roles { Role }
 import ./units { Code, Name, PerCrate }
@@ -31,6 +32,8 @@ pub InterchangeIndexes is store.Indexes<(Text, Text), Ratio> {
   fn add_keys(edit self, pair: (Text, Text), _ratio: Ratio) { @offsets.add(pair.1) }
 }
 
+pub type CratesByDay = store.Table<(Text, Date, Text), Size, store.OnDisk>
+
 pub type State {
   pub containers: store.Table<Text, Container> = store.Table(),
   pub bars: store.Table<Text, Bar> = store.Table(),
@@ -48,10 +51,11 @@ pub type State {
   // By bar and id, oldest first.
   pub readonly history: store.Table<(Text, Text), Entry, store.OnDisk> = store.Table(),
 
-  // The full crates that were delivered, by bar, day and bottle. Only `purchases` raise a limit,
-  // and the crates that took the bar past its ordinary limit are in `on_increase`.
-  pub readonly purchases: store.Table<(Text, Date, Text), Size, store.OnDisk> = store.Table(),
-  pub readonly on_increase: store.Table<(Text, Date, Text), Size, store.OnDisk> = store.Table(),
+  // The full crates that were delivered or that an opening lists, by bar, day and bottle. Only
+  // `purchases` raise a limit, and the crates that took the bar past its ordinary limit are in
+  // `on_increase`.
+  pub readonly purchases: CratesByDay = store.Table(),
+  pub readonly on_increase: CratesByDay = store.Table(),
 
   // By bar.
   pub readonly openings: store.Table<Text, Opening, store.OnDisk> = store.Table(),
@@ -138,13 +142,13 @@ pub fn State.open(edit self, edit tx: Tx, bar: Str, opening: Opening) {
   for container, count in opening.held {
     @post(edit tx, bar, opening.record, Movement { container, kind: :opening, count })
   }
+
+  for line in opening.bought {
+    add_crates(edit @purchases, (bar, line.day, line.bottle), line.crates)
+  }
 }
 
-fn add_crates(
-  edit days: store.Table<(Text, Date, Text), Size, store.OnDisk>,
-  key: (Text, Date, Text),
-  crates: Size,
-) {
+fn add_crates(edit days: CratesByDay, key: (Text, Date, Text), crates: Size) {
   claim every other: (Text, Date, Text) {
     (days.row(other) else 0)
       == ((old days).row(other) else 0) + if other == key { crates } else { 0 }
@@ -229,24 +233,15 @@ pub State is saved_state.Stored {
     kept_is_signed = tx.keeps_rule("an entry says who made it, and when", is_signed)
     proved require kept_is_signed
 
-    were_delivered = history.totals_match(
-      before.history,
-      key: entry => (entry.bar, after.local_day_of(entry), entry.movement.container),
-      amount: entry => after.full_crates_in(entry.movement) - entry.on_increase,
-      totals: purchases,
-      totals_before: before.purchases,
-      total: crates => crates,
-    )
+    is_opened_once = openings.all_old_rows(before.openings, _ => false)
+    kept_is_opened_once = tx.keeps_rule("a bar has one opening", is_opened_once)
+    proved require kept_is_opened_once
+
+    recorded = recount.of(before, after)
+    were_delivered = recount.has_moved_by(before.purchases, purchases, recorded.purchases)
     tx.guard_rule("a day's purchases are its deliveries, less those on increase", were_delivered)
 
-    were_on_increase = history.totals_match(
-      before.history,
-      key: entry => (entry.bar, after.local_day_of(entry), entry.movement.container),
-      amount: entry => entry.on_increase,
-      totals: on_increase,
-      totals_before: before.on_increase,
-      total: crates => crates,
-    )
+    were_on_increase = recount.has_moved_by(before.on_increase, on_increase, recorded.on_increase)
     tx.guard_rule("a day's crates on increase are those in its history", were_on_increase)
 
     tx.guard_rule("no delivery takes a bar past its limit", deliveries_fit(before, after, tx.now))
@@ -271,10 +266,6 @@ pub State is saved_state.Stored {
     kept_no_write_offs =
       tx.keeps_rule("only a manager writes off what wasn't collected", is_manager or no_write_offs)
     proved require kept_no_write_offs
-
-    is_opened_once = openings.all_old_rows(before.openings, _ => false)
-    kept_is_opened_once = tx.keeps_rule("a bar has one opening", is_opened_once)
-    proved require kept_is_opened_once
 
     no_corrections = openings.all_changes(before.openings, (_, _, _) => false)
       and history.all_new_values(
@@ -335,18 +326,6 @@ fn follows_history(before: State, after: State, figure: Figure) -> Bool {
     totals_before: before.balances,
     total: balance => balance.of(figure),
   )
-}
-
-// This doesn't call `limits.today_at`, since it checks the day that that gives.
-fn State.local_day_of(self, entry: Entry) -> Date {
-  bar = @bars.get(entry.bar) else return time.date(entry.at)
-  time.date(entry.at + 1h * bar.utc_offset)
-}
-
-// Returns 0 for any movement but a delivery of bottles.
-fn State.full_crates_in(self, movement: Movement) -> Size {
-  packing = @containers.get(movement.container)?.packing else return 0
-  if movement.kind is :delivered { movement.count / packing.bottles } else { 0 }
 }
 
 // Only a type that was just unloaded is tested, since a bar may be left over a limit that fell, or

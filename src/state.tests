@@ -276,13 +276,16 @@ test "a bar has at most 200 increases" {
     == "The bar has too many increases. Delete some that have ended."
 }
 
+const february_20 = Date.of(2027, 2, 20) else panic("that's a date")
+
 // An opening with far more amber than "ze" may hold.
-fn opening_by(edit tx: Tx) -> Opening {
-  Opening { record: tx.new_id(), at: tx.now, by: tx.user_id, held: Map.of_pairs([("amber", 500)]) }
+fn opening_by(edit tx: Tx, bought: List<ledger.Bought> = []) -> Opening {
+  held: ledger.Held = Map.of_pairs([("amber", 500)])
+  Opening { record: tx.new_id(), at: tx.now, by: tx.user_id, held, bought }
 }
 
 fn open(edit state: State, edit tx: Tx) {
-  opening = opening_by(edit tx)
+  opening = opening_by(edit tx, [ledger.Bought { day: february_20, bottle: "amber", crates: 3 }])
   state.open(edit tx, "ze", opening)
 }
 
@@ -292,6 +295,21 @@ test "only a manager opens an account" {
   expect broken_by(:driver, (state, tx) => open(edit state, edit tx)) == rule
   expect broken_by(:driver, (state, tx) => move_amber(edit state, edit tx, :opening, 1)) == rule
   expect broken_by(:driver, (state, tx) => state.openings.put("ze", opening_by(edit tx))) == rule
+}
+
+test "an opening adds just its own lines to the purchases" {
+  rule = "a day's purchases are its deliveries, less those on increase"
+  for (day, crates, broken) in [
+    (february_20, 3, ""),
+    (february_20, 2, rule),
+    (february_20, 0, rule),
+    (march(1), 4, rule),
+  ] {
+    expect broken_by(:manager, (state, tx) => {
+      open(edit state, edit tx)
+      state.purchases.put(("ze", day, "amber"), crates)
+    }) == broken
+  }
 }
 
 test "an opening doesn't excuse a delivery that's past the limit" {

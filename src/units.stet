@@ -8,6 +8,7 @@ pub type Name = Text where not it.is_blank() and it.size <= 200, "must have 1 to
 pub type Count = Int where 1 <= it <= 1_000_000
 pub type PerCrate = Int where 1 <= it <= 100
 pub type RatioTerm = Int where 1 <= it <= 100
+pub type Lines<Line> = List<Line> where it.size <= 200
 
 fn is_code(text: Str) -> Bool {
   1 <= text.size <= 40 and text.bytes.all(byte => byte is 'a'..='z' | '0'..='9' | '-' | '_')

@@ -15,7 +15,7 @@ import ./margins { Margins }
 import ./plans { Plan }
 import ./returns { Empties, credited }
 import ./state { database, State }
-import ./units { Code, Count }
+import ./units { Code, Count, Lines }
 
 pub fn add_routes(edit router: http.Router<Text>) {
   router.read("POST /bars/:bar/plans", preview)
@@ -25,7 +25,6 @@ pub fn add_routes(edit router: http.Router<Text>) {
 data OrderLine is Json { bottle: Code, crates: Count }
 data CollectedLine is Json { container: Code, count: Count, offsets: Code? }
 data BrokenLine is Json { container: Code, count: Count }
-type Lines<Line> = List<Line> where it.size <= 200
 
 data Visit is Json {
   order: Lines<OrderLine> = [],

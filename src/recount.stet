@@ -1,0 +1,62 @@
+// Works out from a change's entries and openings how it should have moved each day's crates. Only
+// `State.rules` uses this, to check the code that moves them, so neither should call the other.
+import time { Date }
+import ./ledger { Entry, Opening }
+import ./state { CratesByDay, State }
+
+// How many crates are added, by bar, day and bottle.
+pub type Moves = Map<(Text, Date, Text), Int>
+
+pub data Recount { purchases: Moves = Map(), on_increase: Moves = Map() }
+
+pub fn of(before: State, after: State) -> Recount {
+  var recount = Recount {}
+  _ = after.history.all_changes(before.history, (_, _, entry) => {
+    if entry is some(added) { recount.add_entry(after, added) }
+    true
+  })
+
+  _ = after.openings.all_changes(before.openings, (bar, _, opening) => {
+    if opening is some(added) { recount.add_opening(bar, added) }
+    true
+  })
+
+  recount
+}
+
+fn Recount.add_entry(edit self, state: State, entry: Entry) {
+  crates = full_crates_in(state, entry)
+  if crates == 0 and entry.on_increase == 0 { return }
+  key = (entry.bar, local_day_of(state, entry), entry.movement.container)
+  @purchases.get_or_insert(key, 0) += crates - entry.on_increase
+  if entry.on_increase > 0 { @on_increase.get_or_insert(key, 0) += entry.on_increase }
+}
+
+fn Recount.add_opening(edit self, bar: Str, opening: Opening) {
+  for line in opening.bought {
+    @purchases.get_or_insert((bar, line.day, line.bottle), 0) += line.crates
+  }
+}
+
+// Whether a table has changed by these moves, and in no other way.
+pub fn has_moved_by(before: CratesByDay, after: CratesByDay, moves: Moves) -> Bool {
+  var missing = copy moves
+  _ = after.all_changes(before, (key, old_crates, new_crates) => {
+    missing.get_or_insert(key, 0) -= (new_crates else 0) - (old_crates else 0)
+    true
+  })
+
+  missing.all((_, crates) => crates == 0)
+}
+
+// This doesn't call `limits.today_at`, since it checks the day that that gives.
+fn local_day_of(state: State, entry: Entry) -> Date {
+  bar = state.bars.get(entry.bar) else return time.date(entry.at)
+  time.date(entry.at + 1h * bar.utc_offset)
+}
+
+// Returns 0 for any entry but a delivery of bottles.
+fn full_crates_in(state: State, entry: Entry) -> Size {
+  packing = state.containers.get(entry.movement.container)?.packing else return 0
+  if entry.movement.kind is :delivered { entry.movement.count / packing.bottles } else { 0 }
+}
