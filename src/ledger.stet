@@ -31,6 +31,10 @@ pub data Entry {
 
   // In a delivery of bottles, the full crates that took the bar past its ordinary limit.
   on_increase: Size = 0,
+
+  // In a delivery of bottles, the day that its crates were counted on. Older releases didn't save
+  // it.
+  day: Date? = none,
 }
 
 // A count for each container type.

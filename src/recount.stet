@@ -49,6 +49,11 @@ pub fn has_moved_by(before: CratesByDay, after: CratesByDay, moves: Moves) -> Bo
   missing.all((_, crates) => crates == 0)
 }
 
+// Whether a new entry has the day that it's counted on here, if it has any crates.
+pub fn is_dated(state: State, entry: Entry) -> Bool {
+  full_crates_in(state, entry) == 0 or entry.day == local_day_of(state, entry)
+}
+
 // This doesn't call `limits.today_at`, since it checks the day that that gives.
 fn local_day_of(state: State, entry: Entry) -> Date {
   bar = state.bars.get(entry.bar) else return time.date(entry.at)

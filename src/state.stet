@@ -99,9 +99,10 @@ pub fn State.post(
   record: Str,
   movement: Movement,
   on_increase: Size = 0,
+  day: Date? = none,
 ) {
   @balances.put((bar, movement.container), @balance(bar, movement.container).after(movement))
-  entry = Entry { bar, record, at: tx.now, by: tx.user_id, movement, on_increase }
+  entry = Entry { bar, record, at: tx.now, by: tx.user_id, movement, on_increase, day }
   @history.insert((bar, tx.new_id()), entry)
 }
 
@@ -132,7 +133,7 @@ pub fn State.deliver(edit self, edit tx: Tx, bar: Str, record: Str, load: Load, 
   on_increase = crates - bought
   @post(edit tx, bar, record, Movement { container: crate, kind: :delivered, count: crates })
   bottles = Movement { container: bottle, kind: :delivered, count: crates * per_crate }
-  @post(edit tx, bar, record, bottles, on_increase)
+  @post(edit tx, bar, record, bottles, on_increase, basis.today)
   add_crates(edit @purchases, (bar, basis.today, bottle), bought)
   add_crates(edit @on_increase, (bar, basis.today, bottle), on_increase)
 }
@@ -250,6 +251,12 @@ pub State is saved_state.Stored {
     if not tx.skips_proof {
       proved require limit_spec.allows(before, after, tx.now)
     }
+
+    are_dated = history.all_changes(before.history, (_, _, entry) => {
+      entry is not some(added) or recount.is_dated(after, added)
+    })
+
+    tx.guard_rule("a delivery says which day its crates count on", are_dated)
 
     as_declared = history.all_changes(before.history, (_, _, entry) => {
       entry is not some(added) or before.is_as_declared(added.movement)

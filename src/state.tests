@@ -206,6 +206,18 @@ test "a day's crates on increase are those in its history" {
   }
 }
 
+test "a delivery says which day its crates count on" {
+  rule = "a delivery says which day its crates count on"
+  cases: List<(Date?, Text)> = [(march(1), ""), (march(2), rule), (none, rule)]
+  for (day, broken) in cases {
+    expect broken_by(:driver, (state, tx) => {
+      bottles = Movement { container: "amber", kind: :delivered, count: 24 }
+      state.post(edit tx, "ze", "record", bottles, day: day)
+      state.purchases.put(("ze", march(1), "amber"), 2)
+    }) == broken
+  }
+}
+
 test "no delivery takes a bar past its limit" {
   rule = "no delivery takes a bar past its limit"
   expect broken_by(:driver, (state, tx) => deliver_amber(edit state, edit tx, 1)) == ""
