@@ -3,6 +3,7 @@ import error
 import format { Flat }
 import json { Json }
 import server/http { Created, Reply, Request, Response, SignedIn, Staff }
+import server/saved_state { Tx }
 import server/verbs { Verbs }
 import ./ledger { Movement }
 import ./limits
@@ -51,7 +52,11 @@ fn show(_: SignedIn<Text>, request: Request, bar: Code) -> Holdings {
   })
 }
 
-data EntryView is Json { record: Text, at: Moment, by: Text, movement: Flat<Movement> }
+pub data EntryView is Json { record: Text, at: Moment, by: Text, movement: Flat<Movement> }
+
+pub fn EntryView.made_in(tx: Tx, record: Str, movement: Movement) -> EntryView {
+  EntryView { record, at: tx.now, by: tx.user_id, movement: Flat(movement) }
+}
 
 // The latest entries come first.
 fn show_history(_: SignedIn<Text>, request: Request, bar: Code, wanted: Wanted) -> Page<EntryView> {
@@ -86,6 +91,6 @@ fn write_off(caller: Staff<Text>, request: Request, bar: Code, body: WriteOff) -
     record = tx.new_id()
     movement = Movement { container, kind: :written_off, count, reason }
     state.post(edit tx, bar, record, movement)
-    Created(EntryView { record, at: tx.now, by: tx.user_id, movement: Flat(movement) }).respond()
+    Created(EntryView.made_in(tx, record, movement)).respond()
   })
 }

@@ -5,10 +5,13 @@ import ./units { Code, Count, Lines }
 
 // `broken` is a write-off of glass that a driver collected, and `written_off` is a manager's.
 // `opening` is what the bar already had when its account was opened.
-pub type Kind = delivered | returned | broken | written_off | opening
+pub type Kind = delivered | returned | broken | written_off | opening | reversal
 
 // The bottles that were handed over in place of those that a movement credits.
 pub data Exchanged is Json { bottle: Text, count: Size }
+
+// The record and the kind of the entry that a reversal takes back.
+pub data Reversed is Json { record: Text, kind: Kind }
 
 // One change to what a bar holds of one container type. `surplus` is what came back beyond all that
 // the bar held, and isn't part of `count`.
@@ -19,7 +22,8 @@ pub data Movement is Json {
   surplus: Size = 0,
   exchanged: Exchanged? = none,
   reason: Text? = none,
-}
+  reverses: Reversed? = none,
+} where (kind is :reversal) == (reverses is not none)
 
 // A line of a bar's history. The lines that one request made share a `record`.
 pub data Entry {
@@ -35,6 +39,9 @@ pub data Entry {
   // In a delivery of bottles, the day that its crates were counted on. Older releases didn't save
   // it.
   day: Date? = none,
+
+  // In a reversal, the id of the entry that it takes back.
+  undoes: Text? = none,
 }
 
 // A count for each container type.
@@ -61,18 +68,20 @@ pub fn Balance.unloaded(self) -> Int { @delivered - @opened }
 pub fn Balance.held(self) -> Size { @delivered - @returned - @written_off }
 
 pub fn Balance.after(self, movement: Movement) -> Balance {
-  count = movement.count
-  match movement.kind {
+  kind = movement.reverses?.kind else movement.kind
+  count: Int = if movement.kind is :reversal { -movement.count } else { movement.count }
+  match kind {
     :delivered => Balance { ..self, delivered: @delivered + count }
     :opening => Balance { ..self, delivered: @delivered + count, opened: @opened + count }
     :returned => Balance { ..self, returned: @returned + count }
     :broken | :written_off => Balance { ..self, written_off: @written_off + count }
+    :reversal => panic("a reversal names an entry of another kind")
   }
 }
 
 // How much this adds to what the bar holds.
 pub fn Movement.change(self) -> Int {
-  if @kind is :delivered | :opening { @count } else { -@count }
+  @adds_to(:delivered) - @adds_to(:returned) - @adds_to(:written_off)
 }
 
 // The running totals of a Balance.
@@ -88,11 +97,16 @@ pub fn Balance.of(self, figure: Figure) -> Size {
 }
 
 // The rules check `Balance.after` against this, so neither should call the other.
-pub fn Movement.adds_to(self, figure: Figure) -> Size {
-  match (@kind, figure) {
-    (:delivered, :delivered) | (:returned, :returned) => @count
-    (:broken, :written_off) | (:written_off, :written_off) => @count
-    (:opening, :delivered) | (:opening, :opened) => @count
-    else => 0
+pub fn Movement.adds_to(self, figure: Figure) -> Int {
+  if raises(@kind, figure) { return @count }
+  if @reverses is some(reversed) and raises(reversed.kind, figure) { -@count } else { 0 }
+}
+
+fn raises(kind: Kind, figure: Figure) -> Bool {
+  match (kind, figure) {
+    (:delivered, :delivered) | (:returned, :returned) => true
+    (:broken, :written_off) | (:written_off, :written_off) => true
+    (:opening, :delivered) | (:opening, :opened) => true
+    else => false
   }
 }

@@ -17,6 +17,7 @@ import ./holdings
 import ./increases
 import ./interchanges
 import ./openings
+import ./reversals
 import ./roles { Role }
 import ./state { database }
 import ./visits
@@ -30,6 +31,7 @@ fn add_routes(edit router: http.Router<Text>) {
   holdings.add_routes(edit router)
   visits.add_routes(edit router)
   openings.add_routes(edit router)
+  reversals.add_routes(edit router)
   router.health("/healthz", () => true)
 }
 

@@ -1002,6 +1002,138 @@ test "an opening that's refused saves nothing" {
   })
 }
 
+// ## Reversals
+
+fn undo(client: TestClient, record: Str, part: Str? = none, bar: Str = "ze") -> Reply {
+  var body = json.object().put("record", record).put("reason", "Mistyped")
+  if part is some(picked) { body = body.put("part", picked) }
+  client.post("/bars/{bar}/reversals", body.finish())
+}
+
+// Returns the record of a visit that unloads this much amber.
+fn send_amber(driver: TestClient, crates: Int) -> Text {
+  reply = visit(driver, order_of("amber", crates))
+  expect reply.int_at("order.0.unload") == crates
+  reply.text_at("record")
+}
+
+// Sums up each of a reversal's entries, as in "24 amber returned".
+fn undone_by(reversal: Reply) -> List<Text> {
+  expect reversal.status() == 201
+  List.filled_by(reversal.int_at("entries.size"), i => {
+    ["count", "container", "reverses.kind"]
+      .map(field => reversal.json_at("entries.{i}.{field}").replace("\"", ""))
+      .join(" ")
+  })
+}
+
+test "a visit's mistyped empties are reversed, and later the rest of it" {
+  with_june_bar(10, (manager, driver) => {
+    _ = send_amber(driver, 10)
+    second = swap_amber(driver, 240, 10, ordered: 10).text_at("record")
+    expect undo(driver, second, "empties").status() == 403
+    expect undone_by(undo(manager, second, "empties"))
+      == ["240 amber returned", "10 crate-24 returned"]
+    expect ["delivered", "returned", "excess"].map(field => figure(driver, "amber", field))
+      == [480, 0, 240]
+    _ = swap_amber(driver, 24, 1)
+
+    wait(day, jumps: 2)
+    expect limit_figures(driver, :amber, ["bought"]) == [20]
+    expect undo(manager, second, "empties").status() == 409
+    expect undone_by(undo(manager, second)) == ["10 crate-24 delivered", "240 amber delivered"]
+    expect amber_and_crates(driver) == (216, 9)
+      and limit_figures(driver, :amber, ["bought"]) == [10]
+    expect undo(manager, second).status() == 409
+  })
+}
+
+test "a reversal mirrors each credit, whatever today's ratios are, and changes no old entry" {
+  with_stock(amber: 1, green: 2, driver => {
+    manager = log_in("mara")
+    pickups: List<Pickup> = [
+      :exchanged(:green, [40], :amber),
+      :bottles(:amber, 10),
+      :broken(:amber, 3),
+    ]
+    record = visit(driver, visit_body(pickups, [])).text_at("record")
+    before = driver.get("/bars/ze/history")
+    expect manager.delete("/interchanges/green/amber").status() == 204
+    reversal = undo(manager, record)
+    expect undone_by(reversal)
+      == ["10 amber returned", "14 amber returned", "19 green returned", "0 amber broken"]
+    expect figure(driver, "amber") == 24 and figure(driver, "green") == 48
+
+    after = driver.get("/bars/ze/history")
+    expect after.int_at("items.size") == 12
+    for i in 0..8 {
+      expect after.json_at("items.{i + 4}") == before.json_at("items.{i}")
+    }
+
+    for i in 0..4 {
+      expect after.json_at("items.{3 - i}") == reversal.json_at("entries.{i}")
+      expect after.text_at("items.{i}.record") == reversal.text_at("record")
+      expect after.text_at("items.{i}.reverses.record") == record
+      expect after.json_at("items.{i}").contains(`"surplus":0,"reason":"Mistyped","reverses"`)
+      expect after.text_at("items.{i}.kind") == "reversal"
+    }
+  })
+}
+
+test "a reversal is refused just if the whole of it would leave a holding below zero" {
+  with_june_bar(10, (manager, driver) => {
+    a = send_amber(driver, 10)
+    b = swap_amber(driver, 240, 10, ordered: 4).text_at("record")
+    _ = swap_amber(driver, 96, 4)
+    expect undo(manager, a).status() == 409 and undo(manager, b, "delivery").status() == 409
+    reversal = undo(manager, b)
+    expect reversal.status() == 201 and amber_and_crates(driver) == (144, 6)
+    expect undo(manager, reversal.text_at("record")).status() == 409
+  })
+}
+
+test "a reversal needs a record of this bar, with that part" {
+  with_june_bar(1, (manager, driver) => {
+    expect manager.put("/bars/ze-2", terms_with(1)).status() == 201
+    sent = send_amber(driver, 1)
+    nothing = visit(driver, order_of("amber", 1)).text_at("record")
+    lost = manager.post("/bars/ze/write-offs", `{"container":"amber","count":5,"reason":"Lost"}`)
+      .text_at("record")
+    for record in [nothing, "", "0", "\u{0}", "f".repeat(20_000), sent.first_bytes(31)] {
+      expect undo(manager, record).status() == 404
+    }
+
+    for bar in ["ze-2", "nobody"] { expect undo(manager, lost, bar: bar).status() == 404 }
+    for (record, part) in [(sent, "empties"), (lost, "empties"), (lost, "delivery")] {
+      expect undo(manager, record, part).text_at("error") == "nothing_to_reverse"
+    }
+
+    expect undo(manager, lost, "everything").status() == 400
+    expect manager.post("/bars/ze/reversals", json.object().put("record", lost).finish()).status()
+      == 400
+    expect undone_by(undo(manager, lost)) == ["5 amber written_off"]
+    expect figure(driver, "amber", "written_off") == 0
+  })
+}
+
+test "reversed crates come off the day that they were counted on, though the offset has changed" {
+  with_june_festival(terms_with(10), (manager, driver) => {
+    wait(17h + 30m, jumps: 2)
+    record = send_amber(driver, 40)
+    expect manager.put("/bars/ze", terms_with(10, utc_offset: -2)).status() == 200
+    wait(day, jumps: 2)
+    expect driver.get("/bars/ze/limits").text_at("today") == "2027-06-22"
+    expect limit_figures(driver, :amber, ["bought", "on_increase"]) == [10, 30]
+    expect undo(manager, record).status() == 201
+    for _ in 0..2 {
+      expect limit_figures(driver, :amber, ["bought", "on_increase"]) == [0, 0]
+      expect amber_and_crates(driver, "delivered") == (0, 0)
+      kill()
+      start([])
+    }
+  })
+}
+
 // ## Failures and access
 
 // Returns one crate and takes two, under an idempotency key.
@@ -1056,6 +1188,11 @@ fn set_up_depot(name: Str) -> Customer {
     ("POST", "{bar}/opening", `{"held":{"amber":30},"bought":` + amber_bought(4, ["02-20"]) + "}"),
   ] {
     expect manager.call(method, path, body).status() is 200 | 201
+  }
+
+  mistake = driver.post("{bar}/visits", visit_body([:bottles(:amber, 72)], [(:amber, 1)]))
+  for part in ["empties", "delivery"] {
+    expect undo(manager, mistake.text_at("record"), part, name).status() == 201
   }
 
   Customer {

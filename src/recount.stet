@@ -12,7 +12,12 @@ pub data Recount { purchases: Moves = Map(), on_increase: Moves = Map() }
 pub fn of(before: State, after: State) -> Recount {
   var recount = Recount {}
   _ = after.history.all_changes(before.history, (_, _, entry) => {
-    if entry is some(added) { recount.add_entry(after, added) }
+    added = entry else return true
+    recount.add_entry(after, added, local_day_of(after, added), 1)
+    if added.undoes is some(id) and before.history.get((added.bar, id)) is some(undone) {
+      recount.add_entry(after, undone, undone.day else local_day_of(after, undone), -1)
+    }
+
     true
   })
 
@@ -24,12 +29,10 @@ pub fn of(before: State, after: State) -> Recount {
   recount
 }
 
-fn Recount.add_entry(edit self, state: State, entry: Entry) {
-  crates = full_crates_in(state, entry)
-  if crates == 0 and entry.on_increase == 0 { return }
-  key = (entry.bar, local_day_of(state, entry), entry.movement.container)
-  @purchases.get_or_insert(key, 0) += crates - entry.on_increase
-  if entry.on_increase > 0 { @on_increase.get_or_insert(key, 0) += entry.on_increase }
+fn Recount.add_entry(edit self, state: State, entry: Entry, day: Date, sign: Int) {
+  key = (entry.bar, day, entry.movement.container)
+  @purchases.get_or_insert(key, 0) += sign * (full_crates_in(state, entry) - entry.on_increase)
+  @on_increase.get_or_insert(key, 0) += sign * entry.on_increase
 }
 
 fn Recount.add_opening(edit self, bar: Str, opening: Opening) {

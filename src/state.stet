@@ -1,10 +1,11 @@
 // The stored data, and the rules that every change to it has to follow.
+import error
 import json { Json }
 import time { Date }
 import server/saved_state { Tx }
 import server/store
 import ./allowance { Basis, Increase, Terms }
-import ./ledger { Balance, Entry, Figure, Movement, Opening }
+import ./ledger { Balance, Entry, Figure, Movement, Opening, Reversed }
 import ./limit_spec
 import ./limits
 import ./loads { Load, Tally }
@@ -57,6 +58,9 @@ pub type State {
   pub readonly purchases: CratesByDay = store.Table(),
   pub readonly on_increase: CratesByDay = store.Table(),
 
+  // The record of the reversal that took an entry back, by that entry's key.
+  pub readonly reversed: store.Table<(Text, Text), Text, store.OnDisk> = store.Table(),
+
   // By bar.
   pub readonly openings: store.Table<Text, Opening, store.OnDisk> = store.Table(),
 }
@@ -100,9 +104,10 @@ pub fn State.post(
   movement: Movement,
   on_increase: Size = 0,
   day: Date? = none,
+  undoes: Str? = none,
 ) {
   @balances.put((bar, movement.container), @balance(bar, movement.container).after(movement))
-  entry = Entry { bar, record, at: tx.now, by: tx.user_id, movement, on_increase, day }
+  entry = Entry { bar, record, at: tx.now, by: tx.user_id, movement, on_increase, day, undoes }
   @history.insert((bar, tx.new_id()), entry)
 }
 
@@ -149,6 +154,44 @@ pub fn State.open(edit self, edit tx: Tx, bar: Str, opening: Opening) {
   }
 }
 
+// Takes back the entry with this id, along with any crates that it counted, and returns the
+// movement that records that.
+pub fn State.reverse(
+  edit self,
+  edit tx: Tx,
+  bar: Str,
+  record: Str,
+  id: Str,
+  reason: Str,
+) -> Movement {
+  entry = @history.get((bar, id)) else panic("the caller found it")
+  Movement { container, kind, count, .. } = entry.movement
+  if kind is :delivered and @containers.get(container)?.packing is some(packing) {
+    found = @bars.get(bar) else panic("a bar is never removed")
+    key = (bar, entry.day else limits.today_at(found, entry.at), container)
+    remove_crates(edit @purchases, key, count / packing.bottles - entry.on_increase)
+    remove_crates(edit @on_increase, key, entry.on_increase)
+  }
+
+  reverses = Reversed { record: entry.record, kind }
+  movement = Movement { container, kind: :reversal, count, reason, reverses }
+  @reversed.insert((bar, id), record)
+  @post(edit tx, bar, record, movement, undoes: id)
+  movement
+}
+
+// A day can have too few only because a delivery that was saved without its day is taken to be of
+// the wrong one.
+fn remove_crates(edit days: CratesByDay, key: (Text, Date, Text), crates: Size) {
+  if crates == 0 { return }
+  counted = days.get(key) else 0
+  if counted < crates {
+    fail error.conflict("That day has too few crates to take these off.", code: "too_few_crates")
+  }
+
+  if counted == crates { days.remove(key) } else { days.put(key, counted - crates) }
+}
+
 fn add_crates(edit days: CratesByDay, key: (Text, Date, Text), crates: Size) {
   claim every other: (Text, Date, Text) {
     (days.row(other) else 0)
@@ -172,6 +215,7 @@ pub State is saved_state.Stored {
       history,
       purchases,
       on_increase,
+      reversed,
       openings,
     } = after
 
@@ -234,6 +278,26 @@ pub State is saved_state.Stored {
     kept_is_signed = tx.keeps_rule("an entry says who made it, and when", is_signed)
     proved require kept_is_signed
 
+    are_mirrored = history.all_changes(before.history, (_, _, entry) => {
+      entry is not some(added) or before.has_what_it_reverses(added)
+    })
+
+    kept_are_mirrored =
+      tx.keeps_rule("a reversal takes back just what its entry added", are_mirrored)
+    proved require kept_are_mirrored
+
+    // An entry is marked once at most, and each reversal of it has to add that mark.
+    is_reversed_once = history.totals_match(
+      before.history,
+      key: entry => (entry.bar, entry.undoes else ""),
+      amount: entry => if entry.undoes is none { 0 } else { 1 },
+      totals: reversed,
+      totals_before: before.reversed,
+      total: _ => 1,
+    )
+    kept_is_reversed_once = tx.keeps_rule("nothing is reversed twice", is_reversed_once)
+    proved require kept_is_reversed_once
+
     is_opened_once = openings.all_old_rows(before.openings, _ => false)
     kept_is_opened_once = tx.keeps_rule("a bar has one opening", is_opened_once)
     proved require kept_is_opened_once
@@ -278,10 +342,12 @@ pub State is saved_state.Stored {
       and history.all_new_values(
         before.history,
         entry => entry.movement.kind,
-        kind => kind is not :opening,
+        kind => kind is not (:opening | :reversal),
       )
-    kept_no_corrections =
-      tx.keeps_rule("only a manager opens an account", is_manager or no_corrections)
+    kept_no_corrections = tx.keeps_rule(
+      "only a manager opens an account or reverses anything",
+      is_manager or no_corrections,
+    )
     proved require kept_no_corrections
 
     same_terms = containers.all_changes(before.containers, (_, _, _) => false)
@@ -321,6 +387,17 @@ fn State.may_offset(self, bottle: Str, offsets: Str) -> Bool {
   bottle != offsets
     and @containers.get(bottle)?.kind is some(:bottle | :other_brand)
     and @containers.get(offsets)?.packing is not none
+}
+
+// Whether a new entry is no reversal, or has the type and count of the older one that it names.
+fn State.has_what_it_reverses(self, added: Entry) -> Bool {
+  id = added.undoes else return added.movement.kind is not :reversal
+  entry = @history.get((added.bar, id)) else return false
+  Movement { container, kind, count, .. } = entry.movement
+  kind is not :reversal
+    and added.movement.reverses == Reversed { record: entry.record, kind }
+    and added.movement.container == container
+    and added.movement.count == count
 }
 
 // Whether this figure of each balance has moved by just the entries that count toward it.

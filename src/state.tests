@@ -240,7 +240,12 @@ test "a limit that has fallen refuses deliveries, and nothing else" {
   for kind in ledger.Kind.all {
     broken = broken_by(:manager, (state, tx) => {
       _ = state.bars.update("ze", bar => bar.terms.minimum_crates = Map())
-      state.post(edit tx, "ze", "record", Movement { container: "crate", kind, count: 1 })
+      if kind is :reversal {
+        reverse_latest(edit state, edit tx, :delivered, "crate")
+      } else {
+        state.post(edit tx, "ze", "record", Movement { container: "crate", kind, count: 1 })
+      }
+
       move_amber(edit state, edit tx, :returned, 1)
     })
 
@@ -302,7 +307,7 @@ fn open(edit state: State, edit tx: Tx) {
 }
 
 test "only a manager opens an account" {
-  rule = "only a manager opens an account"
+  rule = "only a manager opens an account or reverses anything"
   expect broken_by(:manager, (state, tx) => open(edit state, edit tx)) == ""
   expect broken_by(:driver, (state, tx) => open(edit state, edit tx)) == rule
   expect broken_by(:driver, (state, tx) => move_amber(edit state, edit tx, :opening, 1)) == rule
@@ -346,4 +351,104 @@ test "a bar has one opening" {
     :manager,
     (state, tx) => state.openings.put("ze", opening_by(edit tx)),
   ) == rule
+}
+
+// Returns the id of the latest entry of this kind and type.
+fn latest(state: State, kind: ledger.Kind, container: Str = "amber") -> Text {
+  rows = state.history.all().to_list()
+  ((_, id), _) = rows.last_where(
+    ((_, entry)) => entry.movement.kind == kind and entry.movement.container == container
+  ) else panic("the sample has one")
+  id
+}
+
+fn reverse_latest(edit state: State, edit tx: Tx, kind: ledger.Kind, container: Str = "amber") {
+  id = latest(state, kind, container)
+  _ = state.reverse(edit tx, "ze", "undo", id, "Typo") catch _ { panic("its day has the crates") }
+}
+
+// The sample, once 5 amber have come back twice.
+fn returned_state() -> State {
+  var state = sample_state(), tx = saved_state.fake_tx("ann", evening - 30m)
+  for _ in 0..2 { move_amber(edit state, edit tx, :returned, 5) }
+  state
+}
+
+// Posts a reversal of amber, whatever the entry with this id says.
+fn forge(
+  edit state: State,
+  edit tx: Tx,
+  id: Str?,
+  count: Size = 5,
+  kind: ledger.Kind = :returned,
+  record: Str = "record",
+) {
+  movement = Movement {
+    container: "amber",
+    kind: :reversal,
+    count,
+    reverses: Reversed { record, kind },
+  }
+
+  state.post(edit tx, "ze", "undo", movement, undoes: id)
+  if id is some(undone) { state.reversed.put(("ze", undone), "undo") }
+}
+
+test "only a manager reverses anything" {
+  for (role, broken) in [
+    (Role.manager, ""),
+    (:driver, "only a manager opens an account or reverses anything"),
+  ] {
+    expect broken_in(
+      returned_state(),
+      role,
+      (state, tx) => reverse_latest(edit state, edit tx, :returned),
+    ) == broken
+  }
+}
+
+test "a reversal takes back just what its entry added" {
+  rule = "a reversal takes back just what its entry added"
+  before = returned_state()
+  (amber, crate) = (latest(before, :returned), latest(before, :delivered, "crate"))
+  cases: List<(Text?, Size, ledger.Kind, Text, Text)> = [
+    (amber, 5, :returned, "record", ""),
+    (amber, 4, :returned, "record", rule),
+    (amber, 5, :delivered, "record", rule),
+    (amber, 5, :returned, "other", rule),
+    (crate, 1, :delivered, "record", rule),
+    ("unknown", 5, :returned, "record", rule),
+    (none, 5, :returned, "record", rule),
+  ]
+  for (id, count, kind, record, broken) in cases {
+    expect broken_in(
+      before,
+      :manager,
+      (state, tx) => forge(edit state, edit tx, id, count, kind, record),
+    ) == broken
+  }
+}
+
+test "nothing is reversed twice" {
+  rule = "nothing is reversed twice"
+  var before = returned_state(), earlier = saved_state.fake_tx("ann", evening - 10m)
+  id = latest(before, :returned)
+  expect broken_in(
+    before,
+    :manager,
+    (state, tx) => for _ in 0..2 { forge(edit state, edit tx, id) },
+  ) == rule
+
+  reverse_latest(edit before, edit earlier, :returned)
+  expect broken_in(before, :manager, (state, tx) => forge(edit state, edit tx, id)) == rule
+  expect broken_in(before, :manager, (state, _) => state.reversed.remove(("ze", id))) == rule
+}
+
+test "a reversed delivery's crates come off its own day" {
+  rule = "a day's purchases are its deliveries, less those on increase"
+  expect broken_by(:manager, (state, tx) => reverse_latest(edit state, edit tx, :delivered)) == ""
+  expect broken_by(:manager, (state, tx) => {
+    id = latest(state, :delivered)
+    forge(edit state, edit tx, id, 24, :delivered)
+  }) == rule
 }

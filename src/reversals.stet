@@ -1,0 +1,93 @@
+// The route that takes back a mistake, by adding to the bar's history.
+import error
+import json { Json }
+import server/http { Created, Reply, Request, Response, Staff }
+import server/saved_state { Tx }
+import server/verbs { Verbs }
+import ./holdings { EntryView }
+import ./ledger { Entry, Kind }
+import ./lookup
+import ./state { database, State }
+import ./units { Code, Name }
+
+pub fn add_routes(edit router: http.Router<Text>) {
+  router.write("POST /bars/:bar/reversals", reverse_record)
+}
+
+// The two parts of a visit.
+type Part = empties | delivery
+
+data ReversalBody is Json { record: Text, reason: Name, part: Part? }
+data ReversalView is Json { record: Text, entries: List<EntryView> }
+
+fn reverse_record(
+  caller: Staff<Text>,
+  request: Request,
+  bar: Code,
+  body: ReversalBody,
+) -> Response {
+  database.write(request, caller, (state, tx) => {
+    Created(save(edit state, edit tx, bar, body)).respond()
+  })
+}
+
+// This isn't a delivery, so it doesn't look at the bar's limits.
+fn save(edit state: State, edit tx: Tx, bar: Str, body: ReversalBody) -> ReversalView {
+  ReversalBody { record, reason, part } = body
+  _ = lookup.bar(state, bar)
+  saved = entries_of(state, bar, record)
+  if saved.is_empty() { fail error.not_found() }
+  standing = saved.filter(((id, entry)) => {
+    is_picked(entry.movement.kind, part) and not state.reversed.has((bar, id))
+  })
+
+  if standing.is_empty() {
+    fail error.conflict("There's nothing there to reverse.", code: "nothing_to_reverse")
+  }
+
+  check_held(state, bar, standing)
+  own_record = tx.new_id()
+  var entries = List<EntryView>()
+
+  // A visit's empties come before its delivery, so no holding dips below where it ends.
+  for (id, _) in standing {
+    movement = state.reverse(edit tx, bar, own_record, id, reason)
+    entries.push(EntryView.made_in(tx, own_record, movement))
+  }
+
+  ReversalView { record: own_record, entries }
+}
+
+// Returns a record's entries with their ids, oldest first. Ids rise, and a change makes its
+// record's id before those of its entries, so they're the ones that come straight after it.
+fn entries_of(state: State, bar: Str, record: Str) -> List<(Text, Entry)> {
+  var entries = List<(Text, Entry)>()
+  for row in state.history.all().under(bar).after((bar, record)) {
+    entry = row.value()
+    if entry.record != record { break }
+    entries.push((row.key().1, entry))
+  }
+
+  entries
+}
+
+fn is_picked(kind: Kind, part: Part?) -> Bool {
+  match kind {
+    :returned | :broken => part != :delivery
+    :delivered => part != :empties
+    :written_off => part is none
+    :opening | :reversal => false
+  }
+}
+
+// Fails if the bar has since given back some of what these entries left it with.
+fn check_held(state: State, bar: Str, entries: [(Text, Entry)]) {
+  var added = Map<Text, Int>()
+  for (_, entry) in entries {
+    added.get_or_insert(entry.movement.container, 0) += entry.movement.change()
+  }
+
+  if added.any((container, count) => count > state.balance(bar, container).held()) {
+    fail error.conflict("That would leave a holding below zero.", code: "not_held")
+  }
+}
