@@ -54,6 +54,9 @@ pub data Bought is Json { day: Date, bottle: Code, crates: Count }
 // `record`.
 pub data Opening { record: Text, at: Moment, by: Text, held: Held, bought: Lines<Bought> }
 
+// An opening that was taken back, and the `record` of its reversal, which may have no entries.
+pub data ReversedOpening { opening: Opening, record: Text, at: Moment, by: Text, reason: Text }
+
 // `opened` is the part of `delivered` that came from an opening.
 pub data Balance {
   delivered: Size = 0,

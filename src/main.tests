@@ -942,6 +942,8 @@ test "what a bar held at its opening isn't a purchase, and may leave an excess" 
     expect limit_figures(driver, :amber, ["bought"]) == [0]
     expect open(manager, body).status() == 409
     expect swap_amber(driver, 264, 11, ordered: 5).int_at("order.0.unload") == 1
+    expect undo(manager, opened.text_at("record")).status() == 409
+    expect driver.get("/bars/ze/opening").body == opened.body
     expect amber_and_crates(driver) == (240, 10)
   })
 }
@@ -1131,6 +1133,51 @@ test "reversed crates come off the day that they were counted on, though the off
       kill()
       start([])
     }
+  })
+}
+
+test "an opening with only purchases is reversed with no entries, and another may follow" {
+  with_june_bar(0, (manager, driver) => {
+    expect manager.put("/bars/ze-2", terms_with(0)).status() == 201
+    record = open(manager, `{"bought":` + amber_bought(400, ["05-31"]) + "}").text_at("record")
+    expect limit_figures(driver, :amber, ["crates"]) == [200]
+    expect undo(driver, record).status() == 403
+    for part in ["delivery", "empties"] { expect undo(manager, record, part).status() == 409 }
+    expect undo(manager, record, bar: "ze-2").status() == 404
+
+    reversal = undo(manager, record)
+    expect reversal.status() == 201 and reversal.json_at("entries") == "[]"
+    expect limit_figures(driver, :amber, ["crates"]) == [0]
+    expect driver.get("/bars/ze/opening").status() == 404
+    expect open(manager, `{"bought":` + amber_bought(40, ["05-31"]) + "}").status() == 201
+
+    // Neither record has an entry, and neither is taken for the new opening.
+    kill()
+    start([])
+    for old_record in [record, reversal.text_at("record")] {
+      expect undo(manager, old_record).status() == 409
+      expect undo(manager, old_record, bar: "ze-2").status() == 404
+    }
+
+    expect limit_figures(driver, :amber, ["crates"]) == [20]
+  })
+}
+
+test "reversing an opening takes back its holdings and purchases, and leaves a visit's" {
+  with_june_bar(10, (manager, driver) => {
+    _ = send_amber(driver, 2)
+    wait(day, jumps: 2)
+    bought = amber_bought(5, ["05-05", "06-01", "06-01"])
+    record =
+      open(manager, `{"held":{"crate-24":3,"amber":70},"bought":` + bought + "}").text_at("record")
+    expect undo(manager, record, "delivery").status() == 409
+
+    // By now, its first day is too old for an opening.
+    wait(day, jumps: 2)
+    expect undone_by(undo(manager, record)) == ["3 crate-24 opening", "70 amber opening"]
+    expect amber_and_crates(driver, "delivered") == (48, 2)
+    expect limit_figures(driver, :amber, ["bought"]) == [2]
+    expect undo(manager, record).status() == 409
   })
 }
 

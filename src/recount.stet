@@ -21,8 +21,9 @@ pub fn of(before: State, after: State) -> Recount {
     true
   })
 
-  _ = after.openings.all_changes(before.openings, (bar, _, opening) => {
-    if opening is some(added) { recount.add_opening(bar, added) }
+  _ = after.openings.all_changes(before.openings, (bar, old_opening, new_opening) => {
+    if old_opening is some(undone) { recount.add_opening(bar, undone, -1) }
+    if new_opening is some(added) { recount.add_opening(bar, added, 1) }
     true
   })
 
@@ -35,9 +36,9 @@ fn Recount.add_entry(edit self, state: State, entry: Entry, day: Date, sign: Int
   @on_increase.get_or_insert(key, 0) += sign * entry.on_increase
 }
 
-fn Recount.add_opening(edit self, bar: Str, opening: Opening) {
+fn Recount.add_opening(edit self, bar: Str, opening: Opening, sign: Int) {
   for line in opening.bought {
-    @purchases.get_or_insert((bar, line.day, line.bottle), 0) += line.crates
+    @purchases.get_or_insert((bar, line.day, line.bottle), 0) += sign * line.crates
   }
 }
 

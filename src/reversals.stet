@@ -36,17 +36,23 @@ fn save(edit state: State, edit tx: Tx, bar: Str, body: ReversalBody) -> Reversa
   ReversalBody { record, reason, part } = body
   _ = lookup.bar(state, bar)
   saved = entries_of(state, bar, record)
-  if saved.is_empty() { fail error.not_found() }
+  is_opening = state.openings.get(bar)?.record == record
+  if saved.is_empty() and not is_opening and not names_reversed_opening(state, bar, record) {
+    fail error.not_found()
+  }
+
+  takes_opening = is_opening and part is none
   standing = saved.filter(((id, entry)) => {
     is_picked(entry.movement.kind, part) and not state.reversed.has((bar, id))
   })
 
-  if standing.is_empty() {
+  if standing.is_empty() and not takes_opening {
     fail error.conflict("There's nothing there to reverse.", code: "nothing_to_reverse")
   }
 
   check_held(state, bar, standing)
   own_record = tx.new_id()
+  if takes_opening { state.reverse_opening(tx, bar, own_record, reason) }
   var entries = List<EntryView>()
 
   // A visit's empties come before its delivery, so no holding dips below where it ends.
@@ -71,12 +77,18 @@ fn entries_of(state: State, bar: Str, record: Str) -> List<(Text, Entry)> {
   entries
 }
 
+// Whether this is the record of a reversed opening, or of its reversal. Neither need have entries.
+fn names_reversed_opening(state: State, bar: Str, record: Str) -> Bool {
+  state.reversed_openings.has((bar, record))
+    or state.reversed_openings.count_by(it => it.reversal, (bar, record)) > 0
+}
+
 fn is_picked(kind: Kind, part: Part?) -> Bool {
   match kind {
     :returned | :broken => part != :delivery
     :delivered => part != :empties
-    :written_off => part is none
-    :opening | :reversal => false
+    :written_off | :opening => part is none
+    :reversal => false
   }
 }
 

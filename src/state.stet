@@ -5,7 +5,7 @@ import time { Date }
 import server/saved_state { Tx }
 import server/store
 import ./allowance { Basis, Increase, Terms }
-import ./ledger { Balance, Entry, Figure, Movement, Opening, Reversed }
+import ./ledger { Balance, Entry, Figure, Movement, Opening, Reversed, ReversedOpening }
 import ./limit_spec
 import ./limits
 import ./loads { Load, Tally }
@@ -31,6 +31,14 @@ pub data InterchangeIndexes { offsets: store.Index<Text> }
 
 pub InterchangeIndexes is store.Indexes<(Text, Text), Ratio> {
   fn add_keys(edit self, pair: (Text, Text), _ratio: Ratio) { @offsets.add(pair.1) }
+}
+
+pub data ReversedOpeningIndexes { reversal: store.Index<(Text, Text)> }
+
+pub ReversedOpeningIndexes is store.Indexes<(Text, Text), ReversedOpening> {
+  fn add_keys(edit self, key: (Text, Text), row: ReversedOpening) {
+    @reversal.add((key.0, row.record))
+  }
 }
 
 pub type CratesByDay = store.Table<(Text, Date, Text), Size, store.OnDisk>
@@ -61,8 +69,14 @@ pub type State {
   // The record of the reversal that took an entry back, by that entry's key.
   pub readonly reversed: store.Table<(Text, Text), Text, store.OnDisk> = store.Table(),
 
-  // By bar.
+  // The openings that stand, by bar.
   pub readonly openings: store.Table<Text, Opening, store.OnDisk> = store.Table(),
+
+  // By bar and the opening's record.
+  pub readonly reversed_openings: store.Table<(
+    Text,
+    Text,
+  ), ReversedOpening, store.OnDisk, ReversedOpeningIndexes> = store.Table(),
 }
 
 pub State is store.Tables
@@ -180,6 +194,18 @@ pub fn State.reverse(
   movement
 }
 
+// Takes back a bar's opening and its purchases. Its entries are for `reverse` to take back.
+pub fn State.reverse_opening(edit self, tx: Tx, bar: Str, record: Str, reason: Str) {
+  opening = @openings.get(bar) else panic("the caller found it")
+  for line in opening.bought {
+    remove_crates(edit @purchases, (bar, line.day, line.bottle), line.crates)
+  }
+
+  @openings.remove(bar)
+  row = ReversedOpening { opening, record, at: tx.now, by: tx.user_id, reason }
+  @reversed_openings.insert((bar, opening.record), row)
+}
+
 // A day can have too few only because a delivery that was saved without its day is taken to be of
 // the wrong one.
 fn remove_crates(edit days: CratesByDay, key: (Text, Date, Text), crates: Size) {
@@ -217,6 +243,7 @@ pub State is saved_state.Stored {
       on_increase,
       reversed,
       openings,
+      reversed_openings,
     } = after
 
     is_manager = tx.role >= Role.manager.rank
@@ -268,6 +295,7 @@ pub State is saved_state.Stored {
     proved require kept_is_filed
 
     is_fixed = history.all_old_rows(before.history, _ => false)
+      and reversed_openings.all_old_rows(before.reversed_openings, _ => false)
     kept_is_fixed = tx.keeps_rule("history never changes", is_fixed)
     proved require kept_is_fixed
 
@@ -298,8 +326,12 @@ pub State is saved_state.Stored {
     kept_is_reversed_once = tx.keeps_rule("nothing is reversed twice", is_reversed_once)
     proved require kept_is_reversed_once
 
-    is_opened_once = openings.all_old_rows(before.openings, _ => false)
-    kept_is_opened_once = tx.keeps_rule("a bar has one opening", is_opened_once)
+    is_opened_once = openings.all_changes(before.openings, (bar, old_opening, _) => {
+      old_opening is not some(gone) or reversed_openings.has((bar, gone.record))
+    })
+
+    kept_is_opened_once =
+      tx.keeps_rule("a bar's opening stands until it's reversed", is_opened_once)
     proved require kept_is_opened_once
 
     recorded = recount.of(before, after)
@@ -339,6 +371,7 @@ pub State is saved_state.Stored {
     proved require kept_no_write_offs
 
     no_corrections = openings.all_changes(before.openings, (_, _, _) => false)
+      and reversed_openings.all_changes(before.reversed_openings, (_, _, _) => false)
       and history.all_new_values(
         before.history,
         entry => entry.movement.kind,

@@ -343,8 +343,35 @@ fn opened_state() -> State {
   state
 }
 
-test "a bar has one opening" {
-  rule = "a bar has one opening"
+fn reverse_opening(edit state: State, tx: Tx) {
+  state.reverse_opening(tx, "ze", "undo", "Typo") catch _ { panic("its days have the crates") }
+}
+
+test "only a manager reverses an opening, and its purchases go with it" {
+  before = opened_state()
+  expect broken_in(before, :manager, (state, tx) => reverse_opening(edit state, tx)) == ""
+  expect broken_in(before, :driver, (state, tx) => reverse_opening(edit state, tx))
+    == "only a manager opens an account or reverses anything"
+  expect broken_in(before, :manager, (state, tx) => {
+    reverse_opening(edit state, tx)
+    state.purchases.put(("ze", february_20, "amber"), 1)
+  }) == "a day's purchases are its deliveries, less those on increase"
+}
+
+test "a reversed opening is kept" {
+  var before = opened_state()
+  reverse_opening(edit before, saved_state.fake_tx("ann", evening - 10m))
+  expect broken_in(
+    before,
+    :manager,
+    (state, _) => for key in state.reversed_openings.all().keys() {
+      state.reversed_openings.remove(key)
+    },
+  ) == "history never changes"
+}
+
+test "a bar's opening stands until it's reversed" {
+  rule = "a bar's opening stands until it's reversed"
   expect broken_in(opened_state(), :manager, (state, _) => state.openings.remove("ze")) == rule
   expect broken_in(
     opened_state(),
