@@ -1,5 +1,6 @@
 // These tests run the real server on a simulated network, disk and clock.
 import json
+import sim
 import tasks
 import time
 import server/access_test { Customer }
@@ -8,6 +9,7 @@ import server/scenarios {
   Reply, TestClient, anonymous, as_user, day, kill, move_clock, start, wait,
 }
 import ./model { Bottle, Flow, Given, Glass, Model, Ratios }
+import ./old_release
 
 with scenarios
 
@@ -1181,6 +1183,83 @@ test "reversing an opening takes back its holdings and purchases, and leaves a v
   })
 }
 
+fn main_on_old_data() -> u8 {
+  if Env.get("OLD_DATA") == "write" {
+    old_release.save_delivery_and_write_off() catch e { panic("the old data wasn't saved: {e}") }
+  }
+
+  main()
+}
+
+// Runs a scene from 06:00 on June 1, on the data of src/old_release.tests. It's passed two
+// managers, and the records of the delivery and the write-off.
+fn with_old_data(scene: fn([TestClient], Str, Str)) {
+  settings: List<Str> = ["OLD_DATA=write", "OWNER_NAME=olga", "OWNER_PASSWORD=olga password"]
+  scenarios.run(main_on_old_data, settings: settings, () => {
+    move_clock(day * 92)
+    start(["OLD_DATA=keep"])
+    managers = ["mara", "nina"].map(name => hire(log_in("olga"), name, :manager))
+    history = managers[0].get("/bars/ze/history")
+    scene(managers, history.text_at("items.1.record"), history.text_at("items.0.record"))
+  })
+}
+
+test "an older release's records are reversed, and once, however many managers try" {
+  with_old_data((managers, delivery, write_off) => {
+    keyed = managers.map(manager => manager.with_header("idempotency-key", "undo"))
+    replies = simulate(only: [], () => tasks.map_index(2, i => undo(keyed[i], write_off)))
+    expect replies.map(reply => reply.status()).sorted() == [201, 409]
+    expect figure(managers[0], "amber", "written_off") == 0
+
+    first = if replies[0].status() == 201 { 0 } else { 1 }
+    again = undo(keyed[first], write_off)
+    expect again.status() == 201 and again.body == replies[first].body
+    expect managers[0].get("/bars/ze/history").int_at("items.size") == 4
+
+    expect limit_figures(managers[0], :amber, ["bought", "on_increase"]) == [2, 1]
+    expect undone_by(undo(managers[0], delivery)) == ["3 crate-24 delivered", "72 amber delivered"]
+    expect amber_and_crates(managers[0]) == (0, 0)
+    wait(day, jumps: 2)
+    expect limit_figures(managers[0], :amber, ["bought", "on_increase"]) == [0, 0]
+  })
+}
+
+test "an older release's delivery is taken to be of the day that the present offset gives" {
+  with_old_data((managers, delivery, write_off) => {
+    manager = managers[0]
+    expect undo(manager, write_off).status() == 201
+
+    // That makes it June 1, which first has no crates, and then none on increase.
+    expect manager.put("/bars/ze", terms_with(10, utc_offset: -2)).status() == 200
+    for _ in 0..2 {
+      expect undo(manager, delivery).text_at("error") == "too_few_crates"
+      _ = send_amber(manager, 2)
+    }
+
+    expect manager.put("/bars/ze", terms_with(10)).status() == 200
+    expect undo(manager, delivery).status() == 201
+    wait(day, jumps: 2)
+    expect amber_and_crates(manager) == (96, 4)
+    expect limit_figures(manager, :amber, ["bought", "on_increase"]) == [4, 0]
+  })
+}
+
+test "a reversal and a return that race never leave a holding below zero" {
+  with_june_bar(10, (manager, driver) => {
+    record = send_amber(driver, 1)
+    replies = simulate(only: [], () => tasks.map_index(2, i => {
+      if i == 0 { undo(manager, record) } else { swap_amber(driver, 4, 1) }
+    }))
+
+    credit = replies[1].int_at("credits.0.count")
+    if replies[0].status() == 201 {
+      expect credit == 0 and amber_and_crates(driver) == (0, 0)
+    } else {
+      expect replies[0].status() == 409 and credit == 4 and amber_and_crates(driver) == (20, 0)
+    }
+  })
+}
+
 // ## Failures and access
 
 // Returns one crate and takes two, under an idempotency key.
@@ -1206,6 +1285,39 @@ test "whatever fails, an acknowledged visit is kept whole and a retry doesn't re
     for i in 0..2 { expect swap_crates(driver, i).status() == 201 }
     expect figure(driver, "amber") == 3 * 24 and figure(driver, "crate-24") == 5
   })
+}
+
+test "whatever fails, an opening and a reversal are each saved whole, and once" {
+  set_time_limit(120s)
+  with_june_bar(10, (manager, driver) => {
+    record = send_amber(driver, 2)
+
+    // Within a day the store moves its rows to files. It stops a request that can't read one, which
+    // gets a 500, but a simulation takes that for a panic. So disk errors are tried on fresh rows.
+    is_in_files = each(false, true)
+    if is_in_files { wait(day, jumps: 2) }
+    left_out: List<sim.FaultKind> = if is_in_files { [:error] } else { [] }
+    replies = simulate(except: left_out, () => tasks.map_index(2, i => correct(manager, record, i)))
+    if not is_in_files { wait(19h, jumps: 2) }  // It's past midnight, and the keys are still kept.
+
+    is_opened = driver.get("/bars/ze/opening").status() == 200
+    is_reversed = driver.get("/bars/ze/history").contains("Mistyped")
+    expect is_opened or replies[0].end is not :status(201)
+    expect is_reversed or replies[1].end is not :status(201)
+    crates = (if is_opened { 5 } else { 0 }) + (if is_reversed { 0 } else { 2 })
+    expect amber_and_crates(driver) == (24 * crates, crates)
+    expect limit_figures(driver, :amber, ["bought"]) == [crates]
+
+    for i in 0..2 { expect correct(manager, record, i).status() == 201 }
+    expect amber_and_crates(driver) == (120, 5) and limit_figures(driver, :amber, ["bought"]) == [5]
+  })
+}
+
+// Under an idempotency key, step 0 opens the account with 5 crates, and step 1 reverses the record.
+fn correct(manager: TestClient, record: Str, step: Int) -> Reply {
+  keyed = manager.with_header("idempotency-key", "step-{step}")
+  if step == 1 { return undo(keyed, record) }
+  open(keyed, `{"held":{"amber":120,"crate-24":5},"bought":` + amber_bought(5, ["05-31"]) + "}")
 }
 
 fn with_containers(scene: fn()) {
