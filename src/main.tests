@@ -8,7 +8,7 @@ import server/request_search
 import server/scenarios {
   Reply, TestClient, anonymous, as_user, day, kill, move_clock, start, wait,
 }
-import ./model { Bottle, Flow, Given, Glass, Model, Ratios }
+import ./model { Bottle, Flow, Given, Glass, Model, Part, Ratios }
 import ./old_release
 
 with scenarios
@@ -1405,6 +1405,8 @@ type BarAction =
   | write_off(Bottle, Dozens)
   | festival(Days, Days, Bottle, Few)
   | terms(Days, [Few; 3], state.UtcOffset)
+  | open(Short<(Bottle, Dozens, Few)>, Short<(Days, Bottle, Few)>)
+  | reverse(Few, Part?)
 
 type Action =
   | at_bar(BarId, BarAction)
@@ -1572,6 +1574,7 @@ fn Advice.types_offset_by(self, glass: Glass) -> Int {
 fn Depot.visit(edit self, id: BarId, pickups: [Pickup], order: [(Bottle, Few)]) {
   body = visit_body(pickups, order)
   (plan, done) = (@driver.post("{id.path}/plans", body), @driver.post("{id.path}/visits", body))
+  if done.status() == 201 { @bars[Int(id)].begin_record(done.text_at("record")) }
   var bar = after_pickups(@bars[Int(id)], @ratios, pickups) else {
     expect plan.status() == 422 and done.status() == 422
     return
@@ -1594,6 +1597,45 @@ fn date_of(day_number: Int) -> Text {
   "{time.Date.of(2027, 3, 1)?.plus_days(day_number) else panic("that's a date")}"
 }
 
+// `stock` has counts of a bottle and of its crate, and `bought` has crates from so many days ago.
+fn Depot.open(edit self, id: BarId, stock: [(Bottle, Dozens, Few)], bought: [(Days, Bottle, Few)]) {
+  edit bar = @bars[Int(id)]
+  var held = Map<Text, Int>()
+  for (bottle, bottles, crates) in stock {
+    held[bottle.name] = bottles
+    held[bottle.crate] = crates
+  }
+
+  lines = bought.map(((age, bottle, crates)) => {
+    json.object()
+      .put("day", date_of(bar.today() - age))
+      .put("bottle", bottle.name)
+      .put("crates", crates)
+      .finish()
+  })
+
+  reply = @manager.post(
+    "{id.path}/opening",
+    "\{\"held\":{json.encode(held)},\"bought\":[{lines.join(",")}]}",
+  )
+  is_valid = stock.size + bought.size > 0 and bought.all(((age, _, _)) => age > 0)
+  expect reply.status() == if bar.opening is not none { 409 } else if is_valid { 201 } else { 422 }
+  if reply.status() == 201 {
+    bar.begin_record(reply.text_at("record"))
+    bar.open(held, bought.map(((age, bottle, crates)) => (Int(age), bottle, Int(crates))))
+  }
+}
+
+// Reverses the record that's this far back, where 1 is the latest.
+fn Depot.reverse(edit self, id: BarId, back: Few, part: Part?) {
+  edit bar = @bars[Int(id)]
+  if bar.ids.is_empty() { return }
+  record = bar.ids.size - (back - 1) % bar.ids.size
+  reply = undo(@manager, bar.ids[record - 1], part?.name, id.path.trim_prefix("/bars/"))
+  expect reply.status() == bar.reverse(record, part)
+  if reply.status() == 201 { bar.add_reversal(reply.text_at("record")) }
+}
+
 fn Depot.act_at(edit self, id: BarId, action: BarAction) {
   match action {
     :visit(pickups, order) => @visit(id, pickups, order)
@@ -1601,9 +1643,15 @@ fn Depot.act_at(edit self, id: BarId, action: BarAction) {
     :write_off(bottle, count) => {
       is_held = count <= @bars[Int(id)].held(bottle.name)
       body = counted(bottle.name, count).put("reason", "Lost").finish()
-      expect @manager.post("{id.path}/write-offs", body).status() == if is_held { 201 } else { 409 }
-      if is_held { @bars[Int(id)].take_off(bottle.name, count, :written_off) }
+      reply = @manager.post("{id.path}/write-offs", body)
+      expect reply.status() == if is_held { 201 } else { 409 }
+      if is_held {
+        @bars[Int(id)].begin_record(reply.text_at("record"))
+        @bars[Int(id)].write_off(bottle.name, count)
+      }
     }
+    :open(stock, bought) => @open(id, stock, bought)
+    :reverse(back, part) => @reverse(id, back, part)
     :festival(begins_in, lasts, bottle, crates) => {
       first = @bars[Int(id)].today() + begins_in
       body = json.object()
@@ -1677,6 +1725,12 @@ fn Depot.compare(self, id: BarId) {
     (held, limit) = (bar.held(container), bar.limit(container))
     expect shown.int_at("holdings.{i}.held") == held and shown.int_at("holdings.{i}.limit") == limit
     expect shown.int_at("holdings.{i}.excess") == max(held - limit, 0)
+  }
+
+  opened = @driver.get("{id.path}/opening")
+  match bar.opening {
+    some(record) => expect opened.text_at("record") == bar.ids[record - 1]
+    none => expect opened.status() == 404
   }
 
   // A minimum can hide a wrong count of purchases from the limit.
@@ -1835,5 +1889,49 @@ test "only the crates within a bar's ordinary limit count as purchases" (
       depot.wait(24 * days)
       depot.compare(:ze)
     }
+  })
+}
+
+// Nor do they often have much to reverse.
+test "a reversal leaves a bar as if its record had never happened" (
+  stock: Short<(Bottle, Dozens, Few)>,
+  bought: Short<(Days, Bottle, Few)>,
+  first_wait: Hours,
+  rounds: Short<(Dozens, Bottle, Few, Few, Part?, state.UtcOffset, Hours)>,
+) {
+  set_time_limit(120s)
+  with_bar((manager, driver) => {
+    var depot = Depot { bars: [Model()], ratios: Ratios {}, manager, driver }
+    depot.act(:declare(:green, :amber, 3, 2))
+    depot.wait(first_wait)
+    for bottle in Bottle.all { depot.act_at(:ze, :festival(0, 3, bottle, 6)) }
+    for (count, bottle, crates, back, part, utc_offset, hours) in rounds {
+      depot.open(:ze, stock, bought)
+      empties: List<Pickup> = [
+        :bottles(bottle, count),
+        :crates(bottle, back),
+        :exchanged(:green, [7], :amber),
+        :broken(bottle, 2),
+      ]
+      depot.visit(:ze, empties, [(bottle, crates), (:amber, 2), (bottle, 1)])
+      depot.act_at(:ze, :write_off(bottle, crates))
+      depot.act_at(:ze, :terms(14, [3, 2, 1], utc_offset))
+      depot.wait(hours)
+      depot.reverse(:ze, back, part)
+      depot.compare(:ze)
+    }
+
+    // Once the write-offs and the empties have been reversed, everything else can be.
+    depot.wait(24)
+    passes: List<Part?> = [none, :empties, none]
+    for part in passes {
+      for i, id in copy depot.bars[0].ids {
+        expect undo(depot.manager, id, part?.name).status() == depot.bars[0].reverse(i + 1, part)
+      }
+
+      depot.compare(:ze)
+    }
+
+    for container in our_containers { expect depot.bars[0].total(container, :delivered) == 0 }
   })
 }

@@ -13,8 +13,11 @@ pub type Glass = amber | green | litre | rival
 
 pub type Flow = delivered | returned | written_off
 
-data Change { container: Text, flow: Flow, count: Int }
-data Sale { day: Int, bottle: Bottle, is_on_increase: Bool }
+pub type Part = empties | delivery
+
+// Records are numbered from 1. Only a visit's changes and sales have a `part`.
+data Change { container: Text, flow: Flow, count: Int, record: Int, part: Part? }
+data Sale { day: Int, bottle: Bottle, is_on_increase: Bool, record: Int, part: Part? }
 data Festival { first_day: Int, last_day: Int, bottle: Bottle, crates: Int }
 
 // An item of a visit's `credits`.
@@ -30,9 +33,20 @@ pub type Model {
   changes: List<Change> = [],
   sales: List<Sale> = [],  // one for each crate
   festivals: List<Festival> = [],
+  pub readonly ids: List<Text> = [],  // the server's, for each record
+  saved: Set<Int> = Set(),            // the records that saved anything
+  pub readonly opening: Int? = none,
 }
 
 pub fn Model.new() -> Model { Model {} }
+
+// The changes that follow belong to this record.
+pub fn Model.begin_record(edit self, id: Str) { @ids.push(id) }
+
+fn Model.add_change(edit self, container: Str, flow: Flow, count: Int, part: Part?) {
+  @changes.push(Change { container, flow, count, record: @ids.size, part })
+  @saved.add(@ids.size)
+}
 
 pub fn Model.today(self) -> Int { (@utc_hour + @utc_offset) / 24 }
 
@@ -98,7 +112,7 @@ pub fn Model.take_off(
   exchanged: Given? = none,
 ) {
   count = min(worth, @held(container))
-  @changes.push(Change { container, flow, count })
+  @add_change(container, flow, count, :empties)
   kind = if flow is :returned { "returned" } else { "broken" }
   @credits.push(Credit { container, kind, count, surplus: worth - count, exchanged })
 }
@@ -108,13 +122,51 @@ pub fn Model.unload(edit self, bottle: Bottle, crates: Int) -> Int {
   for done in 0..crates {
     if @held(bottle.name) + bottle.per_crate > @limit(bottle.name) { return done }
     if @held(bottle.crate) + 1 > @limit(bottle.crate) { return done }
-    @changes.push(Change { container: bottle.name, flow: :delivered, count: bottle.per_crate })
-    @changes.push(Change { container: bottle.crate, flow: :delivered, count: 1 })
+    @add_change(bottle.name, :delivered, bottle.per_crate, :delivery)
+    @add_change(bottle.crate, :delivered, 1, :delivery)
     is_on_increase = @held(bottle.name) > @ordinary_crates(bottle) * bottle.per_crate
-    @sales.push(Sale { day: @today(), bottle, is_on_increase })
+    @sales.push(Sale { day: @today(), bottle, is_on_increase, record: @ids.size, part: :delivery })
   }
 
   crates
+}
+
+pub fn Model.write_off(edit self, container: Str, count: Int) {
+  @add_change(container, :written_off, count, none)
+}
+
+// Each of `bought` is some crates, so many days ago.
+pub fn Model.open(edit self, held: Map<Text, Int>, bought: [(Int, Bottle, Int)]) {
+  record = @ids.size
+  for container, count in held { @add_change(container, :delivered, count, none) }
+  for (age, bottle, crates) in bought {
+    for _ in 0..crates {
+      @sales.push(Sale { day: @today() - age, bottle, is_on_increase: false, record, part: none })
+    }
+  }
+
+  @saved.add(record)
+  @opening = record
+}
+
+// Forgets that a record, or one part of it, ever happened. Returns the status that's due.
+pub fn Model.reverse(edit self, record: Int, part: Part?) -> Int {
+  if not @saved.has(record) { return 404 }
+  var rest = copy self
+  rest.changes.retain(
+    change => change.record != record or (part is not none and change.part != part)
+  )
+  rest.sales.retain(sale => sale.record != record or (part is not none and sale.part != part))
+  if rest.changes == @changes and rest.sales == @sales { return 409 }
+  if @changes.any(change => rest.held(change.container) < 0) { return 409 }
+  if @opening == record { rest.opening = none }
+  self = rest
+  201
+}
+
+pub fn Model.add_reversal(edit self, id: Str) {
+  @begin_record(id)
+  @saved.add(@ids.size)
 }
 
 // So many of the first bottle count as so many of the second.
