@@ -45,7 +45,12 @@ fn main() {
   host = settings.host("HOST") else "127.0.0.1"
   port = settings.port("PORT") else 8080
 
-  http_config = http.Config { max_body: 262_144, staff_role: Role.manager.rank }
+  // A retry gets the reply that was kept, and the largest reversal's takes about 1.5 MB.
+  http_config = http.Config {
+    max_body: 262_144,
+    max_kept_response: 2 << 20,
+    staff_role: Role.manager.rank,
+  }
 
   // Check the settings first, since opening the data may upgrade it, and that can't be undone.
   http_config.validate(host)

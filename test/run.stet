@@ -1,8 +1,9 @@
-// Runs the built server with the largest catalog and visit that it allows, and kills it to show
-// that the visit reached the disk.
+// Runs the built server with the largest catalog, visit, opening and reversal that it allows, and
+// kills it to show that the visit reached the disk.
 import exec
 import json { Json }
 import settings
+import time
 import web
 
 const bottle_types = 199  // With their crate, that's every container type there can be.
@@ -12,6 +13,9 @@ const largest_count = 1_000_000
 data Session is Json { token: Text }
 data Line is Json { unload: Int }
 data Answer is Json { order: List<Line> }
+data Saved is Json { record: Text }
+data Entry is Json { count: Int }
+data Reversal is Json { record: Text, entries: List<Entry> }
 data Holding is Json { container: Text, held: Int }
 data Holdings is Json { holdings: List<Holding> }
 
@@ -89,6 +93,59 @@ fn largest_visit() -> Text {
     """
 }
 
+fn largest_opening() -> Text {
+  var held = json.object().put("crate", largest_count), bought = List<Text>()
+  for i in 0..bottle_types { held = held.put(bottle(i), largest_count) }
+  for i in 0..most_lines {
+    day = time.date(Clock.now() - 24h * (2 + i % 26))
+    bought.push(
+      json.object()
+        .put("day", "{day}")
+        .put("bottle", bottle(i))
+        .put("crates", largest_count)
+        .finish()
+    )
+  }
+
+  "\{\"held\": {held.finish()}, \"bought\": [{bought.join(",")}]}"
+}
+
+// Reverses a record with the reason that takes the most room in JSON, and then retries that.
+fn reverse_twice(api: web.Client, record: Str, entries: Int) {
+  body = json.object().put("record", record).put("reason", "\u{1}".repeat(200)).finish()
+  request = web.Request {
+    method: "POST",
+    body: :json(body),
+    headers: [("idempotency-key", record)],
+  }
+
+  began = Clock.monotonic()
+  reply = api.request("/bars/big/reversals", request).body
+  Log.line("reversing {entries} entries took {Clock.monotonic() - began}, for {reply.size} bytes")
+  if json.decode<Reversal>(reply).entries.size != entries { panic("some entries weren't reversed") }
+  if api.request("/bars/big/reversals", request).body != reply {
+    panic("the retry got another reply")
+  }
+}
+
+fn open_and_reverse(api: web.Client) {
+  before = api.get_json<Holdings>("/bars/big/holdings")
+  began = Clock.monotonic()
+  opening = api.post_json<Saved>("/bars/big/opening", largest_opening())
+  Log.line("the largest opening took {Clock.monotonic() - began}")
+  _ = api.get("/bars/big/opening")
+
+  // At these ratios all but one exchange leave a bottle over, which makes another entry.
+  for i in 0..bottle_types {
+    put(api, "/interchanges/{bottle(i)}/{bottle(i + 1)}", `{"bottles":3,"count_as":2}`)
+  }
+
+  visit = api.post_json<Saved>("/bars/big/visits", largest_visit())
+  reverse_twice(api, visit.record, 2 * bottle_types - 1 + 3 * most_lines)
+  reverse_twice(api, opening.record, most_lines)
+  if api.get_json<Holdings>("/bars/big/holdings") != before { panic("the holdings have changed") }
+}
+
 fn main() {
   url = settings.url("URL") else panic("URL isn't set")
   var api = web.Client { site: web.site(url) }, server = start()
@@ -125,6 +182,7 @@ fn main() {
   Log.line("the same visit to a stocked bar took {Clock.monotonic() - began_again}")
   if again.order.any(line => line.unload != largest_count) { panic("the order wasn't unloaded") }
   _ = api.get("/bars/big/limits")
+  open_and_reverse(api)
 
   if exec.stop(server, :term, 10s) is not :exited(0) { panic("the server didn't stop cleanly") }
 }
