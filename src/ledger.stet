@@ -71,8 +71,13 @@ pub fn Balance.unloaded(self) -> Int { @delivered - @opened }
 pub fn Balance.held(self) -> Size { @delivered - @returned - @written_off }
 
 pub fn Balance.after(self, movement: Movement) -> Balance {
+  claim result.delivered == @delivered + movement.adds_to(:delivered)
+    and result.returned == @returned + movement.adds_to(:returned)
+    and result.written_off == @written_off + movement.adds_to(:written_off)
+    and result.opened == @opened + movement.adds_to(:opened)
+
   kind = movement.reverses?.kind else movement.kind
-  count: Int = if movement.kind is :reversal { -movement.count } else { movement.count }
+  count: Int = if movement.reverses is none { movement.count } else { -movement.count }
   match kind {
     :delivered => Balance { ..self, delivered: @delivered + count }
     :opening => Balance { ..self, delivered: @delivered + count, opened: @opened + count }
@@ -101,8 +106,10 @@ pub fn Balance.of(self, figure: Figure) -> Size {
 
 // The rules check `Balance.after` against this, so neither should call the other.
 pub fn Movement.adds_to(self, figure: Figure) -> Int {
-  if raises(@kind, figure) { return @count }
-  if @reverses is some(reversed) and raises(reversed.kind, figure) { -@count } else { 0 }
+  match @reverses {
+    none => if raises(@kind, figure) { @count } else { 0 }
+    some(reversed) => if raises(reversed.kind, figure) { -@count } else { 0 }
+  }
 }
 
 fn raises(kind: Kind, figure: Figure) -> Bool {

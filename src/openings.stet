@@ -1,6 +1,7 @@
 // The routes that bring in what a bar already had when the service began to count.
 import error
 import json { Json }
+import time { Date }
 import server/http { Created, Reply, Request, Response, SignedIn, Staff }
 import server/saved_state { Tx }
 import server/verbs { Verbs }
@@ -33,8 +34,29 @@ fn open(caller: Staff<Text>, request: Request, bar: Code, body: OpeningBody) -> 
   })
 }
 
+spec fn OpeningBody.is_valid(self, state: State, today: Date) -> Bool {
+  @held.size + @bought.size > 0
+    and (every container, _ in @held {
+      state.containers.row(container)?.kind is some(:crate | :bottle)
+    })
+    and every line in @bought {
+      state.containers.row(line.bottle)?.packing is not none
+        and 1 <= today.day_number() - line.day.day_number() <= 28
+    }
+}
+
 // This isn't a delivery, so it doesn't look at the bar's limits.
 fn save(edit state: State, edit tx: Tx, bar: Str, body: OpeningBody) -> Opening {
+  claim succeeds
+    == ((old state).bars.row(bar) is some(found)
+      and (old state).openings.row(bar) is none
+      and body.is_valid(old state, limits.today_at(found, tx.now)))
+  claim if succeeds {
+    identical(result.held, body.held) and result.bought == body.bought
+  }
+
+  claim if succeeds { state.has_opened(old state, bar, result) }
+
   OpeningBody { held, bought } = body
   today = limits.today_at(lookup.bar(state, bar), tx.now)
   if state.openings.has(bar) {

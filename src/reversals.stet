@@ -1,6 +1,7 @@
 // The route that takes back a mistake, by adding to the bar's history.
 import error
 import json { Json }
+import time { Date }
 import server/http { Created, Reply, Request, Response, Staff }
 import server/saved_state { Tx }
 import server/verbs { Verbs }
@@ -31,8 +32,26 @@ fn reverse_record(
   })
 }
 
+spec fn only_takes_back(before: State, after: State, bar: Str) -> Bool {
+  after.has_same_balances_except(before, bar)
+    and (every container: Text {
+      (was, now) = (before.balance(bar, container), after.balance(bar, container))
+      now.delivered <= was.delivered
+        and now.unloaded() <= was.unloaded()
+        and now.returned <= was.returned
+        and now.written_off <= was.written_off
+    })
+    and every key: (Text, Date, Text) {
+      after.crates_bought(key) <= before.crates_bought(key)
+        and (key.0 == bar or after.crates_bought(key) == before.crates_bought(key))
+    }
+}
+
 // This isn't a delivery, so it doesn't look at the bar's limits.
 fn save(edit state: State, edit tx: Tx, bar: Str, body: ReversalBody) -> ReversalView {
+  // A reversal never earns a bar a higher limit, counts as a delivery, or touches another bar.
+  claim if succeeds { only_takes_back(old state, state, bar) }
+
   ReversalBody { record, reason, part } = body
   _ = lookup.bar(state, bar)
   saved = entries_of(state, bar, record)
@@ -50,14 +69,20 @@ fn save(edit state: State, edit tx: Tx, bar: Str, body: ReversalBody) -> Reversa
     fail error.conflict("There's nothing there to reverse.", code: "nothing_to_reverse")
   }
 
+  prove every (id, entry) in standing {
+    state.history.row((bar, id)) == entry and entry.movement.kind is not :reversal
+  }
+
   check_held(state, bar, standing)
   own_record = tx.new_id()
   if takes_opening { state.reverse_opening(tx, bar, own_record, reason) }
   var entries = List<EntryView>()
 
   // A visit's empties come before its delivery, so no holding dips below where it ends.
-  for (id, _) in standing {
-    movement = state.reverse(edit tx, bar, own_record, id, reason)
+  for (id, entry) in standing {
+    invariant only_takes_back(old state, state, bar)
+
+    movement = state.reverse(edit tx, bar, own_record, id, entry, reason)
     entries.push(EntryView.made_in(tx, own_record, movement))
   }
 
@@ -67,6 +92,10 @@ fn save(edit state: State, edit tx: Tx, bar: Str, body: ReversalBody) -> Reversa
 // Returns a record's entries with their ids, oldest first. Ids rise, and a change makes its
 // record's id before those of its entries, so they're the ones that come straight after it.
 fn entries_of(state: State, bar: Str, record: Str) -> List<(Text, Entry)> {
+  claim every (id, entry) in result {
+    state.history.row((bar, id)) == entry and entry.record == record
+  }
+
   var entries = List<(Text, Entry)>()
   for row in state.history.all().under(bar).after((bar, record)) {
     entry = row.value()

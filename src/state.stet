@@ -131,6 +131,7 @@ pub fn State.deliver(edit self, edit tx: Tx, bar: Str, record: Str, load: Load, 
   claim every container: Text {
     (before, after) = ((old self).balance(bar, container), @balance(bar, container))
     after.delivered == before.delivered + loads.share(load, container)
+      and after.opened == before.opened
       and after.returned == before.returned
       and after.written_off == before.written_off
   }
@@ -157,18 +158,58 @@ pub fn State.deliver(edit self, edit tx: Tx, bar: Str, record: Str, load: Load, 
   add_crates(edit @on_increase, (bar, basis.today, bottle), on_increase)
 }
 
+// How many crates an opening of this bar lists under this key.
+pub spec fn listed_under(key: (Text, Date, Text), bar: Str, bought: [ledger.Bought]) -> Int {
+  bought.sum(line => if key == (bar, line.day, line.bottle) { line.crates } else { 0 })
+}
+
+spec fn is_opened_with(count: Int, was: Balance, now: Balance) -> Bool {
+  now.delivered == was.delivered + count
+    and now.opened == was.opened + count
+    and now.returned == was.returned
+    and now.written_off == was.written_off
+}
+
+// Whether the holdings have risen by just an opening's `held`, and the purchases by just its
+// `bought`.
+pub spec fn State.has_opened(self, before: State, bar: Str, opening: Opening) -> Bool {
+  @has_same_balances_except(before, bar)
+    and (every container: Text {
+      added = opening.held.get(container) else 0
+      is_opened_with(added, before.balance(bar, container), @balance(bar, container))
+    })
+    and every key: (Text, Date, Text) {
+      crates = listed_under(key, bar, opening.bought)
+      @crates_bought(key) == before.crates_bought(key) + crates
+        and @crates_sent(key) == before.crates_sent(key) + crates
+    }
+}
+
 pub fn State.open(edit self, edit tx: Tx, bar: Str, opening: Opening) {
+  claim @has_opened(old self, bar, opening)
+
   @openings.insert(bar, opening)
   for container, count in opening.held {
+    invariant @has_same_balances_except(old self, bar)
+    invariant every id: Text {
+      added = if _rest.has(id) { 0 } else { opening.held.get(id) else 0 }
+      is_opened_with(added, (old self).balance(bar, id), @balance(bar, id))
+    }
+
     @post(edit tx, bar, opening.record, Movement { container, kind: :opening, count })
   }
 
-  for line in opening.bought {
+  for done, line in opening.bought {
+    invariant every key: (Text, Date, Text) {
+      @crates_bought(key)
+        == (old self).crates_bought(key) + listed_under(key, bar, opening.bought[..done])
+    }
+
     add_crates(edit @purchases, (bar, line.day, line.bottle), line.crates)
   }
 }
 
-// Takes back the entry with this id, along with any crates that it counted, and returns the
+// Takes back an entry, which has this id, along with any crates that it counted, and returns the
 // movement that records that.
 pub fn State.reverse(
   edit self,
@@ -176,9 +217,9 @@ pub fn State.reverse(
   bar: Str,
   record: Str,
   id: Str,
+  entry: Entry,
   reason: Str,
 ) -> Movement {
-  entry = @history.get((bar, id)) else panic("the caller found it")
   Movement { container, kind, count, .. } = entry.movement
   if kind is :delivered and @containers.get(container)?.packing is some(packing) {
     found = @bars.get(bar) else panic("a bar is never removed")
@@ -196,6 +237,12 @@ pub fn State.reverse(
 
 // Takes back a bar's opening and its purchases. Its entries are for `reverse` to take back.
 pub fn State.reverse_opening(edit self, tx: Tx, bar: Str, record: Str, reason: Str) {
+  claim if succeeds and (old self).openings.row(bar) is some(undone) {
+    every key: (Text, Date, Text) {
+      @crates_bought(key) == (old self).crates_bought(key) - listed_under(key, bar, undone.bought)
+    }
+  }
+
   opening = @openings.get(bar) else panic("the caller found it")
   for line in opening.bought {
     remove_crates(edit @purchases, (bar, line.day, line.bottle), line.crates)
@@ -209,6 +256,14 @@ pub fn State.reverse_opening(edit self, tx: Tx, bar: Str, record: Str, reason: S
 // A day can have too few only because a delivery that was saved without its day is taken to be of
 // the wrong one.
 fn remove_crates(edit days: CratesByDay, key: (Text, Date, Text), crates: Size) {
+  claim succeeds == (((old days).row(key) else 0) >= crates)
+  claim if succeeds {
+    every other: (Text, Date, Text) {
+      (days.row(other) else 0)
+        == ((old days).row(other) else 0) - if other == key { crates } else { 0 }
+    }
+  }
+
   if crates == 0 { return }
   counted = days.get(key) else 0
   if counted < crates {
@@ -433,8 +488,9 @@ fn State.has_what_it_reverses(self, added: Entry) -> Bool {
     and added.movement.count == count
 }
 
-// Whether this figure of each balance has moved by just the entries that count toward it.
-fn follows_history(before: State, after: State, figure: Figure) -> Bool {
+// Whether this figure of each balance has moved by just the entries that count toward it. The
+// proof for a visit needs it to be inline.
+inline fn follows_history(before: State, after: State, figure: Figure) -> Bool {
   after.history.totals_match(
     before.history,
     key: entry => (entry.bar, entry.movement.container),

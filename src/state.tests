@@ -391,7 +391,10 @@ fn latest(state: State, kind: ledger.Kind, container: Str = "amber") -> Text {
 
 fn reverse_latest(edit state: State, edit tx: Tx, kind: ledger.Kind, container: Str = "amber") {
   id = latest(state, kind, container)
-  _ = state.reverse(edit tx, "ze", "undo", id, "Typo") catch _ { panic("its day has the crates") }
+  entry = state.history.get(("ze", id)) else panic("it was just found")
+  _ = state.reverse(edit tx, "ze", "undo", id, entry, "Typo") catch _ {
+    panic("its day has the crates")
+  }
 }
 
 // The sample, once 5 amber have come back twice.

@@ -328,6 +328,7 @@ fn save(edit state: State, edit tx: Tx, bar: Str, visit: Visit) -> answers.Answe
     invariant every container: Text {
       (before, after) = ((old state).balance(bar, container), state.balance(bar, container))
       after.delivered == before.delivered
+        and after.opened == before.opened
         and after.held() == before.held() - credited(credits[..done], container)
     }
 
@@ -374,6 +375,7 @@ spec fn is_delivery_of(unload: [Load], before: State, after: State, bar: Str, to
     and (every container: Text {
       (was, now) = (before.balance(bar, container), after.balance(bar, container))
       now.delivered == was.delivered + loads.total(unload, container)
+        and now.opened == was.opened
         and now.returned == was.returned
         and now.written_off == was.written_off
     })
