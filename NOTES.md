@@ -1,25 +1,28 @@
 # Notes
 
 ## Open questions
-None.
+- **Should a stopped bar's visit be refused if it has empties as well as an order?** The ticket for
+  stops refuses any visit with an order, but that would block a return, against rule 3 and SPEC.md.
+  So for now its empties are taken, and nothing is unloaded. See "Other rules".
 
 ## Rules that must always hold
 1. **The books add up.** For each container type, what a bar holds is its deliveries minus its
    returns and write-offs, and is never below zero. What it held at its opening counts as delivered.
    Nothing in its history is changed or removed.
 2. **No delivery takes a bar past its limit,** in bottles or in crates, and no crate that would fit
-   is held back. A limit rests on that bar's own terms, increases and purchases, and its purchases
-   are full crates that were delivered to it or that its opening lists, each on the bar's own date.
-   An opening or a reversal isn't a delivery, so no limit trims or blocks it, and it may leave an
-   excess.
-3. **A limit never blocks a return,** even when a festival has ended and left the bar over it.
+   is held back. A limit rests on that bar's own terms, increases, purchases and stop, and its
+   purchases are full crates that were delivered to it or that its opening lists, each on the bar's
+   own date. An opening or a reversal isn't a delivery, so no limit trims or blocks it, and it may
+   leave an excess.
+3. **A limit never blocks a return,** even when a festival has ended and left the bar over it, or
+   the bar is stopped.
 4. **A bottle offsets only its own type, or one that it's declared interchangeable with,** and never
    for more than the agreed ratio.
 5. **The empties that a driver is told to collect do make room,** and the bar holds that many. Any
    substitute that's offered in their place makes the same room.
 6. **A festival increase counts on its own days only.**
-7. **Only a manager changes what a bar may hold,** writes off what no driver collected, opens an
-   account or reverses anything.
+7. **Only a manager changes what a bar may hold,** stops a bar or lifts a stop, writes off what no
+   driver collected, opens an account or reverses anything.
 8. **A crate that takes a bar past its ordinary limit never raises a later limit,** and every other
    delivered crate counts as a purchase, unless it's reversed. The ordinary limit for a bottle is
    that day's limit without any increase.
@@ -28,6 +31,9 @@ None.
 10. **Nobody can dismiss an owner but an owner who was added later.**
 11. **A reversal takes back exactly what its entries and purchases added, and nothing is reversed
     twice.** README.md gives the one limit, for deliveries that were saved without their day.
+12. **No crate is delivered to a bar while it's stopped.** Its limit is then 0 for every type.
+13. **Once a stop is lifted, the bar's limits are just what its terms, purchases and increases give
+    on that day.** A stop pauses nothing, so increases end and purchases age on their usual days.
 
 ## Other rules
 - For each type of bottle, a bar may hold 14 days' worth of the full crates that it bought in the 28
@@ -64,6 +70,12 @@ None.
 - Bottles that are used to offset another type lower only that type's holding. Declarations don't
   chain, crates are never interchangeable, and another brand's broken glass isn't accepted.
 - A visit that names an unknown type or an undeclared exchange is refused whole, with 422.
+- A stop's reason has 1 to 200 bytes and isn't blank. Stopping the bar again replaces it, and
+  setting its terms neither sets nor lifts a stop.
+- A stopped bar's visit or plan that has an order and no empties is 409 `stopped`, with the reason
+  as its message, unless it's 400 or 422. One that also has `collected` or `broken` lines is
+  accepted: they're credited as usual, the whole order is `over_limit`, and the answer has the
+  reason as `stopped`. A retry of a visit from before the stop gets its first reply.
 - A manager can't write off more than a bar holds.
 - A bar has one opening, even if it already has visits, and can have another only once that's
   reversed. While one stands, another is 409 before its days and types are looked at.
