@@ -1,4 +1,5 @@
-// The routes for bars and their terms.
+// The routes for bars, their terms and their stops.
+import error
 import format { Flat }
 import json { Json }
 import time { Date }
@@ -16,19 +17,25 @@ pub fn add_routes(edit router: http.Router<Text>) {
   router.write("PUT /bars/:bar", put)
   router.read("GET /bars/:bar", show)
   router.read("GET /bars/:bar/limits", show_limits)
+  router.write("PUT /bars/:bar/stop", stop)
+  router.write("DELETE /bars/:bar/stop", lift_stop)
 }
 
-data BarView is Json {
+data BarView {
   id: Text,
   name: Text,
   utc_offset: Int,
   cover_days: Int,
   minimum_crates: CratesByBottle,
+  stopped: Text?,
 }
 
+BarView is Json { writes_null = true }
+
 fn view_of(id: Str, bar: Bar) -> BarView {
-  Terms { cover_days, minimum_crates } = bar.terms
-  BarView { id, name: bar.name, utc_offset: bar.utc_offset, cover_days, minimum_crates }
+  Bar { name, utc_offset, terms, stopped } = bar
+  Terms { cover_days, minimum_crates } = terms
+  BarView { id, name, utc_offset, cover_days, minimum_crates, stopped }
 }
 
 fn list(_: SignedIn<Text>, request: Request, wanted: Wanted) -> Page<BarView> {
@@ -53,9 +60,28 @@ fn put(caller: Staff<Text>, request: Request, bar: Code, body: BarBody) -> Respo
   database.write(request, caller, (state, _) => {
     lookup.check_bottles(state, minimum_crates)
     status: u16 = if state.bars.has(bar) { 200 } else { 201 }
-    saved = Bar { name, utc_offset, terms: Terms { cover_days, minimum_crates } }
+    stopped = state.bars.get(bar)?.stopped
+    saved = Bar { name, utc_offset, terms: Terms { cover_days, minimum_crates }, stopped }
     state.bars.put(bar, saved)
     http.json_of(status, view_of(bar, saved))
+  })
+}
+
+data Stop is Json { reason: Name }
+
+fn stop(caller: Staff<Text>, request: Request, bar: Code, body: Stop) -> Response {
+  database.write(request, caller, (state, _) => {
+    state.bars.put(bar, Bar { ..lookup.bar(state, bar), stopped: body.reason })
+    http.json_of(200, body)
+  })
+}
+
+fn lift_stop(caller: Staff<Text>, request: Request, bar: Code) -> Response {
+  database.write(request, caller, (state, _) => {
+    found = lookup.bar(state, bar)
+    if found.stopped is none { fail error.not_found() }
+    state.bars.put(bar, Bar { ..found, stopped: none })
+    http.empty(204)
   })
 }
 

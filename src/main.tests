@@ -1260,6 +1260,78 @@ test "a reversal and a return that race never leave a holding below zero" {
   })
 }
 
+// ## Stops
+
+fn stop(client: TestClient, reason: Str, bar: Str = "ze") -> Reply {
+  client.put("/bars/{bar}/stop", json.object().put("reason", reason).finish())
+}
+
+fn lift(client: TestClient, bar: Str = "ze") -> Reply { client.delete("/bars/{bar}/stop") }
+
+// Returns the JSON of the bar's `stopped`.
+fn shown_stop(client: TestClient) -> Text { client.get("/bars/ze").json_at("stopped") }
+
+test "a stop is shown with its bar, until it's lifted" {
+  with_june_bar(10, (manager, driver) => {
+    expect manager.put("/bars/ze-2", terms_with(10)).json_at("stopped") == "null"
+    stopped = stop(manager, "Unpaid invoices")
+    expect stopped.status() == 200 and stopped.body == `{"reason":"Unpaid invoices"}`
+    expect shown_stop(driver) == `"Unpaid invoices"`
+    listed = driver.get("/bars")
+    expect listed.text_at("items.0.stopped") == "Unpaid invoices"
+    expect listed.json_at("items.1.stopped") == "null"
+
+    expect lift(manager, "ze-2").status() == 404
+    expect lift(manager).status() == 204 and shown_stop(driver) == "null"
+    expect lift(manager).status() == 404
+  })
+}
+
+test "only a manager stops a bar or lifts a stop, and a stop needs a bar and a reason" {
+  with_june_bar(10, (manager, driver) => {
+    expect stop(driver, "Unpaid").status() == 403
+    expect stop(manager, "Unpaid", "nobody").status() == 404
+    expect lift(manager, "nobody").status() == 404
+    for reason in ["", " ", "x".repeat(201)] { expect stop(manager, reason).status() == 400 }
+    for body in [`{}`, `{"reason":null}`] {
+      expect manager.put("/bars/ze/stop", body).status() == 400
+    }
+
+    expect shown_stop(driver) == "null"
+    expect stop(manager, "x".repeat(200)).status() == 200
+    expect lift(driver).status() == 403 and shown_stop(driver) != "null"
+  })
+}
+
+test "a stop's reason is replaced, and it outlasts new terms and a restart" {
+  with_june_bar(10, (manager, driver) => {
+    for reason in ["Closing", "Sold"] { expect stop(manager, reason).text_at("reason") == reason }
+    expect manager.put("/bars/ze", terms_with(20)).text_at("stopped") == "Sold"
+    expect manager.put("/bars/ze", `{"name":"Zé","stopped":null}`).status() == 400
+
+    kill()
+    start([])
+    expect shown_stop(driver) == `"Sold"`
+    expect lift(manager).status() == 204
+    expect deliver(driver, "amber", 25) == 20
+  })
+}
+
+test "a stop and new terms that race are both kept" {
+  with_june_bar(10, (manager, driver) => {
+    statuses = simulate(only: [], () => tasks.map_index(2, i => {
+      (if i == 0 {
+        stop(manager, "Sold")
+      } else {
+        manager.put("/bars/ze", terms_with(20))
+      }).status()
+    }))
+
+    expect statuses == [200, 200] and shown_stop(driver) == `"Sold"`
+    expect driver.get("/bars/ze").int_at("minimum_crates.amber") == 20
+  })
+}
+
 // ## Failures and access
 
 // Returns one crate and takes two, under an idempotency key.
@@ -1353,6 +1425,8 @@ fn set_up_depot(name: Str) -> Customer {
   for part in ["empties", "delivery"] {
     expect undo(manager, mistake.text_at("record"), part, name).status() == 201
   }
+
+  expect stop(manager, "Unpaid", name).status() == 200 and lift(manager, name).status() == 204
 
   Customer {
     people: [manager, driver],

@@ -5,7 +5,10 @@ import server/saved_state { Tx }
 import server/saved_state_disk
 import server/store
 import ./allowance { Terms }
-import ./state { Bar, Container, CratesByDay, Packing }
+import ./state { Container, CratesByDay, Packing, UtcOffset }
+import ./units { Name }
+
+data Bar { name: Name, utc_offset: UtcOffset, terms: Terms }
 
 type Kind = delivered | returned | broken | written_off
 data Movement { container: Text, kind: Kind, count: Size, surplus: Size = 0, reason: Text? = none }

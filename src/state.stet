@@ -25,7 +25,8 @@ pub data Container { name: Name, kind: Kind, packing: Packing? }
 // In hours. Brazil's four time zones have no summer time.
 pub type UtcOffset = Int where -5 <= it <= -2
 
-pub data Bar { name: Name, utc_offset: UtcOffset, terms: Terms }
+// `stopped` is the reason, while a manager has stopped the bar's deliveries.
+pub data Bar { name: Name, utc_offset: UtcOffset, terms: Terms, stopped: Name? = none }
 
 pub data InterchangeIndexes { offsets: store.Index<Text> }
 

@@ -115,6 +115,24 @@ test "only a manager sets the terms" {
   ) == rule
 }
 
+fn set_stop(edit state: State, stopped: Name?) {
+  _ = state.bars.update("ze", bar => bar.stopped = stopped)
+}
+
+// The sample, once its bar is stopped.
+fn stopped_state() -> State {
+  var state = sample_state()
+  set_stop(edit state, "Unpaid")
+  state
+}
+
+test "only a manager stops a bar, changes the reason or lifts a stop" {
+  (role, broken) = each((Role.manager, ""), (Role.driver, "only a manager sets the terms"))
+  expect broken_by(role, (state, _) => set_stop(edit state, "Unpaid")) == broken
+  expect broken_in(stopped_state(), role, (state, _) => set_stop(edit state, "Sold")) == broken
+  expect broken_in(stopped_state(), role, (state, _) => set_stop(edit state, none)) == broken
+}
+
 test "there are at most 200 container types" {
   room = 200 - sample_state().containers.size()
   expect broken_by(:manager, (state, _) => for i in 0..room { add_crate(edit state, "{i}") }) == ""
