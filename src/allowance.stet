@@ -24,9 +24,15 @@ pub data Increase is Json { name: Name, first_day: Date, last_day: Date, crates:
 pub data Purchase { day: Date, bottle: Text, crates: Size }
 
 // What a bar's limits depend on.
-pub data Basis { today: Date, terms: Terms, purchases: List<Purchase>, increases: List<Increase> }
+pub data Basis {
+  today: Date,
+  terms: Terms,
+  purchases: List<Purchase>,
+  increases: List<Increase>,
+  is_stopped: Bool,
+}
 
-// How many full crates of one bottle a bar may hold, and why.
+// How many full crates of one bottle a bar may hold, and why. A stop changes only `crates`.
 pub data Allowance is Json {
   bottle: Text,
   bought: Size,
@@ -61,18 +67,24 @@ pub spec fn Terms.crates_allowed(self, bottle: Str, bought: Int, extra: Int) -> 
 }
 
 pub spec fn Basis.crates_allowed(self, bottle: Str) -> Int {
-  @terms.crates_allowed(bottle, @bought(bottle), @extra(bottle))
+  if @is_stopped {
+    0
+  } else {
+    @terms.crates_allowed(bottle, @bought(bottle), @extra(bottle))
+  }
 }
 
 pub spec fn Basis.ordinary_crates(self, bottle: Str) -> Int {
-  @terms.crates_allowed(bottle, @bought(bottle), 0)
+  if @is_stopped { 0 } else { @terms.crates_allowed(bottle, @bought(bottle), 0) }
 }
 
 pub fn Basis.allowance(self, bottle: Str) -> Allowance {
   claim result.bottle == bottle and result.crates == @crates_allowed(bottle)
   claim result.bought == @bought(bottle) and result.extra == @extra(bottle)
   claim 0 <= result.earned * 28 - result.bought * @terms.cover_days < 28
-  claim result.crates == max(result.earned, @terms.minimum_crates.get(bottle) else 0) + result.extra
+  claim result.minimum == (@terms.minimum_crates.get(bottle) else 0)
+  claim result.crates
+    == if @is_stopped { 0 } else { max(result.earned, result.minimum) + result.extra }
 
   // Buying never earns more room than the purchases take up.
   claim result.earned <= result.bought
@@ -87,13 +99,15 @@ pub fn Basis.allowance(self, bottle: Str) -> Allowance {
   earned = (bought * @terms.cover_days).ceil_div(window_days)
   minimum = @terms.minimum_crates.get(bottle) else 0
   extra = @increases.sum(increase => increase.extra_on(@today, bottle))
-  Allowance { bottle, bought, earned, minimum, extra, crates: max(earned, minimum) + extra }
+  crates = if @is_stopped { 0 } else { max(earned, minimum) + extra }
+  Allowance { bottle, bought, earned, minimum, extra, crates }
 }
 
 // The full crates of this bottle that the bar may hold today without any increase.
 pub fn Basis.ordinary(self, bottle: Str) -> Size {
   claim result == @ordinary_crates(bottle)
 
+  if @is_stopped { return 0 }
   allowed = @allowance(bottle)
   allowed.crates - allowed.extra
 }

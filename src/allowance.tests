@@ -6,6 +6,7 @@ fn basis(bought: [(Str, Size)], cover_days: CoverDays = 14) -> Basis {
     terms: Terms { cover_days, minimum_crates: Map.of_pairs([("amber", 2)]) },
     purchases: bought.map(((day, crates)) => Purchase { day: date(day), bottle: "amber", crates }),
     increases: [],
+    is_stopped: false,
   }
 }
 

@@ -49,6 +49,7 @@ pub spec fn given(state: State, basis: Basis, container: Str) -> Int {
 // The limit that the tables give a bar.
 pub spec fn stored(state: State, id: Str, now: Moment, container: Str) -> Int {
   bar = state.bars.row(id) else return 0
+  if bar.stopped is not none { return 0 }
   today = limits.today_at(bar, now)
   bottles(state).sum(row => {
     in_full_crate(row, container) * bar.terms.crates_allowed(
@@ -62,6 +63,7 @@ pub spec fn stored(state: State, id: Str, now: Moment, container: Str) -> Int {
 // The full crates of this bottle that the tables allow a bar, without any increase.
 pub spec fn ordinary(state: State, id: Str, now: Moment, bottle: Str) -> Int {
   bar = state.bars.row(id) else return 0
+  if bar.stopped is not none { return 0 }
   bar.terms.crates_allowed(bottle, bought(state, id, limits.today_at(bar, now), bottle), 0)
 }
 

@@ -14,13 +14,17 @@ pub fn today_at(bar: Bar, now: Moment) -> Date {
   time.date(now + 1h * bar.utc_offset)
 }
 
-// Whether this has the bar's own terms and increases, and no purchases but its own. The prover
-// doesn't know where `from` begins a walk, so only tests show that no recent purchase is missed.
+// Whether this has the bar's own terms, stop and increases, and no purchases but its own. The
+// prover doesn't know where `from` begins a walk, so only tests show that no recent purchase is
+// missed.
 pub spec fn is_basis_of(basis: Basis, state: State, id: Str, bar: Bar, now: Moment) -> Bool {
-  basis.today == today_at(bar, now) and identical(basis.terms, bar.terms) and every bottle: Text {
-    basis.bought(bottle) <= limit_spec.bought(state, id, basis.today, bottle)
-      and basis.extra(bottle) == limit_spec.extra(state, id, basis.today, bottle)
-  }
+  basis.today == today_at(bar, now)
+    and identical(basis.terms, bar.terms)
+    and basis.is_stopped == (bar.stopped is not none)
+    and every bottle: Text {
+      basis.bought(bottle) <= limit_spec.bought(state, id, basis.today, bottle)
+        and basis.extra(bottle) == limit_spec.extra(state, id, basis.today, bottle)
+    }
 }
 
 pub fn basis_of(state: State, id: Str, bar: Bar, now: Moment) -> Basis {
@@ -31,7 +35,14 @@ pub fn basis_of(state: State, id: Str, bar: Bar, now: Moment) -> Basis {
   purchases = recent.map((((_, day, bottle), crates)) => Purchase { day, bottle, crates })
   granted = state.increases.all().under(id).to_list()
   increases = granted.map(((_, increase)) => increase)
-  basis = Basis { today, terms: bar.terms, purchases, increases }
+  basis = Basis {
+    today,
+    terms: bar.terms,
+    purchases,
+    increases,
+    is_stopped: bar.stopped is not none,
+  }
+
   proof limit_spec.counts_own_purchases(state, id, recent, basis)
   proof limit_spec.counts_own_increases(state, id, granted, basis)
   basis

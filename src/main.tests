@@ -1317,6 +1317,67 @@ test "a stop's reason is replaced, and it outlasts new terms and a restart" {
   })
 }
 
+test "all that a stopped bar holds is excess, and there's room again once the stop is lifted" {
+  with_june_bar(10, (manager, driver) => {
+    _ = send_amber(driver, 4)
+    expect stop(manager, "Unpaid invoices").status() == 200
+    expect amber_and_crates(driver, "limit") == (0, 0)
+    expect amber_and_crates(driver, "excess") == (96, 4)
+    expect lift(manager).status() == 204
+    expect deliver(driver, "amber", 8) == 6
+  })
+}
+
+test "a stop changes only a limit's `crates`, and pauses no increase or purchase" {
+  with_june_bar(10, (manager, driver) => {
+    expect open(manager, `{"bought":` + amber_bought(40, ["05-31"]) + "}").status() == 201
+    festival =
+      `{"name":"Festa","first_day":"2027-06-01","last_day":"2027-06-03","crates":{"amber":30}}`
+    expect manager.post("/bars/ze/increases", festival).status() == 201
+    expect stop(manager, "Unpaid").status() == 200
+    expect limit_figures(driver, :amber, ["bought", "earned", "minimum", "extra", "crates"])
+      == [40, 20, 10, 30, 0]
+
+    wait(day * 2, jumps: 2)
+    expect lift(manager).status() == 204 and limit_figures(driver, :amber, ["crates"]) == [50]
+    wait(day, jumps: 2)
+    expect limit_figures(driver, :amber, ["crates"]) == [20]
+
+    // On June 29, the purchase is 29 days old.
+    expect stop(manager, "Unpaid").status() == 200
+    wait(day * 25, jumps: 2)
+    expect lift(manager).status() == 204
+    expect limit_figures(driver, :amber, ["bought", "crates"]) == [0, 10]
+  })
+}
+
+test "an older release's bar isn't stopped, and a stop blocks no write-off or reversal" {
+  with_old_data((managers, old_delivery, old_write_off) => {
+    manager = managers[0]
+    expect shown_stop(manager) == "null"
+    expect manager.put("/bars/ze", terms_with(10)).status() == 200
+    delivery = send_amber(manager, 4)
+    expect stop(manager, "Closing").status() == 200
+    for record in [old_write_off, old_delivery] { expect undo(manager, record).status() == 201 }
+
+    lost = manager.post("/bars/ze/write-offs", `{"container":"amber","count":5,"reason":"Lost"}`)
+    expect lost.status() == 201 and figure(manager, "amber", "excess") == 91
+    for record in [lost.text_at("record"), delivery] {
+      expect undo(manager, record).status() == 201
+    }
+
+    expect amber_and_crates(manager) == (0, 0) and shown_stop(manager) == `"Closing"`
+  })
+}
+
+test "a stopped bar's account can be opened" {
+  with_june_bar(10, (manager, driver) => {
+    expect stop(manager, "Unpaid").status() == 200
+    expect open(manager, `{"held":{"amber":48,"crate-24":2}}`).status() == 201
+    expect amber_and_crates(driver, "excess") == (48, 2)
+  })
+}
+
 test "a stop and new terms that race are both kept" {
   with_june_bar(10, (manager, driver) => {
     statuses = simulate(only: [], () => tasks.map_index(2, i => {

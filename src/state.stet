@@ -397,6 +397,17 @@ pub State is saved_state.Stored {
     were_on_increase = recount.has_moved_by(before.on_increase, on_increase, recorded.on_increase)
     tx.guard_rule("a day's crates on increase are those in its history", were_on_increase)
 
+    // A limit of 0 isn't enough, since one change could deliver crates and take them back.
+    none_while_stopped = history.all_changes(before.history, (_, _, entry) => {
+      entry is not some(added)
+        or added.movement.kind is not :delivered
+        or before.bars.get(added.bar)?.stopped is none
+    })
+
+    kept_none_while_stopped =
+      tx.keeps_rule("nothing is delivered to a stopped bar", none_while_stopped)
+    proved require kept_none_while_stopped
+
     tx.guard_rule("no delivery takes a bar past its limit", deliveries_fit(before, after, tx.now))
 
     // That guard reads the limit as a visit does, and this reads it from the tables.

@@ -254,6 +254,21 @@ test "no delivery takes a bar past its limit" {
   }
 }
 
+test "nothing is delivered to a stopped bar" {
+  rule = "nothing is delivered to a stopped bar"
+  before = stopped_state()
+  expect broken_in(before, :driver, (state, tx) => deliver_amber(edit state, edit tx, 1)) == rule
+  expect broken_in(before, :driver, (state, tx) => move_amber(edit state, edit tx, :returned, 1))
+    == ""
+  expect broken_in(before, :manager, (state, tx) => open(edit state, edit tx)) == ""
+
+  // This leaves the bar within its limit of no crates.
+  expect broken_in(before, :driver, (state, tx) => {
+    state.post(edit tx, "ze", "record", Movement { container: "crate", kind: :delivered, count: 1 })
+    state.post(edit tx, "ze", "record", Movement { container: "crate", kind: :returned, count: 2 })
+  }) == rule
+}
+
 test "a limit that has fallen refuses deliveries, and nothing else" {
   for kind in ledger.Kind.all {
     broken = broken_by(:manager, (state, tx) => {
