@@ -19,12 +19,14 @@ pub data Line is Json {
 pub data Need is Json { container: Text, count: Size, instead: List<Substitute> }
 pub data Substitute is Json { bottle: Text, count: Size }
 
-// `record` is none unless the visit was saved.
+// `record` is none unless the visit was saved. `stopped` is the reason, if a stop is why none of
+// the order is unloaded.
 pub data Answer is Json {
   record: Text?,
   credits: List<Movement>,
   order: List<Line>,
   make_room: List<Need>,
+  stopped: Text?,
 }
 
 // Whether these are the declared substitutes, each with the fewest bottles that earn the credit and
@@ -54,6 +56,7 @@ pub fn of(
   order: [Load],
   plan: Plan,
   margins: Margins,
+  stopped: Str?,
   record: Str? = none,
 ) -> Answer {
   claim result.credits == credits
@@ -92,7 +95,7 @@ pub fn of(
     Need { container, count, instead: substitutes(state, margins, container, count) }
   })
 
-  Answer { record, credits, order: lines, make_room }
+  Answer { record, credits, order: lines, make_room, stopped }
 }
 
 fn substitutes(state: State, margins: Margins, container: Str, count: Size) -> List<Substitute> {

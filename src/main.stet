@@ -17,6 +17,7 @@ import ./holdings
 import ./increases
 import ./interchanges
 import ./openings
+import ./refusals
 import ./reversals
 import ./roles { Role }
 import ./state { database }
@@ -63,7 +64,7 @@ fn main() {
         port,
         http_config,
         sign_in,
-        http.coded_errors,
+        refusals.respond,
         add_routes,
         store: database.upkeep(),
       )

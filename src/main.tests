@@ -1312,6 +1312,7 @@ test "a stop's reason is replaced, and it outlasts new terms and a restart" {
     kill()
     start([])
     expect shown_stop(driver) == `"Sold"`
+    expect_stopped(driver, order_of("amber", 25), "Sold")
     expect lift(manager).status() == 204
     expect deliver(driver, "amber", 25) == 20
   })
@@ -1375,6 +1376,92 @@ test "a stopped bar's account can be opened" {
     expect stop(manager, "Unpaid").status() == 200
     expect open(manager, `{"held":{"amber":48,"crate-24":2}}`).status() == 201
     expect amber_and_crates(driver, "excess") == (48, 2)
+  })
+}
+
+// Expects both the plan and the visit to be refused for this reason.
+fn expect_stopped(driver: TestClient, body: Str, reason: Str) {
+  for path in ["/bars/ze/plans", "/bars/ze/visits"] {
+    reply = driver.post(path, body)
+    expect reply.status() == 409
+    expect reply.body == json.object().put("error", "stopped").put("message", reason).finish()
+  }
+}
+
+test "just an order is refused with the stop's reason, and saves nothing" {
+  with_june_bar(10, (manager, driver) => {
+    _ = send_amber(driver, 4)
+    for reason in ["Unpaid invoices", ` "Não" {reason} \ <b> `, "a\nb", "\u{1}".repeat(200)] {
+      expect stop(manager, reason).status() == 200
+      expect_stopped(driver, order_of("amber", 2), reason)
+    }
+
+    expect driver.get("/bars/ze/history").int_at("items.size") == 2
+  })
+}
+
+test "a stop doesn't hide a bad request, or touch another bar" {
+  with_june_bar(10, (manager, driver) => {
+    expect manager.put("/bars/ze-2", terms_with(10)).status() == 201
+    expect stop(manager, "Unpaid").status() == 200
+    for (body, status) in [
+      (order_of("unknown", 1), 422),
+      (order_of("amber", 0), 400),
+      (visit_body([:exchanged(:rival, [3], :amber)], [(:amber, 1)]), 422),
+    ] {
+      expect driver.post("/bars/ze/plans", body).status() == status
+      expect visit(driver, body).status() == status
+    }
+
+    expect driver.post("/bars/ze-2/visits", order_of("amber", 3)).int_at("order.0.unload") == 3
+  })
+}
+
+test "a stop never blocks a return, even one that comes with an order" {
+  (pickup, left) = each(
+    (Pickup.bottles(:amber, 96), (0, 4)),
+    (Pickup.crates(:amber, 1), (96, 3)),
+    (Pickup.broken(:amber, 3), (93, 4)),
+    (Pickup.exchanged(:green, [3], :amber), (94, 4)),
+  )
+  has_order = each(false, true)
+  with_june_bar(10, (manager, driver) => {
+    _ = send_amber(driver, 4)
+    expect stop(manager, "Unpaid").status() == 200
+    body = visit_body([pickup], if has_order { [(:amber, 2)] } else { [] })
+    (plan, done) = (driver.post("/bars/ze/plans", body), visit(driver, body))
+    expect plan.status() == 200 and done.status() == 201 and amber_and_crates(driver) == left
+    for reply in [plan, done] {
+      expect reply.json_at("make_room") == "[]"
+      expect reply.body.contains(`"stopped":"Unpaid"`) == has_order
+      if has_order {
+        expect reply.json_at("order")
+          == `[{"bottle":"amber","ordered":2,"unload":0,"after_empties":0,"over_limit":2}]`
+      }
+    }
+  })
+}
+
+test "a retry of a visit from before the stop gets its first reply" {
+  with_june_bar(10, (manager, driver) => {
+    keyed = driver.with_header("idempotency-key", "visit")
+    first = visit(keyed, order_of("amber", 4))
+    expect first.int_at("order.0.unload") == 4 and stop(manager, "Unpaid").status() == 200
+    again = visit(keyed, order_of("amber", 4))
+    expect again.status() == 201 and again.body == first.body
+    expect amber_and_crates(driver) == (96, 4)
+  })
+}
+
+test "a visit that races a stop is delivered whole before it, or is refused" {
+  with_june_bar(10, (manager, driver) => {
+    outcomes = simulate(only: [], () => tasks.map_index(2, i => {
+      reply = if i == 0 { stop(manager, "Unpaid") } else { visit(driver, order_of("amber", 4)) }
+      (reply.status(), figure(driver, "amber"))
+    }))
+
+    // The holding doesn't rise once the manager has had an answer.
+    expect outcomes == [(200, 96), (201, 96)] or outcomes == [(200, 0), (409, 0)]
   })
 }
 
@@ -1487,7 +1574,10 @@ fn set_up_depot(name: Str) -> Customer {
     expect undo(manager, mistake.text_at("record"), part, name).status() == 201
   }
 
-  expect stop(manager, "Unpaid", name).status() == 200 and lift(manager, name).status() == 204
+  expect stop(manager, "Unpaid", name).status() == 200
+  expect driver.post("{bar}/visits", visit_body([:bottles(:amber, 1)], [(:amber, 1)])).status()
+    == 201
+  expect lift(manager, name).status() == 204
 
   Customer {
     people: [manager, driver],

@@ -13,6 +13,7 @@ import ./loads { Load, Tally }
 import ./lookup
 import ./margins { Margins }
 import ./plans { Plan }
+import ./refusals
 import ./returns { Empties, credited }
 import ./state { database, State }
 import ./units { Code, Count, Lines }
@@ -33,7 +34,7 @@ data Visit is Json {
 }
 
 // ## What a visit is owed
-// These read only the catalog and the ratios, so they can't depend on a limit.
+// These read only the catalog and the ratios, so they can't depend on a limit or a stop.
 
 spec fn is_ours(state: State, container: Str) -> Bool {
   state.containers.row(container)?.kind is some(:crate | :bottle)
@@ -95,6 +96,13 @@ spec fn wastes_none(credit: Movement, state: State) -> Bool {
 
 // ## Working it out
 
+// Whether this only asks for beer, and the bar is stopped.
+spec fn Visit.is_turned_away(self, state: State, bar: Str) -> Bool {
+  state.bars.row(bar)?.stopped is not none
+    and @order.size > 0
+    and @collected.size + @broken.size == 0
+}
+
 // `held` is what the bar holds once its empties are off.
 data Outcome {
   basis: Basis,
@@ -104,12 +112,16 @@ data Outcome {
   allowed: Tally,
   plan: Plan,
   margins: Margins,
+  stopped: Text?,
 }
 
 // The empties come off first, so that they make room for the order.
 fn work_out(state: State, bar: Str, visit: Visit, now: Moment) -> Outcome {
   // A limit never blocks a return, or lowers its credit.
-  claim succeeds == (state.bars.row(bar) is not none and visit.is_valid(state))
+  claim succeeds
+    == (state.bars.row(bar) is not none
+      and visit.is_valid(state)
+      and not visit.is_turned_away(state, bar))
   claim if succeeds {
     every container: Text {
       before = state.balance(bar, container).held()
@@ -170,16 +182,24 @@ fn work_out(state: State, bar: Str, visit: Visit, now: Moment) -> Outcome {
       }
   }
 
-  basis = limits.basis_of(state, bar, lookup.bar(state, bar), now)
+  visited = lookup.bar(state, bar)
+  basis = limits.basis_of(state, bar, visited, now)
   order = visit.order.map(line => lookup.load(state, line.bottle, line.crates))
   empties = returns.pool_exchanges(empties_in(state, visit))
   proof earn_their_worth(empties, state, visit)
+
+  // Refusing an order that comes with empties would block a return, so that's trimmed to nothing.
+  stopped = if order.is_empty() { none } else { visited.stopped }
+  if stopped is some(reason) and visit.collected.is_empty() and visit.broken.is_empty() {
+    fail refusals.stopped(reason)
+  }
+
   var held = state.held_by(bar)
   (credits, exchanges) = returns.take_all_back(empties, edit held)
   allowed = limits.by_container(state, basis)
   plan = plans.plan(order, held, allowed)
   offered = margins.of(exchanges, credits, plan, held, allowed)
-  Outcome { basis, credits, order, held, allowed, plan, margins: offered }
+  Outcome { basis, credits, order, held, allowed, plan, margins: offered, stopped }
 }
 
 fn empties_in(state: State, visit: Visit) -> List<Empties> {
@@ -246,8 +266,8 @@ proof fn earn_their_worth(all: [Empties], state: State, visit: Visit) {
 fn preview(_: SignedIn<Text>, request: Request, bar: Code, visit: Visit) -> answers.Answer {
   now = Clock.now()
   database.read(request, state => {
-    Outcome { credits, order, plan, margins, .. } = work_out(state, bar, visit, now)
-    answers.of(state, credits, order, plan, margins)
+    Outcome { credits, order, plan, margins, stopped, .. } = work_out(state, bar, visit, now)
+    answers.of(state, credits, order, plan, margins, stopped)
   })
 }
 
@@ -270,7 +290,10 @@ spec fn unloaded(line: answers.Line, state: State, container: Str) -> Int {
 // Records a visit, and returns what the driver is told.
 fn save(edit state: State, edit tx: Tx, bar: Str, visit: Visit) -> answers.Answer {
   // Whatever the bar's limits are, its empties are taken and it gets their whole credit.
-  claim succeeds == ((old state).bars.row(bar) is not none and visit.is_valid(old state))
+  claim succeeds
+    == ((old state).bars.row(bar) is not none
+      and visit.is_valid(old state)
+      and not visit.is_turned_away(old state, bar))
   claim if succeeds {
     every container: Text {
       (before, after) = ((old state).balance(bar, container), state.balance(bar, container))
@@ -319,10 +342,11 @@ fn save(edit state: State, edit tx: Tx, bar: Str, visit: Visit) -> answers.Answe
   claim state.has_same_balances_except(old state, bar)
   claim limit_spec.allows(old state, state, tx.now)
 
-  Outcome { basis, credits, order, plan, margins, .. } = work_out(state, bar, visit, tx.now)
+  Outcome { basis, credits, order, plan, margins, stopped, .. } =
+    work_out(state, bar, visit, tx.now)
   proof limit_spec.is_within_stored(state, bar, tx.now, basis)
   id = tx.new_id()
-  answer = answers.of(state, credits, order, plan, margins, record: id)
+  answer = answers.of(state, credits, order, plan, margins, stopped, record: id)
   for done, credit in credits {
     invariant state.has_same_balances_except(old state, bar)
     invariant every container: Text {
