@@ -1632,6 +1632,8 @@ type BarAction =
   | terms(Days, [Few; 3], state.UtcOffset)
   | open(Short<(Bottle, Dozens, Few)>, Short<(Days, Bottle, Few)>)
   | reverse(Few, Part?)
+  | stop(Few)
+  | lift
 
 type Action =
   | at_bar(BarId, BarAction)
@@ -1805,6 +1807,14 @@ fn Depot.visit(edit self, id: BarId, pickups: [Pickup], order: [(Bottle, Few)]) 
     return
   }
 
+  if bar.stopped is some(reason) and not order.is_empty() and pickups.is_empty() {
+    for reply in [plan, done] {
+      expect reply.status() == 409 and reply.text_at("message") == reason
+    }
+
+    return
+  }
+
   for part in ["credits", "order", "make_room"] { expect plan.json_at(part) == done.json_at(part) }
 
   // A bar that holds little would hide a wrong credit from its holdings.
@@ -1877,6 +1887,15 @@ fn Depot.act_at(edit self, id: BarId, action: BarAction) {
     }
     :open(stock, bought) => @open(id, stock, bought)
     :reverse(back, part) => @reverse(id, back, part)
+    :stop(invoices) => {
+      reason = "{invoices} unpaid"
+      expect stop(@manager, reason, id.path.trim_prefix("/bars/")).status() == 200
+      @bars[Int(id)].stopped = reason
+    }
+    :lift => {
+      was_stopped = @bars[Int(id)].stopped.take() is not none
+      expect @manager.delete("{id.path}/stop").status() == if was_stopped { 204 } else { 404 }
+    }
     :festival(begins_in, lasts, bottle, crates) => {
       first = @bars[Int(id)].today() + begins_in
       body = json.object()
@@ -1952,6 +1971,7 @@ fn Depot.compare(self, id: BarId) {
     expect shown.int_at("holdings.{i}.excess") == max(held - limit, 0)
   }
 
+  expect @driver.get("{id.path}").json_at("stopped") == json.encode(bar.stopped)
   opened = @driver.get("{id.path}/opening")
   match bar.opening {
     some(record) => expect opened.text_at("record") == bar.ids[record - 1]
@@ -2158,5 +2178,38 @@ test "a reversal leaves a bar as if its record had never happened" (
     }
 
     for container in our_containers { expect depot.bars[0].total(container, :delivered) == 0 }
+  })
+}
+
+// Nor do they often do much at a bar between its stop and the lifting of it.
+test "a stopped bar gets nothing, and then has the limits that it would have had" (
+  stock: Short<(Bottle, Few)>,
+  pickups: Short<Pickup>,
+  exchanged: Parts,
+  order: Short<(Bottle, Few)>,
+  meanwhile: Short<BarAction>,
+  days: Days,
+) {
+  set_time_limit(120s)
+  with_bar((manager, driver) => {
+    var depot = Depot { bars: [Model()], ratios: Ratios {}, manager, driver }
+    depot.act(:declare(:green, :amber, 3, 2))
+    depot.act_at(:ze, :festival(0, 7, :litre, 5))
+    depot.visit(:ze, [], [(:amber, 6)] + stock)
+    steps: List<BarAction> = [
+      :stop(1),
+      :visit(pickups, order),
+      :visit([:exchanged(:green, exchanged, :amber)], order),
+      :order(:amber, 1),
+    ]
+    for step in steps + meanwhile {
+      depot.act_at(:ze, step)
+      depot.compare(:ze)
+    }
+
+    depot.wait(24 * days)
+    depot.act_at(:ze, :lift)
+    depot.visit(:ze, [], order)
+    depot.compare(:ze)
   })
 }

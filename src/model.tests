@@ -29,6 +29,7 @@ pub type Model {
   pub utc_offset: Int = -3,
   pub cover_days: Int = 14,
   pub minimums: List<Int> = [10, 2, 0],  // in the order of Bottle's cases
+  pub stopped: Text? = none,
   pub readonly credits: List<Credit> = [],
   changes: List<Change> = [],
   sales: List<Sale> = [],  // one for each crate
@@ -91,6 +92,7 @@ fn Model.crates_allowed(self, bottle: Bottle) -> Int {
 }
 
 pub fn Model.limit(self, container: Str) -> Int {
+  if @stopped is not none { return 0 }
   var limit = 0
   for bottle in Bottle.all {
     if bottle.name == container { limit += @crates_allowed(bottle) * bottle.per_crate }
