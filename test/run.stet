@@ -1,5 +1,5 @@
-// Runs the built server with the largest catalog, visit, opening and reversal that it allows, and
-// kills it to show that the visit reached the disk.
+// Runs the built server with the largest catalog, visit, opening, reversal and stop that it allows,
+// and kills it to show that the visit reached the disk.
 import exec
 import json { Json }
 import settings
@@ -16,6 +16,7 @@ data Answer is Json { order: List<Line> }
 data Saved is Json { record: Text }
 data Entry is Json { count: Int }
 data Reversal is Json { record: Text, entries: List<Entry> }
+data Refusal is Json { error: Text, message: Text }
 data Holding is Json { container: Text, held: Int }
 data Holdings is Json { holdings: List<Holding> }
 
@@ -74,10 +75,11 @@ fn add_bar(api: web.Client) {
   for _ in 0..200 { _ = api.post("/bars/big/increases", :json(copy increase)) }
 }
 
-fn largest_visit() -> Text {
+fn largest_visit(has_empties: Bool = true) -> Text {
   var order = List<Text>(), collected = List<Text>(), broken = List<Text>()
   for i in 0..most_lines {
     order.push(json.object().put("bottle", bottle(i)).put("crates", largest_count).finish())
+    if not has_empties { continue }
     collected.push(
       json.object()
         .put("container", bottle(i))
@@ -146,6 +148,22 @@ fn open_and_reverse(api: web.Client) {
   if api.get_json<Holdings>("/bars/big/holdings") != before { panic("the holdings have changed") }
 }
 
+fn stop_and_lift(api: web.Client) {
+  reason = "\u{1}".repeat(200)
+  began = Clock.monotonic()
+  put(api, "/bars/big/stop", json.object().put("reason", reason).finish())
+  order = web.Request { method: "POST", body: :json(largest_visit(has_empties: false)) }
+  :response(refused) = api.send("/bars/big/visits", order) else panic("there was no answer")
+  if json.decode<Refusal>(refused.body) != (Refusal { error: "stopped", message: reason }) {
+    panic("the order wasn't refused with the reason")
+  }
+
+  returned = api.post_json<Answer>("/bars/big/visits", largest_visit())
+  if returned.order.any(line => line.unload > 0) { panic("a stopped bar got some beer") }
+  _ = api.request("/bars/big/stop", web.Request { method: "DELETE" })
+  Log.line("a stop, the two largest visits and lifting it took {Clock.monotonic() - began}")
+}
+
 fn main() {
   url = settings.url("URL") else panic("URL isn't set")
   var api = web.Client { site: web.site(url) }, server = start()
@@ -183,6 +201,7 @@ fn main() {
   if again.order.any(line => line.unload != largest_count) { panic("the order wasn't unloaded") }
   _ = api.get("/bars/big/limits")
   open_and_reverse(api)
+  stop_and_lift(api)
 
   if exec.stop(server, :term, 10s) is not :exited(0) { panic("the server didn't stop cleanly") }
 }
