@@ -303,6 +303,15 @@ fn save(edit state: State, edit tx: Tx, bar: Str, visit: Visit) -> answers.Answe
     }
   }
 
+  // A stop never sends a driver away with the empties, or has one unload anything.
+  claim if visit.collected.size + visit.broken.size > 0 and visit.is_valid(old state) {
+    succeeds or (old state).bars.row(bar) is none
+  }
+
+  claim if succeeds and (old state).bars.row(bar)?.stopped is not none {
+    every line in result.order { line.unload == 0 }
+  }
+
   // The bar is charged for just what the driver is told to unload, and no other bar is touched.
   claim if succeeds {
     every container: Text {
@@ -341,6 +350,7 @@ fn save(edit state: State, edit tx: Tx, bar: Str, visit: Visit) -> answers.Answe
 
   claim state.has_same_balances_except(old state, bar)
   claim limit_spec.allows(old state, state, tx.now)
+  claim spares_stopped_bars(old state, state)
 
   Outcome { basis, credits, order, plan, margins, stopped, .. } =
     work_out(state, bar, visit, tx.now)
@@ -349,6 +359,7 @@ fn save(edit state: State, edit tx: Tx, bar: Str, visit: Visit) -> answers.Answe
   answer = answers.of(state, credits, order, plan, margins, stopped, record: id)
   for done, credit in credits {
     invariant state.has_same_balances_except(old state, bar)
+    invariant spares_stopped_bars(old state, state)
     invariant every container: Text {
       (before, after) = ((old state).balance(bar, container), state.balance(bar, container))
       after.delivered == before.delivered
@@ -372,6 +383,15 @@ fn save(edit state: State, edit tx: Tx, bar: Str, visit: Visit) -> answers.Answe
   answer
 }
 
+// Whether none of the new entries is a delivery to a stopped bar.
+spec fn spares_stopped_bars(before: State, after: State) -> Bool {
+  every key: (Text, Text) {
+    if after.history.row(key) is some(entry) and entry.movement.kind is :delivered {
+      identical(before.history.row(key), some(entry)) or before.bars.row(entry.bar)?.stopped is none
+    }
+  }
+}
+
 spec fn bottles_per_crate(state: State, bottle: Str) -> Int {
   state.containers.row(bottle)?.packing?.bottles else 0
 }
@@ -384,11 +404,17 @@ spec fn crates_under(key: (Text, Date, Text), unload: [Load], bar: Str, today: D
 // Delivers the loads in order, so that each sees the holding that those before it leave.
 fn unload_all(edit state: State, edit tx: Tx, bar: Str, record: Str, unload: [Load], basis: Basis) {
   proved require every load in unload { load.per_crate == bottles_per_crate(state, load.bottle) }
+  proved require if state.bars.row(bar)?.stopped is not none {
+    every load in unload { load.crates == 0 }
+  }
+
+  claim spares_stopped_bars(old state, state)
   claim is_delivery_of(unload, old state, state, bar, basis.today)
   claim buys_within_ordinary(old state, state, bar, basis)
 
   for load in unload {
     invariant buys_within_ordinary(old state, state, bar, basis)
+    invariant spares_stopped_bars(old state, state)
 
     state.deliver(edit tx, bar, record, load, basis)
   }
