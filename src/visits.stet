@@ -96,13 +96,6 @@ spec fn wastes_none(credit: Movement, state: State) -> Bool {
 
 // ## Working it out
 
-// Whether this only asks for beer, and the bar is stopped.
-spec fn Visit.is_turned_away(self, state: State, bar: Str) -> Bool {
-  state.bars.row(bar)?.stopped is not none
-    and @order.size > 0
-    and @collected.size + @broken.size == 0
-}
-
 // `held` is what the bar holds once its empties are off.
 data Outcome {
   basis: Basis,
@@ -112,16 +105,12 @@ data Outcome {
   allowed: Tally,
   plan: Plan,
   margins: Margins,
-  stopped: Text?,
 }
 
 // The empties come off first, so that they make room for the order.
 fn work_out(state: State, bar: Str, visit: Visit, now: Moment) -> Outcome {
   // A limit never blocks a return, or lowers its credit.
-  claim succeeds
-    == (state.bars.row(bar) is not none
-      and visit.is_valid(state)
-      and not visit.is_turned_away(state, bar))
+  claim succeeds == (state.bars.row(bar) is not none and visit.is_valid(state))
   claim if succeeds {
     every container: Text {
       before = state.balance(bar, container).held()
@@ -169,6 +158,11 @@ fn work_out(state: State, bar: Str, visit: Visit, now: Moment) -> Outcome {
   }
 
   claim if succeeds {
+    loads.is_part_of(result.plan.unload, result.order)
+      and fits(result.plan.unload, result.held, result.allowed)
+  }
+
+  claim if succeeds {
     result.order.size == visit.order.size and every i, line in visit.order {
       limits.load_of(state, line.bottle, line.crates) == result.order[i]
     }
@@ -182,24 +176,16 @@ fn work_out(state: State, bar: Str, visit: Visit, now: Moment) -> Outcome {
       }
   }
 
-  visited = lookup.bar(state, bar)
-  basis = limits.basis_of(state, bar, visited, now)
+  basis = limits.basis_of(state, bar, lookup.bar(state, bar), now)
   order = visit.order.map(line => lookup.load(state, line.bottle, line.crates))
   empties = returns.pool_exchanges(empties_in(state, visit))
   proof earn_their_worth(empties, state, visit)
-
-  // Refusing an order that comes with empties would block a return, so that's trimmed to nothing.
-  stopped = if order.is_empty() { none } else { visited.stopped }
-  if stopped is some(reason) and visit.collected.is_empty() and visit.broken.is_empty() {
-    fail refusals.stopped(reason)
-  }
-
   var held = state.held_by(bar)
   (credits, exchanges) = returns.take_all_back(empties, edit held)
   allowed = limits.by_container(state, basis)
   plan = plans.plan(order, held, allowed)
   offered = margins.of(exchanges, credits, plan, held, allowed)
-  Outcome { basis, credits, order, held, allowed, plan, margins: offered, stopped }
+  Outcome { basis, credits, order, held, allowed, plan, margins: offered }
 }
 
 fn empties_in(state: State, visit: Visit) -> List<Empties> {
@@ -260,14 +246,65 @@ proof fn earn_their_worth(all: [Empties], state: State, visit: Visit) {
   }
 }
 
+// Whether these loads leave a bar within its limit for each type that they have.
+spec fn fits(unload: [Load], held: Tally, allowed: Tally) -> Bool {
+  every container: Text {
+    added = loads.total(unload, container)
+    added == 0 or held.of(container) + added <= allowed.of(container)
+  }
+}
+
+proof fn unloads_nothing_if_stopped(
+  state: State,
+  bar: Str,
+  basis: Basis,
+  order: [Load],
+  unload: [Load],
+  held: Tally,
+  allowed: Tally,
+) {
+  require basis.is_stopped == (state.bars.row(bar)?.stopped is not none)
+  require every container: Text {
+    allowed.of(container) == limit_spec.given(state, basis, container)
+  }
+
+  require every load in order { load.per_crate == bottles_per_crate(state, load.bottle) }
+  require loads.is_part_of(unload, order), fits(unload, held, allowed)
+  claim may_unload(unload, state, bar)
+
+  if not basis.is_stopped { return }
+  prove every container: Text { limit_spec.given(state, basis, container) == 0 }
+  prove every load in unload {
+    loads.share(load, load.crate) <= loads.total(unload, load.crate)
+  }
+}
+
 // ## Answering and saving
+
+// Whether this only asks for beer, and the bar is stopped.
+spec fn Visit.is_turned_away(self, state: State, bar: Str) -> Bool {
+  state.bars.row(bar)?.stopped is not none
+    and @order.size > 0
+    and @collected.size + @broken.size == 0
+}
+
+// Fails if a stopped bar only orders. Refusing an order that comes with empties would block a
+// return, so for that this returns the reason to pass on.
+fn check_stop(state: State, bar: Str, visit: Visit) -> Text? {
+  claim fails == visit.is_turned_away(state, bar)
+
+  if visit.order.is_empty() { return none }
+  reason = try state.bars.get(bar)?.stopped
+  if visit.collected.is_empty() and visit.broken.is_empty() { fail refusals.stopped(reason) }
+  reason
+}
 
 // Answers as `record` would, and saves nothing.
 fn preview(_: SignedIn<Text>, request: Request, bar: Code, visit: Visit) -> answers.Answer {
   now = Clock.now()
   database.read(request, state => {
-    Outcome { credits, order, plan, margins, stopped, .. } = work_out(state, bar, visit, now)
-    answers.of(state, credits, order, plan, margins, stopped)
+    Outcome { credits, order, plan, margins, .. } = work_out(state, bar, visit, now)
+    answers.of(state, credits, order, plan, margins, check_stop(state, bar, visit))
   })
 }
 
@@ -352,8 +389,10 @@ fn save(edit state: State, edit tx: Tx, bar: Str, visit: Visit) -> answers.Answe
   claim limit_spec.allows(old state, state, tx.now)
   claim spares_stopped_bars(old state, state)
 
-  Outcome { basis, credits, order, plan, margins, stopped, .. } =
+  Outcome { basis, credits, order, held, allowed, plan, margins } =
     work_out(state, bar, visit, tx.now)
+  stopped = check_stop(state, bar, visit)
+  proof unloads_nothing_if_stopped(state, bar, basis, order, plan.unload, held, allowed)
   proof limit_spec.is_within_stored(state, bar, tx.now, basis)
   id = tx.new_id()
   answer = answers.of(state, credits, order, plan, margins, stopped, record: id)
@@ -401,13 +440,17 @@ spec fn crates_under(key: (Text, Date, Text), unload: [Load], bar: Str, today: D
   unload.sum(load => if key == (bar, today, load.bottle) { load.crates } else { 0 })
 }
 
+// Whether these loads are packed as the catalog says, and are empty if the bar is stopped.
+spec fn may_unload(unload: [Load], state: State, bar: Str) -> Bool {
+  every load in unload {
+    load.per_crate == bottles_per_crate(state, load.bottle)
+      and (load.crates == 0 or state.bars.row(bar)?.stopped is none)
+  }
+}
+
 // Delivers the loads in order, so that each sees the holding that those before it leave.
 fn unload_all(edit state: State, edit tx: Tx, bar: Str, record: Str, unload: [Load], basis: Basis) {
-  proved require every load in unload { load.per_crate == bottles_per_crate(state, load.bottle) }
-  proved require if state.bars.row(bar)?.stopped is not none {
-    every load in unload { load.crates == 0 }
-  }
-
+  proved require may_unload(unload, state, bar)
   claim spares_stopped_bars(old state, state)
   claim is_delivery_of(unload, old state, state, bar, basis.today)
   claim buys_within_ordinary(old state, state, bar, basis)
