@@ -1,5 +1,49 @@
 # Reviews
 
+## 2027-01-07, of a7ab151
+A second look at the same code, where the review below didn't look. I found no new bug. That review's
+bug and its four questions still stand.
+
+### For the owner to decide
+Each of these follows the rules in NOTES.md, but could hurt a bar. In the first two it has no minimum,
+and a minimum would be as far as its limit could fall.
+1. **A long increase can leave a good customer with a limit of 0.** A bar buys 10 crates a week, so
+   its limit is 20. It's given 30 extra from 1 March to 5 April, fills up to 50, and goes on returning
+   10 and ordering 10 each week. Every crate is now on increase (rule 8), so its purchases age away.
+   It got 10, 10, 5, 5 and then 0 crates, while the increase was still on. Afterward its limit was 0,
+   and it got nothing even once it had returned everything. Without the increase it got 10 each week.
+2. **A limit shrinks at each visit if the visits are too far apart.** A bar on the usual 14 days of
+   cover returns everything and orders 28 crates each time. Visited every 14 days, it always got 28.
+   Every 15 days, it got 28, 14, 7, 4, 2, 1 and 1. Every 30 days, it got 28 and then nothing. A trimmed
+   order counts as lower sales, so the limit doesn't recover until a manager changes the terms.
+3. **An exchange of our own bottles can leave a bar charged for bottles that it gave back.** A bar
+   holds 24 amber and 24 green, and 1 green counts as 1 amber. It hands over the green against amber,
+   and later the amber, which is all surplus. It has no bottles left, but still holds 24 green on the
+   books. One visit with that green and 24 broken amber does the same.
+4. **One return can block the correction of an opening.** An opening has 1,200 amber, typed for 120,
+   and a driver then collects 24. Reversing the opening is 409 `not_held`, and another opening is 409
+   `already_opened`. It worked once that visit's empties were reversed, so they'd have to be entered
+   again. README.md says only to reverse the opening and send another.
+
+### What I tried
+- Real upgrades. I built ff1f15c, df093e0 and fa90389, and opened their data with this release, both
+  directly and through each in turn, after a kill and after a clean stop. Histories, holdings, limits,
+  sessions and retries were kept, and reversing every record left each total at 0. Going back to an
+  older release is refused, so it can't drop a stop.
+- About 850,000 follow-ups to plans, with four bottles in two types of crate, of which 300,000
+  took several substitutes at once. Each was added last, or to the line that it matched. All made the
+  promised room.
+- 64,000 visits from 16 callers, which left one bar with 280,000 entries. Paging through those as they
+  were written missed and repeated none. After a kill, 8,000 racing reversals of 4,000 of those visits
+  took each entry back once.
+- Writes that fail for lack of room, which were 507 and saved nothing, and were saved once when
+  retried. Also 40,000 visits under a 64 MB memory limit.
+- A clock that ran three days fast and was set back over a restart, with reversals from before and
+  after.
+- Misspelled fields, which are refused, odd numbers, odd idempotency keys, a key that's used again for
+  another bar or after a 409, accented staff names and passwords, and dismissing a manager who is
+  in the middle of writing.
+
 ## 2027-01-07, of f5f49e0
 One bug, a small one. I found no lost data, no panic and no way past a role, a limit or a stop.
 
