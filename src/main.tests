@@ -738,6 +738,95 @@ test "what's on increase is settled at delivery, and for each bottle" {
   })
 }
 
+// ## Limits that an increase keeps
+
+// Runs a scene from 06:00 on March 1, in which "ze" has no minimum, holds 20 crates of amber, and
+// bought 10 on each Monday of February.
+fn with_steady_bar(scene: fn(TestClient, TestClient)) {
+  with_bar((manager, driver) => {
+    expect manager.put("/bars/ze", terms_with(0)).status() == 200
+    bought = amber_bought(10, ["02-01", "02-08", "02-15", "02-22"])
+    expect open(manager, `{"held":{"amber":480,"crate-24":20},"bought":` + bought + "}").status()
+      == 201
+    scene(manager, driver)
+  })
+}
+
+// Gives "ze" an increase, and returns its id.
+fn grant(manager: TestClient, bottle: Str, crates: Int, first_day: Str, last_day: Str) -> Text {
+  body = json.object()
+    .put("name", "Festa")
+    .put("first_day", first_day)
+    .put("last_day", last_day)
+    .object("crates", json.object().put(bottle, crates))
+  manager.post("/bars/ze/increases", body.finish()).text_at("id")
+}
+
+// Lets some days pass, and returns the driver, signed in again since a session may have ended.
+fn days_later(days: Int) -> TestClient {
+  wait(day * days, jumps: 2)
+  log_in("davi")
+}
+
+test "a long increase keeps a steady bar's limit, through the 28th day after it" {
+  with_steady_bar((manager, first_driver) => {
+    var driver = copy first_driver
+    _ = grant(manager, "amber", 30, "2027-03-01", "2027-04-05")
+    expect swap_amber(driver, 240, 10, ordered: 40).int_at("order.0.unload") == 40
+    for _ in 0..5 {
+      driver = days_later(7)
+      expect swap_amber(driver, 240, 10, ordered: 10).int_at("order.0.unload") == 10
+    }
+
+    expect limit_figures(driver, :amber, ["bought", "earned", "kept", "crates", "on_increase"])
+      == [0, 0, 20, 50, 40]
+    expect swap_amber(days_later(7), 960, 40, ordered: 15).int_at("order.0.unload") == 10
+
+    // These are May 3 and 4.
+    expect limit_figures(days_later(21), :amber, ["kept", "crates"]) == [20, 20]
+    expect limit_figures(days_later(1), :amber, ["bought", "kept", "crates"]) == [10, 0, 5]
+  })
+}
+
+test "an increase that's already saved keeps a limit from its first day, with no visit" {
+  with_steady_bar((manager, driver) => {
+    _ = grant(manager, "amber", 30, "2027-03-02", "2027-03-05")
+    kill()
+    start([])
+    expect limit_figures(driver, :amber, ["kept", "crates"]) == [0, 20]
+    for (days, figures) in [(1, [15, 45]), (31, [15, 15]), (1, [0, 0])] {
+      expect limit_figures(days_later(days), :amber, ["kept", "crates"]) == figures
+    }
+  })
+}
+
+test "the largest amount is kept, at the present cover, while its increase and purchases stand" {
+  with_steady_bar((manager, driver) => {
+    first = grant(manager, "amber", 30, "2027-03-01", "2027-03-20")
+    _ = grant(manager, "amber", 5, "2027-03-10", "2027-03-12")
+    expect limit_figures(days_later(9), :amber, ["earned", "kept", "crates"]) == [10, 20, 55]
+
+    expect stop(manager, "Unpaid").status() == 200
+    expect limit_figures(driver, :amber, ["kept", "crates"]) == [20, 0]
+    expect lift(manager).status() == 204
+    expect manager.put("/bars/ze", `{"name":"Zé","cover_days":28}`).status() == 200
+    expect limit_figures(driver, :amber, ["kept", "crates"]) == [40, 75]
+    expect manager.delete("/bars/ze/increases/{first}").status() == 204
+    expect limit_figures(driver, :amber, ["kept", "crates"]) == [20, 25]
+    expect undo(manager, driver.get("/bars/ze/opening").text_at("record")).status() == 201
+    expect limit_figures(driver, :amber, ["kept", "crates"]) == [0, 5]
+  })
+}
+
+test "an increase keeps only the bottles that it lists, and may span the whole calendar" {
+  with_steady_bar((manager, driver) => {
+    _ = grant(manager, "green", 30, "2027-03-02", "2027-03-05")
+    _ = grant(manager, "amber", 1, "0000-01-01", "9999-12-31")
+    expect limit_figures(days_later(8), :amber, ["earned", "kept", "crates"]) == [10, 0, 11]
+    expect limit_figures(driver, :green, ["kept", "crates"]) == [0, 0]
+  })
+}
+
 // ## Plans
 
 test "a plan names the empties that make room, and saves nothing" {
