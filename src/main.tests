@@ -8,7 +8,7 @@ import server/request_search
 import server/scenarios {
   Reply, TestClient, anonymous, as_user, day, kill, move_clock, start, wait,
 }
-import ./model { Bottle, Flow, Given, Glass, Model, Part, Ratios }
+import ./model { Bottle, Festival, Flow, Given, Glass, Model, Part, Ratios }
 import ./old_release
 
 with scenarios
@@ -752,14 +752,23 @@ fn with_steady_bar(scene: fn(TestClient, TestClient)) {
   })
 }
 
-// Gives "ze" an increase, and returns its id.
-fn grant(manager: TestClient, bottle: Str, crates: Int, first_day: Str, last_day: Str) -> Text {
+// Gives a bar an increase, and returns its id.
+fn grant(
+  manager: TestClient,
+  bottle: Str,
+  crates: Int,
+  first_day: Str,
+  last_day: Str,
+  bar: Str = "/bars/ze",
+) -> Text {
   body = json.object()
     .put("name", "Festa")
     .put("first_day", first_day)
     .put("last_day", last_day)
     .object("crates", json.object().put(bottle, crates))
-  manager.post("/bars/ze/increases", body.finish()).text_at("id")
+  reply = manager.post("{bar}/increases", body.finish())
+  expect reply.status() == 201
+  reply.text_at("id")
 }
 
 // Lets some days pass, and returns the driver, signed in again since a session may have ended.
@@ -824,6 +833,29 @@ test "an increase keeps only the bottles that it lists, and may span the whole c
     _ = grant(manager, "amber", 1, "0000-01-01", "9999-12-31")
     expect limit_figures(days_later(8), :amber, ["earned", "kept", "crates"]) == [10, 0, 11]
     expect limit_figures(driver, :green, ["kept", "crates"]) == [0, 0]
+  })
+}
+
+// This says what a bar should get, and not how its limit comes about.
+test "no increase costs a steady bar its weekly order, then or later" (
+  begins_in: Days,
+  lasts: (Days, Days),
+  extra: Dozens,
+) {
+  with_steady_bar((manager, first_driver) => {
+    last_day = begins_in + lasts.0 + lasts.1
+    _ = grant(manager, "amber", extra, date_of(begins_in), date_of(last_day))
+    var driver = copy first_driver, stock = 20
+    for today in 0..last_day + 50 by 7 {
+      // It sells 10 a week, and keeps the extra stock for just as long as it may.
+      wanted = if begins_in <= today <= last_day { 20 + extra } else { 20 }
+      returned = max(stock - wanted, 0) + 10
+      ordered = wanted - stock + returned
+      expect swap_amber(driver, 24 * returned, returned, ordered).int_at("order.0.unload")
+        == ordered
+      stock = wanted
+      driver = days_later(7)
+    }
   })
 }
 
@@ -1694,6 +1726,7 @@ test "no sequence of requests breaks a rule" (seed: request_search.Seed) {
 
 type Few = Int where 1 <= it <= 12
 type Days = Int where 0 <= it <= 28
+type DaysAway = Int where -60 <= it <= 28
 type Hours = Int where 1 <= it <= 23
 type Dozens = Int where 1 <= it <= 150
 type Short<Item> = List<Item> where it.size <= 3
@@ -1717,7 +1750,8 @@ type BarAction =
   | visit(Short<Pickup>, Short<(Bottle, Few)>)
   | order(Bottle, Few)
   | write_off(Bottle, Dozens)
-  | festival(Days, Days, Bottle, Few)
+  | festival(DaysAway, Days, Bottle, Few)
+  | cancel(Few)
   | terms(Days, [Few; 3], state.UtcOffset)
   | open(Short<(Bottle, Dozens, Few)>, Short<(Days, Bottle, Few)>)
   | reverse(Few, Part?)
@@ -1986,14 +2020,16 @@ fn Depot.act_at(edit self, id: BarId, action: BarAction) {
       expect @manager.delete("{id.path}/stop").status() == if was_stopped { 204 } else { 404 }
     }
     :festival(begins_in, lasts, bottle, crates) => {
-      first = @bars[Int(id)].today() + begins_in
-      body = json.object()
-        .put("name", "Festa")
-        .put("first_day", date_of(first))
-        .put("last_day", date_of(first + lasts))
-        .object("crates", json.object().put(bottle.name, crates))
-      expect @manager.post("{id.path}/increases", body.finish()).status() == 201
-      @bars[Int(id)].add_festival(first, first + lasts, bottle, crates)
+      first_day = @bars[Int(id)].today() + begins_in
+      last_day = first_day + lasts
+      granted = grant(@manager, bottle.name, crates, date_of(first_day), date_of(last_day), id.path)
+      @bars[Int(id)].festivals.push(Festival { id: granted, first_day, last_day, bottle, crates })
+    }
+    :cancel(which) => {
+      edit festivals = @bars[Int(id)].festivals
+      if festivals.is_empty() { return }
+      cancelled = festivals.remove(which % festivals.size)
+      expect @manager.delete("{id.path}/increases/{cancelled.id}").status() == 204
     }
     :terms(cover_days, [amber, green, litre], utc_offset) => {
       minimums = json.object().put("amber", amber).put("green", green).put("litre", litre)
@@ -2071,7 +2107,8 @@ fn Depot.compare(self, id: BarId) {
   reasons = @driver.get("{id.path}/limits")
   expect reasons.text_at("today") == date_of(bar.today())
   for i, bottle in Bottle.all {
-    expect reasons.int_at("bottles.{i}.bought") == bar.bought(bottle)
+    expect reasons.int_at("bottles.{i}.bought") == bar.bought(bar.today(), bottle)
+    expect reasons.int_at("bottles.{i}.kept") == bar.kept(bottle)
     expect reasons.int_at("bottles.{i}.on_increase") == bar.on_increase(bottle)
   }
 }
@@ -2221,6 +2258,34 @@ test "only the crates within a bar's ordinary limit count as purchases" (
     // The festival's purchases are still recent, and then they begin to drop out.
     for days in [3, 24] {
       depot.wait(24 * days)
+      depot.compare(:ze)
+    }
+  })
+}
+
+// Nor do they often buy before several increases, and outlast them.
+test "each increase keeps what was earned before it, and the largest counts" (
+  cover_days: Days,
+  bought: Short<(Days, Bottle, Few)>,
+  rounds: [(DaysAway, Days, Bottle, Few, Days); 4],
+  meanwhile: BarAction,
+) {
+  set_time_limit(120s)
+  with_bar((manager, driver) => {
+    var depot = Depot { bars: [Model()], ratios: Ratios {}, manager, driver }
+    depot.act_at(:ze, :terms(cover_days, [1, 1, 1], -3))
+    depot.open(:ze, [], [(28, :amber, 12), (1, :amber, 9), (14, :green, 11)] + bought)
+    for (begins_in, lasts, bottle, crates, days) in rounds {
+      depot.act_at(:ze, :festival(begins_in, lasts, bottle, crates))
+      depot.act_at(:ze, :festival(1, days, :amber, crates))
+      empties: List<Pickup> = [:bottles(bottle, 150), :crates(bottle, 12), :bottles(:amber, 150)]
+      depot.visit(:ze, empties, [(bottle, crates), (:amber, 12)])
+      depot.wait(24 * days)
+      depot.compare(:ze)
+    }
+
+    for action in [meanwhile, :cancel(rounds[0].3)] {
+      depot.act_at(:ze, action)
       depot.compare(:ze)
     }
   })

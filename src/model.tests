@@ -18,7 +18,7 @@ pub type Part = empties | delivery
 // Records are numbered from 1. Only a visit's changes and sales have a `part`.
 data Change { container: Text, flow: Flow, count: Int, record: Int, part: Part? }
 data Sale { day: Int, bottle: Bottle, is_on_increase: Bool, record: Int, part: Part? }
-data Festival { first_day: Int, last_day: Int, bottle: Bottle, crates: Int }
+pub data Festival { id: Text, first_day: Int, last_day: Int, bottle: Bottle, crates: Int }
 
 // An item of a visit's `credits`.
 pub data Credit is Json { container: Text, kind: Text, count: Int, surplus: Int, exchanged: Given? }
@@ -31,9 +31,9 @@ pub type Model {
   pub minimums: List<Int> = [10, 2, 0],  // in the order of Bottle's cases
   pub stopped: Text? = none,
   pub readonly credits: List<Credit> = [],
+  pub festivals: List<Festival> = [],
   changes: List<Change> = [],
-  sales: List<Sale> = [],  // one for each crate
-  festivals: List<Festival> = [],
+  sales: List<Sale> = [],             // one for each crate
   pub readonly ids: List<Text> = [],  // the server's, for each record
   saved: Set<Int> = Set(),            // the records that saved anything
   pub readonly opening: Int? = none,
@@ -61,23 +61,38 @@ pub fn Model.held(self, container: Str) -> Int {
   @total(container, :delivered) - @total(container, :returned) - @total(container, :written_off)
 }
 
-fn Model.recent_sales(self, bottle: Bottle) -> List<Sale> {
-  @sales.filter(sale => sale.bottle == bottle and @today() - 28 <= sale.day < @today())
+fn Model.sales_before(self, day: Int, bottle: Bottle) -> List<Sale> {
+  @sales.filter(sale => sale.bottle == bottle and day - 28 <= sale.day < day)
 }
 
-pub fn Model.bought(self, bottle: Bottle) -> Int {
-  @recent_sales(bottle).count(sale => not sale.is_on_increase)
+pub fn Model.bought(self, day: Int, bottle: Bottle) -> Int {
+  @sales_before(day, bottle).count(sale => not sale.is_on_increase)
 }
 
 pub fn Model.on_increase(self, bottle: Bottle) -> Int {
-  @recent_sales(bottle).count(sale => sale.is_on_increase)
+  @sales_before(@today(), bottle).count(sale => sale.is_on_increase)
+}
+
+fn Model.earned(self, day: Int, bottle: Bottle) -> Int {
+  bought = @bought(day, bottle)
+  var crates = 0
+  while crates * 28 < bought * @cover_days { crates += 1 }
+  crates
+}
+
+pub fn Model.kept(self, bottle: Bottle) -> Int {
+  var crates = 0
+  for festival in @festivals {
+    if festival.bottle == bottle and festival.first_day <= @today() <= festival.last_day + 28 {
+      crates = max(crates, @earned(festival.first_day, bottle))
+    }
+  }
+
+  crates
 }
 
 fn Model.ordinary_crates(self, bottle: Bottle) -> Int {
-  bought = @bought(bottle)
-  var crates = @minimums[Int(bottle)]
-  while crates * 28 < bought * @cover_days { crates += 1 }
-  crates
+  max(max(@earned(@today(), bottle), @minimums[Int(bottle)]), @kept(bottle))
 }
 
 fn Model.crates_allowed(self, bottle: Bottle) -> Int {
@@ -100,10 +115,6 @@ pub fn Model.limit(self, container: Str) -> Int {
   }
 
   limit
-}
-
-pub fn Model.add_festival(edit self, first_day: Int, last_day: Int, bottle: Bottle, crates: Int) {
-  @festivals.push(Festival { first_day, last_day, bottle, crates })
 }
 
 pub fn Model.take_off(
