@@ -20,12 +20,12 @@
    for more than the agreed ratio.
 5. **The empties that a driver is told to collect do make room,** and the bar holds that many. Any
    substitute that's offered in their place makes the same room.
-6. **A festival increase counts on its own days only.**
+6. **A festival increase's extra crates count on its own days only.**
 7. **Only a manager changes what a bar may hold,** stops a bar or lifts a stop, writes off what no
    driver collected, opens an account or reverses anything.
 8. **A crate that takes a bar past its ordinary limit never raises a later limit,** and every other
    delivered crate counts as a purchase, unless it's reversed. The ordinary limit for a bottle is
-   that day's limit without any increase.
+   that day's limit without any extra crates: the largest of `earned`, `minimum` and `kept`.
 9. **Each of our own bottles that's handed over is credited once at most,** and is never surplus
    while the bar still holds its type, except for what a ratio's rounding leaves.
 10. **Nobody can dismiss an owner but an owner who was added later.**
@@ -34,6 +34,9 @@
 12. **No crate is delivered to a bar while it's stopped.** Its limit is then 0 for every type.
 13. **Once a stop is lifted, the bar's limits are just what its terms, purchases and increases give
     on that day.** A stop pauses nothing, so increases end and purchases age on their usual days.
+14. **Unless a bar is stopped, its limit is never below what an increase keeps.** For each bottle
+    that it lists, from its first day through the 28th after its last, an increase keeps what the
+    purchases of the 28 days before its first day earn, at the bar's present `cover_days`.
 
 ## Other rules
 - For each type of bottle, a bar may hold 14 days' worth of the full crates that it bought in the 28

@@ -1,10 +1,12 @@
 fn date(text: Str) -> Date { Date.parse(text) else panic("that's a date") }
 
 fn basis(bought: [(Str, Size)], cover_days: CoverDays = 14) -> Basis {
+  purchases =
+    bought.map(((day, crates)) => Purchase { day: date(day).day_number(), bottle: "amber", crates })
   Basis {
     today: date("2027-03-01"),
     terms: Terms { cover_days, minimum_crates: Map.of_pairs([("amber", 2)]) },
-    purchases: bought.map(((day, crates)) => Purchase { day: date(day), bottle: "amber", crates }),
+    purchases: Purchases { by_bottle: Map.of_pairs([("amber", purchases)]) },
     increases: [],
     is_stopped: false,
   }

@@ -1,11 +1,11 @@
 // What a bar's limits are, read straight from the tables. Only claims use this. It says again what
 // src/limits.stet works out, so that one slip can't change both.
 import time { Date }
-import ./allowance { Basis, Increase }
+import ./allowance { Basis, Increase, Purchases, Terms }
 import ./limits
 import ./state { Container, State }
 
-type PurchaseRow = ((Text, Date, Text), Size)
+pub type PurchaseRow = ((Text, Date, Text), Size)
 type IncreaseRow = ((Text, Text), Increase)
 
 spec fn bought_in(row: PurchaseRow, bar: Str, today: Date, bottle: Str) -> Int {
@@ -17,6 +17,34 @@ spec fn bought_in(row: PurchaseRow, bar: Str, today: Date, bottle: Str) -> Int {
 // The crates of this bottle that this bar bought in the 28 days before today.
 pub spec fn bought(state: State, bar: Str, today: Date, bottle: Str) -> Int {
   state.purchases.entries().sum(row => bought_in(row, bar, today, bottle))
+}
+
+spec fn kept_in(
+  row: IncreaseRow,
+  state: State,
+  bar: Str,
+  terms: Terms,
+  today: Date,
+  bottle: Str,
+) -> Int {
+  ((owner, _), increase) = row
+  is_on = increase.first_day <= today and today.day_number() <= increase.last_day.day_number() + 28
+  if owner == bar and is_on and increase.crates.has(bottle) {
+    terms.crates_earned(bought(state, bar, increase.first_day, bottle))
+  } else {
+    0
+  }
+}
+
+// The most crates of this bottle that any of this bar's increases keeps today.
+pub spec fn kept(state: State, bar: Str, terms: Terms, today: Date, bottle: Str) -> Int {
+  opaque
+
+  claim result >= 0
+
+  allowance.largest(
+    state.increases.entries().map(row => kept_in(row, state, bar, terms, today, bottle))
+  )
 }
 
 spec fn extra_in(row: IncreaseRow, bar: Str, today: Date, bottle: Str) -> Int {
@@ -55,16 +83,23 @@ pub spec fn stored(state: State, id: Str, now: Moment, container: Str) -> Int {
     in_full_crate(row, container) * bar.terms.crates_allowed(
       row.0,
       bought(state, id, today, row.0),
+      kept(state, id, bar.terms, today, row.0),
       extra(state, id, today, row.0),
     )
   })
 }
 
-// The full crates of this bottle that the tables allow a bar, without any increase.
+// The full crates of this bottle that the tables allow a bar, without any extra ones.
 pub spec fn ordinary(state: State, id: Str, now: Moment, bottle: Str) -> Int {
   bar = state.bars.row(id) else return 0
   if bar.stopped is not none { return 0 }
-  bar.terms.crates_allowed(bottle, bought(state, id, limits.today_at(bar, now), bottle), 0)
+  today = limits.today_at(bar, now)
+  bar.terms.crates_allowed(
+    bottle,
+    bought(state, id, today, bottle),
+    kept(state, id, bar.terms, today, bottle),
+    0,
+  )
 }
 
 // Whether each bar ends a change within the limit that it began with, for every type that a driver
@@ -85,6 +120,16 @@ pub proof fn is_within_stored(state: State, id: Str, now: Moment, basis: Basis) 
   require state.bars.row(id) is some(bar) and limits.is_basis_of(basis, state, id, bar, now)
   claim every container: Text {
     given(state, basis, container) <= stored(state, id, now, container)
+  } by {
+    prove every row in bottles(state) {
+      in_full_crate(row, container) * basis.crates_allowed(row.0)
+        <= in_full_crate(row, container) * basis.terms.crates_allowed(
+          row.0,
+          bought(state, id, basis.today, row.0),
+          kept(state, id, basis.terms, basis.today, row.0),
+          extra(state, id, basis.today, row.0),
+        )
+    }
   }
 
   claim every bottle: Text {
@@ -92,19 +137,33 @@ pub proof fn is_within_stored(state: State, id: Str, now: Moment, basis: Basis) 
   }
 }
 
-pub proof fn counts_own_purchases(state: State, bar: Str, rows: [PurchaseRow], basis: Basis) {
-  require rows.all_distinct(row => row.0)
-  require every (key, crates) in rows { key.0 == bar and state.purchases.row(key) == crates }
-  require basis.purchases
-    == rows.map((((_, day, bottle), crates)) => allowance.Purchase { day, bottle, crates })
-  claim every bottle: Text {
-    basis.bought(bottle) <= bought(state, bar, basis.today, bottle)
+pub spec fn are_own_purchases(rows: [PurchaseRow], state: State, bar: Str) -> Bool {
+  rows.all_distinct(row => row.0)
+    and every (key, crates) in rows { key.0 == bar and state.purchases.row(key) == crates }
+}
+
+// Whether these purchases have just the crates in these rows.
+pub spec fn has_just(purchases: Purchases, rows: [PurchaseRow]) -> Bool {
+  every day: Date {
+    every bottle: Text {
+      purchases.bought(day, bottle) == rows.sum(row => bought_in(row, row.0.0, day, bottle))
+    }
+  }
+}
+
+pub proof fn counts_own_purchases(
+  state: State,
+  bar: Str,
+  rows: [PurchaseRow],
+  purchases: Purchases,
+) {
+  require are_own_purchases(rows, state, bar), has_just(purchases, rows)
+  claim every day: Date {
+    every bottle: Text {
+      purchases.bought(day, bottle) <= bought(state, bar, day, bottle)
+    }
   } by {
-    sum_of_some_rows(
-      rows,
-      state.purchases.entries(),
-      row => bought_in(row, bar, basis.today, bottle),
-    )
+    sum_of_some_rows(rows, state.purchases.entries(), row => bought_in(row, bar, day, bottle))
   }
 }
 
@@ -127,6 +186,31 @@ pub proof fn counts_own_increases(state: State, bar: Str, rows: [IncreaseRow], b
       state.increases.entries(),
       row => extra_in(row, bar, basis.today, bottle),
     )
+  }
+}
+
+pub proof fn keeps_by_own_increases(state: State, bar: Str, rows: [IncreaseRow], basis: Basis) {
+  require every (key, increase) in rows {
+    key.0 == bar and identical(state.increases.row(key), some(increase))
+  }
+
+  require identical(basis.increases, rows.map(row => row.1))
+  require every day: Date {
+    every bottle: Text {
+      basis.purchases.bought(day, bottle) <= bought(state, bar, day, bottle)
+    }
+  }
+
+  claim every bottle: Text {
+    basis.kept(bottle) <= kept(state, bar, basis.terms, basis.today, bottle)
+  } by {
+    prove every row in rows {
+      basis.kept_by(row.1, bottle) <= kept(state, bar, basis.terms, basis.today, bottle)
+    } by {
+      prove basis.kept_by(row.1, bottle)
+        <= kept_in(row, state, bar, basis.terms, basis.today, bottle)
+      prove any other in state.increases.entries() { identical(other, row) }
+    }
   }
 }
 

@@ -1,7 +1,7 @@
 // Reads what a bar's limits depend on from the stored data.
 import time { Date }
-import ./allowance { Allowance, Basis, Purchase, window_days }
-import ./limit_spec
+import ./allowance { Allowance, Basis, Purchase, Purchases, window_days }
+import ./limit_spec { PurchaseRow }
 import ./loads { Load, Tally }
 import ./state { Bar, State }
 
@@ -22,7 +22,9 @@ pub spec fn is_basis_of(basis: Basis, state: State, id: Str, bar: Bar, now: Mome
     and identical(basis.terms, bar.terms)
     and basis.is_stopped == (bar.stopped is not none)
     and every bottle: Text {
-      basis.bought(bottle) <= limit_spec.bought(state, id, basis.today, bottle)
+      basis.purchases.bought(basis.today, bottle)
+          <= limit_spec.bought(state, id, basis.today, bottle)
+        and basis.kept(bottle) <= limit_spec.kept(state, id, bar.terms, basis.today, bottle)
         and basis.extra(bottle) == limit_spec.extra(state, id, basis.today, bottle)
     }
 }
@@ -30,27 +32,70 @@ pub spec fn is_basis_of(basis: Basis, state: State, id: Str, bar: Bar, now: Mome
 pub fn basis_of(state: State, id: Str, bar: Bar, now: Moment) -> Basis {
   claim is_basis_of(result, state, id, bar, now)
 
+  // No increase is left out, even once it has ended.
+  claim every ((owner, _), increase) in state.increases.entries() {
+    owner != id or any found in result.increases { identical(found, increase) }
+  }
+
   today = today_at(bar, now)
-  recent = state.purchases.all().under(id).from((id, first_recent_day(today))).to_list()
-  purchases = recent.map((((_, day, bottle), crates)) => Purchase { day, bottle, crates })
   granted = state.increases.all().under(id).to_list()
   increases = granted.map(((_, increase)) => increase)
+  first_days = increases.filter_map(it => if it.keeps_on(today) { it.first_day } else { none })
+  recent = purchases_before(state, id, first_days + [today])
   basis = Basis {
     today,
     terms: bar.terms,
-    purchases,
+    purchases: by_bottle(recent),
     increases,
     is_stopped: bar.stopped is not none,
   }
 
-  proof limit_spec.counts_own_purchases(state, id, recent, basis)
+  proof limit_spec.counts_own_purchases(state, id, recent, basis.purchases)
   proof limit_spec.counts_own_increases(state, id, granted, basis)
+  proof limit_spec.keeps_by_own_increases(state, id, granted, basis)
   basis
 }
 
-fn first_recent_day(today: Date) -> Date {
-  today.plus_days(-window_days) else panic("the clock is past the year 0")
+// Returns a bar's purchases of the 28 days before any of these days. It reads each row once, and
+// none from the years that may lie between them.
+fn purchases_before(state: State, id: Str, days: [Date]) -> List<PurchaseRow> {
+  claim limit_spec.are_own_purchases(result, state, id)
+
+  var rows = List<PurchaseRow>(), unread = earliest_day
+  for day in days.sorted() {
+    invariant limit_spec.are_own_purchases(rows, state, id)
+    invariant every (key, _) in rows { key.1 < unread }
+
+    rows.append(purchases_between(state, id, max(first_recent_day(day), unread), day))
+    unread = max(unread, day)
+  }
+
+  rows
 }
+
+fn purchases_between(state: State, id: Str, first: Date, end: Date) -> List<PurchaseRow> {
+  claim limit_spec.are_own_purchases(result, state, id)
+  claim every (key, _) in result { first <= key.1 < end }
+
+  rows = state.purchases.all().under(id).from((id, first)).before((id, end)).to_list()
+  prove every (key, _) in rows { key.0 == id }
+  prove every (key, crates) in rows { state.purchases.row(key) == crates }
+
+  // This keeps them all, but the prover doesn't know where the walk begins or ends.
+  rows.into_filtered(((key, _)) => first <= key.1 < end)
+}
+
+fn by_bottle(rows: [PurchaseRow]) -> Purchases {
+  claim limit_spec.has_just(result, rows)
+
+  all = rows.map((((_, day, bottle), crates)) => Purchase { day: day.day_number(), bottle, crates })
+  Purchases { by_bottle: all.group_by(purchase => purchase.bottle) }
+}
+
+// An increase may begin on this day, and there's none before it.
+const earliest_day = Date.of(0, 1, 1) else panic("that's a date")
+
+fn first_recent_day(day: Date) -> Date { day.plus_days(-window_days) else earliest_day }
 
 // The recent crates of each bottle that weren't purchases. No limit depends on these.
 pub fn on_increase(state: State, id: Str, today: Date) -> Tally {

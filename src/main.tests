@@ -269,7 +269,7 @@ test "a driver replaces the password that their manager chose" {
 test "only a manager sets a bar's terms, and only for bottles that we deliver" {
   with_bar((manager, driver) => {
     expect driver.get("/bars/ze/limits").json_at("bottles.0")
-      == `{"bottle":"amber","bought":0,"earned":0,"minimum":10,"extra":0,"crates":10,"on_increase":0}`
+      == `{"bottle":"amber","bought":0,"earned":0,"minimum":10,"kept":0,"extra":0,"crates":10,"on_increase":0}`
 
     body = `{"name":"Zé","minimum_crates":{"amber":3}}`
     expect driver.put("/bars/ze", body).status() == 403
@@ -358,9 +358,9 @@ test "a bar's purchases, festivals and holdings aren't another's" {
 
     wait(day)
     expect driver.get("/bars/ze-2/limits").json_at("bottles.0")
-      == `{"bottle":"amber","bought":90,"earned":45,"minimum":90,"extra":30,"crates":120,"on_increase":0}`
+      == `{"bottle":"amber","bought":90,"earned":45,"minimum":90,"kept":45,"extra":30,"crates":120,"on_increase":0}`
     expect driver.get("/bars/ze/limits").json_at("bottles.0")
-      == `{"bottle":"amber","bought":0,"earned":0,"minimum":10,"extra":0,"crates":10,"on_increase":0}`
+      == `{"bottle":"amber","bought":0,"earned":0,"minimum":10,"kept":0,"extra":0,"crates":10,"on_increase":0}`
     expect driver.get("/bars/ze/increases").int_at("increases.size") == 0
     expect driver.get("/bars/ze/history").int_at("items.size") == 0
     expect figure(driver, "amber") == 0
@@ -1465,11 +1465,12 @@ test "a stop changes only a limit's `crates`, and pauses no increase or purchase
     wait(day, jumps: 2)
     expect limit_figures(driver, :amber, ["crates"]) == [20]
 
-    // On June 29, the purchase is 29 days old.
+    // On June 29 the purchase is 29 days old, and the increase keeps its limit through July 1.
     expect stop(manager, "Unpaid").status() == 200
     wait(day * 25, jumps: 2)
     expect lift(manager).status() == 204
-    expect limit_figures(driver, :amber, ["bought", "crates"]) == [0, 10]
+    expect limit_figures(driver, :amber, ["bought", "kept", "crates"]) == [0, 20, 20]
+    expect limit_figures(days_later(3), :amber, ["bought", "kept", "crates"]) == [0, 0, 10]
   })
 }
 

@@ -462,7 +462,7 @@ pub State is saved_state.Stored {
     tx.guard_rule(
       "at most 200 increases for a bar",
       has_few_increases,
-      message: "The bar has too many increases. Delete some that have ended.",
+      message: "The bar has too many increases. Delete some that ended over 28 days ago.",
     )
 
     has_few_pairs = interchanges.size() <= 2_000

@@ -323,7 +323,7 @@ test "a bar has at most 200 increases" {
   expect broken_by(:manager, (state, _) => for i in 0..200 { add_increase(edit state, "{i}") })
     == ""
   expect broken_by(:manager, (state, _) => for i in 0..201 { add_increase(edit state, "{i}") })
-    == "The bar has too many increases. Delete some that have ended."
+    == "The bar has too many increases. Delete some that ended over 28 days ago."
 }
 
 const february_20 = Date.of(2027, 2, 20) else panic("that's a date")
