@@ -1304,6 +1304,63 @@ test "reversing an opening takes back its holdings and purchases, and leaves a v
   })
 }
 
+// The JSON of a reversal's `later_surplus`, with each of these records, types and counts.
+fn surplus_list(items: [(Str, Str, Int)]) -> Text {
+  lines = items.map(((record, container, surplus)) => {
+    json.object().put("record", record).put("container", container).put("surplus", surplus).finish()
+  })
+
+  "[{lines.join(",")}]"
+}
+
+// Returns the record of a visit that only collects these.
+fn collect(driver: TestClient, pickups: [Pickup]) -> Text {
+  visit(driver, visit_body(pickups, [])).text_at("record")
+}
+
+test "correcting a typo names the later visit whose empties became surplus" {
+  with_june_bar(10, (manager, driver) => {
+    _ = send_amber(driver, 10)
+    a = exchange(driver, "amber", 240, "amber").text_at("record")
+    b = swap_amber(driver, 216, 12).text_at("record")
+    kill()
+    start([])
+    history = driver.get("/bars/ze/history")
+    for i, (container, count, surplus) in [("crate-24", 10, 2), ("amber", 0, 216)] {
+      expect history.text_at("items.{i}.record") == b
+      expect history.text_at("items.{i}.container") == container
+      expect history.int_at("items.{i}.count") == count
+      expect history.int_at("items.{i}.surplus") == surplus
+    }
+
+    reversal = undo(manager, a, "empties")
+    expect reversal.status() == 201 and amber_and_crates(driver) == (240, 0)
+    expect reversal.json_at("later_surplus") == surplus_list([(b, "amber", 216)])
+
+    expect undo(manager, b, "empties").json_at("later_surplus") == "[]"
+    _ = collect(driver, [:bottles(:amber, 24)])
+    _ = swap_amber(driver, 216, 12)
+    expect amber_and_crates(driver) == (0, 0)
+  })
+}
+
+test "only later surplus that stands is named, and only if the holding rises" {
+  with_june_bar(10, (manager, driver) => {
+    expect manager.put("/interchanges/rival/amber", `{"bottles":3,"count_as":2}`).status() == 200
+    _ = send_amber(driver, 2)
+    a = visit(driver, visit_body([:bottles(:amber, 50)], [(:amber, 1)])).text_at("record")
+    lost = manager.post("/bars/ze/write-offs", `{"container":"amber","count":24,"reason":"Lost"}`)
+    b = collect(driver, [:broken(:amber, 3)])
+    c = collect(driver, [:exchanged(:rival, [9], :amber)])
+    d = collect(driver, [:bottles(:amber, 5)])
+    expect undo(manager, d).json_at("later_surplus") == "[]"
+    expect undo(manager, lost.text_at("record")).json_at("later_surplus")
+      == surplus_list([(b, "amber", 3), (c, "amber", 6)])
+    expect figure(driver, "amber") == 24
+    expect undo(manager, a, "delivery").json_at("later_surplus") == "[]"
+  })
+}
+
 fn main_on_old_data() -> u8 {
   if Env.get("OLD_DATA") == "write" {
     old_release.save_delivery_and_write_off() catch e { panic("the old data wasn't saved: {e}") }
