@@ -1305,7 +1305,7 @@ test "reversing an opening takes back its holdings and purchases, and leaves a v
 }
 
 // The JSON of a reversal's `later_surplus`, with each of these records, types and counts.
-fn surplus_list(items: [(Str, Str, Int)]) -> Text {
+fn surplus_list(items: [(Text, Text, Int)]) -> Text {
   lines = items.map(((record, container, surplus)) => {
     json.object().put("record", record).put("container", container).put("surplus", surplus).finish()
   })
@@ -1358,6 +1358,57 @@ test "only later surplus that stands is named, and only if the holding rises" {
       == surplus_list([(b, "amber", 3), (c, "amber", 6)])
     expect figure(driver, "amber") == 24
     expect undo(manager, a, "delivery").json_at("later_surplus") == "[]"
+  })
+}
+
+test "just the oldest 200 are named, whatever their types, and reversed ones take no place" {
+  with_june_bar(10, (manager, driver) => {
+    _ = send_amber(driver, 1)
+    typo = swap_amber(driver, 24, 1).text_at("record")
+    expect undo(manager, collect(driver, List.filled(200, Pickup.bottles(:amber, 1)))).status()
+      == 201
+
+    var named = List<(Text, Text, Int)>()
+    for count in 1..=3 {
+      round: List<Pickup> = [:crates(:amber, count), :bottles(:green, 9), :bottles(:amber, count)]
+      record = collect(driver, List.filled(50, round).flat_map(pickups => pickups))
+      for _ in 0..50 {
+        named.append([(record, "crate-24", count), (record, "amber", count)])
+      }
+    }
+
+    expect undo(manager, typo).json_at("later_surplus") == surplus_list(named[..200])
+  })
+}
+
+// This says what the bar should end up holding, and not which entries are named.
+test "a bar holds what it really has, once a typo and the visits that it names are entered again" (
+  returned: Dozens,
+  too_many: Dozens,
+  later: Short<Short<Pickup>>,
+) {
+  with_june_bar(10, (manager, driver) => {
+    expect manager.put("/interchanges/rival/amber", `{"bottles":3,"count_as":2}`).status() == 200
+    _ = send_amber(driver, 10)
+    typo = collect(driver, [:bottles(:amber, returned), :bottles(:amber, too_many)])
+    var left = 240 - returned, visits = Map<Text, List<Pickup>>()
+    for others in later {
+      pickups =
+        others.filter(it => it is not :exchanged(_, _, _)) + [:exchanged(:rival, [60], :amber)]
+      visits[collect(driver, pickups)] = pickups
+      left -= 40 + pickups.sum(it => match it {
+        :bottles(:amber, count) => Int(count)
+        :broken(:amber, count) => Int(count)
+        else => 0
+      })
+    }
+
+    reversal = undo(manager, typo, "empties")
+    visits.retain((record, _) => reversal.json_at("later_surplus").contains(record))
+    for record, _ in visits { expect undo(manager, record, "empties").status() == 201 }
+    _ = collect(driver, [:bottles(:amber, returned)])
+    for _, pickups in visits { _ = collect(driver, pickups) }
+    expect figure(driver, "amber") == max(left, 0)
   })
 }
 
@@ -2048,8 +2099,11 @@ fn Depot.reverse(edit self, id: BarId, back: Few, part: Part?) {
   if bar.ids.is_empty() { return }
   record = bar.ids.size - (back - 1) % bar.ids.size
   reply = undo(@manager, bar.ids[record - 1], part?.name, id.path.trim_prefix("/bars/"))
+  before = copy bar
   expect reply.status() == bar.reverse(record, part)
-  if reply.status() == 201 { bar.add_reversal(reply.text_at("record")) }
+  if reply.status() != 201 { return }
+  expect reply.json_at("later_surplus") == surplus_list(bar.later_surplus(before, record))
+  bar.add_reversal(reply.text_at("record"))
 }
 
 fn Depot.act_at(edit self, id: BarId, action: BarAction) {
@@ -2390,6 +2444,33 @@ test "a reversal leaves a bar as if its record had never happened" (
     }
 
     for container in our_containers { expect depot.bars[0].total(container, :delivered) == 0 }
+  })
+}
+
+// Nor do they often reverse a return that came before some surplus.
+test "a reversal names the later surplus of just the types that it raises" (
+  rounds: [(Bottle, Dozens, Few, Short<(Bottle, Few)>); 3],
+  reversals: [(Few, Part?); 4],
+) {
+  set_time_limit(120s)
+  with_bar((manager, driver) => {
+    expect manager.put("/bars/ze-2", `{"name":"Next door"}`).status() == 201
+    var depot = Depot { bars: [Model(), Model()], ratios: Ratios {}, manager, driver }
+    depot.act(:declare(:rival, :amber, 3, 2))
+    depot.act(:at_both(:terms(14, [3, 2, 1], -3)))
+    depot.act(:at_both(:visit([], [(:amber, 3), (:green, 2), (:litre, 1)])))
+    for (bottle, count, crates, order) in rounds {
+      empties: List<Pickup> = [
+        :bottles(bottle, count),
+        :crates(bottle, crates),
+        :exchanged(:rival, [count], :amber),
+        :broken(bottle, crates),
+      ]
+      for id in BarId.all { depot.visit(id, empties, order) }
+    }
+
+    for (back, part) in reversals { depot.reverse(:ze, back, part) }
+    for id in BarId.all { depot.compare(id) }
   })
 }
 

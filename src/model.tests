@@ -16,7 +16,7 @@ pub type Flow = delivered | returned | written_off
 pub type Part = empties | delivery
 
 // Records are numbered from 1. Only a visit's changes and sales have a `part`.
-data Change { container: Text, flow: Flow, count: Int, record: Int, part: Part? }
+data Change { container: Text, flow: Flow, count: Int, surplus: Int, record: Int, part: Part? }
 data Sale { day: Int, bottle: Bottle, is_on_increase: Bool, record: Int, part: Part? }
 pub data Festival { id: Text, first_day: Int, last_day: Int, bottle: Bottle, crates: Int }
 
@@ -44,8 +44,15 @@ pub fn Model.new() -> Model { Model {} }
 // The changes that follow belong to this record.
 pub fn Model.begin_record(edit self, id: Str) { @ids.push(id) }
 
-fn Model.add_change(edit self, container: Str, flow: Flow, count: Int, part: Part?) {
-  @changes.push(Change { container, flow, count, record: @ids.size, part })
+fn Model.add_change(
+  edit self,
+  container: Str,
+  flow: Flow,
+  count: Int,
+  part: Part?,
+  surplus: Int = 0,
+) {
+  @changes.push(Change { container, flow, count, surplus, record: @ids.size, part })
   @saved.add(@ids.size)
 }
 
@@ -125,7 +132,7 @@ pub fn Model.take_off(
   exchanged: Given? = none,
 ) {
   count = min(worth, @held(container))
-  @add_change(container, flow, count, :empties)
+  @add_change(container, flow, count, :empties, worth - count)
   kind = if flow is :returned { "returned" } else { "broken" }
   @credits.push(Credit { container, kind, count, surplus: worth - count, exchanged })
 }
@@ -175,6 +182,19 @@ pub fn Model.reverse(edit self, record: Int, part: Part?) -> Int {
   if @opening == record { rest.opening = none }
   self = rest
   201
+}
+
+// Returns the record, type and surplus of each change that a reversal of this record should name.
+// `before` is the bar as it was before that reversal.
+pub fn Model.later_surplus(self, before: Model, record: Int) -> List<(Text, Text, Int)> {
+  named = @changes.filter(change => {
+    change.record > record
+      and change.surplus > 0
+      and @held(change.container) > before.held(change.container)
+  })
+
+  named.first_items(200)
+    .map(change => (copy @ids[change.record - 1], copy change.container, change.surplus))
 }
 
 pub fn Model.add_reversal(edit self, id: Str) {
