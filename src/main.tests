@@ -1385,22 +1385,21 @@ test "just the oldest 200 are named, whatever their types, and reversed ones tak
 test "a bar holds what it really has, once a typo and the visits that it names are entered again" (
   returned: Dozens,
   too_many: Dozens,
-  later: Short<Short<Pickup>>,
+  later: Short<(Dozens, Few, Few)>,
 ) {
   with_june_bar(10, (manager, driver) => {
     expect manager.put("/interchanges/rival/amber", `{"bottles":3,"count_as":2}`).status() == 200
     _ = send_amber(driver, 10)
     typo = collect(driver, [:bottles(:amber, returned), :bottles(:amber, too_many)])
     var left = 240 - returned, visits = Map<Text, List<Pickup>>()
-    for others in later {
-      pickups =
-        others.filter(it => it is not :exchanged(_, _, _)) + [:exchanged(:rival, [60], :amber)]
+    for (whole, broken, threes) in later {
+      pickups: List<Pickup> = [
+        :bottles(:amber, whole),
+        :broken(:amber, broken),
+        :exchanged(:rival, [3 * threes], :amber),
+      ]
       visits[collect(driver, pickups)] = pickups
-      left -= 40 + pickups.sum(it => match it {
-        :bottles(:amber, count) => Int(count)
-        :broken(:amber, count) => Int(count)
-        else => 0
-      })
+      left -= whole + broken + 2 * threes
     }
 
     reversal = undo(manager, typo, "empties")

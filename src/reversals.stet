@@ -19,7 +19,12 @@ pub fn add_routes(edit router: http.Router<Text>) {
 type Part = empties | delivery
 
 data ReversalBody is Json { record: Text, reason: Name, part: Part? }
-data ReversalView is Json { record: Text, entries: List<EntryView> }
+data ReversalView is Json { record: Text, entries: List<EntryView>, later_surplus: List<Surplus> }
+
+// Empties that earned nothing since the bar seemed not to hold them, and may now be owed credit.
+data Surplus is Json { record: Text, container: Text, surplus: Size }
+
+const max_later_surplus = 200
 
 fn reverse_record(
   caller: Staff<Text>,
@@ -73,7 +78,8 @@ fn save(edit state: State, edit tx: Tx, bar: Str, body: ReversalBody) -> Reversa
     state.history.row((bar, id)) == entry and entry.movement.kind is not :reversal
   }
 
-  check_held(state, bar, standing)
+  added = added_by(standing)
+  check_held(state, bar, added)
   own_record = tx.new_id()
   if takes_opening { state.reverse_opening(tx, bar, own_record, reason) }
   var entries = List<EntryView>()
@@ -86,7 +92,14 @@ fn save(edit state: State, edit tx: Tx, bar: Str, body: ReversalBody) -> Reversa
     entries.push(EntryView.made_in(tx, own_record, movement))
   }
 
-  ReversalView { record: own_record, entries }
+  // If any holding rose, the record's own empties are all reversed by now, so none of them is
+  // named.
+  raised = added.filter_map((container, count) => if count < 0 { copy container } else { none })
+  ReversalView {
+    record: own_record,
+    entries,
+    later_surplus: surplus_after(state, bar, record, raised),
+  }
 }
 
 // Returns a record's entries with their ids, oldest first. Ids rise, and a change makes its
@@ -121,14 +134,44 @@ fn is_picked(kind: Kind, part: Part?) -> Bool {
   }
 }
 
-// Fails if the bar has since given back some of what these entries left it with.
-fn check_held(state: State, bar: Str, entries: [(Text, Entry)]) {
+// How much these entries added to the bar's holding of each type, which is negative for a return.
+fn added_by(entries: [(Text, Entry)]) -> Map<Text, Int> {
   var added = Map<Text, Int>()
   for (_, entry) in entries {
     added.get_or_insert(entry.movement.container, 0) += entry.movement.change()
   }
 
+  added
+}
+
+// Fails if the bar has since given back some of what was added.
+fn check_held(state: State, bar: Str, added: Map<Text, Int>) {
   if added.any((container, count) => count > state.balance(bar, container).held()) {
     fail error.conflict("That would leave a holding below zero.", code: "not_held")
   }
+}
+
+// Returns the oldest surplus of these types that was saved after a record, and isn't reversed. It
+// goes by an index, since reading the rest of a long history could take too long for a change.
+fn surplus_after(state: State, bar: Str, record: Str, containers: [Text]) -> List<Surplus> {
+  var ids = List<Text>()
+  for container in containers {
+    var found = 0
+    for row in state.history.all_with_key(it => it.surplus, (bar, container)).after((bar, record)) {
+      if state.reversed.has(row.key()) { continue }
+      ids.push(row.key().1)
+      found += 1
+      if found == max_later_surplus { break }
+    }
+  }
+
+  ids.sort()
+  ids.first_items(max_later_surplus).map(id => {
+    entry = state.history.get((bar, id)) else panic("the index has it")
+    Surplus {
+      record: entry.record,
+      container: entry.movement.container,
+      surplus: entry.movement.surplus,
+    }
+  })
 }
