@@ -1711,6 +1711,23 @@ test "a stop and new terms that race are both kept" {
 
 // ## Failures and access
 
+test "a phone that's off for days doesn't record its delivery twice" {
+  with_bar((_, driver) => {
+    keyed = driver.with_header("idempotency-key", "visit")
+    first = visit(keyed, order_of("amber", 4))
+    expect first.int_at("order.0.unload") == 4
+
+    wait(25h, jumps: 2)
+    expect visit(keyed, order_of("amber", 4)).body == first.body
+    wait(day * 5 + 22h, jumps: 2)
+    kill()
+    start([])
+    again = visit(keyed, order_of("amber", 4))
+    expect again.status() == 201 and again.body == first.body
+    expect amber_and_crates(driver) == (96, 4)
+  })
+}
+
 // Returns one crate and takes two, under an idempotency key.
 fn swap_crates(driver: TestClient, key: Int) -> Reply {
   visit(
