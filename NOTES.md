@@ -79,6 +79,9 @@
   as its message, unless it's 400 or 422. One that also has `collected` or `broken` lines is
   accepted: they're credited as usual, the whole order is `over_limit`, and the answer has the
   reason as `stopped`. A retry of a visit from before the stop gets its first reply.
+- A person may have used 700,000 idempotency keys in the last 7 days, and then gets 429 for a new
+  one. A retry of `POST /staff` is 409 `already_done`, since no reply is kept for a request that has
+  a password.
 - A manager can't write off more than a bar holds.
 - A bar has one opening, even if it already has visits, and can have another only once that's
   reversed. While one stands, another is 409 before its days and types are looked at.

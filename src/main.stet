@@ -40,6 +40,16 @@ fn sign_in(request: http.SignInRequest) -> auth.SignIn<Text> {
   members.identify_caller(request, database.members())
 }
 
+// A phone may be off for days before it retries. The limit on a person's keys is for all of those
+// days together.
+const retry_days = 7
+const keys_per_day = 100_000
+
+const store_options = saved_state.Options {
+  idempotency_key_ttl: 24h * retry_days,
+  max_idempotency_keys_per_caller: keys_per_day * retry_days,
+}
+
 // HOSTS lists the names that the server answers to, and DATA is the folder for its data.
 fn main() {
   system.private_file_modes()  // so that this machine's other users can't read what it saves
@@ -55,7 +65,7 @@ fn main() {
 
   // Check the settings first, since opening the data may upgrade it, and that can't be undone.
   http_config.validate(host)
-  with saved_state.Store = saved_state_disk.open(database) {
+  with saved_state.Store = saved_state_disk.open(database, store_options) {
     rank = roles.rank_of_new_owner(database.members().list().items.map(member => member.role))
     members.add_admin_from_env("OWNER_NAME", "OWNER_PASSWORD", database, role: rank)
     cores.each(config.core_count(port), _ => {

@@ -1813,6 +1813,12 @@ test "a key belongs to the person who sent it" {
   })
 }
 
+// Using them all up would take too long for a test.
+test "a person may use 100,000 keys on each day that keys are kept" {
+  days = store_options.idempotency_key_ttl.seconds().ceil_div(86_400)
+  expect store_options.max_idempotency_keys_per_caller >= 100_000 * days
+}
+
 // Returns one crate and takes two, under an idempotency key.
 fn swap_crates(driver: TestClient, key: Int) -> Reply {
   visit(
