@@ -954,6 +954,46 @@ test "a substitute doesn't use up the leftover bottle that makes another line's 
   })
 }
 
+// Amber and green are on order, and each line is some bottles against amber.
+fn amber_exchanges(lines: [(Str, Int)]) -> Text {
+  collected =
+    lines.map(((bottle, count)) => counted(bottle, count).put("offsets", "amber").finish())
+  `{"order":[{"bottle":"amber","crates":1},{"bottle":"green","crates":1}],"collected":[`
+    + collected.join(",")
+    + "]}"
+}
+
+test "a substitute makes its room wherever its line is put" {
+  placings: List<List<(Str, Int)>> = [
+    [("green", 36), ("clear", 1), ("green", 1)],
+    [("clear", 1), ("green", 1), ("green", 36)],
+    [("clear", 1), ("green", 37)],
+    [("green", 37), ("clear", 1)],
+  ]
+  lines = each(placings)
+  with_bar((manager, driver) => {
+    clear = `{"id":"clear","name":"C","kind":"bottle","packing":{"crate":"crate-24","bottles":24}}`
+    expect manager.post("/containers", clear).status() == 201
+    for (bottle, bottles, count_as) in [("green", 3, 2), ("rival", 3, 2), ("clear", 1, 1)] {
+      ratio = json.object().put("bottles", bottles).put("count_as", count_as).finish()
+      expect manager.put("/interchanges/{bottle}/amber", ratio).status() == 200
+    }
+
+    terms = `{"name":"Zé","minimum_crates":{"amber":1,"green":3}}`
+    expect manager.put("/bars/ze", terms).status() == 200
+    expect open(manager, `{"held":{"amber":24,"green":49,"clear":1,"crate-24":2}}`).status() == 201
+
+    plan = driver.post("/bars/ze/plans", amber_exchanges([("clear", 1), ("green", 1)]))
+    expect plan.int_at("order.0.after_empties") == 1 and plan.int_at("order.1.unload") == 1
+    expect plan.json_at("make_room")
+      == `[{"container":"amber","count":23,"instead":[{"bottle":"clear","count":23},`
+        + `{"bottle":"green","count":36},{"bottle":"rival","count":35}]}]`
+
+    done = visit(driver, amber_exchanges(lines))
+    expect done.int_at("order.0.unload") == 1 and done.int_at("order.1.unload") == 1
+  })
+}
+
 test "a plan says how much of an order no empties would make room for" {
   with_bar((_, driver) => {
     expect deliver(driver, "amber", 3) == 3
