@@ -2112,16 +2112,34 @@ data Advice {
 }
 
 // Whether each line would unload what the plan promised, had the driver also collected the empties
-// that it asks for. `instead` has the counts of this glass that replace some of those, by type.
+// that it asks for. `instead` has the counts of this glass that replace some of those, by type. The
+// lines of those exchanges are tried before, between and after the others.
 fn Advice.is_kept(self, glass: Glass, instead: Map<Text, Int>) -> Bool {
-  var pickups = copy @pickups
-  for offsets, count in instead {
-    bottle = Bottle.from_name(offsets) else panic("only a bottle has substitutes")
-    for done in 0..count by 150 {
-      pickups.push(:exchanged(glass, [min(count - done, 150)], bottle))
+  var moved = List<Pickup>(), others = List<Pickup>()
+  for pickup in @pickups {
+    if pickup is :exchanged(given, _, offsets) and given == glass and instead.has(offsets.name) {
+      moved.push(pickup)
+    } else {
+      others.push(pickup)
     }
   }
 
+  for offsets, count in instead {
+    bottle = Bottle.from_name(offsets) else panic("only a bottle has substitutes")
+    for done in 0..count by 150 {
+      moved.push(:exchanged(glass, [min(count - done, 150)], bottle))
+    }
+  }
+
+  for at in 0..=others.size {
+    if not @is_kept_by(others[..at] + moved + others[at..], instead) { return false }
+  }
+
+  true
+}
+
+// `pickups` already have the substitutes in `instead`.
+fn Advice.is_kept_by(self, pickups: [Pickup], instead: Map<Text, Int>) -> Bool {
   var bar = after_pickups(@bar, @ratios, pickups) else return false
   for i in 0..@plan.int_at("make_room.size") {
     container = @plan.text_at("make_room.{i}.container")
@@ -2492,6 +2510,40 @@ test "a substitute keeps a plan's promise, beside exchanges that leave bottles o
     ]
     if has_litres { pickups.push(:exchanged(:green, [counts[1]], :litre)) }
     depot.visit(:ze, pickups, [(:amber, crates), (:green, 1), (:litre, 2)])
+  })
+}
+
+test "a substitute keeps a plan's promise, when exchanges compete for the last that a bar holds" (
+  ratio: (Few, Few),
+  count: Few,
+  litres: Few,
+  others: Short<(Glass, Few)>,
+) {
+  set_time_limit(120s)
+  with_bar((manager, driver) => {
+    var depot = Depot { bars: [Model()], ratios: Ratios {}, manager, driver }
+    depot.act_at(:ze, :terms(14, [1, 3, 1], -3))
+
+    // Only a ratio like this leaves bottles over, and lets two fractions add up.
+    count_as = min(ratio.0 + 1, 7)
+    depot.act(:declare(:green, :amber, min(count_as + ratio.1, 12), count_as))
+    for glass in [Glass.litre, :rival] { depot.act(:declare(glass, :amber, 1, 1)) }
+    depot.open(:ze, [(:amber, 70, 1), (:green, 53, 1)], [])
+    exchanges = ([(Glass.litre, litres), (:green, count)] + others).map(((glass, given)) => {
+      Pickup.exchanged(glass, [given], :amber)
+    })
+
+    // The amber crate needs all of the bar's amber gone, and the green crate is within a few
+    // bottles.
+    order: List<(Bottle, Few)> = [(:amber, 1), (:green, 1)]
+    for amber in 1..=4 {
+      for green in 1..=4 {
+        pickups = exchanges + [:bottles(:amber, amber), :bottles(:green, green)]
+        plan = driver.post("/bars/ze/plans", visit_body(pickups, order))
+        emptied = after_pickups(depot.bars[0], depot.ratios, pickups) else panic("they're declared")
+        Advice { bar: depot.bars[0], ratios: depot.ratios, pickups, order, plan }.check(emptied)
+      }
+    }
   })
 }
 
