@@ -19,7 +19,8 @@
 4. **A bottle offsets only its own type, or one that it's declared interchangeable with,** and never
    for more than the agreed ratio.
 5. **The empties that a driver is told to collect do make room,** and the bar holds that many. Any
-   substitute that's offered in their place makes the same room.
+   substitute that's offered in their place makes the same room, wherever the lines for its exchange
+   are put among the visit's others.
 6. **A festival increase's extra crates count on its own days only.**
 7. **Only a manager changes what a bar may hold,** stops a bar or lifts a stop, writes off what no
    driver collected, opens an account or reverses anything.
@@ -66,7 +67,7 @@
 - A plan may offer one of our own bottles as a substitute, however few the bar holds.
 - A substitute's count is the fewest that earn the credit at its ratio. It's raised if that many,
   added to the visit's own exchange of those bottles, would use up unused ones whose room the order
-  needs.
+  needs, were that exchange credited ahead of the others.
 - An excess restricts only the deliveries that use that type of bottle or crate.
 - A bar's day is that of its `utc_offset`, from -5 to -2. An increase includes its first and last
   days, and increases that overlap add up.

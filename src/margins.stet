@@ -1,7 +1,8 @@
 // A substitute joins any exchange of the same bottles that the visit already has. Their fractions
 // can then add up, and use bottles that the exchange had left over to come off their own holding.
 // Where the plan needs the room that those made, it asks for a margin on top of what the ratio
-// gives.
+// gives. That's worked out as if the exchange came ahead of the others, since it then has the most
+// to offset and leaves the fewest over, so the margin is enough wherever the driver puts its lines.
 import ./ledger { Movement }
 import ./loads { Tally }
 import ./plans { Plan }

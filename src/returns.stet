@@ -149,7 +149,7 @@ pub fn Exchange.unused(self, more: Size = 0) -> Size {
 }
 
 // Takes a visit's pooled empties off `held`. Returns their movements in the order of crediting, and
-// the exchanges of our own bottles.
+// each exchange of our own bottles as it would be if it came ahead of the others.
 pub fn take_all_back(all: [Empties], edit held: Tally) -> (List<Movement>, List<Exchange>) {
   claim every container: Text {
     before = (old held).of(container)
@@ -176,7 +176,8 @@ pub fn take_all_back(all: [Empties], edit held: Tally) -> (List<Movement>, List<
   proof add_up_by_turn(all)
   first = take_each_back(whole, edit held)
   spec after_first = held
-  (exchanged, unused, exchanges) = exchange_ours(ours, edit held)
+  exchanges = ours.map(empties => Exchange { empties, held: held.of(empties.offsets) })
+  (exchanged, unused) = exchange_ours(ours, edit held)
   spec after_ours = held
   returned = take_each_back(unused, edit held)
   spec after_unused = held
@@ -209,10 +210,7 @@ pub fn take_all_back(all: [Empties], edit held: Tally) -> (List<Movement>, List<
 
 // Each exchange uses the fewest of its bottles that earn all that it can get, and has a movement
 // only if it uses any. The other bottles are returned as empties of their own type.
-fn exchange_ours(
-  all: [Empties],
-  edit held: Tally,
-) -> (List<Movement>, List<Empties>, List<Exchange>) {
+fn exchange_ours(all: [Empties], edit held: Tally) -> (List<Movement>, List<Empties>) {
   proved require every empties in all { empties.turn is :exchange }
   claim every container: Text {
     before = (old held).of(container)
@@ -229,27 +227,24 @@ fn exchange_ours(
       and in_exchange(result.1, bottle) == 0
   }
 
-  claim every exchange in result.2 { all.has(exchange.empties) }
   claim every empties in result.1 { empties.container == empties.offsets }
   claim every credit in result.0 { credit.surplus == 0 or held.of(credit.container) == 0 }
   claim every credit in result.0 {
     any empties in all { is_credit_for(credit, empties) }
   }
 
-  var credits = List<Movement>(), unused = List<Empties>(), exchanges = List<Exchange>()
+  var credits = List<Movement>(), unused = List<Empties>()
   for empties in all {
-    exchange = Exchange { empties, held: held.of(empties.offsets) }
-    left = exchange.unused()
+    left = Exchange { empties, held: held.of(empties.offsets) }.unused()
     count = empties.count - left
     if count > 0 {
       credits.push(take_back(Empties { ..empties, count }, edit held))
     }
 
     if left > 0 { unused.push(own(empties.container, left)) }
-    exchanges.push(exchange)
   }
 
-  (credits, unused, exchanges)
+  (credits, unused)
 }
 
 // Returns a movement for each, and takes them off `held`.
