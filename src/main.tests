@@ -404,6 +404,7 @@ test "more than a bar holds is accepted, and earns no room" {
       `{"collected":[{"container":"amber","count":20},{"container":"amber","count":500}]}`,
     )
     expect reply.int_at("credits.1.count") == 4 and reply.int_at("credits.1.surplus") == 496
+    expect_in_history(driver.get("/bars/ze/history"), reply)
     expect figure(driver, "amber") == 0
     expect deliver(driver, "amber", 11) == 10
   })
@@ -2195,6 +2196,21 @@ fn Advice.types_offset_by(self, glass: Glass) -> Int {
   })
 }
 
+// Expects a visit's entries to be just the credits that the driver was shown and its deliveries.
+fn expect_in_history(history: Reply, done: Reply) {
+  var entries = List<Text>()
+  for i in reverse 0..history.int_at("items.size") {
+    is_own = history.text_at("items.{i}.record") == done.text_at("record")
+    if is_own and history.text_at("items.{i}.kind") != "delivered" {
+      entry = history.json_at("items.{i}")
+      at = entry.find_bytes(`"container"`) else panic("its movement begins there")
+      entries.push("\{" + entry[at..])
+    }
+  }
+
+  expect "[{entries.join(",")}]" == done.json_at("credits")
+}
+
 fn Depot.visit(edit self, id: BarId, pickups: [Pickup], order: [(Bottle, Few)]) {
   body = visit_body(pickups, order)
   (plan, done) = (@driver.post("{id.path}/plans", body), @driver.post("{id.path}/visits", body))
@@ -2216,6 +2232,8 @@ fn Depot.visit(edit self, id: BarId, pickups: [Pickup], order: [(Bottle, Few)]) 
 
   // A bar that holds little would hide a wrong credit from its holdings.
   expect done.json_at("credits") == json.encode(copy bar.credits[@bars[Int(id)].credits.size..])
+
+  expect_in_history(@driver.get("{id.path}/history?limit=200"), done)
 
   Advice { bar: @bars[Int(id)], ratios: @ratios, pickups, order, plan }.check(bar)
   for i, (bottle, crates) in order {
