@@ -38,6 +38,7 @@
 14. **Unless a bar is stopped, its limit is never below what an increase keeps.** For each bottle
     that it lists, from its first day through the 28th after its last, an increase keeps what the
     purchases of the 28 days before its first day earn, at the bar's present `cover_days`.
+15. **A visit's history has just the credits that the driver was shown,** surplus included.
 
 ## Other rules
 - For each type of bottle, a bar may hold 14 days' worth of the full crates that it bought in the 28

@@ -59,7 +59,7 @@ pub fn of(
   stopped: Str?,
   record: Str? = none,
 ) -> Answer {
-  claim result.credits == credits
+  claim result.record == record and result.credits == credits
   claim result.order.size == order.size and every i, line in result.order {
     line.bottle == order[i].bottle
       and line.ordered == order[i].crates

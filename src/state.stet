@@ -113,6 +113,27 @@ pub spec fn State.crates_sent(self, key: (Text, Date, Text)) -> Int {
   @crates_bought(key) + (@on_increase.row(key) else 0)
 }
 
+spec fn State.times_recorded(self, bar: Str, record: Str, movement: Movement) -> Int {
+  @history.sum(entry => {
+    if entry.bar == bar and entry.record == record and entry.movement == movement { 1 } else { 0 }
+  })
+}
+
+// Whether a record has gained an entry for each of these movements, and no others but deliveries.
+pub spec fn State.has_recorded(
+  self,
+  before: State,
+  bar: Str,
+  record: Str,
+  added: [Movement],
+) -> Bool {
+  every movement: Movement {
+    movement.kind is :delivered
+      or @times_recorded(bar, record, movement)
+        == before.times_recorded(bar, record, movement) + added.count_of(movement)
+  }
+}
+
 pub fn State.held_by(self, bar: Str) -> Tally {
   claim every container: Text { result.of(container) == @balance(bar, container).held() }
 

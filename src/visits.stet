@@ -340,6 +340,11 @@ fn save(edit state: State, edit tx: Tx, bar: Str, visit: Visit) -> answers.Answe
     }
   }
 
+  // Apart from deliveries, the visit's history has just the credits that the driver is shown.
+  claim if succeeds {
+    result.record is some(id) and state.has_recorded(old state, bar, id, result.credits)
+  }
+
   // A stop never sends a driver away with the empties, or has one unload anything.
   claim if visit.collected.size + visit.broken.size > 0 and visit.is_valid(old state) {
     succeeds or (old state).bars.row(bar) is none
@@ -397,6 +402,7 @@ fn save(edit state: State, edit tx: Tx, bar: Str, visit: Visit) -> answers.Answe
   id = tx.new_id()
   answer = answers.of(state, credits, order, plan, margins, stopped, record: id)
   for done, credit in credits {
+    invariant state.has_recorded(old state, bar, id, credits[..done])
     invariant state.has_same_balances_except(old state, bar)
     invariant spares_stopped_bars(old state, state)
     invariant every container: Text {
@@ -452,10 +458,12 @@ spec fn may_unload(unload: [Load], state: State, bar: Str) -> Bool {
 fn unload_all(edit state: State, edit tx: Tx, bar: Str, record: Str, unload: [Load], basis: Basis) {
   proved require may_unload(unload, state, bar)
   claim spares_stopped_bars(old state, state)
+  claim state.has_recorded(old state, bar, record, [])
   claim is_delivery_of(unload, old state, state, bar, basis.today)
   claim buys_within_ordinary(old state, state, bar, basis)
 
   for load in unload {
+    invariant state.has_recorded(old state, bar, record, [])
     invariant buys_within_ordinary(old state, state, bar, basis)
     invariant spares_stopped_bars(old state, state)
 
