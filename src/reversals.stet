@@ -6,7 +6,7 @@ import server/http { Created, Reply, Request, Response, Staff }
 import server/saved_state { Tx }
 import server/verbs { Verbs }
 import ./holdings { EntryView }
-import ./ledger { Entry, Kind }
+import ./ledger { Entry, Kind, Movement }
 import ./lookup
 import ./state { database, State }
 import ./units { Code, Name }
@@ -92,14 +92,8 @@ fn save(edit state: State, edit tx: Tx, bar: Str, body: ReversalBody) -> Reversa
     entries.push(EntryView.made_in(tx, own_record, movement))
   }
 
-  // If any holding rose, the record's own empties are all reversed by now, so none of them is
-  // named.
-  raised = added.filter_map((container, count) => if count < 0 { copy container } else { none })
-  ReversalView {
-    record: own_record,
-    entries,
-    later_surplus: surplus_after(state, bar, record, raised),
-  }
+  later_surplus = surplus_after(state, bar, record, added)
+  ReversalView { record: own_record, entries, later_surplus }
 }
 
 // Returns a record's entries with their ids, oldest first. Ids rise, and a change makes its
@@ -151,27 +145,21 @@ fn check_held(state: State, bar: Str, added: Map<Text, Int>) {
   }
 }
 
-// Returns the oldest surplus of these types that was saved after a record, and isn't reversed. It
-// goes by an index, since reading the rest of a long history could take too long for a change.
-fn surplus_after(state: State, bar: Str, record: Str, containers: [Text]) -> List<Surplus> {
-  var ids = List<Text>()
-  for container in containers {
-    var found = 0
-    for row in state.history.all_with_key(it => it.surplus, (bar, container)).after((bar, record)) {
-      if state.reversed.has(row.key()) { continue }
-      ids.push(row.key().1)
-      found += 1
-      if found == max_later_surplus { break }
-    }
+// Returns the oldest surplus that was saved after a record and isn't reversed, of the types whose
+// holdings rise when what it `added` is taken back.
+fn surplus_after(state: State, bar: Str, record: Str, added: Map<Text, Int>) -> List<Surplus> {
+  var found = List<Surplus>()
+  raised =
+    Set.of(added.filter_map((container, count) => if count < 0 { copy container } else { none }))
+  if raised.is_empty() { return found }
+  for row in state.history.all().under(bar).after((bar, record)) {
+    entry = row.value()
+    Movement { container, surplus, .. } = entry.movement
+    if surplus == 0 or entry.record == record or not raised.has(container) { continue }
+    if state.reversed.has(row.key()) { continue }
+    found.push(Surplus { record: entry.record, container, surplus })
+    if found.size == max_later_surplus { break }
   }
 
-  ids.sort()
-  ids.first_items(max_later_surplus).map(id => {
-    entry = state.history.get((bar, id)) else panic("the index has it")
-    Surplus {
-      record: entry.record,
-      container: entry.movement.container,
-      surplus: entry.movement.surplus,
-    }
-  })
+  found
 }

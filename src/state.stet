@@ -34,15 +34,6 @@ pub InterchangeIndexes is store.Indexes<(Text, Text), Ratio> {
   fn add_keys(edit self, pair: (Text, Text), _ratio: Ratio) { @offsets.add(pair.1) }
 }
 
-// `surplus` has the entries that have any, by bar and container type.
-pub data HistoryIndexes { surplus: store.Index<(Text, Text)> }
-
-pub HistoryIndexes is store.Indexes<(Text, Text), Entry> {
-  fn add_keys(edit self, key: (Text, Text), entry: Entry) {
-    if entry.movement.surplus > 0 { @surplus.add((key.0, entry.movement.container)) }
-  }
-}
-
 pub data ReversedOpeningIndexes { reversal: store.Index<(Text, Text)> }
 
 pub ReversedOpeningIndexes is store.Indexes<(Text, Text), ReversedOpening> {
@@ -68,8 +59,7 @@ pub type State {
   pub readonly balances: store.Table<(Text, Text), Balance> = store.Table(),
 
   // By bar and id, oldest first.
-  pub readonly history: store.Table<(Text, Text), Entry, store.OnDisk, HistoryIndexes> =
-    store.Table(),
+  pub readonly history: store.Table<(Text, Text), Entry, store.OnDisk> = store.Table(),
 
   // The full crates that were delivered or that an opening lists, by bar, day and bottle. Only
   // `purchases` raise a limit, and the crates that took the bar past its ordinary limit are in
