@@ -15,7 +15,10 @@ data Line is Json { unload: Int }
 data Answer is Json { order: List<Line> }
 data Saved is Json { record: Text }
 data Entry is Json { count: Int }
-data Reversal is Json { record: Text, entries: List<Entry> }
+data Surplus is Json { record: Text }
+data Reversal is Json { record: Text, entries: List<Entry>, later_surplus: List<Surplus> }
+data Limit is Json { kept: Int }
+data Limits is Json { bottles: List<Limit> }
 data Refusal is Json { error: Text, message: Text }
 data Holding is Json { container: Text, held: Int }
 data Holdings is Json { holdings: List<Holding> }
@@ -66,13 +69,17 @@ fn fill_catalog(api: web.Client) {
 fn add_bar(api: web.Client) {
   crates = Map.of(List.filled_by(bottle_types, i => bottle(i)), id => (copy id, largest_count))
   put(api, "/bars/big", json.object().put("name", "Big").put("minimum_crates", crates).finish())
-  increase = json.object()
-    .put("name", "Festa")
-    .put("first_day", "2000-01-01")
-    .put("last_day", "9999-12-31")
-    .put("crates", crates)
-    .finish()
-  for _ in 0..200 { _ = api.post("/bars/big/increases", :json(copy increase)) }
+
+  // Each begins on another day, so each keeps a limit from other purchases.
+  for i in 0..200 {
+    first_day = if i == 0 { "0000-01-01" } else { "{time.date(Clock.now() - 24h * i)}" }
+    increase = json.object()
+      .put("name", "Festa")
+      .put("first_day", first_day)
+      .put("last_day", "9999-12-31")
+      .put("crates", crates)
+    _ = api.post("/bars/big/increases", :json(increase.finish()))
+  }
 }
 
 fn largest_visit(has_empties: Bool = true) -> Text {
@@ -136,6 +143,9 @@ fn open_and_reverse(api: web.Client) {
   opening = api.post_json<Saved>("/bars/big/opening", largest_opening())
   Log.line("the largest opening took {Clock.monotonic() - began}")
   _ = api.get("/bars/big/opening")
+  if api.get_json<Limits>("/bars/big/limits").bottles[1].kept != largest_count / 2 {
+    panic("the increases don't keep what the opening's purchases earn")
+  }
 
   // At these ratios all but one exchange leave a bottle over, which makes another entry.
   for i in 0..bottle_types {
@@ -146,6 +156,33 @@ fn open_and_reverse(api: web.Client) {
   reverse_twice(api, visit.record, 2 * bottle_types - 1 + 3 * most_lines)
   reverse_twice(api, opening.record, most_lines)
   if api.get_json<Holdings>("/bars/big/holdings") != before { panic("the holdings have changed") }
+}
+
+// The surplus that a reversal lists comes after 100,000 entries that it has to pass over.
+fn correct_an_old_typo(api: web.Client) {
+  put(api, "/bars/old", `{"name":"Old"}`)
+  _ = api.post("/bars/old/opening", :json(`{"held":{"crate":1}}`))
+  typo = api.post_json<Saved>("/bars/old/visits", `{"collected":[{"container":"crate","count":1}]}`)
+  for _ in 0..250 {
+    _ = api.post("/bars/old/visits", :json(only_empties(bottle(0))))
+  }
+
+  last = api.post_json<Saved>("/bars/old/visits", only_empties("crate"))
+
+  began = Clock.monotonic()
+  body = json.object().put("record", typo.record).put("reason", "Mistyped").finish()
+  listed = api.post_json<Reversal>("/bars/old/reversals", body).later_surplus
+  Log.line("reversing a record with a long history after it took {Clock.monotonic() - began}")
+  if listed != List.filled(200, Surplus { record: last.record }) {
+    panic("the later surplus wasn't listed")
+  }
+}
+
+// A visit with as many lines as there can be, all for one type.
+fn only_empties(container: Str) -> Text {
+  line = json.object().put("container", container).put("count", largest_count).finish()
+  lines = List.filled(most_lines, line).join(",")
+  "\{\"collected\": [{lines}], \"broken\": [{lines}]}"
 }
 
 fn stop_and_lift(api: web.Client) {
@@ -202,6 +239,7 @@ fn main() {
   _ = api.get("/bars/big/limits")
   open_and_reverse(api)
   stop_and_lift(api)
+  correct_an_old_typo(api)
 
   if exec.stop(server, :term, 10s) is not :exited(0) { panic("the server didn't stop cleanly") }
 }
