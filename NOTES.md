@@ -1,9 +1,10 @@
 # Notes
 
 ## Open questions
-- **Should a stopped bar's visit be refused if it has empties as well as an order?** The ticket for
-  stops refuses any visit with an order, but that would block a return, against rule 3 and SPEC.md.
-  So for now its empties are taken, and nothing is unloaded. See "Other rules".
+- **Should an increase keep what an earlier one is still keeping?** It keeps only what purchases
+  earned, as the ticket for `kept` says. So if a second long increase begins while a bar is still
+  stocked up from the first, it may keep nothing, and the bar's ordinary limit can fall to 0 once the
+  first has lapsed. One increase for the whole season avoids that.
 
 ## Rules that must always hold
 1. **The books add up.** For each container type, what a bar holds is its deliveries minus its
@@ -15,7 +16,7 @@
    own date. An opening or a reversal isn't a delivery, so no limit trims or blocks it, and it may
    leave an excess.
 3. **A limit never blocks a return,** even when a festival has ended and left the bar over it, or
-   the bar is stopped.
+   the bar is stopped. So a stopped bar's visit with empties is accepted, even if it has an order.
 4. **A bottle offsets only its own type, or one that it's declared interchangeable with,** and never
    for more than the agreed ratio.
 5. **The empties that a driver is told to collect do make room,** and the bar holds that many. Any
