@@ -9,6 +9,7 @@ import ./holdings { EntryView }
 import ./ledger { Entry, Kind, Movement }
 import ./lookup
 import ./state { database, State }
+import ./totals
 import ./units { Code, Name }
 
 pub fn add_routes(edit router: http.Router<Text>) {
@@ -56,6 +57,7 @@ spec fn only_takes_back(before: State, after: State, bar: Str) -> Bool {
 fn save(edit state: State, edit tx: Tx, bar: Str, body: ReversalBody) -> ReversalView {
   // A reversal never earns a bar a higher limit, counts as a delivery, or touches another bar.
   claim if succeeds { only_takes_back(old state, state, bar) }
+  claim if succeeds { totals.add_up(old state, state) }
 
   ReversalBody { record, reason, part } = body
   _ = lookup.bar(state, bar)
@@ -87,6 +89,7 @@ fn save(edit state: State, edit tx: Tx, bar: Str, body: ReversalBody) -> Reversa
   // A visit's empties come before its delivery, so no holding dips below where it ends.
   for (id, entry) in standing {
     invariant only_takes_back(old state, state, bar)
+    invariant totals.add_up(old state, state)
 
     movement = state.reverse(edit tx, bar, own_record, id, entry, reason)
     entries.push(EntryView.made_in(tx, own_record, movement))

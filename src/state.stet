@@ -4,14 +4,16 @@ import json { Json }
 import time { Date }
 import server/saved_state { Tx }
 import server/store
-import ./allowance { Basis, Increase, Terms }
-import ./ledger { Balance, Entry, Figure, Movement, Opening, Reversed, ReversedOpening }
+import ./allowance { Increase, Terms }
+import ./deliveries { Delivery }
+import ./ledger { Balance, Entry, Movement, Opening, Reversed, ReversedOpening }
 import ./limit_spec
 import ./limits
 import ./loads { Load, Tally }
 import ./recount
 import ./returns { Ratio }
 import ./roles { Role }
+import ./totals
 import ./units { Code, Name, PerCrate }
 
 // An `other_brand` is a bottle that the distributor never delivers, so no bar holds any.
@@ -147,37 +149,41 @@ pub fn State.post(
   @history.insert((bar, tx.new_id()), entry)
 }
 
-// Charges a bar for a load, and settles which of its crates count as purchases.
-pub fn State.deliver(edit self, edit tx: Tx, bar: Str, record: Str, load: Load, basis: Basis) {
-  claim @has_same_balances_except(old self, bar)
-  claim every container: Text {
-    (before, after) = ((old self).balance(bar, container), @balance(bar, container))
-    after.delivered == before.delivered + loads.share(load, container)
-      and after.opened == before.opened
-      and after.returned == before.returned
-      and after.written_off == before.written_off
-  }
+// How many full crates of these loads are filed under this key, if they're sent to `bar` today.
+pub spec fn crates_under(key: (Text, Date, Text), unload: [Load], bar: Str, today: Date) -> Int {
+  unload.sum(load => if key == (bar, today, load.bottle) { load.crates } else { 0 })
+}
 
-  claim every key: (Text, Date, Text) {
-    bought = @crates_bought(key) - (old self).crates_bought(key)
-    sent = @crates_sent(key) - (old self).crates_sent(key)
-    if key == (bar, basis.today, load.bottle) {
-      held = (old self).balance(bar, load.bottle).held()
-      sent == load.crates and load.has_within(bought, basis.ordinary_crates(load.bottle), held)
+// Adds delivered crates to today's purchases, and to today's crates on increase.
+pub fn State.count_crates(edit self, bar: Str, today: Date, settled: [Delivery]) {
+  claim @has_counted(old self, bar, today, settled)
+
+  for done, it in settled {
+    invariant @has_counted(old self, bar, today, settled[..done])
+
+    add_crates(edit @purchases, (bar, today, it.load.bottle), it.bought)
+    add_crates(edit @on_increase, (bar, today, it.load.bottle), it.load.crates - it.bought)
+  }
+}
+
+pub spec fn State.has_counted(
+  self,
+  before: State,
+  bar: Str,
+  today: Date,
+  settled: [Delivery],
+) -> Bool {
+  every key: (Text, Date, Text) {
+    bought = if key.0 == bar and key.1 == today {
+      deliveries.crates_bought(settled, key.2)
     } else {
-      sent == 0 and bought == 0
+      0
     }
-  }
 
-  Load { bottle, crate, per_crate, crates } = load
-  if crates == 0 { return }
-  bought = load.crates_within(basis.ordinary(bottle), @balance(bar, bottle).held())
-  on_increase = crates - bought
-  @post(edit tx, bar, record, Movement { container: crate, kind: :delivered, count: crates })
-  bottles = Movement { container: bottle, kind: :delivered, count: crates * per_crate }
-  @post(edit tx, bar, record, bottles, on_increase, basis.today)
-  add_crates(edit @purchases, (bar, basis.today, bottle), bought)
-  add_crates(edit @on_increase, (bar, basis.today, bottle), on_increase)
+    @crates_bought(key) == before.crates_bought(key) + bought
+      and @crates_sent(key)
+        == before.crates_sent(key) + crates_under(key, settled.map(it => it.load), bar, today)
+  }
 }
 
 // How many crates an opening of this bar lists under this key.
@@ -314,11 +320,11 @@ pub State is saved_state.Stored {
       bars,
       increases,
       interchanges,
-      balances,
+      balances: _,
       history,
       purchases,
       on_increase,
-      reversed,
+      reversed: _,
       openings,
       reversed_openings,
     } = after
@@ -345,22 +351,15 @@ pub State is saved_state.Stored {
     kept_are_bottles = tx.keeps_rule("an interchange is between two bottles", are_bottles)
     proved require kept_are_bottles
 
-    adds_up = history.totals_match(
-      before.history,
-      key: entry => (entry.bar, entry.movement.container),
-      amount: entry => entry.movement.change(),
-      totals: balances,
-      totals_before: before.balances,
-      total: balance => balance.held(),
-    )
+    adds_up = totals.held_follows(before, after)
     kept_adds_up = tx.keeps_rule("what a bar holds is the sum of its history", adds_up)
     proved require kept_adds_up
 
     // Each figure is shown, and two that were off by the same amount would leave `held` right.
-    figures_add_up = follows_history(before, after, :delivered)
-      and follows_history(before, after, :returned)
-      and follows_history(before, after, :written_off)
-      and follows_history(before, after, :opened)
+    figures_add_up = totals.figure_follows(before, after, :delivered)
+      and totals.figure_follows(before, after, :returned)
+      and totals.figure_follows(before, after, :written_off)
+      and totals.figure_follows(before, after, :opened)
     kept_figures_add_up = tx.keeps_rule("each figure is the sum of its own entries", figures_add_up)
     proved require kept_figures_add_up
 
@@ -392,14 +391,7 @@ pub State is saved_state.Stored {
     proved require kept_are_mirrored
 
     // An entry is marked once at most, and each reversal of it has to add that mark.
-    is_reversed_once = history.totals_match(
-      before.history,
-      key: entry => (entry.bar, entry.undoes else ""),
-      amount: entry => if entry.undoes is none { 0 } else { 1 },
-      totals: reversed,
-      totals_before: before.reversed,
-      total: _ => 1,
-    )
+    is_reversed_once = totals.marks_follow(before, after)
     kept_is_reversed_once = tx.keeps_rule("nothing is reversed twice", is_reversed_once)
     proved require kept_is_reversed_once
 
@@ -519,19 +511,6 @@ fn State.has_what_it_reverses(self, added: Entry) -> Bool {
     and added.movement.reverses == Reversed { record: entry.record, kind }
     and added.movement.container == container
     and added.movement.count == count
-}
-
-// Whether this figure of each balance has moved by just the entries that count toward it. The
-// proof for a visit needs it to be inline.
-inline fn follows_history(before: State, after: State, figure: Figure) -> Bool {
-  after.history.totals_match(
-    before.history,
-    key: entry => (entry.bar, entry.movement.container),
-    amount: entry => entry.movement.adds_to(figure),
-    totals: after.balances,
-    totals_before: before.balances,
-    total: balance => balance.of(figure),
-  )
 }
 
 // Only a type that was just unloaded is tested, since a bar may be left over a limit that fell, or

@@ -23,8 +23,13 @@ fn move_amber(
 fn deliver_amber(edit state: State, edit tx: Tx, crates: Size, day: Date = march(1)) {
   load = Load { bottle: "amber", crate: "crate", per_crate: 24, crates }
   bar = state.bars.get("ze") else panic("the sample has it")
-  basis = Basis { ..limits.basis_of(state, "ze", bar, tx.now), today: day }
-  state.deliver(edit tx, "ze", "record", load, basis)
+  settled =
+    deliveries.settle([load], state, state.held_by("ze"), limits.basis_of(state, "ze", bar, tx.now))
+  for it in deliveries.postings([], settled, day) {
+    state.post(edit tx, "ze", "record", it.movement, it.on_increase, it.day)
+  }
+
+  state.count_crates("ze", day, settled)
 }
 
 fn add_increase(edit state: State, id: Str, crates: allowance.CratesByBottle = Map()) {

@@ -6,6 +6,7 @@ import server/saved_state { Tx }
 import server/verbs { Verbs }
 import ./allowance { Basis }
 import ./answers
+import ./deliveries { Posting, bottles_per_crate }
 import ./ledger { Movement }
 import ./limit_spec
 import ./limits
@@ -16,6 +17,7 @@ import ./plans { Plan }
 import ./refusals
 import ./returns { Empties, credited }
 import ./state { database, State }
+import ./totals
 import ./units { Code, Count, Lines }
 
 pub fn add_routes(edit router: http.Router<Text>) {
@@ -391,6 +393,7 @@ fn save(edit state: State, edit tx: Tx, bar: Str, visit: Visit) -> answers.Answe
   }
 
   claim state.has_same_balances_except(old state, bar)
+  claim only_adds_visits(old state, state, tx)
   claim limit_spec.allows(old state, state, tx.now)
   claim spares_stopped_bars(old state, state)
 
@@ -401,21 +404,9 @@ fn save(edit state: State, edit tx: Tx, bar: Str, visit: Visit) -> answers.Answe
   proof limit_spec.is_within_stored(state, bar, tx.now, basis)
   id = tx.new_id()
   answer = answers.of(state, credits, order, plan, margins, stopped, record: id)
-  for done, credit in credits {
-    invariant state.has_recorded(old state, bar, id, credits[..done])
-    invariant state.has_same_balances_except(old state, bar)
-    invariant spares_stopped_bars(old state, state)
-    invariant every container: Text {
-      (before, after) = ((old state).balance(bar, container), state.balance(bar, container))
-      after.delivered == before.delivered
-        and after.opened == before.opened
-        and after.held() == before.held() - credited(credits[..done], container)
-    }
-
-    state.post(edit tx, bar, id, credit)
-  }
-
-  unload_all(edit state, edit tx, bar, id, plan.unload, basis)
+  settled = deliveries.settle(plan.unload, state, held, basis)
+  post_all(edit state, edit tx, bar, id, deliveries.postings(credits, settled, basis.today))
+  state.count_crates(bar, basis.today, settled)
   prove every container: Text {
     answer.order.sum(line => unloaded(line, old state, container))
       == loads.total(plan.unload, container)
@@ -428,6 +419,25 @@ fn save(edit state: State, edit tx: Tx, bar: Str, visit: Visit) -> answers.Answe
   answer
 }
 
+// What `State.rules` asks of a visit's entries. Its proofs go by this, since a visit is too long
+// for them to follow.
+spec fn only_adds_visits(before: State, after: State, tx: Tx) -> Bool {
+  totals.add_up(before, after)
+    and totals.reverses_nothing(before, after)
+    and every key: (Text, Text) {
+      match before.history.row(key) {
+        some(entry) => identical(after.history.row(key), some(entry))
+        none => after.history.row(key) is not some(entry)
+          or (entry.bar == key.0
+            and entry.at == tx.now
+            and entry.by == tx.user_id
+            and entry.undoes is none
+            and entry.movement.kind is :delivered | :returned | :broken
+            and before.is_as_declared(entry.movement))
+      }
+    }
+}
+
 // Whether none of the new entries is a delivery to a stopped bar.
 spec fn spares_stopped_bars(before: State, after: State) -> Bool {
   every key: (Text, Text) {
@@ -435,15 +445,6 @@ spec fn spares_stopped_bars(before: State, after: State) -> Bool {
       identical(before.history.row(key), some(entry)) or before.bars.row(entry.bar)?.stopped is none
     }
   }
-}
-
-spec fn bottles_per_crate(state: State, bottle: Str) -> Int {
-  state.containers.row(bottle)?.packing?.bottles else 0
-}
-
-// How many full crates of these loads are filed under this key, if they're sent to `bar` today.
-spec fn crates_under(key: (Text, Date, Text), unload: [Load], bar: Str, today: Date) -> Int {
-  unload.sum(load => if key == (bar, today, load.bottle) { load.crates } else { 0 })
 }
 
 // Whether these loads are packed as the catalog says, and are empty if the bar is stopped.
@@ -454,45 +455,35 @@ spec fn may_unload(unload: [Load], state: State, bar: Str) -> Bool {
   }
 }
 
-// Delivers the loads in order, so that each sees the holding that those before it leave.
-fn unload_all(edit state: State, edit tx: Tx, bar: Str, record: Str, unload: [Load], basis: Basis) {
-  proved require may_unload(unload, state, bar)
-  claim spares_stopped_bars(old state, state)
-  claim state.has_recorded(old state, bar, record, [])
-  claim is_delivery_of(unload, old state, state, bar, basis.today)
-  claim buys_within_ordinary(old state, state, bar, basis)
+fn post_all(edit state: State, edit tx: Tx, bar: Str, record: Str, postings: [Posting]) {
+  proved require every it in postings {
+    it.movement.kind is :returned | :broken
+      or (it.movement.kind is :delivered and state.bars.row(bar)?.stopped is none)
+  }
 
-  for load in unload {
-    invariant state.has_recorded(old state, bar, record, [])
-    invariant buys_within_ordinary(old state, state, bar, basis)
-    invariant spares_stopped_bars(old state, state)
+  proved require every it in postings { state.is_as_declared(it.movement) }
+  claim only_adds_visits(old state, state, tx)
+  claim has_posted(postings, old state, state, bar, record)
 
-    state.deliver(edit tx, bar, record, load, basis)
+  for done, it in postings {
+    invariant totals.add_up(old state, state)
+    invariant totals.reverses_nothing(old state, state)
+    invariant only_adds_visits(old state, state, tx)
+    invariant has_posted(postings[..done], old state, state, bar, record)
+
+    state.post(edit tx, bar, record, it.movement, it.on_increase, it.day)
   }
 }
 
-spec fn is_delivery_of(unload: [Load], before: State, after: State, bar: Str, today: Date) -> Bool {
-  after.has_same_balances_except(before, bar)
-    and (every container: Text {
+spec fn has_posted(all: [Posting], before: State, after: State, bar: Str, record: Str) -> Bool {
+  spares_stopped_bars(before, after)
+    and after.has_recorded(before, bar, record, all.map(it => it.movement))
+    and after.has_same_balances_except(before, bar)
+    and every container: Text {
       (was, now) = (before.balance(bar, container), after.balance(bar, container))
-      now.delivered == was.delivered + loads.total(unload, container)
+      now.delivered == was.delivered + deliveries.sent(all, container)
         and now.opened == was.opened
-        and now.returned == was.returned
-        and now.written_off == was.written_off
-    })
-    and every key: (Text, Date, Text) {
-      after.crates_sent(key) == before.crates_sent(key) + crates_under(key, unload, bar, today)
+        and now.returned + now.written_off
+          == was.returned + was.written_off + deliveries.taken_back(all, container)
     }
-}
-
-// Whether the bar holds the crates that it has just bought, and they're within its ordinary limit.
-spec fn buys_within_ordinary(before: State, after: State, bar: Str, basis: Basis) -> Bool {
-  every bottle: Text {
-    key = (bar, basis.today, bottle)
-    counted = after.crates_bought(key) - before.crates_bought(key)
-    per_crate = bottles_per_crate(before, bottle)
-    held = before.balance(bar, bottle).held() + counted * per_crate
-    held <= after.balance(bar, bottle).held()
-      and (counted == 0 or held <= basis.ordinary_crates(bottle) * per_crate)
-  }
 }
