@@ -1,45 +1,36 @@
 # Notes
 
-## Open questions
-- **Should an increase keep what an earlier one is still keeping?** It keeps only what purchases
-  earned, as the ticket for `kept` says. So if a second long increase begins while a bar is still
-  stocked up from the first, it may keep nothing, and the bar's ordinary limit can fall to 0 once the
-  first has lapsed. One increase for the whole season avoids that.
+There are no open questions about the spec.
 
 ## Rules that must always hold
 1. **The books add up.** For each container type, what a bar holds is its deliveries minus its
    returns and write-offs, and is never below zero. What it held at its opening counts as delivered.
-   Nothing in its history is changed or removed.
+   Nothing in its history is changed or removed, and a visit's history has just the credits that the
+   driver was shown, surplus included.
 2. **No delivery takes a bar past its limit,** in bottles or in crates, and no crate that would fit
-   is held back. A limit rests on that bar's own terms, increases, purchases and stop, and its
-   purchases are full crates that were delivered to it or that its opening lists, each on the bar's
-   own date. An opening or a reversal isn't a delivery, so no limit trims or blocks it, and it may
-   leave an excess.
-3. **A limit never blocks a return,** even when a festival has ended and left the bar over it, or
-   the bar is stopped. So a stopped bar's visit with empties is accepted, even if it has an order.
+   is held back. A limit rests on that bar's own terms, increases and purchases, each on the bar's
+   own date. An opening or a reversal isn't a delivery, so no limit trims or blocks it.
+3. **Nothing about a limit or a stop ever blocks a return,** even if the bar is over its limit, and
+   even if the empties come with an order.
 4. **A bottle offsets only its own type, or one that it's declared interchangeable with,** and never
-   for more than the agreed ratio.
+   for more than the agreed ratio. Each of our own bottles that's handed over is credited once at
+   most, and is never surplus while the bar still holds its type, except for what a ratio's rounding
+   leaves.
 5. **The empties that a driver is told to collect do make room,** and the bar holds that many. Any
    substitute that's offered in their place makes the same room, wherever the lines for its exchange
    are put among the visit's others.
-6. **A festival increase's extra crates count on its own days only.**
-7. **Only a manager changes what a bar may hold,** stops a bar or lifts a stop, writes off what no
+6. **An increase neither raises a later limit nor costs a bar the one that it had earned.** Its extra
+   crates count on its own days only. A crate that takes a bar past its ordinary limit is never a
+   purchase, and every other delivered crate is one, unless it's reversed. The ordinary limit is
+   never below what an increase keeps, which is just what purchases had earned by its first day.
+7. **No crate is delivered to a bar while it's stopped.** Its limit is then 0 for every type,
+   whatever an increase keeps. A stop pauses nothing, so once it's lifted, the bar's limits are just
+   what its terms, purchases and increases give on that day.
+8. **A reversal takes back exactly what its entries and purchases added, and nothing is reversed
+   twice.** README.md gives the one exception, for deliveries that were saved without their day.
+9. **Only a manager changes what a bar may hold,** stops a bar or lifts a stop, writes off what no
    driver collected, opens an account or reverses anything.
-8. **A crate that takes a bar past its ordinary limit never raises a later limit,** and every other
-   delivered crate counts as a purchase, unless it's reversed. The ordinary limit for a bottle is
-   that day's limit without any extra crates: the largest of `earned`, `minimum` and `kept`.
-9. **Each of our own bottles that's handed over is credited once at most,** and is never surplus
-   while the bar still holds its type, except for what a ratio's rounding leaves.
 10. **Nobody can dismiss an owner but an owner who was added later.**
-11. **A reversal takes back exactly what its entries and purchases added, and nothing is reversed
-    twice.** README.md gives the one limit, for deliveries that were saved without their day.
-12. **No crate is delivered to a bar while it's stopped.** Its limit is then 0 for every type.
-13. **Once a stop is lifted, the bar's limits are just what its terms, purchases and increases give
-    on that day.** A stop pauses nothing, so increases end and purchases age on their usual days.
-14. **Unless a bar is stopped, its limit is never below what an increase keeps.** For each bottle
-    that it lists, from its first day through the 28th after its last, an increase keeps what the
-    purchases of the 28 days before its first day earn, at the bar's present `cover_days`.
-15. **A visit's history has just the credits that the driver was shown,** surplus included.
 
 ## Other rules
 - For each type of bottle, a bar may hold 14 days' worth of the full crates that it bought in the 28
