@@ -8,7 +8,8 @@ import server/request_search
 import server/scenarios {
   Reply, TestClient, anonymous, as_user, day, kill, move_clock, start, wait,
 }
-import ./model { Bottle, Festival, Flow, Given, Glass, Model, Part, Ratios }
+import ./drawn { Days, DaysAway, Dozens, Few, Hours, Parts, Short }
+import ./model { Bottle, Festival, Flow, Glass, Model, Part, Pickup, Ratios }
 import ./old_release
 
 with scenarios
@@ -1981,27 +1982,11 @@ test "no sequence of requests breaks a rule" (seed: request_search.Seed) {
 
 // ## Against the model
 
-type Few = Int where 1 <= it <= 12
-type Days = Int where 0 <= it <= 28
-type DaysAway = Int where -60 <= it <= 28
-type Hours = Int where 1 <= it <= 23
-type Dozens = Int where 1 <= it <= 150
-type Short<Item> = List<Item> where it.size <= 3
-
-// The counts on the lines that an exchange is split into.
-type Parts = List<Dozens> where 1 <= it.size <= 4
-
 // One id begins with the other.
 table BarId | path: Str {
   ze        | "/bars/ze"
   neighbor  | "/bars/ze-2"
 }
-
-type Pickup =
-  | bottles(Bottle, Dozens)
-  | crates(Bottle, Few)
-  | broken(Bottle, Few)
-  | exchanged(Glass, Parts, Bottle)
 
 type BarAction =
   | visit(Short<Pickup>, Short<(Bottle, Few)>)
@@ -2055,54 +2040,6 @@ fn visit_body(pickups: [Pickup], order: [(Bottle, Few)]) -> Text {
     """
 }
 
-// Returns the bar once it has handed these over, or none if an exchange isn't declared.
-fn after_pickups(take bar: Model, ratios: Ratios, pickups: [Pickup]) -> Model? {
-  var piles = Map<(Glass, Bottle), Int>()
-  for pickup in pickups {
-    if pickup is :exchanged(glass, parts, offsets) and glass.name != offsets.name {
-      piles.get_or_insert((glass, offsets), 0) += parts.sum()
-    }
-  }
-
-  for pickup in pickups {
-    match pickup {
-      :bottles(bottle, count) => bar.take_off(bottle.name, count)
-      :crates(bottle, count) => bar.take_off(bottle.crate, count)
-      :exchanged(glass, parts, offsets) if glass.name == offsets.name => {
-        for count in parts { bar.take_off(glass.name, count) }
-      }
-      :exchanged(:rival, _, offsets) => {
-        count = piles.get((:rival, offsets)) else continue
-        piles.retain((pair, _) => pair != (Glass.rival, offsets))
-        worth = try ratios.worth(:rival, count, offsets.name)
-        bar.take_off(offsets.name, worth, exchanged: Given { bottle: "rival", count })
-      }
-      else => {}
-    }
-  }
-
-  // Our own bottles are put back one at a time, for as long as that loses no credit.
-  var unused = List<(Glass, Int)>()
-  for (glass, offsets), count in piles {
-    credit = min(try ratios.worth(glass, count, offsets.name), bar.held(offsets.name))
-    var used = count
-    while used > 0 and (try ratios.worth(glass, used - 1, offsets.name)) >= credit { used -= 1 }
-    if used > 0 {
-      worth = try ratios.worth(glass, used, offsets.name)
-      bar.take_off(offsets.name, worth, exchanged: Given { bottle: glass.name, count: used })
-    }
-
-    if used < count { unused.push((glass, count - used)) }
-  }
-
-  for (glass, count) in unused { bar.take_off(glass.name, count) }
-  for pickup in pickups {
-    if pickup is :broken(bottle, count) { bar.take_off(bottle.name, count, :written_off) }
-  }
-
-  bar
-}
-
 // A visit to the model of a bar as it was before, and the server's plan for it.
 data Advice {
   bar: Model,
@@ -2141,7 +2078,7 @@ fn Advice.is_kept(self, glass: Glass, instead: Map<Text, Int>) -> Bool {
 
 // `pickups` already have the substitutes in `instead`.
 fn Advice.is_kept_by(self, pickups: [Pickup], instead: Map<Text, Int>) -> Bool {
-  var bar = after_pickups(@bar, @ratios, pickups) else return false
+  var bar = @bar.after_pickups(@ratios, pickups) else return false
   for i in 0..@plan.int_at("make_room.size") {
     container = @plan.text_at("make_room.{i}.container")
     if not instead.has(container) { bar.take_off(container, @plan.int_at("make_room.{i}.count")) }
@@ -2215,7 +2152,7 @@ fn Depot.visit(edit self, id: BarId, pickups: [Pickup], order: [(Bottle, Few)]) 
   body = visit_body(pickups, order)
   (plan, done) = (@driver.post("{id.path}/plans", body), @driver.post("{id.path}/visits", body))
   if done.status() == 201 { @bars[Int(id)].begin_record(done.text_at("record")) }
-  var bar = after_pickups(@bars[Int(id)], @ratios, pickups) else {
+  var bar = @bars[Int(id)].after_pickups(@ratios, pickups) else {
     expect plan.status() == 422 and done.status() == 422
     return
   }
@@ -2558,7 +2495,7 @@ test "a substitute keeps a plan's promise, when exchanges compete for the last t
       for green in 1..=4 {
         pickups = exchanges + [:bottles(:amber, amber), :bottles(:green, green)]
         plan = driver.post("/bars/ze/plans", visit_body(pickups, order))
-        emptied = after_pickups(depot.bars[0], depot.ratios, pickups) else panic("they're declared")
+        emptied = depot.bars[0].after_pickups(depot.ratios, pickups) else panic("they're declared")
         Advice { bar: depot.bars[0], ratios: depot.ratios, pickups, order, plan }.check(emptied)
       }
     }

@@ -1,6 +1,7 @@
 // A slow, plain model of a bar and of the ratios, written from SPEC.md and NOTES.md. It shares no
 // code with the server, and src/main.tests compares the two.
 import json { Json }
+import ./drawn { Dozens, Few, Parts }
 
 pub table Bottle | crate: Str | per_crate: Int {
   amber          | "crate-24" | 24
@@ -10,6 +11,13 @@ pub table Bottle | crate: Str | per_crate: Int {
 
 // Any bottle that a bar may hand over, in the order of their names.
 pub type Glass = amber | green | litre | rival
+
+// Some empties that a driver collects. `crates` are of the type that carries that bottle.
+pub type Pickup =
+  | bottles(Bottle, Dozens)
+  | crates(Bottle, Few)
+  | broken(Bottle, Few)
+  | exchanged(Glass, Parts, Bottle)
 
 pub type Flow = delivered | returned | written_off
 
@@ -135,6 +143,54 @@ pub fn Model.take_off(
   @add_change(container, flow, count, :empties, worth - count)
   kind = if flow is :returned { "returned" } else { "broken" }
   @credits.push(Credit { container, kind, count, surplus: worth - count, exchanged })
+}
+
+// Returns the bar once it has handed these over, or none if an exchange isn't declared.
+pub fn Model.after_pickups(self, ratios: Ratios, pickups: [Pickup]) -> Model? {
+  var bar = copy self, piles = Map<(Glass, Bottle), Int>()
+  for pickup in pickups {
+    if pickup is :exchanged(glass, parts, offsets) and glass.name != offsets.name {
+      piles.get_or_insert((glass, offsets), 0) += parts.sum()
+    }
+  }
+
+  for pickup in pickups {
+    match pickup {
+      :bottles(bottle, count) => bar.take_off(bottle.name, count)
+      :crates(bottle, count) => bar.take_off(bottle.crate, count)
+      :exchanged(glass, parts, offsets) if glass.name == offsets.name => {
+        for count in parts { bar.take_off(glass.name, count) }
+      }
+      :exchanged(:rival, _, offsets) => {
+        count = piles.get((:rival, offsets)) else continue
+        piles.retain((pair, _) => pair != (Glass.rival, offsets))
+        worth = try ratios.worth(:rival, count, offsets.name)
+        bar.take_off(offsets.name, worth, exchanged: Given { bottle: "rival", count })
+      }
+      else => {}
+    }
+  }
+
+  // Our own bottles are put back one at a time, for as long as that loses no credit.
+  var unused = List<(Glass, Int)>()
+  for (glass, offsets), count in piles {
+    credit = min(try ratios.worth(glass, count, offsets.name), bar.held(offsets.name))
+    var used = count
+    while used > 0 and (try ratios.worth(glass, used - 1, offsets.name)) >= credit { used -= 1 }
+    if used > 0 {
+      worth = try ratios.worth(glass, used, offsets.name)
+      bar.take_off(offsets.name, worth, exchanged: Given { bottle: glass.name, count: used })
+    }
+
+    if used < count { unused.push((glass, count - used)) }
+  }
+
+  for (glass, count) in unused { bar.take_off(glass.name, count) }
+  for pickup in pickups {
+    if pickup is :broken(bottle, count) { bar.take_off(bottle.name, count, :written_off) }
+  }
+
+  bar
 }
 
 // Unloads one crate at a time, and returns how many fitted.
