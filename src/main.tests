@@ -2,7 +2,6 @@
 import json
 import sim
 import tasks
-import time
 import server/access_test { Customer }
 import server/request_search
 import server/scenarios {
@@ -11,71 +10,20 @@ import server/scenarios {
 import ./drawn { Days, DaysAway, Dozens, Few, Hours, Parts, Short }
 import ./model { Bottle, Festival, Flow, Glass, Model, Part, Pickup, Ratios }
 import ./old_release
+import ./scenes/api {
+  amber_and_crates, amber_bought, carnival, collect, counted, deliver, exchange, expect_in_history,
+  figure, grant, lift, limit_figures, open, order_of, our_containers, send_amber, stop,
+  surplus_list, swap_amber, terms_with, undo, visit, visit_body,
+}
+import ./scenes/setup {
+  add_containers, date_of, days_later, hire, log_in, new_person, with_bar, with_june_bar,
+  with_june_festival,
+}
 
 with scenarios
 
-fn with_server(scene: fn()) {
+pub fn with_server(scene: fn()) {
   scenarios.run(main, settings: ["OWNER_NAME=olga", "OWNER_PASSWORD=olga password"], scene)
-}
-
-fn log_in(name: Str) -> TestClient {
-  as_user(name)
-    .with_login(anonymous().post("/login", "name={name}&password={name}+password", :form))
-}
-
-fn new_person(name: Str, role: Role) -> Text {
-  json.object().put("name", name).put("password", "{name} password").put("role", role.name).finish()
-}
-
-fn hire(boss: TestClient, name: Str, role: Role) -> TestClient {
-  expect boss.post("/staff", new_person(name, role)).status() == 201
-  log_in(name)
-}
-
-// Amber and green bottles share a crate of 24, and litres have their own crate of 12.
-fn add_containers(manager: TestClient) {
-  for body in [
-    `{"id":"crate-24","name":"Crate of 24","kind":"crate"}`,
-    `{"id":"crate-12","name":"Crate of 12","kind":"crate"}`,
-    `{"id":"amber","name":"Amber","kind":"bottle","packing":{"crate":"crate-24","bottles":24}}`,
-    `{"id":"green","name":"Green","kind":"bottle","packing":{"crate":"crate-24","bottles":24}}`,
-    `{"id":"litre","name":"Litrão","kind":"bottle","packing":{"crate":"crate-12","bottles":12}}`,
-    `{"id":"rival","name":"A rival's 600 ml","kind":"other_brand"}`,
-  ] {
-    expect manager.post("/containers", body).status() == 201
-  }
-}
-
-// Runs a scene in which the bar "ze" may hold 10 crates of amber and 2 of green, and passes it a
-// manager and a driver. It begins at 06:00 on 2027-03-01, by the bar's clock.
-fn with_bar(scene: fn(TestClient, TestClient)) {
-  with_server(() => {
-    manager = hire(log_in("olga"), "mara", :manager)
-    add_containers(manager)
-    body = `{"name":"Bar do Zé","minimum_crates":{"amber":10,"green":2}}`
-    expect manager.put("/bars/ze", body).status() == 201
-    scene(manager, hire(manager, "davi", :driver))
-  })
-}
-
-fn order_of(bottle: Str, crates: Int) -> Text {
-  `{"order":[{"bottle":"` + bottle + `","crates":` + "{crates}}]}"
-}
-
-// Returns how many crates the driver may unload.
-fn deliver(driver: TestClient, bottle: Str, crates: Int) -> Int {
-  driver.post("/bars/ze/visits", order_of(bottle, crates)).int_at("order.0.unload")
-}
-
-fn visit(driver: TestClient, body: Str) -> Reply { driver.post("/bars/ze/visits", body) }
-
-// These are in the order that a bar's holdings are listed.
-const our_containers: List<Text> = ["amber", "crate-12", "crate-24", "green", "litre"]
-
-// Returns one figure from the bar's holding of a container type.
-fn figure(client: TestClient, container: Str, field: Str = "held") -> Int {
-  at = our_containers.find(container) else panic("it's ours")
-  client.get("/bars/ze/holdings").int_at("holdings.{at}.{field}")
 }
 
 // ## Container types
@@ -462,11 +410,6 @@ test "a visit with a bad line records nothing" {
 
 // ## Interchanges
 
-fn exchange(driver: TestClient, bottle: Str, count: Int, offsets: Str) -> Reply {
-  line = json.object().put("container", bottle).put("count", count).put("offsets", offsets).finish()
-  visit(driver, "\{\"collected\":[{line}]}")
-}
-
 test "another brand's bottles count at the agreed ratio, until it's withdrawn" {
   with_bar((manager, driver) => {
     expect deliver(driver, "amber", 1) == 1
@@ -622,8 +565,6 @@ test "a write-off that's sent again under its key is recorded once" {
 
 // ## Festivals
 
-const carnival = `{"name":"Carnaval","first_day":"2027-03-02","last_day":"2027-03-03","crates":{"amber":30,"litre":1}}`
-
 test "when a festival ends, the excess restricts deliveries but not returns" {
   with_bar((manager, driver) => {
     expect manager.post("/bars/ze/increases", carnival).status() == 201
@@ -667,26 +608,6 @@ test "only a manager grants or cancels an increase" {
     expect manager.delete("{path}/{id}").status() == 204
     expect figure(driver, "crate-24", "limit") == 12
   })
-}
-
-// Runs a scene from June 20, in which "ze" has these terms and 30 extra crates of amber for a week.
-fn with_june_festival(terms: Str, scene: fn(TestClient, TestClient)) {
-  with_server(() => {
-    move_clock(day * 111)
-    manager = hire(log_in("olga"), "mara", :manager)
-    add_containers(manager)
-    expect manager.put("/bars/ze", terms).status() == 201
-    festival =
-      `{"name":"São João","first_day":"2027-06-20","last_day":"2027-06-26","crates":{"amber":30}}`
-    expect manager.post("/bars/ze/increases", festival).status() == 201
-    scene(manager, hire(manager, "davi", :driver))
-  })
-}
-
-// Returns some figures from how the bar's limit for a bottle comes about.
-fn limit_figures(client: TestClient, bottle: Bottle, fields: [Str]) -> List<Int> {
-  shown = client.get("/bars/ze/limits")
-  fields.map(field => shown.int_at("bottles.{Int(bottle)}.{field}"))
 }
 
 test "a festival's increase doesn't feed itself, or outlast the festival" {
@@ -752,31 +673,6 @@ fn with_steady_bar(scene: fn(TestClient, TestClient)) {
       == 201
     scene(manager, driver)
   })
-}
-
-// Gives a bar an increase, and returns its id.
-fn grant(
-  manager: TestClient,
-  bottle: Str,
-  crates: Int,
-  first_day: Str,
-  last_day: Str,
-  bar: Str = "/bars/ze",
-) -> Text {
-  body = json.object()
-    .put("name", "Festa")
-    .put("first_day", first_day)
-    .put("last_day", last_day)
-    .object("crates", json.object().put(bottle, crates))
-  reply = manager.post("{bar}/increases", body.finish())
-  expect reply.status() == 201
-  reply.text_at("id")
-}
-
-// Lets some days pass, and returns the driver, signed in again since a session may have ended.
-fn days_later(days: Int) -> TestClient {
-  wait(day * days, jumps: 2)
-  log_in("davi")
 }
 
 test "a long increase keeps a steady bar's limit, through the 28th day after it" {
@@ -1006,54 +902,6 @@ test "a plan says how much of an order no empties would make room for" {
 
 // ## Openings
 
-// Runs a scene from 06:00 on June 1, in which "ze" has this minimum of amber, and 3 green count as
-// 2 amber.
-fn with_june_bar(minimum: Int, scene: fn(TestClient, TestClient)) {
-  with_server(() => {
-    move_clock(day * 92)
-    manager = hire(log_in("olga"), "mara", :manager)
-    add_containers(manager)
-    expect manager.put("/interchanges/green/amber", `{"bottles":3,"count_as":2}`).status() == 200
-    expect manager.put("/bars/ze", terms_with(minimum)).status() == 201
-    scene(manager, hire(manager, "davi", :driver))
-  })
-}
-
-fn terms_with(minimum: Int, utc_offset: Int = -3) -> Text {
-  crates = if minimum > 0 { json.object().put("amber", minimum) } else { json.object() }
-  json.object()
-    .put("name", "Zé")
-    .put("utc_offset", utc_offset)
-    .object("minimum_crates", crates)
-    .finish()
-}
-
-fn open(client: TestClient, body: Str) -> Reply { client.post("/bars/ze/opening", body) }
-
-// Returns one figure for amber, and the same for its crate.
-fn amber_and_crates(client: TestClient, field: Str = "held") -> (Int, Int) {
-  (figure(client, "amber", field), figure(client, "crate-24", field))
-}
-
-// Collects amber bottles and their crates, and orders full ones if `ordered` isn't 0.
-fn swap_amber(driver: TestClient, bottles: Int, crates: Int, ordered: Int = 0) -> Reply {
-  collected = [counted("amber", bottles).finish(), counted("crate-24", crates).finish()].join(",")
-  order = if ordered > 0 { `{"bottle":"amber","crates":` + "{ordered}}" } else { "" }
-  visit(driver, "\{\"collected\":[{collected}],\"order\":[{order}]}")
-}
-
-// The JSON of an opening's `bought`, with these crates of amber on each of these days.
-fn amber_bought(crates: Int, days: [Str]) -> Text {
-  lines = days.map(
-    date => json.object()
-      .put("day", "2027-{date}")
-      .put("bottle", "amber")
-      .put("crates", crates)
-      .finish()
-  )
-  "[{lines.join(",")}]"
-}
-
 test "an opening's purchases count at once, each for its own 28 days" {
   with_june_bar(0, (manager, driver) => {
     bought = amber_bought(40, ["05-04", "05-11", "05-18", "05-25"])
@@ -1170,19 +1018,6 @@ test "an opening that's refused saves nothing" {
 }
 
 // ## Reversals
-
-fn undo(client: TestClient, record: Str, part: Str? = none, bar: Str = "ze") -> Reply {
-  var body = json.object().put("record", record).put("reason", "Mistyped")
-  if part is some(picked) { body = body.put("part", picked) }
-  client.post("/bars/{bar}/reversals", body.finish())
-}
-
-// Returns the record of a visit that unloads this much amber.
-fn send_amber(driver: TestClient, crates: Int) -> Text {
-  reply = visit(driver, order_of("amber", crates))
-  expect reply.int_at("order.0.unload") == crates
-  reply.text_at("record")
-}
 
 // Sums up each of a reversal's entries, as in "24 amber returned".
 fn undone_by(reversal: Reply) -> List<Text> {
@@ -1344,20 +1179,6 @@ test "reversing an opening takes back its holdings and purchases, and leaves a v
     expect limit_figures(driver, :amber, ["bought"]) == [2]
     expect undo(manager, record).status() == 409
   })
-}
-
-// The JSON of a reversal's `later_surplus`, with each of these records, types and counts.
-fn surplus_list(items: [(Text, Text, Int)]) -> Text {
-  lines = items.map(((record, container, surplus)) => {
-    json.object().put("record", record).put("container", container).put("surplus", surplus).finish()
-  })
-
-  "[{lines.join(",")}]"
-}
-
-// Returns the record of a visit that only collects these.
-fn collect(driver: TestClient, pickups: [Pickup]) -> Text {
-  visit(driver, visit_body(pickups, [])).text_at("record")
 }
 
 test "correcting a typo names the later visit whose empties became surplus" {
@@ -1531,12 +1352,6 @@ test "a reversal and a return that race never leave a holding below zero" {
 }
 
 // ## Stops
-
-fn stop(client: TestClient, reason: Str, bar: Str = "ze") -> Reply {
-  client.put("/bars/{bar}/stop", json.object().put("reason", reason).finish())
-}
-
-fn lift(client: TestClient, bar: Str = "ze") -> Reply { client.delete("/bars/{bar}/stop") }
 
 // Returns the JSON of the bar's `stopped`.
 fn shown_stop(client: TestClient) -> Text { client.get("/bars/ze").json_at("stopped") }
@@ -2014,32 +1829,6 @@ type Actions = List<Action> where it.size <= 20
 // The models, and the people who do the same things on the server.
 data Depot { bars: List<Model>, ratios: Ratios, manager: TestClient, driver: TestClient }
 
-fn counted(container: Str, count: Int) -> json.Writer {
-  json.object().put("container", container).put("count", count)
-}
-
-fn visit_body(pickups: [Pickup], order: [(Bottle, Few)]) -> Text {
-  var collected = List<Text>(), broken = List<Text>()
-  for pickup in pickups {
-    match pickup {
-      :bottles(bottle, count) => collected.push(counted(bottle.name, count).finish())
-      :crates(bottle, count) => collected.push(counted(bottle.crate, count).finish())
-      :broken(bottle, count) => broken.push(counted(bottle.name, count).finish())
-      :exchanged(glass, parts, offsets) => for count in parts {
-        collected.push(counted(glass.name, count).put("offsets", offsets.name).finish())
-      }
-    }
-  }
-
-  lines = order.map(((bottle, crates)) => {
-    json.object().put("bottle", bottle.name).put("crates", crates).finish()
-  })
-
-  """
-    \{"order": [{lines.join(",")}], "collected": [{collected.join(",")}], "broken": [{broken.join(",")}]}
-    """
-}
-
 // A visit to the model of a bar as it was before, and the server's plan for it.
 data Advice {
   bar: Model,
@@ -2133,21 +1922,6 @@ fn Advice.types_offset_by(self, glass: Glass) -> Int {
   })
 }
 
-// Expects a visit's entries to be just the credits that the driver was shown and its deliveries.
-fn expect_in_history(history: Reply, done: Reply) {
-  var entries = List<Text>()
-  for i in reverse 0..history.int_at("items.size") {
-    is_own = history.text_at("items.{i}.record") == done.text_at("record")
-    if is_own and history.text_at("items.{i}.kind") != "delivered" {
-      entry = history.json_at("items.{i}")
-      at = entry.find_bytes(`"container"`) else panic("its movement begins there")
-      entries.push("\{" + entry[at..])
-    }
-  }
-
-  expect "[{entries.join(",")}]" == done.json_at("credits")
-}
-
 fn Depot.visit(edit self, id: BarId, pickups: [Pickup], order: [(Bottle, Few)]) {
   body = visit_body(pickups, order)
   (plan, done) = (@driver.post("{id.path}/plans", body), @driver.post("{id.path}/visits", body))
@@ -2178,10 +1952,6 @@ fn Depot.visit(edit self, id: BarId, pickups: [Pickup], order: [(Bottle, Few)]) 
   }
 
   @bars[Int(id)] = bar
-}
-
-fn date_of(day_number: Int) -> Text {
-  "{time.Date.of(2027, 3, 1)?.plus_days(day_number) else panic("that's a date")}"
 }
 
 // `stock` has counts of a bottle and of its crate, and `bought` has crates from so many days ago.

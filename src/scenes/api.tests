@@ -1,0 +1,172 @@
+// The requests that scenes share, and the ways that they read the answers.
+import json
+import server/scenarios { Reply, TestClient }
+import ../drawn { Few }
+import ../model { Bottle, Pickup }
+
+// ## Visits
+
+pub fn counted(container: Str, count: Int) -> json.Writer {
+  json.object().put("container", container).put("count", count)
+}
+
+pub fn order_of(bottle: Str, crates: Int) -> Text {
+  `{"order":[{"bottle":"` + bottle + `","crates":` + "{crates}}]}"
+}
+
+pub fn visit_body(pickups: [Pickup], order: [(Bottle, Few)]) -> Text {
+  var collected = List<Text>(), broken = List<Text>()
+  for pickup in pickups {
+    match pickup {
+      :bottles(bottle, count) => collected.push(counted(bottle.name, count).finish())
+      :crates(bottle, count) => collected.push(counted(bottle.crate, count).finish())
+      :broken(bottle, count) => broken.push(counted(bottle.name, count).finish())
+      :exchanged(glass, parts, offsets) => for count in parts {
+        collected.push(counted(glass.name, count).put("offsets", offsets.name).finish())
+      }
+    }
+  }
+
+  lines = order.map(((bottle, crates)) => {
+    json.object().put("bottle", bottle.name).put("crates", crates).finish()
+  })
+
+  """
+    \{"order": [{lines.join(",")}], "collected": [{collected.join(",")}], "broken": [{broken.join(",")}]}
+    """
+}
+
+pub fn visit(driver: TestClient, body: Str) -> Reply { driver.post("/bars/ze/visits", body) }
+
+// Returns how many crates the driver may unload.
+pub fn deliver(driver: TestClient, bottle: Str, crates: Int) -> Int {
+  driver.post("/bars/ze/visits", order_of(bottle, crates)).int_at("order.0.unload")
+}
+
+// Returns the record of a visit that unloads this much amber.
+pub fn send_amber(driver: TestClient, crates: Int) -> Text {
+  reply = visit(driver, order_of("amber", crates))
+  expect reply.int_at("order.0.unload") == crates
+  reply.text_at("record")
+}
+
+pub fn exchange(driver: TestClient, bottle: Str, count: Int, offsets: Str) -> Reply {
+  line = json.object().put("container", bottle).put("count", count).put("offsets", offsets).finish()
+  visit(driver, "\{\"collected\":[{line}]}")
+}
+
+// Collects amber bottles and their crates, and orders full ones if `ordered` isn't 0.
+pub fn swap_amber(driver: TestClient, bottles: Int, crates: Int, ordered: Int = 0) -> Reply {
+  collected = [counted("amber", bottles).finish(), counted("crate-24", crates).finish()].join(",")
+  order = if ordered > 0 { `{"bottle":"amber","crates":` + "{ordered}}" } else { "" }
+  visit(driver, "\{\"collected\":[{collected}],\"order\":[{order}]}")
+}
+
+// Returns the record of a visit that only collects these.
+pub fn collect(driver: TestClient, pickups: [Pickup]) -> Text {
+  visit(driver, visit_body(pickups, [])).text_at("record")
+}
+
+// Expects a visit's entries to be just the credits that the driver was shown and its deliveries.
+pub fn expect_in_history(history: Reply, done: Reply) {
+  var entries = List<Text>()
+  for i in reverse 0..history.int_at("items.size") {
+    is_own = history.text_at("items.{i}.record") == done.text_at("record")
+    if is_own and history.text_at("items.{i}.kind") != "delivered" {
+      entry = history.json_at("items.{i}")
+      at = entry.find_bytes(`"container"`) else panic("its movement begins there")
+      entries.push("\{" + entry[at..])
+    }
+  }
+
+  expect "[{entries.join(",")}]" == done.json_at("credits")
+}
+
+// ## What managers do
+
+pub fn terms_with(minimum: Int, utc_offset: Int = -3) -> Text {
+  crates = if minimum > 0 { json.object().put("amber", minimum) } else { json.object() }
+  json.object()
+    .put("name", "Zé")
+    .put("utc_offset", utc_offset)
+    .object("minimum_crates", crates)
+    .finish()
+}
+
+pub const carnival = `{"name":"Carnaval","first_day":"2027-03-02","last_day":"2027-03-03","crates":{"amber":30,"litre":1}}`
+
+// Gives a bar an increase, and returns its id.
+pub fn grant(
+  manager: TestClient,
+  bottle: Str,
+  crates: Int,
+  first_day: Str,
+  last_day: Str,
+  bar: Str = "/bars/ze",
+) -> Text {
+  body = json.object()
+    .put("name", "Festa")
+    .put("first_day", first_day)
+    .put("last_day", last_day)
+    .object("crates", json.object().put(bottle, crates))
+  reply = manager.post("{bar}/increases", body.finish())
+  expect reply.status() == 201
+  reply.text_at("id")
+}
+
+pub fn open(client: TestClient, body: Str) -> Reply { client.post("/bars/ze/opening", body) }
+
+// The JSON of an opening's `bought`, with these crates of amber on each of these days.
+pub fn amber_bought(crates: Int, days: [Str]) -> Text {
+  lines = days.map(
+    date => json.object()
+      .put("day", "2027-{date}")
+      .put("bottle", "amber")
+      .put("crates", crates)
+      .finish()
+  )
+  "[{lines.join(",")}]"
+}
+
+pub fn undo(client: TestClient, record: Str, part: Str? = none, bar: Str = "ze") -> Reply {
+  var body = json.object().put("record", record).put("reason", "Mistyped")
+  if part is some(picked) { body = body.put("part", picked) }
+  client.post("/bars/{bar}/reversals", body.finish())
+}
+
+// The JSON of a reversal's `later_surplus`, with each of these records, types and counts.
+pub fn surplus_list(items: [(Text, Text, Int)]) -> Text {
+  lines = items.map(((record, container, surplus)) => {
+    json.object().put("record", record).put("container", container).put("surplus", surplus).finish()
+  })
+
+  "[{lines.join(",")}]"
+}
+
+pub fn stop(client: TestClient, reason: Str, bar: Str = "ze") -> Reply {
+  client.put("/bars/{bar}/stop", json.object().put("reason", reason).finish())
+}
+
+pub fn lift(client: TestClient, bar: Str = "ze") -> Reply { client.delete("/bars/{bar}/stop") }
+
+// ## Holdings and limits
+
+// These are in the order that a bar's holdings are listed.
+pub const our_containers: List<Text> = ["amber", "crate-12", "crate-24", "green", "litre"]
+
+// Returns one figure from the bar's holding of a container type.
+pub fn figure(client: TestClient, container: Str, field: Str = "held") -> Int {
+  at = our_containers.find(container) else panic("it's ours")
+  client.get("/bars/ze/holdings").int_at("holdings.{at}.{field}")
+}
+
+// Returns one figure for amber, and the same for its crate.
+pub fn amber_and_crates(client: TestClient, field: Str = "held") -> (Int, Int) {
+  (figure(client, "amber", field), figure(client, "crate-24", field))
+}
+
+// Returns some figures from how the bar's limit for a bottle comes about.
+pub fn limit_figures(client: TestClient, bottle: Bottle, fields: [Str]) -> List<Int> {
+  shown = client.get("/bars/ze/limits")
+  fields.map(field => shown.int_at("bottles.{Int(bottle)}.{field}"))
+}
