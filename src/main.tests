@@ -11,13 +11,13 @@ import ./drawn { Days, DaysAway, Dozens, Few, Hours, Parts, Short }
 import ./model { Bottle, Festival, Flow, Glass, Model, Part, Pickup, Ratios }
 import ./old_release
 import ./scenes/api {
-  amber_and_crates, amber_bought, carnival, collect, counted, deliver, exchange, expect_in_history,
-  figure, grant, lift, limit_figures, open, order_of, our_containers, send_amber, stop,
-  surplus_list, swap_amber, terms_with, undo, visit, visit_body,
+  amber_and_crates, amber_bought, cancel, carnival, collect, counted, declare, write_off, deliver,
+  exchange, expect_in_history, figure, grant, lift, limit_figures, open, order_of, our_containers,
+  send_amber, stop, surplus_list, swap_amber, terms_with, undo, visit, visit_body,
 }
 import ./scenes/setup {
-  add_containers, date_of, days_later, hire, log_in, new_person, with_bar, with_june_bar,
-  with_june_festival,
+  add_containers, date_of, days_later, hire, log_in, new_person, with_bar, crash_and_restart,
+  june_1, june_20, send_login,
 }
 
 with scenarios
@@ -32,8 +32,7 @@ test "container types survive a crash, and only those who sign in see them" {
   with_server(() => {
     owner = log_in("olga")
     add_containers(owner)
-    kill()
-    start([])
+    crash_and_restart()
     listed = owner.get("/containers")
     expect listed.int_at("containers.size") == 6
     expect listed.json_at("containers.0.packing") == `{"crate":"crate-24","bottles":24}`
@@ -90,10 +89,6 @@ fn dismiss(client: TestClient, at: Int) -> Int {
   client.delete("/staff/{client.get("/staff").text_at("staff.{at}.id")}").status()
 }
 
-fn login_status(name: Str) -> Int {
-  anonymous().post("/login", "name={name}&password={name}+password", :form).status()
-}
-
 test "a new owner shuts out an earlier one, who can't strike first" {
   with_server(() => {
     olga = log_in("olga")
@@ -102,10 +97,10 @@ test "a new owner shuts out an earlier one, who can't strike first" {
     expect dismiss(olga, 1) == 403 and dismiss(paula, 1) == 403
     expect paula.post("/staff", new_person("otto", :owner)).status() == 403
     expect dismiss(paula, 0) == 204
-    expect olga.get("/containers").status() == 401 and login_status("olga") == 403
+    expect olga.get("/containers").status() == 401 and send_login("olga").status() == 403
 
     start_with_owner("olga")
-    expect olga.get("/containers").status() == 401 and login_status("olga") == 403
+    expect olga.get("/containers").status() == 401 and send_login("olga").status() == 403
 
     start_with_owner("rita")
     expect dismiss(paula, 2) == 403 and dismiss(log_in("rita"), 1) == 204
@@ -209,7 +204,7 @@ test "a driver replaces the password that their manager chose" {
       driver.put("/me/password", `{"password":"davi password","new_password":"only I know it"}`)
     expect driver.get("/containers").status() == 401
     expect as_user("davi").with_login(changed).get("/containers").status() == 200
-    expect anonymous().post("/login", "name=davi&password=davi+password", :form).status() == 401
+    expect send_login("davi").status() == 401
   })
 }
 
@@ -263,8 +258,7 @@ test "a delivery is trimmed to the limit, and is in the bar's history after a cr
     expect driver.post("/bars/ze/visits", order_of("amber", 0)).status() == 400
     expect driver.post("/bars/nobody/visits", order_of("amber", 1)).status() == 404
 
-    kill()
-    start([])
+    crash_and_restart()
     expect figure(driver, "amber") == 240 and figure(driver, "amber", "limit") == 240
     expect figure(driver, "crate-24") == 10 and figure(driver, "crate-24", "limit") == 12
     history = driver.get("/bars/ze/history")
@@ -362,7 +356,7 @@ test "more than a bar holds is accepted, and earns no room" {
 test "a bar that may hold nothing still gives back every kind of empty" {
   with_bar((manager, driver) => {
     expect deliver(driver, "amber", 10) == 10
-    expect manager.put("/interchanges/rival/amber", `{"bottles":3,"count_as":2}`).status() == 200
+    declare(manager, 3, "rival", 2, "amber")
     expect manager.put("/bars/ze", `{"name":"Zé"}`).status() == 200
     reply = visit(driver, """
       \{"order": [\{"bottle": "amber", "crates": 1}], "broken": [\{"container": "amber", "count": 3}],
@@ -413,7 +407,7 @@ test "a visit with a bad line records nothing" {
 test "another brand's bottles count at the agreed ratio, until it's withdrawn" {
   with_bar((manager, driver) => {
     expect deliver(driver, "amber", 1) == 1
-    expect manager.put("/interchanges/rival/amber", `{"bottles":3,"count_as":2}`).status() == 200
+    declare(manager, 3, "rival", 2, "amber")
     expect driver.get("/interchanges").json_at("interchanges")
       == `[{"bottle":"rival","offsets":"amber","bottles":3,"count_as":2}]`
 
@@ -429,7 +423,7 @@ test "another brand's bottles count at the agreed ratio, until it's withdrawn" {
 
 test "an exchange's lines may add up to more than one line can have" {
   with_bar((manager, driver) => {
-    expect manager.put("/interchanges/rival/amber", `{"bottles":1,"count_as":100}`).status() == 200
+    declare(manager, 1, "rival", 100, "amber")
     lines = List.filled(200, counted("rival", 1_000_000).put("offsets", "amber").finish())
     expect visit(driver, "\{\"collected\":[{lines.join(",")}]}").json_at("credits")
       == `[{"container":"amber","kind":"returned","count":0,"surplus":20000000000,`
@@ -440,10 +434,8 @@ test "an exchange's lines may add up to more than one line can have" {
 test "a declaration doesn't work backward, or through another bottle" {
   with_bar((manager, driver) => {
     expect deliver(driver, "amber", 1) == 1 and deliver(driver, "green", 1) == 1
-    for pair in ["rival/green", "green/amber"] {
-      expect manager.put("/interchanges/{pair}", `{"bottles":1,"count_as":1}`).status() == 200
-    }
-
+    declare(manager, 1, "rival", 1, "green")
+    declare(manager, 1, "green", 1, "amber")
     for (bottle, offsets) in [("amber", "green"), ("rival", "amber"), ("rival", "crate-24")] {
       expect exchange(driver, bottle, 1, offsets).text_at("error") == "not_interchangeable"
     }
@@ -456,7 +448,7 @@ test "a declaration doesn't work backward, or through another bottle" {
 // Runs a scene in which "ze" holds these full crates, and 3 green count as 2 amber.
 fn with_stock(amber: Int, green: Int, scene: fn(TestClient)) {
   with_bar((manager, driver) => {
-    expect manager.put("/interchanges/green/amber", `{"bottles":3,"count_as":2}`).status() == 200
+    declare(manager, 3, "green", 2, "amber")
     for (bottle, crates) in [("amber", amber), ("green", green)] {
       if crates > 0 { expect deliver(driver, bottle, crates) == crates }
     }
@@ -522,10 +514,9 @@ test "only a manager declares an interchange, and only of a bottle for another o
 test "a manager writes off no more than the bar holds" {
   with_bar((manager, driver) => {
     expect deliver(driver, "amber", 1) == 1
-    body = `{"container":"amber","count":20,"reason":"Stolen"}`
-    expect driver.post("/bars/ze/write-offs", body).status() == 403
-    expect manager.post("/bars/ze/write-offs", body).status() == 201
-    expect manager.post("/bars/ze/write-offs", body).text_at("message") == "The bar holds only 4."
+    expect write_off(driver, "amber", 20).status() == 403
+    expect write_off(manager, "amber", 20).status() == 201
+    expect write_off(manager, "amber", 20).text_at("message") == "The bar holds only 4."
     expect figure(driver, "amber") == 4 and figure(driver, "amber", "written_off") == 20
     expect driver.get("/bars/ze/history").text_at("items.0.reason") == "Stolen"
   })
@@ -536,7 +527,7 @@ test "a write-off and two returns that race take off no more than the bar holds"
     expect deliver(driver, "amber", 1) == 1
     replies = simulate(only: [], () => tasks.map_index(3, i => {
       if i > 0 { return exchange(driver, "amber", 4, "amber") }
-      manager.post("/bars/ze/write-offs", `{"container":"amber","count":18,"reason":"Stolen"}`)
+      write_off(manager, "amber", 18)
     }))
 
     // The write-off is refused only if it comes last, and a return never is.
@@ -554,10 +545,7 @@ test "a write-off that's sent again under its key is recorded once" {
   with_bar((manager, driver) => {
     expect deliver(driver, "amber", 1) == 1
     keyed = manager.with_header("idempotency-key", "theft")
-    body = `{"container":"amber","count":5,"reason":"Stolen"}`
-    for _ in 0..2 {
-      expect keyed.post("/bars/ze/write-offs", body).status() == 201
-    }
+    for _ in 0..2 { expect write_off(keyed, "amber", 5).status() == 201 }
 
     expect figure(driver, "amber", "written_off") == 5
   })
@@ -603,15 +591,17 @@ test "only a manager grants or cancels an increase" {
     expect driver.get(path).text_at("increases.0.id") == id
     expect figure(driver, "crate-24", "limit") == 42
 
-    expect driver.delete("{path}/{id}").status() == 403
-    expect manager.delete("/bars/other/increases/{id}").status() == 404
-    expect manager.delete("{path}/{id}").status() == 204
+    expect cancel(driver, id).status() == 403
+    expect cancel(manager, id, "other").status() == 404
+    expect cancel(manager, id).status() == 204
     expect figure(driver, "crate-24", "limit") == 12
   })
 }
 
 test "a festival's increase doesn't feed itself, or outlast the festival" {
-  with_june_festival(`{"name":"Zé","cover_days":28,"minimum_crates":{"amber":10}}`, (_, driver) => {
+  terms = `{"name":"Zé","cover_days":28,"minimum_crates":{"amber":10}}`
+  with_bar(terms, on: june_20, (manager, driver) => {
+    _ = grant(manager, "amber", 30, "2027-06-20", "2027-06-26")
     var unloaded = List<Int>()
     for _ in 20..=26 {
       unloaded.push(deliver(driver, "amber", 100))
@@ -625,7 +615,8 @@ test "a festival's increase doesn't feed itself, or outlast the festival" {
 }
 
 test "a visit's crates are counted one at a time, after its empties" {
-  with_june_festival(`{"name":"Zé","minimum_crates":{"amber":10}}`, (_, driver) => {
+  with_bar(terms_with(10), on: june_20, (manager, driver) => {
+    _ = grant(manager, "amber", 30, "2027-06-20", "2027-06-26")
     expect deliver(driver, "amber", 6) == 6
     reply = visit(driver, visit_body([:bottles(:amber, 14)], [(:amber, 3), (:amber, 5)]))
     expect reply.int_at("order.0.unload") == 3 and reply.int_at("order.1.unload") == 5
@@ -642,7 +633,9 @@ test "a visit's crates are counted one at a time, after its empties" {
 }
 
 test "what's on increase is settled at delivery, and for each bottle" {
-  with_june_festival(`{"name":"Zé","minimum_crates":{"amber":10,"green":5}}`, (manager, driver) => {
+  terms = `{"name":"Zé","minimum_crates":{"amber":10,"green":5}}`
+  with_bar(terms, on: june_20, (manager, driver) => {
+    _ = grant(manager, "amber", 30, "2027-06-20", "2027-06-26")
     _ = visit(driver, `{"order":[{"bottle":"amber","crates":40},{"bottle":"green","crates":5}]}`)
     reply = visit(driver, """
       \{"order": [\{"bottle": "amber", "crates": 40}],
@@ -650,10 +643,9 @@ test "what's on increase is settled at delivery, and for each bottle" {
       """)
     expect reply.int_at("order.0.unload") == 40
     id = manager.get("/bars/ze/increases").text_at("increases.0.id")
-    expect manager.delete("/bars/ze/increases/{id}").status() == 204
+    expect cancel(manager, id).status() == 204
 
-    kill()
-    start([])
+    crash_and_restart()
     wait(day, jumps: 2)
     expect limit_figures(driver, :amber, ["bought", "on_increase", "crates"]) == [20, 60, 10]
     expect limit_figures(driver, :green, ["bought", "on_increase"]) == [5, 0]
@@ -698,8 +690,7 @@ test "a long increase keeps a steady bar's limit, through the 28th day after it"
 test "an increase that's already saved keeps a limit from its first day, with no visit" {
   with_steady_bar((manager, driver) => {
     _ = grant(manager, "amber", 30, "2027-03-02", "2027-03-05")
-    kill()
-    start([])
+    crash_and_restart()
     expect limit_figures(driver, :amber, ["kept", "crates"]) == [0, 20]
     for (days, figures) in [(1, [15, 45]), (31, [15, 15]), (1, [0, 0])] {
       expect limit_figures(days_later(days), :amber, ["kept", "crates"]) == figures
@@ -718,7 +709,7 @@ test "the largest amount is kept, at the present cover, while its increase and p
     expect lift(manager).status() == 204
     expect manager.put("/bars/ze", `{"name":"Zé","cover_days":28}`).status() == 200
     expect limit_figures(driver, :amber, ["kept", "crates"]) == [40, 75]
-    expect manager.delete("/bars/ze/increases/{first}").status() == 204
+    expect cancel(manager, first).status() == 204
     expect limit_figures(driver, :amber, ["kept", "crates"]) == [20, 25]
     expect undo(manager, driver.get("/bars/ze/opening").text_at("record")).status() == 201
     expect limit_figures(driver, :amber, ["kept", "crates"]) == [0, 5]
@@ -761,7 +752,7 @@ test "no increase costs a steady bar its weekly order, then or later" (
 
 test "a plan names the empties that make room, and saves nothing" {
   with_bar((manager, driver) => {
-    expect manager.put("/interchanges/rival/amber", `{"bottles":3,"count_as":2}`).status() == 200
+    declare(manager, 3, "rival", 2, "amber")
     expect deliver(driver, "amber", 9) == 9
     _ = exchange(driver, "amber", 1, "amber")
 
@@ -784,15 +775,10 @@ test "a plan names the empties that make room, and saves nothing" {
 
 test "each substitute is counted at its own ratio, and one fewer wouldn't make room" {
   with_bar((manager, driver) => {
-    for (pair, bottles, count_as) in [
-      ("green/amber", 1, 1),
-      ("litre/amber", 3, 5),
-      ("rival/amber", 3, 2),
-      ("amber/green", 7, 1),
-    ] {
-      ratio = json.object().put("bottles", bottles).put("count_as", count_as).finish()
-      expect manager.put("/interchanges/{pair}", ratio).status() == 200
-    }
+    declare(manager, 1, "green", 1, "amber")
+    declare(manager, 3, "litre", 5, "amber")
+    declare(manager, 3, "rival", 2, "amber")
+    declare(manager, 7, "amber", 1, "green")
 
     expect deliver(driver, "amber", 10) == 10
     expect driver.post("/bars/ze/plans", order_of("amber", 2)).json_at("make_room")
@@ -811,7 +797,7 @@ test "each substitute is counted at its own ratio, and one fewer wouldn't make r
 
 test "a substitute makes the promised room when it's counted crate by crate" {
   with_bar((manager, driver) => {
-    expect manager.put("/interchanges/rival/amber", `{"bottles":3,"count_as":2}`).status() == 200
+    declare(manager, 3, "rival", 2, "amber")
     expect deliver(driver, "amber", 10) == 10
     expect driver.post("/bars/ze/plans", order_of("amber", 2)).json_at("make_room.0.instead")
       == `[{"bottle":"rival","count":72}]`
@@ -872,10 +858,9 @@ test "a substitute makes its room wherever its line is put" {
   with_bar((manager, driver) => {
     clear = `{"id":"clear","name":"C","kind":"bottle","packing":{"crate":"crate-24","bottles":24}}`
     expect manager.post("/containers", clear).status() == 201
-    for (bottle, bottles, count_as) in [("green", 3, 2), ("rival", 3, 2), ("clear", 1, 1)] {
-      ratio = json.object().put("bottles", bottles).put("count_as", count_as).finish()
-      expect manager.put("/interchanges/{bottle}/amber", ratio).status() == 200
-    }
+    declare(manager, 3, "green", 2, "amber")
+    declare(manager, 3, "rival", 2, "amber")
+    declare(manager, 1, "clear", 1, "amber")
 
     terms = `{"name":"Zé","minimum_crates":{"amber":1,"green":3}}`
     expect manager.put("/bars/ze", terms).status() == 200
@@ -903,7 +888,7 @@ test "a plan says how much of an order no empties would make room for" {
 // ## Openings
 
 test "an opening's purchases count at once, each for its own 28 days" {
-  with_june_bar(0, (manager, driver) => {
+  with_bar(terms_with(0), on: june_1, (manager, driver) => {
     bought = amber_bought(40, ["05-04", "05-11", "05-18", "05-25"])
     opened = open(manager, `{"held":{"amber":1200,"crate-24":50},"bought":` + bought + "}")
     expect opened.status() == 201 and opened.json_at("bought") == bought
@@ -919,7 +904,7 @@ test "an opening's purchases count at once, each for its own 28 days" {
 }
 
 test "an opening's days are the bar's own, and its lines add to a day's deliveries" {
-  with_june_bar(10, (manager, driver) => {
+  with_bar(terms_with(10), on: june_1, (manager, driver) => {
     expect deliver(driver, "amber", 2) == 2
     wait(day + 17h + 50m, jumps: 2)  // It's 23:50 on June 2, and already June 3 in UTC.
     expect open(manager, `{"bought":` + amber_bought(5, ["06-02"]) + "}").status() == 422
@@ -931,7 +916,7 @@ test "an opening's days are the bar's own, and its lines add to a day's deliveri
 }
 
 test "what a bar held at its opening isn't a purchase, and may leave an excess" {
-  with_june_bar(10, (manager, driver) => {
+  with_bar(terms_with(10), on: june_1, (manager, driver) => {
     expect driver.get("/bars/ze/opening").status() == 404
     body = `{"held":{"amber":480,"crate-24":20}}`
     opened = open(manager, body)
@@ -939,8 +924,7 @@ test "what a bar held at its opening isn't a purchase, and may leave an excess" 
     expect opened.json_at("bought") == "[]"
     expect amber_and_crates(driver, "excess") == (240, 10)
 
-    kill()
-    start([])
+    crash_and_restart()
     expect driver.get("/bars/ze/opening").body == opened.body
     history = driver.get("/bars/ze/history")
     expect history.int_at("items.size") == 2
@@ -962,7 +946,7 @@ test "what a bar held at its opening isn't a purchase, and may leave an excess" 
 }
 
 test "an opening adds to what visits have left, and of two at once just one is saved" {
-  with_june_bar(10, (manager, driver) => {
+  with_bar(terms_with(10), on: june_1, (manager, driver) => {
     expect deliver(driver, "amber", 1) == 1
     statuses = simulate(only: [], () => tasks.map_index(2, _ => {
       open(manager, `{"held":{"amber":100}}`).status()
@@ -974,7 +958,7 @@ test "an opening adds to what visits have left, and of two at once just one is s
 }
 
 test "an opening that's refused saves nothing" {
-  with_june_bar(0, (manager, driver) => {
+  with_bar(terms_with(0), on: june_1, (manager, driver) => {
     for (body, status) in [
       (`{}`, 422),
       (`{"held":{},"bought":[]}`, 422),
@@ -1030,7 +1014,7 @@ fn undone_by(reversal: Reply) -> List<Text> {
 }
 
 test "a visit's mistyped empties are reversed, and later the rest of it" {
-  with_june_bar(10, (manager, driver) => {
+  with_bar(terms_with(10), on: june_1, (manager, driver) => {
     _ = send_amber(driver, 10)
     second = swap_amber(driver, 240, 10, ordered: 10).text_at("record")
     expect undo(driver, second, "empties").status() == 403
@@ -1083,7 +1067,7 @@ test "a reversal mirrors each credit, whatever today's ratios are, and changes n
 }
 
 test "a reversal is refused just if the whole of it would leave a holding below zero" {
-  with_june_bar(10, (manager, driver) => {
+  with_bar(terms_with(10), on: june_1, (manager, driver) => {
     a = send_amber(driver, 10)
     b = swap_amber(driver, 240, 10, ordered: 4).text_at("record")
     _ = swap_amber(driver, 96, 4)
@@ -1095,12 +1079,11 @@ test "a reversal is refused just if the whole of it would leave a holding below 
 }
 
 test "a reversal needs a record of this bar, with that part" {
-  with_june_bar(1, (manager, driver) => {
+  with_bar(terms_with(1), on: june_1, (manager, driver) => {
     expect manager.put("/bars/ze-2", terms_with(1)).status() == 201
     sent = send_amber(driver, 1)
     nothing = visit(driver, order_of("amber", 1)).text_at("record")
-    lost = manager.post("/bars/ze/write-offs", `{"container":"amber","count":5,"reason":"Lost"}`)
-      .text_at("record")
+    lost = write_off(manager, "amber", 5).text_at("record")
     for record in [nothing, "", "0", "\u{0}", "f".repeat(20_000), sent.first_bytes(31)] {
       expect undo(manager, record).status() == 404
     }
@@ -1119,7 +1102,8 @@ test "a reversal needs a record of this bar, with that part" {
 }
 
 test "reversed crates come off the day that they were counted on, though the offset has changed" {
-  with_june_festival(terms_with(10), (manager, driver) => {
+  with_bar(terms_with(10), on: june_20, (manager, driver) => {
+    _ = grant(manager, "amber", 30, "2027-06-20", "2027-06-26")
     wait(17h + 30m, jumps: 2)
     record = send_amber(driver, 40)
     expect manager.put("/bars/ze", terms_with(10, utc_offset: -2)).status() == 200
@@ -1130,14 +1114,13 @@ test "reversed crates come off the day that they were counted on, though the off
     for _ in 0..2 {
       expect limit_figures(driver, :amber, ["bought", "on_increase"]) == [0, 0]
       expect amber_and_crates(driver, "delivered") == (0, 0)
-      kill()
-      start([])
+      crash_and_restart()
     }
   })
 }
 
 test "an opening with only purchases is reversed with no entries, and another may follow" {
-  with_june_bar(0, (manager, driver) => {
+  with_bar(terms_with(0), on: june_1, (manager, driver) => {
     expect manager.put("/bars/ze-2", terms_with(0)).status() == 201
     record = open(manager, `{"bought":` + amber_bought(400, ["05-31"]) + "}").text_at("record")
     expect limit_figures(driver, :amber, ["crates"]) == [200]
@@ -1152,8 +1135,7 @@ test "an opening with only purchases is reversed with no entries, and another ma
     expect open(manager, `{"bought":` + amber_bought(40, ["05-31"]) + "}").status() == 201
 
     // Neither record has an entry, and neither is taken for the new opening.
-    kill()
-    start([])
+    crash_and_restart()
     for old_record in [record, reversal.text_at("record")] {
       expect undo(manager, old_record).status() == 409
       expect undo(manager, old_record, bar: "ze-2").status() == 404
@@ -1164,7 +1146,7 @@ test "an opening with only purchases is reversed with no entries, and another ma
 }
 
 test "reversing an opening takes back its holdings and purchases, and leaves a visit's" {
-  with_june_bar(10, (manager, driver) => {
+  with_bar(terms_with(10), on: june_1, (manager, driver) => {
     _ = send_amber(driver, 2)
     wait(day, jumps: 2)
     bought = amber_bought(5, ["05-05", "06-01", "06-01"])
@@ -1182,12 +1164,11 @@ test "reversing an opening takes back its holdings and purchases, and leaves a v
 }
 
 test "correcting a typo names the later visit whose empties became surplus" {
-  with_june_bar(10, (manager, driver) => {
+  with_bar(terms_with(10), on: june_1, (manager, driver) => {
     _ = send_amber(driver, 10)
     a = exchange(driver, "amber", 240, "amber").text_at("record")
     b = swap_amber(driver, 216, 12).text_at("record")
-    kill()
-    start([])
+    crash_and_restart()
     history = driver.get("/bars/ze/history")
     for i, (container, count, surplus) in [("crate-24", 10, 2), ("amber", 0, 216)] {
       expect history.text_at("items.{i}.record") == b
@@ -1208,11 +1189,11 @@ test "correcting a typo names the later visit whose empties became surplus" {
 }
 
 test "only later surplus that stands is named, and only if the holding rises" {
-  with_june_bar(10, (manager, driver) => {
-    expect manager.put("/interchanges/rival/amber", `{"bottles":3,"count_as":2}`).status() == 200
+  with_bar(terms_with(10), on: june_1, (manager, driver) => {
+    declare(manager, 3, "rival", 2, "amber")
     _ = send_amber(driver, 2)
     a = visit(driver, visit_body([:bottles(:amber, 50)], [(:amber, 1)])).text_at("record")
-    lost = manager.post("/bars/ze/write-offs", `{"container":"amber","count":24,"reason":"Lost"}`)
+    lost = write_off(manager, "amber", 24)
     b = collect(driver, [:broken(:amber, 3)])
     c = collect(driver, [:exchanged(:rival, [9], :amber)])
     d = collect(driver, [:bottles(:amber, 5)])
@@ -1225,7 +1206,7 @@ test "only later surplus that stands is named, and only if the holding rises" {
 }
 
 test "just the oldest 200 are named, whatever their types, and reversed ones take no place" {
-  with_june_bar(10, (manager, driver) => {
+  with_bar(terms_with(10), on: june_1, (manager, driver) => {
     _ = send_amber(driver, 1)
     typo = swap_amber(driver, 24, 1).text_at("record")
     expect undo(manager, collect(driver, List.filled(200, Pickup.bottles(:amber, 1)))).status()
@@ -1250,8 +1231,8 @@ test "a bar holds what it really has, once a typo and the visits that it names a
   too_many: Dozens,
   later: Short<(Dozens, Few, Few)>,
 ) {
-  with_june_bar(10, (manager, driver) => {
-    expect manager.put("/interchanges/rival/amber", `{"bottles":3,"count_as":2}`).status() == 200
+  with_bar(terms_with(10), on: june_1, (manager, driver) => {
+    declare(manager, 3, "rival", 2, "amber")
     _ = send_amber(driver, 10)
     typo = collect(driver, [:bottles(:amber, returned), :bottles(:amber, too_many)])
     var left = 240 - returned, visits = Map<Text, List<Pickup>>()
@@ -1296,14 +1277,14 @@ fn with_old_data(scene: fn([TestClient], Str, Str)) {
 }
 
 test "an older release's records are reversed, and once, however many managers try" {
-  with_old_data((managers, delivery, write_off) => {
+  with_old_data((managers, delivery, lost) => {
     keyed = managers.map(manager => manager.with_header("idempotency-key", "undo"))
-    replies = simulate(only: [], () => tasks.map_index(2, i => undo(keyed[i], write_off)))
+    replies = simulate(only: [], () => tasks.map_index(2, i => undo(keyed[i], lost)))
     expect replies.map(reply => reply.status()).sorted() == [201, 409]
     expect figure(managers[0], "amber", "written_off") == 0
 
     first = if replies[0].status() == 201 { 0 } else { 1 }
-    again = undo(keyed[first], write_off)
+    again = undo(keyed[first], lost)
     expect again.status() == 201 and again.body == replies[first].body
     expect managers[0].get("/bars/ze/history").int_at("items.size") == 4
 
@@ -1316,9 +1297,9 @@ test "an older release's records are reversed, and once, however many managers t
 }
 
 test "an older release's delivery is taken to be of the day that the present offset gives" {
-  with_old_data((managers, delivery, write_off) => {
+  with_old_data((managers, delivery, lost) => {
     manager = managers[0]
-    expect undo(manager, write_off).status() == 201
+    expect undo(manager, lost).status() == 201
 
     // That makes it June 1, which first has no crates, and then none on increase.
     expect manager.put("/bars/ze", terms_with(10, utc_offset: -2)).status() == 200
@@ -1336,7 +1317,7 @@ test "an older release's delivery is taken to be of the day that the present off
 }
 
 test "a reversal and a return that race never leave a holding below zero" {
-  with_june_bar(10, (manager, driver) => {
+  with_bar(terms_with(10), on: june_1, (manager, driver) => {
     record = send_amber(driver, 1)
     replies = simulate(only: [], () => tasks.map_index(2, i => {
       if i == 0 { undo(manager, record) } else { swap_amber(driver, 4, 1) }
@@ -1357,7 +1338,7 @@ test "a reversal and a return that race never leave a holding below zero" {
 fn shown_stop(client: TestClient) -> Text { client.get("/bars/ze").json_at("stopped") }
 
 test "a stop is shown with its bar, until it's lifted" {
-  with_june_bar(10, (manager, driver) => {
+  with_bar(terms_with(10), on: june_1, (manager, driver) => {
     expect manager.put("/bars/ze-2", terms_with(10)).json_at("stopped") == "null"
     stopped = stop(manager, "Unpaid invoices")
     expect stopped.status() == 200 and stopped.body == `{"reason":"Unpaid invoices"}`
@@ -1373,7 +1354,7 @@ test "a stop is shown with its bar, until it's lifted" {
 }
 
 test "only a manager stops a bar or lifts a stop, and a stop needs a bar and a reason" {
-  with_june_bar(10, (manager, driver) => {
+  with_bar(terms_with(10), on: june_1, (manager, driver) => {
     expect stop(driver, "Unpaid").status() == 403
     expect stop(manager, "Unpaid", "nobody").status() == 404
     expect lift(manager, "nobody").status() == 404
@@ -1389,13 +1370,12 @@ test "only a manager stops a bar or lifts a stop, and a stop needs a bar and a r
 }
 
 test "a stop's reason is replaced, and it outlasts new terms and a restart" {
-  with_june_bar(10, (manager, driver) => {
+  with_bar(terms_with(10), on: june_1, (manager, driver) => {
     for reason in ["Closing", "Sold"] { expect stop(manager, reason).text_at("reason") == reason }
     expect manager.put("/bars/ze", terms_with(20)).text_at("stopped") == "Sold"
     expect manager.put("/bars/ze", `{"name":"Zé","stopped":null}`).status() == 400
 
-    kill()
-    start([])
+    crash_and_restart()
     expect shown_stop(driver) == `"Sold"`
     expect_stopped(driver, order_of("amber", 25), "Sold")
     expect lift(manager).status() == 204
@@ -1404,7 +1384,7 @@ test "a stop's reason is replaced, and it outlasts new terms and a restart" {
 }
 
 test "all that a stopped bar holds is excess, and there's room again once the stop is lifted" {
-  with_june_bar(10, (manager, driver) => {
+  with_bar(terms_with(10), on: june_1, (manager, driver) => {
     _ = send_amber(driver, 4)
     expect stop(manager, "Unpaid invoices").status() == 200
     expect amber_and_crates(driver, "limit") == (0, 0)
@@ -1415,11 +1395,9 @@ test "all that a stopped bar holds is excess, and there's room again once the st
 }
 
 test "a stop changes only a limit's `crates`, and pauses no increase or purchase" {
-  with_june_bar(10, (manager, driver) => {
+  with_bar(terms_with(10), on: june_1, (manager, driver) => {
     expect open(manager, `{"bought":` + amber_bought(40, ["05-31"]) + "}").status() == 201
-    festival =
-      `{"name":"Festa","first_day":"2027-06-01","last_day":"2027-06-03","crates":{"amber":30}}`
-    expect manager.post("/bars/ze/increases", festival).status() == 201
+    _ = grant(manager, "amber", 30, "2027-06-01", "2027-06-03")
     expect stop(manager, "Unpaid").status() == 200
     expect limit_figures(driver, :amber, ["bought", "earned", "minimum", "extra", "crates"])
       == [40, 20, 10, 30, 0]
@@ -1447,7 +1425,7 @@ test "an older release's bar isn't stopped, and a stop blocks no write-off or re
     expect stop(manager, "Closing").status() == 200
     for record in [old_write_off, old_delivery] { expect undo(manager, record).status() == 201 }
 
-    lost = manager.post("/bars/ze/write-offs", `{"container":"amber","count":5,"reason":"Lost"}`)
+    lost = write_off(manager, "amber", 5)
     expect lost.status() == 201 and figure(manager, "amber", "excess") == 91
     for record in [lost.text_at("record"), delivery] {
       expect undo(manager, record).status() == 201
@@ -1458,7 +1436,7 @@ test "an older release's bar isn't stopped, and a stop blocks no write-off or re
 }
 
 test "a stopped bar's account can be opened" {
-  with_june_bar(10, (manager, driver) => {
+  with_bar(terms_with(10), on: june_1, (manager, driver) => {
     expect stop(manager, "Unpaid").status() == 200
     expect open(manager, `{"held":{"amber":48,"crate-24":2}}`).status() == 201
     expect amber_and_crates(driver, "excess") == (48, 2)
@@ -1475,7 +1453,7 @@ fn expect_stopped(driver: TestClient, body: Str, reason: Str) {
 }
 
 test "just an order is refused with the stop's reason, and saves nothing" {
-  with_june_bar(10, (manager, driver) => {
+  with_bar(terms_with(10), on: june_1, (manager, driver) => {
     _ = send_amber(driver, 4)
     for reason in ["Unpaid invoices", ` "Não" {reason} \ <b> `, "a\nb", "\u{1}".repeat(200)] {
       expect stop(manager, reason).status() == 200
@@ -1487,7 +1465,7 @@ test "just an order is refused with the stop's reason, and saves nothing" {
 }
 
 test "a stop doesn't hide a bad request, or touch another bar" {
-  with_june_bar(10, (manager, driver) => {
+  with_bar(terms_with(10), on: june_1, (manager, driver) => {
     expect manager.put("/bars/ze-2", terms_with(10)).status() == 201
     expect stop(manager, "Unpaid").status() == 200
     for (body, status) in [
@@ -1511,7 +1489,8 @@ test "a stop never blocks a return, even one that comes with an order" {
     (Pickup.exchanged(:green, [3], :amber), (94, 4)),
   )
   has_order = each(false, true)
-  with_june_bar(10, (manager, driver) => {
+  with_bar(terms_with(10), on: june_1, (manager, driver) => {
+    declare(manager, 3, "green", 2, "amber")
     _ = send_amber(driver, 4)
     expect stop(manager, "Unpaid").status() == 200
     body = visit_body([pickup], if has_order { [(:amber, 2)] } else { [] })
@@ -1529,7 +1508,7 @@ test "a stop never blocks a return, even one that comes with an order" {
 }
 
 test "a retry of a visit from before the stop gets its first reply" {
-  with_june_bar(10, (manager, driver) => {
+  with_bar(terms_with(10), on: june_1, (manager, driver) => {
     keyed = driver.with_header("idempotency-key", "visit")
     first = visit(keyed, order_of("amber", 4))
     expect first.int_at("order.0.unload") == 4 and stop(manager, "Unpaid").status() == 200
@@ -1540,7 +1519,7 @@ test "a retry of a visit from before the stop gets its first reply" {
 }
 
 test "a visit that races a stop is delivered whole before it, or is refused" {
-  with_june_bar(10, (manager, driver) => {
+  with_bar(terms_with(10), on: june_1, (manager, driver) => {
     outcomes = simulate(only: [], () => tasks.map_index(2, i => {
       reply = if i == 0 { stop(manager, "Unpaid") } else { visit(driver, order_of("amber", 4)) }
       (reply.status(), figure(driver, "amber"))
@@ -1552,7 +1531,7 @@ test "a visit that races a stop is delivered whole before it, or is refused" {
 }
 
 test "a stop and new terms that race are both kept" {
-  with_june_bar(10, (manager, driver) => {
+  with_bar(terms_with(10), on: june_1, (manager, driver) => {
     statuses = simulate(only: [], () => tasks.map_index(2, i => {
       (if i == 0 {
         stop(manager, "Sold")
@@ -1577,8 +1556,7 @@ test "a phone that's off for days doesn't record its delivery twice" {
     wait(25h, jumps: 2)
     expect visit(keyed, order_of("amber", 4)).body == first.body
     wait(day * 5 + 22h, jumps: 2)
-    kill()
-    start([])
+    crash_and_restart()
     again = visit(keyed, order_of("amber", 4))
     expect again.status() == 201 and again.body == first.body
     expect amber_and_crates(driver) == (96, 4)
@@ -1640,10 +1618,7 @@ test "any write's retry gets its first reply for 7 days, and does nothing" (
     // The second retry comes a minute before the week is over.
     for pause in [1h * hours, 1h * (167 - hours) + 59m] {
       wait(pause, jumps: 2)
-      if restarts {
-        kill()
-        start([])
-      }
+      if restarts { crash_and_restart() }
 
       for first in sent {
         again = first.client.call(first.method, first.path, first.body)
@@ -1703,7 +1678,7 @@ test "whatever fails, an acknowledged visit is kept whole and a retry doesn't re
 
 test "whatever fails, an opening and a reversal are each saved whole, and once" {
   set_time_limit(120s)
-  with_june_bar(10, (manager, driver) => {
+  with_bar(terms_with(10), on: june_1, (manager, driver) => {
     record = send_amber(driver, 2)
 
     // Within a day the store moves its rows to files. It stops a request that can't read one, which
@@ -1798,9 +1773,9 @@ test "no sequence of requests breaks a rule" (seed: request_search.Seed) {
 // ## Against the model
 
 // One id begins with the other.
-table BarId | path: Str {
-  ze        | "/bars/ze"
-  neighbor  | "/bars/ze-2"
+table Bar  | id: Str {
+  ze       | "ze"
+  neighbor | "ze-2"
 }
 
 type BarAction =
@@ -1816,7 +1791,7 @@ type BarAction =
   | lift
 
 type Action =
-  | at_bar(BarId, BarAction)
+  | at_bar(Bar, BarAction)
   | at_both(BarAction)
   | declare(Glass, Bottle, Few, Few)
   | withdraw(Glass, Bottle)
@@ -1922,11 +1897,12 @@ fn Advice.types_offset_by(self, glass: Glass) -> Int {
   })
 }
 
-fn Depot.visit(edit self, id: BarId, pickups: [Pickup], order: [(Bottle, Few)]) {
+fn Depot.visit(edit self, which: Bar, pickups: [Pickup], order: [(Bottle, Few)]) {
   body = visit_body(pickups, order)
-  (plan, done) = (@driver.post("{id.path}/plans", body), @driver.post("{id.path}/visits", body))
-  if done.status() == 201 { @bars[Int(id)].begin_record(done.text_at("record")) }
-  var bar = @bars[Int(id)].after_pickups(@ratios, pickups) else {
+  (plan, done) =
+    (@driver.post("/bars/{which.id}/plans", body), @driver.post("/bars/{which.id}/visits", body))
+  if done.status() == 201 { @bars[Int(which)].begin_record(done.text_at("record")) }
+  var bar = @bars[Int(which)].after_pickups(@ratios, pickups) else {
     expect plan.status() == 422 and done.status() == 422
     return
   }
@@ -1942,21 +1918,26 @@ fn Depot.visit(edit self, id: BarId, pickups: [Pickup], order: [(Bottle, Few)]) 
   for part in ["credits", "order", "make_room"] { expect plan.json_at(part) == done.json_at(part) }
 
   // A bar that holds little would hide a wrong credit from its holdings.
-  expect done.json_at("credits") == json.encode(copy bar.credits[@bars[Int(id)].credits.size..])
+  expect done.json_at("credits") == json.encode(copy bar.credits[@bars[Int(which)].credits.size..])
 
-  expect_in_history(@driver.get("{id.path}/history?limit=200"), done)
+  expect_in_history(@driver.get("/bars/{which.id}/history?limit=200"), done)
 
-  Advice { bar: @bars[Int(id)], ratios: @ratios, pickups, order, plan }.check(bar)
+  Advice { bar: @bars[Int(which)], ratios: @ratios, pickups, order, plan }.check(bar)
   for i, (bottle, crates) in order {
     expect done.int_at("order.{i}.unload") == bar.unload(bottle, crates)
   }
 
-  @bars[Int(id)] = bar
+  @bars[Int(which)] = bar
 }
 
 // `stock` has counts of a bottle and of its crate, and `bought` has crates from so many days ago.
-fn Depot.open(edit self, id: BarId, stock: [(Bottle, Dozens, Few)], bought: [(Days, Bottle, Few)]) {
-  edit bar = @bars[Int(id)]
+fn Depot.open(
+  edit self,
+  which: Bar,
+  stock: [(Bottle, Dozens, Few)],
+  bought: [(Days, Bottle, Few)],
+) {
+  edit bar = @bars[Int(which)]
   var held = Map<Text, Int>()
   for (bottle, bottles, crates) in stock {
     held[bottle.name] = bottles
@@ -1971,10 +1952,8 @@ fn Depot.open(edit self, id: BarId, stock: [(Bottle, Dozens, Few)], bought: [(Da
       .finish()
   })
 
-  reply = @manager.post(
-    "{id.path}/opening",
-    "\{\"held\":{json.encode(held)},\"bought\":[{lines.join(",")}]}",
-  )
+  body = "\{\"held\":{json.encode(held)},\"bought\":[{lines.join(",")}]}"
+  reply = open(@manager, body, which.id)
   is_valid = stock.size + bought.size > 0 and bought.all(((age, _, _)) => age > 0)
   expect reply.status() == if bar.opening is not none { 409 } else if is_valid { 201 } else { 422 }
   if reply.status() == 201 {
@@ -1984,11 +1963,11 @@ fn Depot.open(edit self, id: BarId, stock: [(Bottle, Dozens, Few)], bought: [(Da
 }
 
 // Reverses the record that's this far back, where 1 is the latest.
-fn Depot.reverse(edit self, id: BarId, back: Few, part: Part?) {
-  edit bar = @bars[Int(id)]
+fn Depot.reverse(edit self, which: Bar, back: Few, part: Part?) {
+  edit bar = @bars[Int(which)]
   if bar.ids.is_empty() { return }
   record = bar.ids.size - (back - 1) % bar.ids.size
-  reply = undo(@manager, bar.ids[record - 1], part?.name, id.path.trim_prefix("/bars/"))
+  reply = undo(@manager, bar.ids[record - 1], part?.name, which.id)
   before = copy bar
   expect reply.status() == bar.reverse(record, part)
   if reply.status() != 201 { return }
@@ -1996,42 +1975,48 @@ fn Depot.reverse(edit self, id: BarId, back: Few, part: Part?) {
   bar.add_reversal(reply.text_at("record"))
 }
 
-fn Depot.act_at(edit self, id: BarId, action: BarAction) {
+fn Depot.act_at(edit self, which: Bar, action: BarAction) {
   match action {
-    :visit(pickups, order) => @visit(id, pickups, order)
-    :order(bottle, crates) => @visit(id, [], [(bottle, crates)])
+    :visit(pickups, order) => @visit(which, pickups, order)
+    :order(bottle, crates) => @visit(which, [], [(bottle, crates)])
     :write_off(bottle, count) => {
-      is_held = count <= @bars[Int(id)].held(bottle.name)
-      body = counted(bottle.name, count).put("reason", "Lost").finish()
-      reply = @manager.post("{id.path}/write-offs", body)
+      is_held = count <= @bars[Int(which)].held(bottle.name)
+      reply = write_off(@manager, bottle.name, count, which.id)
       expect reply.status() == if is_held { 201 } else { 409 }
       if is_held {
-        @bars[Int(id)].begin_record(reply.text_at("record"))
-        @bars[Int(id)].write_off(bottle.name, count)
+        @bars[Int(which)].begin_record(reply.text_at("record"))
+        @bars[Int(which)].write_off(bottle.name, count)
       }
     }
-    :open(stock, bought) => @open(id, stock, bought)
-    :reverse(back, part) => @reverse(id, back, part)
+    :open(stock, bought) => @open(which, stock, bought)
+    :reverse(back, part) => @reverse(which, back, part)
     :stop(invoices) => {
       reason = "{invoices} unpaid"
-      expect stop(@manager, reason, id.path.trim_prefix("/bars/")).status() == 200
-      @bars[Int(id)].stopped = reason
+      expect stop(@manager, reason, which.id).status() == 200
+      @bars[Int(which)].stopped = reason
     }
     :lift => {
-      was_stopped = @bars[Int(id)].stopped.take() is not none
-      expect @manager.delete("{id.path}/stop").status() == if was_stopped { 204 } else { 404 }
+      was_stopped = @bars[Int(which)].stopped.take() is not none
+      expect lift(@manager, which.id).status() == if was_stopped { 204 } else { 404 }
     }
     :festival(begins_in, lasts, bottle, crates) => {
-      first_day = @bars[Int(id)].today() + begins_in
+      first_day = @bars[Int(which)].today() + begins_in
       last_day = first_day + lasts
-      granted = grant(@manager, bottle.name, crates, date_of(first_day), date_of(last_day), id.path)
-      @bars[Int(id)].festivals.push(Festival { id: granted, first_day, last_day, bottle, crates })
+      granted =
+        grant(@manager, bottle.name, crates, date_of(first_day), date_of(last_day), which.id)
+      @bars[Int(which)].festivals.push(Festival {
+        id: granted,
+        first_day,
+        last_day,
+        bottle,
+        crates,
+      })
     }
-    :cancel(which) => {
-      edit festivals = @bars[Int(id)].festivals
+    :cancel(number) => {
+      edit festivals = @bars[Int(which)].festivals
       if festivals.is_empty() { return }
-      cancelled = festivals.remove(which % festivals.size)
-      expect @manager.delete("{id.path}/increases/{cancelled.id}").status() == 204
+      cancelled = festivals.remove(number % festivals.size)
+      expect cancel(@manager, cancelled.id, which.id).status() == 204
     }
     :terms(cover_days, [amber, green, litre], utc_offset) => {
       minimums = json.object().put("amber", amber).put("green", green).put("litre", litre)
@@ -2040,8 +2025,8 @@ fn Depot.act_at(edit self, id: BarId, action: BarAction) {
         .put("utc_offset", utc_offset)
         .put("cover_days", cover_days)
         .object("minimum_crates", minimums)
-      expect @manager.put("{id.path}", body.finish()).status() == 200
-      edit bar = @bars[Int(id)]
+      expect @manager.put("/bars/{which.id}", body.finish()).status() == 200
+      edit bar = @bars[Int(which)]
       bar.utc_offset = utc_offset
       bar.cover_days = cover_days
       bar.minimums = [amber, green, litre]
@@ -2060,8 +2045,8 @@ fn Depot.wait(edit self, hours: Int) {
 
 fn Depot.act(edit self, action: Action) {
   match action {
-    :at_bar(id, bar_action) => @act_at(id, bar_action)
-    :at_both(bar_action) => for id in BarId.all { @act_at(id, bar_action) }
+    :at_bar(which, bar_action) => @act_at(which, bar_action)
+    :at_both(bar_action) => for which in Bar.all { @act_at(which, bar_action) }
     :declare(glass, offsets, bottles, count_as) => {
       is_valid = glass.name != offsets.name
       body = json.object().put("bottles", bottles).put("count_as", count_as).finish()
@@ -2078,16 +2063,13 @@ fn Depot.act(edit self, action: Action) {
     }
     :wait_days(days) => @wait(24 * days)
     :wait_hours(hours) => @wait(hours)
-    :crash => {
-      kill()
-      start([])
-    }
+    :crash => crash_and_restart()
   }
 }
 
-fn Depot.compare(self, id: BarId) {
-  bar = @bars[Int(id)]
-  shown = @driver.get("{id.path}/holdings")
+fn Depot.compare(self, which: Bar) {
+  bar = @bars[Int(which)]
+  shown = @driver.get("/bars/{which.id}/holdings")
   for i, container in our_containers {
     for flow in Flow.all {
       expect shown.int_at("holdings.{i}.{flow.name}") == bar.total(container, flow)
@@ -2098,15 +2080,15 @@ fn Depot.compare(self, id: BarId) {
     expect shown.int_at("holdings.{i}.excess") == max(held - limit, 0)
   }
 
-  expect @driver.get("{id.path}").json_at("stopped") == json.encode(bar.stopped)
-  opened = @driver.get("{id.path}/opening")
+  expect @driver.get("/bars/{which.id}").json_at("stopped") == json.encode(bar.stopped)
+  opened = @driver.get("/bars/{which.id}/opening")
   match bar.opening {
     some(record) => expect opened.text_at("record") == bar.ids[record - 1]
     none => expect opened.status() == 404
   }
 
   // A minimum can hide a wrong count of purchases from the limit.
-  reasons = @driver.get("{id.path}/limits")
+  reasons = @driver.get("/bars/{which.id}/limits")
   expect reasons.text_at("today") == date_of(bar.today())
   for i, bottle in Bottle.all {
     expect reasons.int_at("bottles.{i}.bought") == bar.bought(bar.today(), bottle)
@@ -2132,7 +2114,7 @@ test "the server agrees with a plain model of two bars" (first_wait: Hours, acti
     for action in opening { depot.act(action) }
     for action in actions {
       depot.act(action)
-      for id in BarId.all { depot.compare(id) }
+      for which in Bar.all { depot.compare(which) }
     }
   })
 }
@@ -2390,11 +2372,11 @@ test "a reversal names the later surplus of just the types that it raises" (
         :exchanged(:rival, [count], :amber),
         :broken(bottle, crates),
       ]
-      for id in BarId.all { depot.visit(id, empties, order) }
+      for which in Bar.all { depot.visit(which, empties, order) }
     }
 
     for (back, part) in reversals { depot.reverse(:ze, back, part) }
-    for id in BarId.all { depot.compare(id) }
+    for which in Bar.all { depot.compare(which) }
   })
 }
 

@@ -1,4 +1,5 @@
-// The requests that scenes share, and the ways that they read the answers.
+// The requests that scenes share, and the ways that they read the answers. A `bar` is always an
+// id, and is "ze" if it's left out.
 import json
 import server/scenarios { Reply, TestClient }
 import ../drawn { Few }
@@ -84,6 +85,13 @@ pub fn expect_in_history(history: Reply, done: Reply) {
 
 // ## What managers do
 
+// Declares that so many of one bottle count as so many of another.
+pub fn declare(manager: TestClient, bottles: Int, bottle: Str, count_as: Int, offsets: Str) {
+  ratio = json.object().put("bottles", bottles).put("count_as", count_as).finish()
+  expect manager.put("/interchanges/{bottle}/{offsets}", ratio).status() == 200
+}
+
+// The JSON of a bar with this minimum of amber, or with none if that's 0.
 pub fn terms_with(minimum: Int, utc_offset: Int = -3) -> Text {
   crates = if minimum > 0 { json.object().put("amber", minimum) } else { json.object() }
   json.object()
@@ -102,19 +110,29 @@ pub fn grant(
   crates: Int,
   first_day: Str,
   last_day: Str,
-  bar: Str = "/bars/ze",
+  bar: Str = "ze",
 ) -> Text {
   body = json.object()
     .put("name", "Festa")
     .put("first_day", first_day)
     .put("last_day", last_day)
     .object("crates", json.object().put(bottle, crates))
-  reply = manager.post("{bar}/increases", body.finish())
+  reply = manager.post("/bars/{bar}/increases", body.finish())
   expect reply.status() == 201
   reply.text_at("id")
 }
 
-pub fn open(client: TestClient, body: Str) -> Reply { client.post("/bars/ze/opening", body) }
+pub fn cancel(client: TestClient, increase: Str, bar: Str = "ze") -> Reply {
+  client.delete("/bars/{bar}/increases/{increase}")
+}
+
+pub fn write_off(client: TestClient, container: Str, count: Int, bar: Str = "ze") -> Reply {
+  client.post("/bars/{bar}/write-offs", counted(container, count).put("reason", "Stolen").finish())
+}
+
+pub fn open(client: TestClient, body: Str, bar: Str = "ze") -> Reply {
+  client.post("/bars/{bar}/opening", body)
+}
 
 // The JSON of an opening's `bought`, with these crates of amber on each of these days.
 pub fn amber_bought(crates: Int, days: [Str]) -> Text {

@@ -1,17 +1,19 @@
 // Sets up the server, the people and the bar that a scene begins with.
 import json
 import time
-import server/scenarios { TestClient, anonymous, as_user, day, move_clock, wait }
+import server/scenarios {
+  Reply, TestClient, anonymous, as_user, day, kill, move_clock, start, wait,
+}
 import ../main { with_server }
 import ../roles { Role }
-import ./api { terms_with }
 
 // ## People
 
-pub fn log_in(name: Str) -> TestClient {
-  as_user(name)
-    .with_login(anonymous().post("/login", "name={name}&password={name}+password", :form))
+pub fn send_login(name: Str) -> Reply {
+  anonymous().post("/login", "name={name}&password={name}+password", :form)
 }
+
+pub fn log_in(name: Str) -> TestClient { as_user(name).with_login(send_login(name)) }
 
 pub fn new_person(name: Str, role: Role) -> Text {
   json.object().put("name", name).put("password", "{name} password").put("role", role.name).finish()
@@ -38,46 +40,29 @@ pub fn add_containers(manager: TestClient) {
   }
 }
 
-// Runs a scene in which the bar "ze" may hold 10 crates of amber and 2 of green, and passes it a
-// manager and a driver. It begins at 06:00 on 2027-03-01, by the bar's clock.
-pub fn with_bar(scene: fn(TestClient, TestClient)) {
-  with_server(() => {
-    manager = hire(log_in("olga"), "mara", :manager)
-    add_containers(manager)
-    body = `{"name":"Bar do Zé","minimum_crates":{"amber":10,"green":2}}`
-    expect manager.put("/bars/ze", body).status() == 201
-    scene(manager, hire(manager, "davi", :driver))
-  })
-}
+const usual_terms = `{"name":"Bar do Zé","minimum_crates":{"amber":10,"green":2}}`
 
-// Runs a scene from 06:00 on June 1, in which "ze" has this minimum of amber, and 3 green count as
-// 2 amber.
-pub fn with_june_bar(minimum: Int, scene: fn(TestClient, TestClient)) {
+// Runs a scene in which the bar "ze" has these terms, and passes it a manager and a driver. It
+// begins at 06:00 on day `on`, by the bar's clock.
+pub fn with_bar(terms: Str = usual_terms, on: Int = 0, scene: fn(TestClient, TestClient)) {
   with_server(() => {
-    move_clock(day * 92)
-    manager = hire(log_in("olga"), "mara", :manager)
-    add_containers(manager)
-    expect manager.put("/interchanges/green/amber", `{"bottles":3,"count_as":2}`).status() == 200
-    expect manager.put("/bars/ze", terms_with(minimum)).status() == 201
-    scene(manager, hire(manager, "davi", :driver))
-  })
-}
-
-// Runs a scene from June 20, in which "ze" has these terms and 30 extra crates of amber for a week.
-pub fn with_june_festival(terms: Str, scene: fn(TestClient, TestClient)) {
-  with_server(() => {
-    move_clock(day * 111)
+    if on > 0 { move_clock(day * on) }
     manager = hire(log_in("olga"), "mara", :manager)
     add_containers(manager)
     expect manager.put("/bars/ze", terms).status() == 201
-    festival =
-      `{"name":"São João","first_day":"2027-06-20","last_day":"2027-06-26","crates":{"amber":30}}`
-    expect manager.post("/bars/ze/increases", festival).status() == 201
     scene(manager, hire(manager, "davi", :driver))
   })
 }
 
-// ## Time
+// ## Time and crashes
+
+// Days are numbered from 2027-03-01, when the simulated clock starts.
+pub const june_1 = 92
+pub const june_20 = 111
+
+pub fn date_of(day_number: Int) -> Text {
+  "{time.Date.of(2027, 3, 1)?.plus_days(day_number) else panic("that's a date")}"
+}
 
 // Lets some days pass, and returns the driver, signed in again since a session may have ended.
 pub fn days_later(days: Int) -> TestClient {
@@ -85,7 +70,7 @@ pub fn days_later(days: Int) -> TestClient {
   log_in("davi")
 }
 
-// Day 0 is March 1, when the simulated clock starts.
-pub fn date_of(day_number: Int) -> Text {
-  "{time.Date.of(2027, 3, 1)?.plus_days(day_number) else panic("that's a date")}"
+pub fn crash_and_restart() {
+  kill()
+  start([])
 }
