@@ -1679,6 +1679,8 @@ test "whatever fails, an acknowledged visit is kept whole and a retry doesn't re
 test "whatever fails, an opening and a reversal are each saved whole, and once" {
   set_time_limit(120s)
   with_bar(terms_with(10), on: june_1, (manager, driver) => {
+    // Nothing here uses this ratio, but with it saved, the simulation finds more faults to try.
+    declare(manager, 3, "green", 2, "amber")
     record = send_amber(driver, 2)
 
     // Within a day the store moves its rows to files. It stops a request that can't read one, which
