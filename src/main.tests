@@ -11,9 +11,9 @@ import ./drawn { Days, DaysAway, Dozens, Few, Hours, Parts, Short }
 import ./model { Bottle, Festival, Flow, Glass, Model, Part, Pickup, Ratios }
 import ./old_release
 import ./scenes/api {
-  amber_and_crates, amber_bought, cancel, carnival, collect, counted, declare, write_off, deliver,
-  exchange, expect_in_history, figure, grant, lift, limit_figures, open, order_of, our_containers,
-  send_amber, stop, surplus_list, swap_amber, terms_with, undo, visit, visit_body,
+  Line, amber_and_crates, amber_bought, cancel, carnival, declare, deliver, expect_in_history,
+  figure, grant, lift, limit_figures, open, our_containers, plan, record_visit, stop, surplus_list,
+  swap_amber, terms_with, undo, visit, visit_body, write_off,
 }
 import ./scenes/setup {
   add_containers, date_of, days_later, hire, log_in, new_person, with_bar, crash_and_restart,
@@ -254,9 +254,9 @@ test "a delivery is trimmed to the limit, and is in the bar's history after a cr
     expect deliver(driver, "amber", 7) == 3
     expect deliver(driver, "amber", 7) == 0
     expect deliver(driver, "litre", 1) == 0
-    expect driver.post("/bars/ze/visits", order_of("crate-24", 1)).status() == 422
-    expect driver.post("/bars/ze/visits", order_of("amber", 0)).status() == 400
-    expect driver.post("/bars/nobody/visits", order_of("amber", 1)).status() == 404
+    expect visit(driver, [:order("crate-24", 1)]).status() == 422
+    expect visit(driver, [:order("amber", 0)]).status() == 400
+    expect visit(driver, [:order("amber", 1)], "nobody").status() == 404
 
     crash_and_restart()
     expect figure(driver, "amber") == 240 and figure(driver, "amber", "limit") == 240
@@ -293,10 +293,10 @@ test "an evening delivery is a purchase of the bar's own day, though UTC's is la
 test "a bar's purchases, festivals and holdings aren't another's" {
   with_bar((manager, driver) => {
     // One id comes before "ze", and the other comes after it and begins with it.
-    for other in ["/bars/ana", "/bars/ze-2"] {
-      expect manager.put(other, `{"name":"Other","minimum_crates":{"amber":90}}`).status() == 201
-      expect manager.post("{other}/increases", carnival).status() == 201
-      expect driver.post("{other}/visits", order_of("amber", 90)).int_at("order.0.unload") == 90
+    for other in ["ana", "ze-2"] {
+      expect manager.put("/bars/{other}", terms_with(90)).status() == 201
+      expect manager.post("/bars/{other}/increases", carnival).status() == 201
+      expect deliver(driver, "amber", 90, other) == 90
     }
 
     wait(day)
@@ -324,11 +324,12 @@ test "drivers who arrive together share the room that's left" {
 test "partial crates and broken glass make room for the order that they come with" {
   with_bar((_, driver) => {
     expect deliver(driver, "amber", 10) == 10
-    reply = visit(driver, """
-      \{"order": [\{"bottle": "amber", "crates": 5}],
-       "collected": [\{"container": "crate-24", "count": 4}, \{"container": "amber", "count": 70}],
-       "broken": [\{"container": "amber", "count": 3}]}
-      """)
+    reply = visit(driver, [
+      :order("amber", 5),
+      :collected("crate-24", 4),
+      :collected("amber", 70),
+      :broken("amber", 3),
+    ])
     expect reply.int_at("order.0.unload") == 3
     expect reply.json_at("credits.2")
       == `{"container":"amber","kind":"broken","count":3,"surplus":0}`
@@ -342,10 +343,7 @@ test "partial crates and broken glass make room for the order that they come wit
 test "more than a bar holds is accepted, and earns no room" {
   with_bar((_, driver) => {
     expect deliver(driver, "amber", 1) == 1
-    reply = visit(
-      driver,
-      `{"collected":[{"container":"amber","count":20},{"container":"amber","count":500}]}`,
-    )
+    reply = visit(driver, [:collected("amber", 20), :collected("amber", 500)])
     expect reply.int_at("credits.1.count") == 4 and reply.int_at("credits.1.surplus") == 496
     expect_in_history(driver.get("/bars/ze/history"), reply)
     expect figure(driver, "amber") == 0
@@ -358,11 +356,13 @@ test "a bar that may hold nothing still gives back every kind of empty" {
     expect deliver(driver, "amber", 10) == 10
     declare(manager, 3, "rival", 2, "amber")
     expect manager.put("/bars/ze", `{"name":"Zé"}`).status() == 200
-    reply = visit(driver, """
-      \{"order": [\{"bottle": "amber", "crates": 1}], "broken": [\{"container": "amber", "count": 3}],
-       "collected": [\{"container": "crate-24", "count": 1}, \{"container": "amber", "count": 20},
-                     \{"container": "rival", "count": 9, "offsets": "amber"}]}
-      """)
+    reply = visit(driver, [
+      :order("amber", 1),
+      :broken("amber", 3),
+      :collected("crate-24", 1),
+      :collected("amber", 20),
+      :exchanged("rival", 9, "amber"),
+    ])
     expect reply.status() == 201 and reply.int_at("order.0.unload") == 0
     expect driver.get("/bars/ze/holdings").json_at("holdings.0")
       == `{"container":"amber","delivered":240,"returned":26,"written_off":3,`
@@ -391,11 +391,25 @@ test "a visit has at most 200 lines in a list, and a million in a line" {
   })
 }
 
+test "a list that a visit leaves out is empty" {
+  with_bar((_, driver) => {
+    cases: List<(Text, List<Line>)> = [
+      (`{}`, []),
+      (`{"order":[{"bottle":"amber","crates":2}]}`, [:order("amber", 2)]),
+      (`{"collected":[{"container":"amber","count":2}]}`, [:collected("amber", 2)]),
+      (`{"broken":[{"container":"amber","count":2}]}`, [:broken("amber", 2)]),
+    ]
+    for (body, lines) in cases {
+      (planned, done) = (plan(driver, lines), driver.post("/bars/ze/visits", body))
+      for part in ["credits", "order"] { expect done.json_at(part) == planned.json_at(part) }
+    }
+  })
+}
+
 test "a visit with a bad line records nothing" {
   with_bar((_, driver) => {
     for container in ["unknown", "rival"] {
-      body = `{"order":[{"bottle":"amber","crates":1}],"broken":[{"container":"?","count":1}]}`
-      expect visit(driver, body.replace("?", container)).status() == 422
+      expect visit(driver, [:order("amber", 1), :broken(container, 1)]).status() == 422
     }
 
     expect driver.get("/bars/ze/history").int_at("items.size") == 0
@@ -411,12 +425,12 @@ test "another brand's bottles count at the agreed ratio, until it's withdrawn" {
     expect driver.get("/interchanges").json_at("interchanges")
       == `[{"bottle":"rival","offsets":"amber","bottles":3,"count_as":2}]`
 
-    expect exchange(driver, "rival", 10, "amber").int_at("credits.0.count") == 6
+    expect visit(driver, [:exchanged("rival", 10, "amber")]).int_at("credits.0.count") == 6
     expect driver.get("/bars/ze/history").json_at("items.0.exchanged")
       == `{"bottle":"rival","count":10}`
     expect manager.delete("/interchanges/rival/amber").status() == 204
     expect manager.delete("/interchanges/rival/amber").status() == 404
-    expect exchange(driver, "rival", 10, "amber").status() == 422
+    expect visit(driver, [:exchanged("rival", 10, "amber")]).status() == 422
     expect figure(driver, "amber") == 18
   })
 }
@@ -424,8 +438,8 @@ test "another brand's bottles count at the agreed ratio, until it's withdrawn" {
 test "an exchange's lines may add up to more than one line can have" {
   with_bar((manager, driver) => {
     declare(manager, 1, "rival", 100, "amber")
-    lines = List.filled(200, counted("rival", 1_000_000).put("offsets", "amber").finish())
-    expect visit(driver, "\{\"collected\":[{lines.join(",")}]}").json_at("credits")
+    lines = List.filled(200, Line.exchanged("rival", 1_000_000, "amber"))
+    expect visit(driver, lines).json_at("credits")
       == `[{"container":"amber","kind":"returned","count":0,"surplus":20000000000,`
         + `"exchanged":{"bottle":"rival","count":200000000}}]`
   })
@@ -437,10 +451,11 @@ test "a declaration doesn't work backward, or through another bottle" {
     declare(manager, 1, "rival", 1, "green")
     declare(manager, 1, "green", 1, "amber")
     for (bottle, offsets) in [("amber", "green"), ("rival", "amber"), ("rival", "crate-24")] {
-      expect exchange(driver, bottle, 1, offsets).text_at("error") == "not_interchangeable"
+      expect visit(driver, [:exchanged(bottle, 1, offsets)]).text_at("error")
+        == "not_interchangeable"
     }
 
-    expect exchange(driver, "green", 5, "amber").status() == 201
+    expect visit(driver, [:exchanged("green", 5, "amber")]).status() == 201
     expect figure(driver, "amber") == 19 and figure(driver, "green") == 24
   })
 }
@@ -459,8 +474,11 @@ fn with_stock(amber: Int, green: Int, scene: fn(TestClient)) {
 
 test "our own bottles come off their own holding if the type that they offset can't use them" {
   with_stock(amber: 0, green: 2, driver => {
-    body = visit_body([:crates(:green, 2), :exchanged(:green, [48], :amber)], [(:green, 2)])
-    reply = visit(driver, body)
+    reply = visit(driver, [
+      :order("green", 2),
+      :collected("crate-24", 2),
+      :exchanged("green", 48, "amber"),
+    ])
     expect reply.json_at("credits")
       == `[{"container":"crate-24","kind":"returned","count":2,"surplus":0},`
         + `{"container":"green","kind":"returned","count":48,"surplus":0}]`
@@ -470,12 +488,12 @@ test "our own bottles come off their own holding if the type that they offset ca
 
 test "an exchange of our own bottles comes after whole empties, and before broken glass" {
   with_stock(amber: 1, green: 2, driver => {
-    pickups: List<Pickup> = [
-      :exchanged(:green, [40], :amber),
-      :bottles(:amber, 10),
-      :broken(:amber, 3),
+    empties: List<Line> = [
+      :exchanged("green", 40, "amber"),
+      :collected("amber", 10),
+      :broken("amber", 3),
     ]
-    expect visit(driver, visit_body(pickups, [])).json_at("credits")
+    expect visit(driver, empties).json_at("credits")
       == `[{"container":"amber","kind":"returned","count":10,"surplus":0},`
         + `{"container":"amber","kind":"returned","count":14,"surplus":0,`
         + `"exchanged":{"bottle":"green","count":21}},`
@@ -487,12 +505,14 @@ test "an exchange of our own bottles comes after whole empties, and before broke
 
 test "an exchange of our own bottles uses the fewest that earn its credit" {
   with_stock(amber: 1, green: 2, driver => {
-    plan = driver.post("/bars/ze/plans", visit_body([:exchanged(:green, [4], :amber)], []))
-    expect plan.json_at("credits")
+    planned = plan(driver, [:exchanged("green", 4, "amber")])
+    expect planned.json_at("credits")
       == `[{"container":"amber","kind":"returned","count":2,"surplus":0,`
         + `"exchanged":{"bottle":"green","count":3}},`
         + `{"container":"green","kind":"returned","count":1,"surplus":0}]`
-    expect visit(driver, visit_body([:exchanged(:green, [60, 40], :amber)], [])).json_at("credits")
+
+    done = visit(driver, [:exchanged("green", 60, "amber"), :exchanged("green", 40, "amber")])
+    expect done.json_at("credits")
       == `[{"container":"amber","kind":"returned","count":24,"surplus":0,`
         + `"exchanged":{"bottle":"green","count":36}},`
         + `{"container":"green","kind":"returned","count":48,"surplus":16}]`
@@ -526,7 +546,7 @@ test "a write-off and two returns that race take off no more than the bar holds"
   with_bar((manager, driver) => {
     expect deliver(driver, "amber", 1) == 1
     replies = simulate(only: [], () => tasks.map_index(3, i => {
-      if i > 0 { return exchange(driver, "amber", 4, "amber") }
+      if i > 0 { return visit(driver, [:collected("amber", 4)]) }
       write_off(manager, "amber", 18)
     }))
 
@@ -566,17 +586,11 @@ test "when a festival ends, the excess restricts deliveries but not returns" {
     wait(20m)
     expect figure(driver, "amber", "excess") == 30 * 24
 
-    reply = visit(
-      driver,
-      `{"order":[{"bottle":"amber","crates":5}],"collected":[{"container":"amber","count":100}]}`,
-    )
+    reply = visit(driver, [:order("amber", 5), :collected("amber", 100)])
     expect reply.status() == 201 and reply.int_at("order.0.unload") == 0
     expect figure(driver, "amber") == 860
 
-    _ = visit(
-      driver,
-      `{"collected":[{"container":"amber","count":668},{"container":"crate-24","count":32}]}`,
-    )
+    _ = visit(driver, [:collected("amber", 668), :collected("crate-24", 32)])
     expect deliver(driver, "amber", 5) == 2
   })
 }
@@ -618,7 +632,7 @@ test "a visit's crates are counted one at a time, after its empties" {
   with_bar(terms_with(10), on: june_20, (manager, driver) => {
     _ = grant(manager, "amber", 30, "2027-06-20", "2027-06-26")
     expect deliver(driver, "amber", 6) == 6
-    reply = visit(driver, visit_body([:bottles(:amber, 14)], [(:amber, 3), (:amber, 5)]))
+    reply = visit(driver, [:order("amber", 3), :order("amber", 5), :collected("amber", 14)])
     expect reply.int_at("order.0.unload") == 3 and reply.int_at("order.1.unload") == 5
     expect limit_figures(driver, :amber, ["bought", "on_increase"]) == [0, 0]
 
@@ -636,11 +650,9 @@ test "what's on increase is settled at delivery, and for each bottle" {
   terms = `{"name":"Zé","minimum_crates":{"amber":10,"green":5}}`
   with_bar(terms, on: june_20, (manager, driver) => {
     _ = grant(manager, "amber", 30, "2027-06-20", "2027-06-26")
-    _ = visit(driver, `{"order":[{"bottle":"amber","crates":40},{"bottle":"green","crates":5}]}`)
-    reply = visit(driver, """
-      \{"order": [\{"bottle": "amber", "crates": 40}],
-       "collected": [\{"container": "amber", "count": 960}, \{"container": "crate-24", "count": 40}]}
-      """)
+    _ = visit(driver, [:order("amber", 40), :order("green", 5)])
+    reply =
+      visit(driver, [:order("amber", 40), :collected("amber", 960), :collected("crate-24", 40)])
     expect reply.int_at("order.0.unload") == 40
     id = manager.get("/bars/ze/increases").text_at("increases.0.id")
     expect cancel(manager, id).status() == 204
@@ -754,21 +766,19 @@ test "a plan names the empties that make room, and saves nothing" {
   with_bar((manager, driver) => {
     declare(manager, 3, "rival", 2, "amber")
     expect deliver(driver, "amber", 9) == 9
-    _ = exchange(driver, "amber", 1, "amber")
+    _ = visit(driver, [:collected("amber", 1)])
 
-    plan = driver.post("/bars/ze/plans", order_of("amber", 4))
-    expect plan.json_at("order")
+    planned = plan(driver, [:order("amber", 4)])
+    expect planned.json_at("order")
       == `[{"bottle":"amber","ordered":4,"unload":1,"after_empties":3,"over_limit":0}]`
-    expect plan.json_at("make_room")
+    expect planned.json_at("make_room")
       == `[{"container":"amber","count":71,"instead":[{"bottle":"rival","count":107}]},`
         + `{"container":"crate-24","count":1,"instead":[]}]`
     expect figure(driver, "amber") == 215
 
-    body =
-      `{"order":[{"bottle":"amber","crates":4}],"collected":[{"container":"crate-24","count":1},`
-        + `{"container":"rival","count":107,"offsets":"amber"}]}`
-    expect driver.post("/bars/ze/plans", body.replace("107", "106")).int_at("order.0.unload") == 3
-    done = visit(driver, body)
+    lines: List<Line> = [:order("amber", 4), :collected("crate-24", 1)]
+    expect plan(driver, lines + [:exchanged("rival", 106, "amber")]).int_at("order.0.unload") == 3
+    done = visit(driver, lines + [:exchanged("rival", 107, "amber")])
     expect done.int_at("order.0.unload") == 4 and done.json_at("make_room") == "[]"
   })
 }
@@ -781,15 +791,14 @@ test "each substitute is counted at its own ratio, and one fewer wouldn't make r
     declare(manager, 7, "amber", 1, "green")
 
     expect deliver(driver, "amber", 10) == 10
-    expect driver.post("/bars/ze/plans", order_of("amber", 2)).json_at("make_room")
+    expect plan(driver, [:order("amber", 2)]).json_at("make_room")
       == `[{"container":"amber","count":48,"instead":[{"bottle":"green","count":48},`
         + `{"bottle":"litre","count":29},{"bottle":"rival","count":72}]}]`
 
     for (bottle, needed) in [("green", 48), ("litre", 29), ("rival", 72)] {
       for (count, unloaded) in [(needed, 2), (needed - 1, 1)] {
-        line = counted(bottle, count).put("offsets", "amber").finish()
-        body = `{"order":[{"bottle":"amber","crates":2}],"collected":[` + line + "]}"
-        expect driver.post("/bars/ze/plans", body).int_at("order.0.unload") == unloaded
+        planned = plan(driver, [:order("amber", 2), :exchanged(bottle, count, "amber")])
+        expect planned.int_at("order.0.unload") == unloaded
       }
     }
   })
@@ -799,12 +808,11 @@ test "a substitute makes the promised room when it's counted crate by crate" {
   with_bar((manager, driver) => {
     declare(manager, 3, "rival", 2, "amber")
     expect deliver(driver, "amber", 10) == 10
-    expect driver.post("/bars/ze/plans", order_of("amber", 2)).json_at("make_room.0.instead")
+    expect plan(driver, [:order("amber", 2)]).json_at("make_room.0.instead")
       == `[{"bottle":"rival","count":72}]`
 
-    lines = [23, 23, 16, 10].map(count => counted("rival", count).put("offsets", "amber").finish())
-    body = `{"order":[{"bottle":"amber","crates":2}],"collected":[` + lines.join(",") + "]}"
-    expect visit(driver, body).int_at("order.0.unload") == 2
+    lines = [23, 23, 16, 10].map(count => Line.exchanged("rival", count, "amber"))
+    expect visit(driver, lines + [:order("amber", 2)]).int_at("order.0.unload") == 2
     expect figure(driver, "amber", "returned") == 48
     expect driver.get("/bars/ze/history").json_at("items.2.exchanged")
       == `{"bottle":"rival","count":72}`
@@ -814,37 +822,25 @@ test "a substitute makes the promised room when it's counted crate by crate" {
 test "a substitute doesn't use up the leftover bottle that makes another line's room" {
   with_stock(amber: 10, green: 2, driver => {
     // Of the 4 green against amber, 1 is left over, and it completes a crate of green.
-    pickups: List<Pickup> = [
-      :crates(:amber, 2),
-      :bottles(:amber, 21),
-      :bottles(:green, 23),
-      :exchanged(:green, [4], :amber),
+    empties: List<Line> = [
+      :collected("crate-24", 2),
+      :collected("amber", 21),
+      :collected("green", 23),
+      :exchanged("green", 4, "amber"),
     ]
-    order: List<(Bottle, Few)> = [(:amber, 1), (:green, 1)]
-    plan = driver.post("/bars/ze/plans", visit_body(pickups, order))
-    expect plan.int_at("order.0.after_empties") == 1 and plan.int_at("order.1.unload") == 1
+    order: List<Line> = [:order("amber", 1), :order("green", 1)]
+    planned = plan(driver, order + empties)
+    expect planned.int_at("order.0.after_empties") == 1 and planned.int_at("order.1.unload") == 1
 
-    offered = Dozens(plan.int_at("make_room.0.instead.0.count"))
-    done = driver.post(
-      "/bars/ze/plans",
-      visit_body(pickups + [:exchanged(:green, [offered], :amber)], order),
-    )
+    offered = planned.int_at("make_room.0.instead.0.count")
+    done = plan(driver, order + empties + [:exchanged("green", offered, "amber")])
     expect done.int_at("order.0.unload") == 1 and done.int_at("order.1.unload") == 1
     expect offered == 3
 
     // With no green on order, 2 are enough.
-    expect driver.post("/bars/ze/plans", visit_body(pickups, [(:amber, 1)])).json_at("make_room")
+    expect plan(driver, empties + [:order("amber", 1)]).json_at("make_room")
       == `[{"container":"amber","count":1,"instead":[{"bottle":"green","count":2}]}]`
   })
-}
-
-// Amber and green are on order, and each line is some bottles against amber.
-fn amber_exchanges(lines: [(Str, Int)]) -> Text {
-  collected =
-    lines.map(((bottle, count)) => counted(bottle, count).put("offsets", "amber").finish())
-  `{"order":[{"bottle":"amber","crates":1},{"bottle":"green","crates":1}],"collected":[`
-    + collected.join(",")
-    + "]}"
 }
 
 test "a substitute makes its room wherever its line is put" {
@@ -854,7 +850,7 @@ test "a substitute makes its room wherever its line is put" {
     [("clear", 1), ("green", 37)],
     [("green", 37), ("clear", 1)],
   ]
-  lines = each(placings)
+  placed = each(placings).map(((bottle, count)) => Line.exchanged(bottle, count, "amber"))
   with_bar((manager, driver) => {
     clear = `{"id":"clear","name":"C","kind":"bottle","packing":{"crate":"crate-24","bottles":24}}`
     expect manager.post("/containers", clear).status() == 201
@@ -866,13 +862,15 @@ test "a substitute makes its room wherever its line is put" {
     expect manager.put("/bars/ze", terms).status() == 200
     expect open(manager, `{"held":{"amber":24,"green":49,"clear":1,"crate-24":2}}`).status() == 201
 
-    plan = driver.post("/bars/ze/plans", amber_exchanges([("clear", 1), ("green", 1)]))
-    expect plan.int_at("order.0.after_empties") == 1 and plan.int_at("order.1.unload") == 1
-    expect plan.json_at("make_room")
+    order: List<Line> = [:order("amber", 1), :order("green", 1)]
+    planned =
+      plan(driver, order + [:exchanged("clear", 1, "amber"), :exchanged("green", 1, "amber")])
+    expect planned.int_at("order.0.after_empties") == 1 and planned.int_at("order.1.unload") == 1
+    expect planned.json_at("make_room")
       == `[{"container":"amber","count":23,"instead":[{"bottle":"clear","count":23},`
         + `{"bottle":"green","count":36},{"bottle":"rival","count":35}]}]`
 
-    done = visit(driver, amber_exchanges(lines))
+    done = visit(driver, order + placed)
     expect done.int_at("order.0.unload") == 1 and done.int_at("order.1.unload") == 1
   })
 }
@@ -880,7 +878,7 @@ test "a substitute makes its room wherever its line is put" {
 test "a plan says how much of an order no empties would make room for" {
   with_bar((_, driver) => {
     expect deliver(driver, "amber", 3) == 3
-    expect driver.post("/bars/ze/plans", order_of("amber", 14)).json_at("order.0")
+    expect plan(driver, [:order("amber", 14)]).json_at("order.0")
       == `{"bottle":"amber","ordered":14,"unload":7,"after_empties":3,"over_limit":4}`
   })
 }
@@ -1015,7 +1013,7 @@ fn undone_by(reversal: Reply) -> List<Text> {
 
 test "a visit's mistyped empties are reversed, and later the rest of it" {
   with_bar(terms_with(10), on: june_1, (manager, driver) => {
-    _ = send_amber(driver, 10)
+    expect deliver(driver, "amber", 10) == 10
     second = swap_amber(driver, 240, 10, ordered: 10).text_at("record")
     expect undo(driver, second, "empties").status() == 403
     expect undone_by(undo(manager, second, "empties"))
@@ -1037,12 +1035,12 @@ test "a visit's mistyped empties are reversed, and later the rest of it" {
 test "a reversal mirrors each credit, whatever today's ratios are, and changes no old entry" {
   with_stock(amber: 1, green: 2, driver => {
     manager = log_in("mara")
-    pickups: List<Pickup> = [
-      :exchanged(:green, [40], :amber),
-      :bottles(:amber, 10),
-      :broken(:amber, 3),
+    empties: List<Line> = [
+      :exchanged("green", 40, "amber"),
+      :collected("amber", 10),
+      :broken("amber", 3),
     ]
-    record = visit(driver, visit_body(pickups, [])).text_at("record")
+    record = record_visit(driver, empties)
     before = driver.get("/bars/ze/history")
     expect manager.delete("/interchanges/green/amber").status() == 204
     reversal = undo(manager, record)
@@ -1068,7 +1066,7 @@ test "a reversal mirrors each credit, whatever today's ratios are, and changes n
 
 test "a reversal is refused just if the whole of it would leave a holding below zero" {
   with_bar(terms_with(10), on: june_1, (manager, driver) => {
-    a = send_amber(driver, 10)
+    a = record_visit(driver, [:order("amber", 10)])
     b = swap_amber(driver, 240, 10, ordered: 4).text_at("record")
     _ = swap_amber(driver, 96, 4)
     expect undo(manager, a).status() == 409 and undo(manager, b, "delivery").status() == 409
@@ -1081,8 +1079,8 @@ test "a reversal is refused just if the whole of it would leave a holding below 
 test "a reversal needs a record of this bar, with that part" {
   with_bar(terms_with(1), on: june_1, (manager, driver) => {
     expect manager.put("/bars/ze-2", terms_with(1)).status() == 201
-    sent = send_amber(driver, 1)
-    nothing = visit(driver, order_of("amber", 1)).text_at("record")
+    sent = record_visit(driver, [:order("amber", 1)])
+    nothing = visit(driver, [:order("amber", 1)]).text_at("record")
     lost = write_off(manager, "amber", 5).text_at("record")
     for record in [nothing, "", "0", "\u{0}", "f".repeat(20_000), sent.first_bytes(31)] {
       expect undo(manager, record).status() == 404
@@ -1105,7 +1103,7 @@ test "reversed crates come off the day that they were counted on, though the off
   with_bar(terms_with(10), on: june_20, (manager, driver) => {
     _ = grant(manager, "amber", 30, "2027-06-20", "2027-06-26")
     wait(17h + 30m, jumps: 2)
-    record = send_amber(driver, 40)
+    record = record_visit(driver, [:order("amber", 40)])
     expect manager.put("/bars/ze", terms_with(10, utc_offset: -2)).status() == 200
     wait(day, jumps: 2)
     expect driver.get("/bars/ze/limits").text_at("today") == "2027-06-22"
@@ -1147,7 +1145,7 @@ test "an opening with only purchases is reversed with no entries, and another ma
 
 test "reversing an opening takes back its holdings and purchases, and leaves a visit's" {
   with_bar(terms_with(10), on: june_1, (manager, driver) => {
-    _ = send_amber(driver, 2)
+    expect deliver(driver, "amber", 2) == 2
     wait(day, jumps: 2)
     bought = amber_bought(5, ["05-05", "06-01", "06-01"])
     record =
@@ -1165,8 +1163,8 @@ test "reversing an opening takes back its holdings and purchases, and leaves a v
 
 test "correcting a typo names the later visit whose empties became surplus" {
   with_bar(terms_with(10), on: june_1, (manager, driver) => {
-    _ = send_amber(driver, 10)
-    a = exchange(driver, "amber", 240, "amber").text_at("record")
+    expect deliver(driver, "amber", 10) == 10
+    a = record_visit(driver, [:collected("amber", 240)])
     b = swap_amber(driver, 216, 12).text_at("record")
     crash_and_restart()
     history = driver.get("/bars/ze/history")
@@ -1182,7 +1180,7 @@ test "correcting a typo names the later visit whose empties became surplus" {
     expect reversal.json_at("later_surplus") == surplus_list([(b, "amber", 216)])
 
     expect undo(manager, b, "empties").json_at("later_surplus") == "[]"
-    _ = collect(driver, [:bottles(:amber, 24)])
+    _ = record_visit(driver, [:collected("amber", 24)])
     _ = swap_amber(driver, 216, 12)
     expect amber_and_crates(driver) == (0, 0)
   })
@@ -1191,12 +1189,12 @@ test "correcting a typo names the later visit whose empties became surplus" {
 test "only later surplus that stands is named, and only if the holding rises" {
   with_bar(terms_with(10), on: june_1, (manager, driver) => {
     declare(manager, 3, "rival", 2, "amber")
-    _ = send_amber(driver, 2)
-    a = visit(driver, visit_body([:bottles(:amber, 50)], [(:amber, 1)])).text_at("record")
+    expect deliver(driver, "amber", 2) == 2
+    a = record_visit(driver, [:order("amber", 1), :collected("amber", 50)])
     lost = write_off(manager, "amber", 24)
-    b = collect(driver, [:broken(:amber, 3)])
-    c = collect(driver, [:exchanged(:rival, [9], :amber)])
-    d = collect(driver, [:bottles(:amber, 5)])
+    b = record_visit(driver, [:broken("amber", 3)])
+    c = record_visit(driver, [:exchanged("rival", 9, "amber")])
+    d = record_visit(driver, [:collected("amber", 5)])
     expect undo(manager, d).json_at("later_surplus") == "[]"
     expect undo(manager, lost.text_at("record")).json_at("later_surplus")
       == surplus_list([(b, "amber", 3), (c, "amber", 6)])
@@ -1207,15 +1205,19 @@ test "only later surplus that stands is named, and only if the holding rises" {
 
 test "just the oldest 200 are named, whatever their types, and reversed ones take no place" {
   with_bar(terms_with(10), on: june_1, (manager, driver) => {
-    _ = send_amber(driver, 1)
+    expect deliver(driver, "amber", 1) == 1
     typo = swap_amber(driver, 24, 1).text_at("record")
-    expect undo(manager, collect(driver, List.filled(200, Pickup.bottles(:amber, 1)))).status()
-      == 201
+    mistake = record_visit(driver, List.filled(200, Line.collected("amber", 1)))
+    expect undo(manager, mistake).status() == 201
 
     var named = List<(Text, Text, Int)>()
     for count in 1..=3 {
-      round: List<Pickup> = [:crates(:amber, count), :bottles(:green, 9), :bottles(:amber, count)]
-      record = collect(driver, List.filled(50, round).flat_map(pickups => pickups))
+      round: List<Line> = [
+        :collected("crate-24", count),
+        :collected("green", 9),
+        :collected("amber", count),
+      ]
+      record = record_visit(driver, List.filled(50, round).flat_map(empties => empties))
       for _ in 0..50 {
         named.append([(record, "crate-24", count), (record, "amber", count)])
       }
@@ -1233,24 +1235,24 @@ test "a bar holds what it really has, once a typo and the visits that it names a
 ) {
   with_bar(terms_with(10), on: june_1, (manager, driver) => {
     declare(manager, 3, "rival", 2, "amber")
-    _ = send_amber(driver, 10)
-    typo = collect(driver, [:bottles(:amber, returned), :bottles(:amber, too_many)])
-    var left = 240 - returned, visits = Map<Text, List<Pickup>>()
+    expect deliver(driver, "amber", 10) == 10
+    typo = record_visit(driver, [:collected("amber", returned), :collected("amber", too_many)])
+    var left = 240 - returned, visits = Map<Text, List<Line>>()
     for (whole, broken, threes) in later {
-      pickups: List<Pickup> = [
-        :bottles(:amber, whole),
-        :broken(:amber, broken),
-        :exchanged(:rival, [3 * threes], :amber),
+      empties: List<Line> = [
+        :collected("amber", whole),
+        :broken("amber", broken),
+        :exchanged("rival", 3 * threes, "amber"),
       ]
-      visits[collect(driver, pickups)] = pickups
+      visits[record_visit(driver, empties)] = empties
       left -= whole + broken + 2 * threes
     }
 
     reversal = undo(manager, typo, "empties")
     visits.retain((record, _) => reversal.json_at("later_surplus").contains(record))
     for record, _ in visits { expect undo(manager, record, "empties").status() == 201 }
-    _ = collect(driver, [:bottles(:amber, returned)])
-    for _, pickups in visits { _ = collect(driver, pickups) }
+    _ = record_visit(driver, [:collected("amber", returned)])
+    for _, empties in visits { _ = record_visit(driver, empties) }
     expect figure(driver, "amber") == max(left, 0)
   })
 }
@@ -1305,7 +1307,7 @@ test "an older release's delivery is taken to be of the day that the present off
     expect manager.put("/bars/ze", terms_with(10, utc_offset: -2)).status() == 200
     for _ in 0..2 {
       expect undo(manager, delivery).text_at("error") == "too_few_crates"
-      _ = send_amber(manager, 2)
+      expect deliver(manager, "amber", 2) == 2
     }
 
     expect manager.put("/bars/ze", terms_with(10)).status() == 200
@@ -1318,7 +1320,7 @@ test "an older release's delivery is taken to be of the day that the present off
 
 test "a reversal and a return that race never leave a holding below zero" {
   with_bar(terms_with(10), on: june_1, (manager, driver) => {
-    record = send_amber(driver, 1)
+    record = record_visit(driver, [:order("amber", 1)])
     replies = simulate(only: [], () => tasks.map_index(2, i => {
       if i == 0 { undo(manager, record) } else { swap_amber(driver, 4, 1) }
     }))
@@ -1377,7 +1379,7 @@ test "a stop's reason is replaced, and it outlasts new terms and a restart" {
 
     crash_and_restart()
     expect shown_stop(driver) == `"Sold"`
-    expect_stopped(driver, order_of("amber", 25), "Sold")
+    expect_stopped(driver, [:order("amber", 25)], "Sold")
     expect lift(manager).status() == 204
     expect deliver(driver, "amber", 25) == 20
   })
@@ -1385,7 +1387,7 @@ test "a stop's reason is replaced, and it outlasts new terms and a restart" {
 
 test "all that a stopped bar holds is excess, and there's room again once the stop is lifted" {
   with_bar(terms_with(10), on: june_1, (manager, driver) => {
-    _ = send_amber(driver, 4)
+    expect deliver(driver, "amber", 4) == 4
     expect stop(manager, "Unpaid invoices").status() == 200
     expect amber_and_crates(driver, "limit") == (0, 0)
     expect amber_and_crates(driver, "excess") == (96, 4)
@@ -1421,7 +1423,7 @@ test "an older release's bar isn't stopped, and a stop blocks no write-off or re
     manager = managers[0]
     expect shown_stop(manager) == "null"
     expect manager.put("/bars/ze", terms_with(10)).status() == 200
-    delivery = send_amber(manager, 4)
+    delivery = record_visit(manager, [:order("amber", 4)])
     expect stop(manager, "Closing").status() == 200
     for record in [old_write_off, old_delivery] { expect undo(manager, record).status() == 201 }
 
@@ -1444,9 +1446,8 @@ test "a stopped bar's account can be opened" {
 }
 
 // Expects both the plan and the visit to be refused for this reason.
-fn expect_stopped(driver: TestClient, body: Str, reason: Str) {
-  for path in ["/bars/ze/plans", "/bars/ze/visits"] {
-    reply = driver.post(path, body)
+fn expect_stopped(driver: TestClient, lines: [Line], reason: Str) {
+  for reply in [plan(driver, lines), visit(driver, lines)] {
     expect reply.status() == 409
     expect reply.body == json.object().put("error", "stopped").put("message", reason).finish()
   }
@@ -1454,10 +1455,10 @@ fn expect_stopped(driver: TestClient, body: Str, reason: Str) {
 
 test "just an order is refused with the stop's reason, and saves nothing" {
   with_bar(terms_with(10), on: june_1, (manager, driver) => {
-    _ = send_amber(driver, 4)
+    expect deliver(driver, "amber", 4) == 4
     for reason in ["Unpaid invoices", ` "Não" {reason} \ <b> `, "a\nb", "\u{1}".repeat(200)] {
       expect stop(manager, reason).status() == 200
-      expect_stopped(driver, order_of("amber", 2), reason)
+      expect_stopped(driver, [:order("amber", 2)], reason)
     }
 
     expect driver.get("/bars/ze/history").int_at("items.size") == 2
@@ -1468,35 +1469,35 @@ test "a stop doesn't hide a bad request, or touch another bar" {
   with_bar(terms_with(10), on: june_1, (manager, driver) => {
     expect manager.put("/bars/ze-2", terms_with(10)).status() == 201
     expect stop(manager, "Unpaid").status() == 200
-    for (body, status) in [
-      (order_of("unknown", 1), 422),
-      (order_of("amber", 0), 400),
-      (visit_body([:exchanged(:rival, [3], :amber)], [(:amber, 1)]), 422),
-    ] {
-      expect driver.post("/bars/ze/plans", body).status() == status
-      expect visit(driver, body).status() == status
+    cases: List<(List<Line>, Int)> = [
+      ([:order("unknown", 1)], 422),
+      ([:order("amber", 0)], 400),
+      ([:order("amber", 1), :exchanged("rival", 3, "amber")], 422),
+    ]
+    for (lines, status) in cases {
+      expect plan(driver, lines).status() == status and visit(driver, lines).status() == status
     }
 
-    expect driver.post("/bars/ze-2/visits", order_of("amber", 3)).int_at("order.0.unload") == 3
+    expect deliver(driver, "amber", 3, "ze-2") == 3
   })
 }
 
 test "a stop never blocks a return, even one that comes with an order" {
-  (pickup, left) = each(
-    (Pickup.bottles(:amber, 96), (0, 4)),
-    (Pickup.crates(:amber, 1), (96, 3)),
-    (Pickup.broken(:amber, 3), (93, 4)),
-    (Pickup.exchanged(:green, [3], :amber), (94, 4)),
+  (empties, left) = each(
+    (Line.collected("amber", 96), (0, 4)),
+    (Line.collected("crate-24", 1), (96, 3)),
+    (Line.broken("amber", 3), (93, 4)),
+    (Line.exchanged("green", 3, "amber"), (94, 4)),
   )
   has_order = each(false, true)
   with_bar(terms_with(10), on: june_1, (manager, driver) => {
     declare(manager, 3, "green", 2, "amber")
-    _ = send_amber(driver, 4)
+    expect deliver(driver, "amber", 4) == 4
     expect stop(manager, "Unpaid").status() == 200
-    body = visit_body([pickup], if has_order { [(:amber, 2)] } else { [] })
-    (plan, done) = (driver.post("/bars/ze/plans", body), visit(driver, body))
-    expect plan.status() == 200 and done.status() == 201 and amber_and_crates(driver) == left
-    for reply in [plan, done] {
+    lines: List<Line> = if has_order { [empties, :order("amber", 2)] } else { [empties] }
+    (planned, done) = (plan(driver, lines), visit(driver, lines))
+    expect planned.status() == 200 and done.status() == 201 and amber_and_crates(driver) == left
+    for reply in [planned, done] {
       expect reply.json_at("make_room") == "[]"
       expect reply.body.contains(`"stopped":"Unpaid"`) == has_order
       if has_order {
@@ -1510,9 +1511,9 @@ test "a stop never blocks a return, even one that comes with an order" {
 test "a retry of a visit from before the stop gets its first reply" {
   with_bar(terms_with(10), on: june_1, (manager, driver) => {
     keyed = driver.with_header("idempotency-key", "visit")
-    first = visit(keyed, order_of("amber", 4))
+    first = visit(keyed, [:order("amber", 4)])
     expect first.int_at("order.0.unload") == 4 and stop(manager, "Unpaid").status() == 200
-    again = visit(keyed, order_of("amber", 4))
+    again = visit(keyed, [:order("amber", 4)])
     expect again.status() == 201 and again.body == first.body
     expect amber_and_crates(driver) == (96, 4)
   })
@@ -1521,7 +1522,7 @@ test "a retry of a visit from before the stop gets its first reply" {
 test "a visit that races a stop is delivered whole before it, or is refused" {
   with_bar(terms_with(10), on: june_1, (manager, driver) => {
     outcomes = simulate(only: [], () => tasks.map_index(2, i => {
-      reply = if i == 0 { stop(manager, "Unpaid") } else { visit(driver, order_of("amber", 4)) }
+      reply = if i == 0 { stop(manager, "Unpaid") } else { visit(driver, [:order("amber", 4)]) }
       (reply.status(), figure(driver, "amber"))
     }))
 
@@ -1550,14 +1551,14 @@ test "a stop and new terms that race are both kept" {
 test "a phone that's off for days doesn't record its delivery twice" {
   with_bar((_, driver) => {
     keyed = driver.with_header("idempotency-key", "visit")
-    first = visit(keyed, order_of("amber", 4))
+    first = visit(keyed, [:order("amber", 4)])
     expect first.int_at("order.0.unload") == 4
 
     wait(25h, jumps: 2)
-    expect visit(keyed, order_of("amber", 4)).body == first.body
+    expect visit(keyed, [:order("amber", 4)]).body == first.body
     wait(day * 5 + 22h, jumps: 2)
     crash_and_restart()
-    again = visit(keyed, order_of("amber", 4))
+    again = visit(keyed, [:order("amber", 4)])
     expect again.status() == 201 and again.body == first.body
     expect amber_and_crates(driver) == (96, 4)
   })
@@ -1610,7 +1611,8 @@ test "any write's retry gets its first reply for 7 days, and does nothing" (
       _ = send_keyed(edit sent, manager, "DELETE", "{path}/{id}")
     }
 
-    done = send_keyed(edit sent, driver, "POST", "/bars/ze/visits", order_of("amber", 4))
+    order = visit_body([:order("amber", 4)])
+    done = send_keyed(edit sent, driver, "POST", "/bars/ze/visits", order)
     mistake = json.object().put("record", done.text_at("record")).put("reason", "Mistyped").finish()
     _ = send_keyed(edit sent, manager, "POST", "/bars/ze/reversals", mistake)
     history = driver.get("/bars/ze/history").body
@@ -1653,10 +1655,8 @@ test "a person may use 100,000 keys on each day that keys are kept" {
 
 // Returns one crate and takes two, under an idempotency key.
 fn swap_crates(driver: TestClient, key: Int) -> Reply {
-  visit(
-    driver.with_header("idempotency-key", "visit-{key}"),
-    `{"order":[{"bottle":"amber","crates":2}],"collected":[{"container":"amber","count":24}]}`,
-  )
+  keyed = driver.with_header("idempotency-key", "visit-{key}")
+  visit(keyed, [:order("amber", 2), :collected("amber", 24)])
 }
 
 test "whatever fails, an acknowledged visit is kept whole and a retry doesn't record it twice" {
@@ -1681,7 +1681,7 @@ test "whatever fails, an opening and a reversal are each saved whole, and once" 
   with_bar(terms_with(10), on: june_1, (manager, driver) => {
     // Nothing here uses this ratio, but with it saved, the simulation finds more faults to try.
     declare(manager, 3, "green", 2, "amber")
-    record = send_amber(driver, 2)
+    record = record_visit(driver, [:order("amber", 2)])
 
     // Within a day the store moves its rows to files. It stops a request that can't read one, which
     // gets a 500, but a simulation takes that for a panic. So disk errors are tried on fresh rows.
@@ -1730,24 +1730,23 @@ fn set_up_depot(name: Str) -> Customer {
     ("PUT", bar, `{"name":"Bar","minimum_crates":{"amber":2,"green":1}}`),
     ("PUT", "/interchanges/rival/amber", `{"bottles":3,"count_as":2}`),
     ("POST", "{bar}/increases", carnival),
-    ("POST", "{bar}/plans", order_of("amber", 3)),
-    ("POST", "{bar}/visits", order_of("amber", 3)),
-    ("POST", "{bar}/visits", `{"collected":[{"container":"rival","count":3,"offsets":"amber"}]}`),
-    ("POST", "{bar}/visits", `{"broken":[{"container":"amber","count":3}]}`),
+    ("POST", "{bar}/plans", visit_body([:order("amber", 3)])),
+    ("POST", "{bar}/visits", visit_body([:order("amber", 3)])),
+    ("POST", "{bar}/visits", visit_body([:exchanged("rival", 3, "amber")])),
+    ("POST", "{bar}/visits", visit_body([:broken("amber", 3)])),
     ("POST", "{bar}/write-offs", `{"container":"amber","count":1,"reason":"Lost"}`),
     ("POST", "{bar}/opening", `{"held":{"amber":30},"bought":` + amber_bought(4, ["02-20"]) + "}"),
   ] {
     expect manager.call(method, path, body).status() is 200 | 201
   }
 
-  mistake = driver.post("{bar}/visits", visit_body([:bottles(:amber, 72)], [(:amber, 1)]))
+  mistake = visit(driver, [:order("amber", 1), :collected("amber", 72)], name)
   for part in ["empties", "delivery"] {
     expect undo(manager, mistake.text_at("record"), part, name).status() == 201
   }
 
   expect stop(manager, "Unpaid", name).status() == 200
-  expect driver.post("{bar}/visits", visit_body([:bottles(:amber, 1)], [(:amber, 1)])).status()
-    == 201
+  expect visit(driver, [:order("amber", 1), :collected("amber", 1)], name).status() == 201
   expect lift(manager, name).status() == 204
 
   Customer {
@@ -1812,7 +1811,7 @@ data Advice {
   ratios: Ratios,
   pickups: List<Pickup>,
   order: List<(Bottle, Few)>,
-  plan: Reply,
+  planned: Reply,
 }
 
 // Whether each line would unload what the plan promised, had the driver also collected the empties
@@ -1845,14 +1844,16 @@ fn Advice.is_kept(self, glass: Glass, instead: Map<Text, Int>) -> Bool {
 // `pickups` already have the substitutes in `instead`.
 fn Advice.is_kept_by(self, pickups: [Pickup], instead: Map<Text, Int>) -> Bool {
   var bar = @bar.after_pickups(@ratios, pickups) else return false
-  for i in 0..@plan.int_at("make_room.size") {
-    container = @plan.text_at("make_room.{i}.container")
-    if not instead.has(container) { bar.take_off(container, @plan.int_at("make_room.{i}.count")) }
+  for i in 0..@planned.int_at("make_room.size") {
+    container = @planned.text_at("make_room.{i}.container")
+    if not instead.has(container) {
+      bar.take_off(container, @planned.int_at("make_room.{i}.count"))
+    }
   }
 
   for i, (bottle, crates) in @order {
-    promised = @plan.int_at("order.{i}.unload") + @plan.int_at("order.{i}.after_empties")
-    expect @plan.int_at("order.{i}.over_limit") == crates - promised
+    promised = @planned.int_at("order.{i}.unload") + @planned.int_at("order.{i}.after_empties")
+    expect @planned.int_at("order.{i}.over_limit") == crates - promised
     if bar.unload(bottle, crates) != promised { return false }
   }
 
@@ -1862,16 +1863,16 @@ fn Advice.is_kept_by(self, pickups: [Pickup], instead: Map<Text, Int>) -> Bool {
 // `emptied` is the bar once the visit's own empties are off.
 fn Advice.check(self, emptied: Model) {
   var offers = Map<Glass, Map<Text, Int>>()
-  for i in 0..@plan.int_at("make_room.size") {
+  for i in 0..@planned.int_at("make_room.size") {
     need = "make_room.{i}"
-    (container, count) = (@plan.text_at("{need}.container"), @plan.int_at("{need}.count"))
+    (container, count) = (@planned.text_at("{need}.container"), @planned.int_at("{need}.count"))
     expect 1 <= count <= emptied.held(container)
 
     substitutes = @ratios.substitutes(container, count)
-    expect @plan.int_at("{need}.instead.size") == substitutes.size
+    expect @planned.int_at("{need}.instead.size") == substitutes.size
     for j, (glass, fewest) in substitutes {
-      expect @plan.text_at("{need}.instead.{j}.bottle") == glass.name
-      offered = @plan.int_at("{need}.instead.{j}.count")
+      expect @planned.text_at("{need}.instead.{j}.bottle") == glass.name
+      offered = @planned.int_at("{need}.instead.{j}.count")
       expect offered >= fewest and @is_kept(glass, Map.of_pairs([(container, offered)]))
       offers.get_or_insert(glass, Map())[container] = offered
 
@@ -1899,32 +1900,50 @@ fn Advice.types_offset_by(self, glass: Glass) -> Int {
   })
 }
 
+// The lines that tell the server of a visit to the model.
+fn lines_of(pickups: [Pickup], order: [(Bottle, Few)]) -> List<Line> {
+  var lines = order.map(((bottle, crates)) => Line.order(bottle.name, crates))
+  for pickup in pickups {
+    match pickup {
+      :bottles(bottle, count) => lines.push(:collected(bottle.name, count))
+      :crates(bottle, count) => lines.push(:collected(bottle.crate, count))
+      :broken(bottle, count) => lines.push(:broken(bottle.name, count))
+      :exchanged(glass, parts, offsets) => for count in parts {
+        lines.push(:exchanged(glass.name, count, offsets.name))
+      }
+    }
+  }
+
+  lines
+}
+
 fn Depot.visit(edit self, which: Bar, pickups: [Pickup], order: [(Bottle, Few)]) {
-  body = visit_body(pickups, order)
-  (plan, done) =
-    (@driver.post("/bars/{which.id}/plans", body), @driver.post("/bars/{which.id}/visits", body))
+  lines = lines_of(pickups, order)
+  (planned, done) = (plan(@driver, lines, which.id), visit(@driver, lines, which.id))
   if done.status() == 201 { @bars[Int(which)].begin_record(done.text_at("record")) }
   var bar = @bars[Int(which)].after_pickups(@ratios, pickups) else {
-    expect plan.status() == 422 and done.status() == 422
+    expect planned.status() == 422 and done.status() == 422
     return
   }
 
   if bar.stopped is some(reason) and not order.is_empty() and pickups.is_empty() {
-    for reply in [plan, done] {
+    for reply in [planned, done] {
       expect reply.status() == 409 and reply.text_at("message") == reason
     }
 
     return
   }
 
-  for part in ["credits", "order", "make_room"] { expect plan.json_at(part) == done.json_at(part) }
+  for part in ["credits", "order", "make_room"] {
+    expect planned.json_at(part) == done.json_at(part)
+  }
 
   // A bar that holds little would hide a wrong credit from its holdings.
   expect done.json_at("credits") == json.encode(copy bar.credits[@bars[Int(which)].credits.size..])
 
   expect_in_history(@driver.get("/bars/{which.id}/history?limit=200"), done)
 
-  Advice { bar: @bars[Int(which)], ratios: @ratios, pickups, order, plan }.check(bar)
+  Advice { bar: @bars[Int(which)], ratios: @ratios, pickups, order, planned }.check(bar)
   for i, (bottle, crates) in order {
     expect done.int_at("order.{i}.unload") == bar.unload(bottle, crates)
   }
@@ -2248,9 +2267,9 @@ test "a substitute keeps a plan's promise, when exchanges compete for the last t
     for amber in 1..=4 {
       for green in 1..=4 {
         pickups = exchanges + [:bottles(:amber, amber), :bottles(:green, green)]
-        plan = driver.post("/bars/ze/plans", visit_body(pickups, order))
+        planned = plan(driver, lines_of(pickups, order))
         emptied = depot.bars[0].after_pickups(depot.ratios, pickups) else panic("they're declared")
-        Advice { bar: depot.bars[0], ratios: depot.ratios, pickups, order, plan }.check(emptied)
+        Advice { bar: depot.bars[0], ratios: depot.ratios, pickups, order, planned }.check(emptied)
       }
     }
   })

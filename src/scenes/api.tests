@@ -2,70 +2,71 @@
 // id, and is "ze" if it's left out.
 import json
 import server/scenarios { Reply, TestClient }
-import ../drawn { Few }
-import ../model { Bottle, Pickup }
+import ../model { Bottle }
 
 // ## Visits
 
-pub fn counted(container: Str, count: Int) -> json.Writer {
-  json.object().put("container", container).put("count", count)
-}
+// A line of a visit or a plan. `exchanged` ends with the bottle that it offsets.
+pub type Line =
+  | order(Text, Int)
+  | collected(Text, Int)
+  | exchanged(Text, Int, Text)
+  | broken(Text, Int)
 
-pub fn order_of(bottle: Str, crates: Int) -> Text {
-  `{"order":[{"bottle":"` + bottle + `","crates":` + "{crates}}]}"
-}
-
-pub fn visit_body(pickups: [Pickup], order: [(Bottle, Few)]) -> Text {
-  var collected = List<Text>(), broken = List<Text>()
-  for pickup in pickups {
-    match pickup {
-      :bottles(bottle, count) => collected.push(counted(bottle.name, count).finish())
-      :crates(bottle, count) => collected.push(counted(bottle.crate, count).finish())
-      :broken(bottle, count) => broken.push(counted(bottle.name, count).finish())
-      :exchanged(glass, parts, offsets) => for count in parts {
-        collected.push(counted(glass.name, count).put("offsets", offsets.name).finish())
+pub fn visit_body(lines: [Line]) -> Text {
+  var order = List<Text>(), collected = List<Text>(), broken = List<Text>()
+  for line in lines {
+    match line {
+      :order(bottle, crates) => {
+        order.push(json.object().put("bottle", bottle).put("crates", crates).finish())
       }
+      :collected(container, count) => collected.push(counted(container, count).finish())
+      :exchanged(bottle, count, offsets) => {
+        collected.push(counted(bottle, count).put("offsets", offsets).finish())
+      }
+      :broken(container, count) => broken.push(counted(container, count).finish())
     }
   }
 
-  lines = order.map(((bottle, crates)) => {
-    json.object().put("bottle", bottle.name).put("crates", crates).finish()
-  })
-
   """
-    \{"order": [{lines.join(",")}], "collected": [{collected.join(",")}], "broken": [{broken.join(",")}]}
+    \{"order": [{order.join(",")}],
+     "collected": [{collected.join(",")}],
+     "broken": [{broken.join(",")}]}
     """
 }
 
-pub fn visit(driver: TestClient, body: Str) -> Reply { driver.post("/bars/ze/visits", body) }
-
-// Returns how many crates the driver may unload.
-pub fn deliver(driver: TestClient, bottle: Str, crates: Int) -> Int {
-  driver.post("/bars/ze/visits", order_of(bottle, crates)).int_at("order.0.unload")
+fn counted(container: Str, count: Int) -> json.Writer {
+  json.object().put("container", container).put("count", count)
 }
 
-// Returns the record of a visit that unloads this much amber.
-pub fn send_amber(driver: TestClient, crates: Int) -> Text {
-  reply = visit(driver, order_of("amber", crates))
-  expect reply.int_at("order.0.unload") == crates
-  reply.text_at("record")
+pub fn visit(driver: TestClient, lines: [Line], bar: Str = "ze") -> Reply {
+  driver.post("/bars/{bar}/visits", visit_body(lines))
 }
 
-pub fn exchange(driver: TestClient, bottle: Str, count: Int, offsets: Str) -> Reply {
-  line = json.object().put("container", bottle).put("count", count).put("offsets", offsets).finish()
-  visit(driver, "\{\"collected\":[{line}]}")
+pub fn plan(driver: TestClient, lines: [Line], bar: Str = "ze") -> Reply {
+  driver.post("/bars/{bar}/plans", visit_body(lines))
+}
+
+// Orders some crates, and returns how many the driver may unload.
+pub fn deliver(driver: TestClient, bottle: Str, crates: Int, bar: Str = "ze") -> Int {
+  visit(driver, [:order(bottle, crates)], bar).int_at("order.0.unload")
 }
 
 // Collects amber bottles and their crates, and orders full ones if `ordered` isn't 0.
 pub fn swap_amber(driver: TestClient, bottles: Int, crates: Int, ordered: Int = 0) -> Reply {
-  collected = [counted("amber", bottles).finish(), counted("crate-24", crates).finish()].join(",")
-  order = if ordered > 0 { `{"bottle":"amber","crates":` + "{ordered}}" } else { "" }
-  visit(driver, "\{\"collected\":[{collected}],\"order\":[{order}]}")
+  var lines: List<Line> = [:collected("amber", bottles), :collected("crate-24", crates)]
+  if ordered > 0 { lines.push(:order("amber", ordered)) }
+  visit(driver, lines)
 }
 
-// Returns the record of a visit that only collects these.
-pub fn collect(driver: TestClient, pickups: [Pickup]) -> Text {
-  visit(driver, visit_body(pickups, [])).text_at("record")
+// Expects a visit to be saved with its whole order unloaded, and returns its record.
+pub fn record_visit(driver: TestClient, lines: [Line]) -> Text {
+  done = visit(driver, lines)
+  for i in 0..done.int_at("order.size") {
+    expect done.int_at("order.{i}.unload") == done.int_at("order.{i}.ordered")
+  }
+
+  done.text_at("record")
 }
 
 // Expects a visit's entries to be just the credits that the driver was shown and its deliveries.
