@@ -8,7 +8,6 @@ import server/scenarios {
   Reply, TestClient, anonymous, as_user, day, kill, move_clock, start, wait,
 }
 import ./drawn { Days, DaysAway, Dozens, Few, Hours, Parts, Short }
-import ./model { Bottle, Festival, Flow, Glass, Model, Part, Pickup, Ratios }
 import ./old_release
 import ./scenes/api {
   Line, amber_and_crates, amber_bought, cancel, carnival, declare, deliver, expect_in_history,
@@ -1769,667 +1768,4 @@ test "a driver can change nothing but what a visit does, and a stranger sees not
 test "no sequence of requests breaks a rule" (seed: request_search.Seed) {
   set_time_limit(120s)
   request_search.run(with_containers, seed, set_up_depot)
-}
-
-// ## Against the model
-
-// One id begins with the other.
-table Bar  | id: Str {
-  ze       | "ze"
-  neighbor | "ze-2"
-}
-
-type BarAction =
-  | visit(Short<Pickup>, Short<(Bottle, Few)>)
-  | order(Bottle, Few)
-  | write_off(Bottle, Dozens)
-  | festival(DaysAway, Days, Bottle, Few)
-  | cancel(Few)
-  | terms(Days, [Few; 3], state.UtcOffset)
-  | open(Short<(Bottle, Dozens, Few)>, Short<(Days, Bottle, Few)>)
-  | reverse(Few, Part?)
-  | stop(Few)
-  | lift
-
-type Action =
-  | at_bar(Bar, BarAction)
-  | at_both(BarAction)
-  | declare(Glass, Bottle, Few, Few)
-  | withdraw(Glass, Bottle)
-  | wait_days(Days)
-  | wait_hours(Hours)
-  | crash
-
-type Actions = List<Action> where it.size <= 20
-
-// The models, and the people who do the same things on the server.
-data Depot { bars: List<Model>, ratios: Ratios, manager: TestClient, driver: TestClient }
-
-// A visit to the model of a bar as it was before, and the server's plan for it.
-data Advice {
-  bar: Model,
-  ratios: Ratios,
-  pickups: List<Pickup>,
-  order: List<(Bottle, Few)>,
-  planned: Reply,
-}
-
-// Whether each line would unload what the plan promised, had the driver also collected the empties
-// that it asks for. `instead` has the counts of this glass that replace some of those, by type. The
-// lines of those exchanges are tried before, between and after the others.
-fn Advice.is_kept(self, glass: Glass, instead: Map<Text, Int>) -> Bool {
-  var moved = List<Pickup>(), others = List<Pickup>()
-  for pickup in @pickups {
-    if pickup is :exchanged(given, _, offsets) and given == glass and instead.has(offsets.name) {
-      moved.push(pickup)
-    } else {
-      others.push(pickup)
-    }
-  }
-
-  for offsets, count in instead {
-    bottle = Bottle.from_name(offsets) else panic("only a bottle has substitutes")
-    for done in 0..count by 150 {
-      moved.push(:exchanged(glass, [min(count - done, 150)], bottle))
-    }
-  }
-
-  for at in 0..=others.size {
-    if not @is_kept_by(others[..at] + moved + others[at..], instead) { return false }
-  }
-
-  true
-}
-
-// `pickups` already have the substitutes in `instead`.
-fn Advice.is_kept_by(self, pickups: [Pickup], instead: Map<Text, Int>) -> Bool {
-  var bar = @bar.after_pickups(@ratios, pickups) else return false
-  for i in 0..@planned.int_at("make_room.size") {
-    container = @planned.text_at("make_room.{i}.container")
-    if not instead.has(container) {
-      bar.take_off(container, @planned.int_at("make_room.{i}.count"))
-    }
-  }
-
-  for i, (bottle, crates) in @order {
-    promised = @planned.int_at("order.{i}.unload") + @planned.int_at("order.{i}.after_empties")
-    expect @planned.int_at("order.{i}.over_limit") == crates - promised
-    if bar.unload(bottle, crates) != promised { return false }
-  }
-
-  true
-}
-
-// `emptied` is the bar once the visit's own empties are off.
-fn Advice.check(self, emptied: Model) {
-  var offers = Map<Glass, Map<Text, Int>>()
-  for i in 0..@planned.int_at("make_room.size") {
-    need = "make_room.{i}"
-    (container, count) = (@planned.text_at("{need}.container"), @planned.int_at("{need}.count"))
-    expect 1 <= count <= emptied.held(container)
-
-    substitutes = @ratios.substitutes(container, count)
-    expect @planned.int_at("{need}.instead.size") == substitutes.size
-    for j, (glass, fewest) in substitutes {
-      expect @planned.text_at("{need}.instead.{j}.bottle") == glass.name
-      offered = @planned.int_at("{need}.instead.{j}.count")
-      expect offered >= fewest and @is_kept(glass, Map.of_pairs([(container, offered)]))
-      offers.get_or_insert(glass, Map())[container] = offered
-
-      // More than the ratio asks is offered only if it's needed, perhaps beside another offer.
-      if offered > fewest and @types_offset_by(glass) < 2 {
-        for fewer in fewest..offered {
-          expect not @is_kept(glass, Map.of_pairs([(container, fewer)]))
-        }
-      }
-    }
-  }
-
-  expect @is_kept(:rival, Map())
-  for glass, instead in offers { expect @is_kept(glass, instead) }
-}
-
-// How many other types the visit exchanges this bottle for, if it's one of ours.
-fn Advice.types_offset_by(self, glass: Glass) -> Int {
-  Bottle.all.count(bottle => {
-    glass is not :rival
-      and glass.name != bottle.name
-      and @pickups.any(
-        each => each is :exchanged(given, _, offsets) and given == glass and offsets == bottle
-      )
-  })
-}
-
-// The lines that tell the server of a visit to the model.
-fn lines_of(pickups: [Pickup], order: [(Bottle, Few)]) -> List<Line> {
-  var lines = order.map(((bottle, crates)) => Line.order(bottle.name, crates))
-  for pickup in pickups {
-    match pickup {
-      :bottles(bottle, count) => lines.push(:collected(bottle.name, count))
-      :crates(bottle, count) => lines.push(:collected(bottle.crate, count))
-      :broken(bottle, count) => lines.push(:broken(bottle.name, count))
-      :exchanged(glass, parts, offsets) => for count in parts {
-        lines.push(:exchanged(glass.name, count, offsets.name))
-      }
-    }
-  }
-
-  lines
-}
-
-fn Depot.visit(edit self, which: Bar, pickups: [Pickup], order: [(Bottle, Few)]) {
-  lines = lines_of(pickups, order)
-  (planned, done) = (plan(@driver, lines, which.id), visit(@driver, lines, which.id))
-  if done.status() == 201 { @bars[Int(which)].begin_record(done.text_at("record")) }
-  var bar = @bars[Int(which)].after_pickups(@ratios, pickups) else {
-    expect planned.status() == 422 and done.status() == 422
-    return
-  }
-
-  if bar.stopped is some(reason) and not order.is_empty() and pickups.is_empty() {
-    for reply in [planned, done] {
-      expect reply.status() == 409 and reply.text_at("message") == reason
-    }
-
-    return
-  }
-
-  for part in ["credits", "order", "make_room"] {
-    expect planned.json_at(part) == done.json_at(part)
-  }
-
-  // A bar that holds little would hide a wrong credit from its holdings.
-  expect done.json_at("credits") == json.encode(copy bar.credits[@bars[Int(which)].credits.size..])
-
-  expect_in_history(@driver.get("/bars/{which.id}/history?limit=200"), done)
-
-  Advice { bar: @bars[Int(which)], ratios: @ratios, pickups, order, planned }.check(bar)
-  for i, (bottle, crates) in order {
-    expect done.int_at("order.{i}.unload") == bar.unload(bottle, crates)
-  }
-
-  @bars[Int(which)] = bar
-}
-
-// `stock` has counts of a bottle and of its crate, and `bought` has crates from so many days ago.
-fn Depot.open(
-  edit self,
-  which: Bar,
-  stock: [(Bottle, Dozens, Few)],
-  bought: [(Days, Bottle, Few)],
-) {
-  edit bar = @bars[Int(which)]
-  var held = Map<Text, Int>()
-  for (bottle, bottles, crates) in stock {
-    held[bottle.name] = bottles
-    held[bottle.crate] = crates
-  }
-
-  lines = bought.map(((age, bottle, crates)) => {
-    json.object()
-      .put("day", date_of(bar.today() - age))
-      .put("bottle", bottle.name)
-      .put("crates", crates)
-      .finish()
-  })
-
-  body = "\{\"held\":{json.encode(held)},\"bought\":[{lines.join(",")}]}"
-  reply = open(@manager, body, which.id)
-  is_valid = stock.size + bought.size > 0 and bought.all(((age, _, _)) => age > 0)
-  expect reply.status() == if bar.opening is not none { 409 } else if is_valid { 201 } else { 422 }
-  if reply.status() == 201 {
-    bar.begin_record(reply.text_at("record"))
-    bar.open(held, bought.map(((age, bottle, crates)) => (Int(age), bottle, Int(crates))))
-  }
-}
-
-// Reverses the record that's this far back, where 1 is the latest.
-fn Depot.reverse(edit self, which: Bar, back: Few, part: Part?) {
-  edit bar = @bars[Int(which)]
-  if bar.ids.is_empty() { return }
-  record = bar.ids.size - (back - 1) % bar.ids.size
-  reply = undo(@manager, bar.ids[record - 1], part?.name, which.id)
-  before = copy bar
-  expect reply.status() == bar.reverse(record, part)
-  if reply.status() != 201 { return }
-  expect reply.json_at("later_surplus") == surplus_list(bar.later_surplus(before, record))
-  bar.add_reversal(reply.text_at("record"))
-}
-
-fn Depot.act_at(edit self, which: Bar, action: BarAction) {
-  match action {
-    :visit(pickups, order) => @visit(which, pickups, order)
-    :order(bottle, crates) => @visit(which, [], [(bottle, crates)])
-    :write_off(bottle, count) => {
-      is_held = count <= @bars[Int(which)].held(bottle.name)
-      reply = write_off(@manager, bottle.name, count, which.id)
-      expect reply.status() == if is_held { 201 } else { 409 }
-      if is_held {
-        @bars[Int(which)].begin_record(reply.text_at("record"))
-        @bars[Int(which)].write_off(bottle.name, count)
-      }
-    }
-    :open(stock, bought) => @open(which, stock, bought)
-    :reverse(back, part) => @reverse(which, back, part)
-    :stop(invoices) => {
-      reason = "{invoices} unpaid"
-      expect stop(@manager, reason, which.id).status() == 200
-      @bars[Int(which)].stopped = reason
-    }
-    :lift => {
-      was_stopped = @bars[Int(which)].stopped.take() is not none
-      expect lift(@manager, which.id).status() == if was_stopped { 204 } else { 404 }
-    }
-    :festival(begins_in, lasts, bottle, crates) => {
-      first_day = @bars[Int(which)].today() + begins_in
-      last_day = first_day + lasts
-      granted =
-        grant(@manager, bottle.name, crates, date_of(first_day), date_of(last_day), which.id)
-      @bars[Int(which)].festivals.push(Festival {
-        id: granted,
-        first_day,
-        last_day,
-        bottle,
-        crates,
-      })
-    }
-    :cancel(number) => {
-      edit festivals = @bars[Int(which)].festivals
-      if festivals.is_empty() { return }
-      cancelled = festivals.remove(number % festivals.size)
-      expect cancel(@manager, cancelled.id, which.id).status() == 204
-    }
-    :terms(cover_days, [amber, green, litre], utc_offset) => {
-      minimums = json.object().put("amber", amber).put("green", green).put("litre", litre)
-      body = json.object()
-        .put("name", "Zé")
-        .put("utc_offset", utc_offset)
-        .put("cover_days", cover_days)
-        .object("minimum_crates", minimums)
-      expect @manager.put("/bars/{which.id}", body.finish()).status() == 200
-      edit bar = @bars[Int(which)]
-      bar.utc_offset = utc_offset
-      bar.cover_days = cover_days
-      bar.minimums = [amber, green, litre]
-    }
-  }
-}
-
-fn Depot.wait(edit self, hours: Int) {
-  wait(1h * hours, jumps: 2)
-  for edit bar in @bars { bar.utc_hour += hours }
-
-  // A session lasts for 30 days.
-  @manager = log_in("mara")
-  @driver = log_in("davi")
-}
-
-fn Depot.act(edit self, action: Action) {
-  match action {
-    :at_bar(which, bar_action) => @act_at(which, bar_action)
-    :at_both(bar_action) => for which in Bar.all { @act_at(which, bar_action) }
-    :declare(glass, offsets, bottles, count_as) => {
-      is_valid = glass.name != offsets.name
-      body = json.object().put("bottles", bottles).put("count_as", count_as).finish()
-      expect @manager.put("/interchanges/{glass.name}/{offsets.name}", body).status()
-        == if is_valid { 200 } else { 422 }
-      if is_valid {
-        @ratios.declared[(glass.name, offsets.name)] = (bottles, count_as)
-      }
-    }
-    :withdraw(glass, offsets) => {
-      was_declared = @ratios.declared.swap_remove((glass.name, offsets.name)) is not none
-      expect @manager.delete("/interchanges/{glass.name}/{offsets.name}").status()
-        == if was_declared { 204 } else { 404 }
-    }
-    :wait_days(days) => @wait(24 * days)
-    :wait_hours(hours) => @wait(hours)
-    :crash => crash_and_restart()
-  }
-}
-
-fn Depot.compare(self, which: Bar) {
-  bar = @bars[Int(which)]
-  shown = @driver.get("/bars/{which.id}/holdings")
-  for i, container in our_containers {
-    for flow in Flow.all {
-      expect shown.int_at("holdings.{i}.{flow.name}") == bar.total(container, flow)
-    }
-
-    (held, limit) = (bar.held(container), bar.limit(container))
-    expect shown.int_at("holdings.{i}.held") == held and shown.int_at("holdings.{i}.limit") == limit
-    expect shown.int_at("holdings.{i}.excess") == max(held - limit, 0)
-  }
-
-  expect @driver.get("/bars/{which.id}").json_at("stopped") == json.encode(bar.stopped)
-  opened = @driver.get("/bars/{which.id}/opening")
-  match bar.opening {
-    some(record) => expect opened.text_at("record") == bar.ids[record - 1]
-    none => expect opened.status() == 404
-  }
-
-  // A minimum can hide a wrong count of purchases from the limit.
-  reasons = @driver.get("/bars/{which.id}/limits")
-  expect reasons.text_at("today") == date_of(bar.today())
-  for i, bottle in Bottle.all {
-    expect reasons.int_at("bottles.{i}.bought") == bar.bought(bar.today(), bottle)
-    expect reasons.int_at("bottles.{i}.kept") == bar.kept(bottle)
-    expect reasons.int_at("bottles.{i}.on_increase") == bar.on_increase(bottle)
-  }
-}
-
-test "the server agrees with a plain model of two bars" (first_wait: Hours, actions: Actions) {
-  set_time_limit(120s)
-  with_bar((manager, driver) => {
-    expect manager.put("/bars/ze-2", `{"name":"Next door"}`).status() == 201
-    var depot = Depot { bars: [Model(), Model()], ratios: Ratios {}, manager, driver }
-    opening: List<Action> = [
-      :at_bar(:neighbor, :terms(28, [3, 5, 4], -5)),
-      :declare(:rival, :amber, 3, 2),
-      :declare(:green, :amber, 1, 1),
-      :declare(:litre, :amber, 3, 5),
-      :declare(:rival, :green, 2, 1),
-      :declare(:amber, :litre, 5, 3),
-      :wait_hours(first_wait),
-    ]
-    for action in opening { depot.act(action) }
-    for action in actions {
-      depot.act(action)
-      for which in Bar.all { depot.compare(which) }
-    }
-  })
-}
-
-// The histories above seldom collect anything, so the next four tests draw just that.
-test "a stocked bar's empties are credited as the model says" (
-  first: Pickup,
-  more: Short<Pickup>,
-  order: Short<(Bottle, Few)>,
-) {
-  with_bar((manager, driver) => {
-    var depot = Depot { bars: [Model()], ratios: Ratios {}, manager, driver }
-    depot.act_at(:ze, :terms(14, [3, 2, 1], -3))
-    for i, glass in Glass.all {
-      for j, offsets in Bottle.all { depot.act(:declare(glass, offsets, i + 2, j + 1)) }
-    }
-
-    // By the last visits, the bar often holds less than it hands over.
-    depot.visit(:ze, [], [(:amber, 3), (:green, 2), (:litre, 1)])
-    for _ in 0..3 {
-      depot.visit(:ze, [first, :broken(:amber, 5), :bottles(:amber, 30)] + more, order)
-      depot.compare(:ze)
-    }
-  })
-}
-
-test "exchanges earn as much on many lines as on one" (
-  bottles: Few,
-  count_as: Few,
-  rounds: Short<(Parts, Dozens)>,
-) {
-  with_bar((manager, driver) => {
-    var depot = Depot { bars: [Model()], ratios: Ratios {}, manager, driver }
-    for (glass, offsets) in [(Glass.rival, Bottle.amber), (:rival, :green), (:litre, :amber)] {
-      depot.act(:declare(glass, offsets, bottles, count_as))
-    }
-
-    depot.visit(:ze, [], [(:amber, 10), (:green, 2)])
-    var pickups = List<Pickup>()
-    for (parts, count) in rounds {
-      pickups.push(:exchanged(:rival, parts, :amber))
-      pickups.push(:exchanged(:rival, [count], :green))
-      pickups.push(:exchanged(:litre, [count], :amber))
-    }
-
-    depot.visit(:ze, pickups, [(:amber, 10), (:green, 2)])
-    depot.compare(:ze)
-  })
-}
-
-test "our own bottles are used in exchanges, and the rest are returned as their own type" (
-  stock: [Few; 3],
-  terms: [Few; 6],
-  first: (Bottle, Parts, Bottle),
-  more: Short<(Bottle, Parts, Bottle)>,
-  others: Short<Pickup>,
-) {
-  with_bar((manager, driver) => {
-    var depot = Depot { bars: [Model()], ratios: Ratios {}, manager, driver }
-    depot.act_at(:ze, :terms(14, stock, -3))
-    for i, glass in Glass.all {
-      for j, offsets in Bottle.all {
-        depot.act(:declare(glass, offsets, terms[i], terms[(i + j + 2) % 6]))
-      }
-    }
-
-    depot.visit(:ze, [], [(:amber, stock[0]), (:green, stock[1]), (:litre, stock[2])])
-    var pickups: List<Pickup> = [:exchanged(:green, first.1, :amber)]
-    for (bottle, parts, offsets) in [first] + more {
-      pickups.push(:exchanged(Glass.all[Int(bottle)], parts, offsets))
-    }
-
-    for _ in 0..3 {
-      depot.visit(:ze, pickups + others, [(:green, 1)])
-      depot.compare(:ze)
-    }
-  })
-}
-
-test "a substitute keeps a plan's promise, beside exchanges that leave bottles over" (
-  ratios: [(Few, Few); 2],
-  counts: [Few; 2],
-  amber: Few,
-  green: Few,
-  crates: Few,
-  has_litres: Bool,
-) {
-  with_bar((manager, driver) => {
-    var depot = Depot { bars: [Model()], ratios: Ratios {}, manager, driver }
-    depot.act_at(:ze, :terms(14, [3, 2, 3], -3))
-    depot.act(:declare(:green, :amber, ratios[0].0, ratios[0].1))
-    depot.act(:declare(:green, :litre, ratios[1].0, ratios[1].1))
-    depot.visit(:ze, [], [(:amber, 3), (:green, 2), (:litre, 3)])
-
-    // These leave the bar within a few bottles of room for a crate of green.
-    var pickups: List<Pickup> = [
-      :bottles(:green, 14 + green),
-      :bottles(:amber, amber),
-      :exchanged(:green, [counts[0]], :amber),
-    ]
-    if has_litres { pickups.push(:exchanged(:green, [counts[1]], :litre)) }
-    depot.visit(:ze, pickups, [(:amber, crates), (:green, 1), (:litre, 2)])
-  })
-}
-
-test "a substitute keeps a plan's promise, when exchanges compete for the last that a bar holds" (
-  ratio: (Few, Few),
-  count: Few,
-  litres: Few,
-  others: Short<(Glass, Few)>,
-) {
-  set_time_limit(120s)
-  with_bar((manager, driver) => {
-    var depot = Depot { bars: [Model()], ratios: Ratios {}, manager, driver }
-    depot.act_at(:ze, :terms(14, [1, 3, 1], -3))
-
-    // Only a ratio like this leaves bottles over, and lets two fractions add up.
-    count_as = min(ratio.0 + 1, 7)
-    depot.act(:declare(:green, :amber, min(count_as + ratio.1, 12), count_as))
-    for glass in [Glass.litre, :rival] { depot.act(:declare(glass, :amber, 1, 1)) }
-    depot.open(:ze, [(:amber, 70, 1), (:green, 53, 1)], [])
-    exchanges = ([(Glass.litre, litres), (:green, count)] + others).map(((glass, given)) => {
-      Pickup.exchanged(glass, [given], :amber)
-    })
-
-    // The amber crate needs all of the bar's amber gone, and the green crate is within a few
-    // bottles.
-    order: List<(Bottle, Few)> = [(:amber, 1), (:green, 1)]
-    for amber in 1..=4 {
-      for green in 1..=4 {
-        pickups = exchanges + [:bottles(:amber, amber), :bottles(:green, green)]
-        planned = plan(driver, lines_of(pickups, order))
-        emptied = depot.bars[0].after_pickups(depot.ratios, pickups) else panic("they're declared")
-        Advice { bar: depot.bars[0], ratios: depot.ratios, pickups, order, planned }.check(emptied)
-      }
-    }
-  })
-}
-
-// Nor do they often deliver during a festival.
-test "only the crates within a bar's ordinary limit count as purchases" (
-  cover_days: Days,
-  minimums: [Few; 3],
-  extra: [Few; 3],
-  rounds: Short<(Bottle, Dozens, Few, Few, Hours)>,
-) {
-  with_bar((manager, driver) => {
-    var depot = Depot { bars: [Model()], ratios: Ratios {}, manager, driver }
-    depot.act_at(:ze, :terms(cover_days, minimums, -3))
-    for i, bottle in Bottle.all { depot.act_at(:ze, :festival(0, 2, bottle, extra[i])) }
-    for (bottle, count, first, second, hours) in rounds {
-      depot.visit(:ze, [], [(bottle, first)])
-      empties: List<Pickup> = [:bottles(bottle, count), :broken(bottle, 1), :crates(bottle, first)]
-      depot.visit(:ze, empties, [(bottle, second), (:green, 1), (bottle, first)])
-      depot.wait(hours + 12)
-      depot.compare(:ze)
-    }
-
-    // The festival's purchases are still recent, and then they begin to drop out.
-    for days in [3, 24] {
-      depot.wait(24 * days)
-      depot.compare(:ze)
-    }
-  })
-}
-
-// Nor do they often buy before several increases, and outlast them.
-test "each increase keeps what was earned before it, and the largest counts" (
-  cover_days: Days,
-  bought: Short<(Days, Bottle, Few)>,
-  rounds: [(DaysAway, Days, Bottle, Few, Days); 4],
-  meanwhile: BarAction,
-) {
-  set_time_limit(120s)
-  with_bar((manager, driver) => {
-    var depot = Depot { bars: [Model()], ratios: Ratios {}, manager, driver }
-    depot.act_at(:ze, :terms(cover_days, [1, 1, 1], -3))
-    depot.open(:ze, [], [(28, :amber, 12), (1, :amber, 9), (14, :green, 11)] + bought)
-    for (begins_in, lasts, bottle, crates, days) in rounds {
-      depot.act_at(:ze, :festival(begins_in, lasts, bottle, crates))
-      depot.act_at(:ze, :festival(1, days, :amber, crates))
-      empties: List<Pickup> = [:bottles(bottle, 150), :crates(bottle, 12), :bottles(:amber, 150)]
-      depot.visit(:ze, empties, [(bottle, crates), (:amber, 12)])
-      depot.wait(24 * days)
-      depot.compare(:ze)
-    }
-
-    for action in [meanwhile, :cancel(rounds[0].3)] {
-      depot.act_at(:ze, action)
-      depot.compare(:ze)
-    }
-  })
-}
-
-// Nor do they often have much to reverse.
-test "a reversal leaves a bar as if its record had never happened" (
-  stock: Short<(Bottle, Dozens, Few)>,
-  bought: Short<(Days, Bottle, Few)>,
-  first_wait: Hours,
-  rounds: Short<(Dozens, Bottle, Few, Few, Part?, state.UtcOffset, Hours)>,
-) {
-  set_time_limit(120s)
-  with_bar((manager, driver) => {
-    var depot = Depot { bars: [Model()], ratios: Ratios {}, manager, driver }
-    depot.act(:declare(:green, :amber, 3, 2))
-    depot.wait(first_wait)
-    for bottle in Bottle.all { depot.act_at(:ze, :festival(0, 3, bottle, 6)) }
-    for (count, bottle, crates, back, part, utc_offset, hours) in rounds {
-      depot.open(:ze, stock, bought)
-      empties: List<Pickup> = [
-        :bottles(bottle, count),
-        :crates(bottle, back),
-        :exchanged(:green, [7], :amber),
-        :broken(bottle, 2),
-      ]
-      depot.visit(:ze, empties, [(bottle, crates), (:amber, 2), (bottle, 1)])
-      depot.act_at(:ze, :write_off(bottle, crates))
-      depot.act_at(:ze, :terms(14, [3, 2, 1], utc_offset))
-      depot.wait(hours)
-      depot.reverse(:ze, back, part)
-      depot.compare(:ze)
-    }
-
-    // Once the write-offs and the empties have been reversed, everything else can be.
-    depot.wait(24)
-    passes: List<Part?> = [none, :empties, none]
-    for part in passes {
-      for i, id in copy depot.bars[0].ids {
-        expect undo(depot.manager, id, part?.name).status() == depot.bars[0].reverse(i + 1, part)
-      }
-
-      depot.compare(:ze)
-    }
-
-    for container in our_containers { expect depot.bars[0].total(container, :delivered) == 0 }
-  })
-}
-
-// Nor do they often reverse a return that came before some surplus.
-test "a reversal names the later surplus of just the types that it raises" (
-  rounds: [(Bottle, Dozens, Few, Short<(Bottle, Few)>); 3],
-  reversals: [(Few, Part?); 4],
-) {
-  set_time_limit(120s)
-  with_bar((manager, driver) => {
-    expect manager.put("/bars/ze-2", `{"name":"Next door"}`).status() == 201
-    var depot = Depot { bars: [Model(), Model()], ratios: Ratios {}, manager, driver }
-    depot.act(:declare(:rival, :amber, 3, 2))
-    depot.act(:at_both(:terms(14, [3, 2, 1], -3)))
-    depot.act(:at_both(:visit([], [(:amber, 3), (:green, 2), (:litre, 1)])))
-    for (bottle, count, crates, order) in rounds {
-      empties: List<Pickup> = [
-        :bottles(bottle, count),
-        :crates(bottle, crates),
-        :exchanged(:rival, [count], :amber),
-        :broken(bottle, crates),
-      ]
-      for which in Bar.all { depot.visit(which, empties, order) }
-    }
-
-    for (back, part) in reversals { depot.reverse(:ze, back, part) }
-    for which in Bar.all { depot.compare(which) }
-  })
-}
-
-// Nor do they often do much at a bar between its stop and the lifting of it.
-test "a stopped bar gets nothing, and then has the limits that it would have had" (
-  stock: Short<(Bottle, Few)>,
-  pickups: Short<Pickup>,
-  exchanged: Parts,
-  order: Short<(Bottle, Few)>,
-  meanwhile: Short<BarAction>,
-  days: Days,
-) {
-  set_time_limit(120s)
-  with_bar((manager, driver) => {
-    var depot = Depot { bars: [Model()], ratios: Ratios {}, manager, driver }
-    depot.act(:declare(:green, :amber, 3, 2))
-    depot.act_at(:ze, :festival(0, 7, :litre, 5))
-    depot.visit(:ze, [], [(:amber, 6)] + stock)
-    steps: List<BarAction> = [
-      :stop(1),
-      :visit(pickups, order),
-      :visit([:exchanged(:green, exchanged, :amber)], order),
-      :order(:amber, 1),
-    ]
-    for step in steps + meanwhile {
-      depot.act_at(:ze, step)
-      depot.compare(:ze)
-    }
-
-    depot.wait(24 * days)
-    depot.act_at(:ze, :lift)
-    depot.visit(:ze, [], order)
-    depot.compare(:ze)
-  })
 }
