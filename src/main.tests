@@ -2,8 +2,6 @@
 import json
 import sim
 import tasks
-import server/access_test { Customer }
-import server/request_search
 import server/scenarios {
   Reply, TestClient, anonymous, as_user, day, kill, move_clock, start, wait,
 }
@@ -23,6 +21,36 @@ with scenarios
 
 pub fn with_server(scene: fn()) {
   scenarios.run(main, settings: ["OWNER_NAME=olga", "OWNER_PASSWORD=olga password"], scene)
+}
+
+// Using them all up would take too long for a test.
+test "a person may use 100,000 keys on each day that keys are kept" {
+  days = store_options.idempotency_key_ttl.seconds().ceil_div(86_400)
+  expect store_options.max_idempotency_keys_per_caller >= 100_000 * days
+}
+
+// ## What older releases left
+
+// If OLD_NAME is set, this first adds that owner as earlier releases did, with the same rank for
+// all.
+fn main_with_old_owner() -> u8 {
+  add_old_owner() catch e { panic("the old owner wasn't added: {e}") }
+  main()
+}
+
+fn add_old_owner() {
+  with saved_state.Store = saved_state_disk.open(database) {
+    members.add_admin_from_env("OLD_NAME", "OWNER_PASSWORD", database, role: 2)
+  }
+}
+
+// Runs a scene in which an earlier release added both Olga and Paula.
+pub fn with_old_owners(scene: fn()) {
+  settings: List<Str> = ["OLD_NAME=olga", "OWNER_NAME=olga", "OWNER_PASSWORD=olga password"]
+  scenarios.run(main_with_old_owner, settings: settings, () => {
+    start(["OLD_NAME=paula", "OWNER_NAME=paula", "OWNER_PASSWORD=paula password"])
+    scene()
+  })
 }
 
 // ## Container types
@@ -54,156 +82,6 @@ test "a container type needs a new id, and a bottle needs a crate" {
     ] {
       expect owner.post("/containers", body).status() == status
     }
-  })
-}
-
-// ## Accounts
-
-test "staff add and dismiss only those below them" {
-  with_server(() => {
-    manager = hire(log_in("olga"), "mara", :manager)
-    driver = hire(manager, "davi", :driver)
-    expect manager.post("/staff", new_person("peer", :manager)).status() == 403
-    expect driver.post("/staff", new_person("mate", :driver)).status() == 403
-    expect driver.get("/staff").status() == 403
-
-    staff = manager.get("/staff")
-    expect staff.text_at("staff.0.role") == "owner" and staff.text_at("staff.2.role") == "driver"
-    expect manager.delete("/staff/{staff.text_at("staff.0.id")}").status() == 403
-    expect driver.get("/containers").status() == 200
-    expect manager.delete("/staff/{staff.text_at("staff.2.id")}").status() == 204
-    expect driver.get("/containers").status() == 401
-    expect manager.get("/staff").json_at("staff.2.is_dismissed") == "true"
-    expect manager.post("/staff", new_person("davi", :driver)).status() == 409
-  })
-}
-
-fn start_with_owner(name: Str) {
-  start(["OWNER_NAME={name}", "OWNER_PASSWORD={name} password"])
-}
-
-// Has a client try to dismiss the person at this place in the list of staff, and returns the
-// status.
-fn dismiss(client: TestClient, at: Int) -> Int {
-  client.delete("/staff/{client.get("/staff").text_at("staff.{at}.id")}").status()
-}
-
-test "a new owner shuts out an earlier one, who can't strike first" {
-  with_server(() => {
-    olga = log_in("olga")
-    start_with_owner("paula")
-    paula = log_in("paula")
-    expect dismiss(olga, 1) == 403 and dismiss(paula, 1) == 403
-    expect paula.post("/staff", new_person("otto", :owner)).status() == 403
-    expect dismiss(paula, 0) == 204
-    expect olga.get("/containers").status() == 401 and send_login("olga").status() == 403
-
-    start_with_owner("olga")
-    expect olga.get("/containers").status() == 401 and send_login("olga").status() == 403
-
-    start_with_owner("rita")
-    expect dismiss(paula, 2) == 403 and dismiss(log_in("rita"), 1) == 204
-  })
-}
-
-// If OLD_NAME is set, this first adds that owner as earlier releases did, with the same rank for
-// all.
-fn main_with_old_owner() -> u8 {
-  add_old_owner() catch e { panic("the old owner wasn't added: {e}") }
-  main()
-}
-
-fn add_old_owner() {
-  with saved_state.Store = saved_state_disk.open(database) {
-    members.add_admin_from_env("OLD_NAME", "OWNER_PASSWORD", database, role: 2)
-  }
-}
-
-test "owners that an earlier release added can't dismiss each other, and a new one can" {
-  settings: List<Str> = ["OLD_NAME=olga", "OWNER_NAME=olga", "OWNER_PASSWORD=olga password"]
-  scenarios.run(main_with_old_owner, settings: settings, () => {
-    start(["OLD_NAME=paula", "OWNER_NAME=paula", "OWNER_PASSWORD=paula password"])
-    expect dismiss(log_in("olga"), 1) == 403 and dismiss(log_in("paula"), 0) == 403
-
-    start_with_owner("rita")
-    rita = log_in("rita")
-    expect dismiss(log_in("paula"), 2) == 403
-    expect dismiss(rita, 0) == 204 and dismiss(rita, 1) == 204
-  })
-}
-
-type Owner = olga | paula | rita | sara
-type OwnerStep = start_with(Owner) | dismiss(Owner, Owner)
-type OwnerSteps = List<OwnerStep> where it.size <= 8
-
-test "just an owner who was added later can dismiss an owner" (second: Owner, steps: OwnerSteps) {
-  with_server(() => {
-    manager = hire(log_in("olga"), "mara", :manager)
-    var added: List<Owner> = [:olga], clients: List<TestClient> = [log_in("olga")]
-    var dismissed = Set<Int>()
-    opening: List<OwnerStep> = [:start_with(second), :start_with(:rita)]
-    closing: List<OwnerStep> = [:dismiss(second, :rita), :dismiss(:rita, second)]
-    for step in opening + steps + closing {
-      match step {
-        :start_with(owner) => {
-          start_with_owner(owner.name)
-          if added.has(owner) { continue }
-          added.push(owner)
-          clients.push(log_in(owner.name))
-        }
-        :dismiss(by, whom) => {
-          i = added.find(by) else continue
-          j = added.find(whom) else continue
-          id = manager.get("/staff").text_at("staff.{place_of(j)}.id")
-          status = if dismissed.has(i) { 401 } else if j < i { 204 } else { 403 }
-          expect clients[i].delete("/staff/{id}").status() == status
-          if status == 204 { dismissed.add(j) }
-        }
-      }
-    }
-
-    staff = manager.get("/staff")
-    expect staff.int_at("staff.size") == added.size + 1
-    for i, client in clients {
-      expect staff.text_at("staff.{place_of(i)}.role") == "owner"
-      expect staff.json_at("staff.{place_of(i)}.is_dismissed") == "{dismissed.has(i)}"
-      expect dismiss(manager, place_of(i)) == 403
-      expect client.post("/staff", new_person("otto", :owner)).status()
-        == if dismissed.has(i) { 401 } else { 403 }
-    }
-  })
-}
-
-// The manager is listed after the first owner.
-fn place_of(owner: Int) -> Int {
-  if owner == 0 { 0 } else { owner + 1 }
-}
-
-test "an owner who is dismissed while dismissing another does so wholly or not at all" {
-  with_server(() => {
-    olga = log_in("olga")
-    for name in ["paula", "rita"] { start_with_owner(name) }
-    later = [log_in("paula"), log_in("rita")]
-    staff = olga.get("/staff")
-    statuses = simulate(only: [], () => tasks.map_index(2, i => {
-      later[i].delete("/staff/{staff.text_at("staff.{i}.id")}").status()
-    }))
-
-    // Paula dismisses Olga unless Rita has got to her first.
-    expect statuses == [204, 204] or statuses == [401, 204]
-    expect olga.get("/staff").status() == if statuses[0] == 204 { 401 } else { 200 }
-    expect later[0].get("/staff").status() == 401 and later[1].get("/staff").status() == 200
-  })
-}
-
-test "a driver replaces the password that their manager chose" {
-  with_server(() => {
-    driver = hire(log_in("olga"), "davi", :driver)
-    changed =
-      driver.put("/me/password", `{"password":"davi password","new_password":"only I know it"}`)
-    expect driver.get("/containers").status() == 401
-    expect as_user("davi").with_login(changed).get("/containers").status() == 200
-    expect send_login("davi").status() == 401
   })
 }
 
@@ -1543,229 +1421,4 @@ test "a stop and new terms that race are both kept" {
     expect statuses == [200, 200] and shown_stop(driver) == `"Sold"`
     expect driver.get("/bars/ze").int_at("minimum_crates.amber") == 20
   })
-}
-
-// ## Failures and access
-
-test "a phone that's off for days doesn't record its delivery twice" {
-  with_bar((_, driver) => {
-    keyed = driver.with_header("idempotency-key", "visit")
-    first = visit(keyed, [:order("amber", 4)])
-    expect first.int_at("order.0.unload") == 4
-
-    wait(25h, jumps: 2)
-    expect visit(keyed, [:order("amber", 4)]).body == first.body
-    wait(day * 5 + 22h, jumps: 2)
-    crash_and_restart()
-    again = visit(keyed, [:order("amber", 4)])
-    expect again.status() == 201 and again.body == first.body
-    expect amber_and_crates(driver) == (96, 4)
-  })
-}
-
-// A request that was sent under a key, and its first reply.
-data Sent { client: TestClient, method: Text, path: Text, body: Text, reply: Reply }
-
-fn send_keyed(
-  edit sent: List<Sent>,
-  by: TestClient,
-  method: Str,
-  path: Str,
-  body: Str = "",
-) -> Reply {
-  client = by.with_header("idempotency-key", "key-{sent.size}")
-  reply = client.call(method, path, body)
-  expect reply.status() is 200 | 201 | 204
-  sent.push(Sent { client, method, path, body, reply })
-  reply
-}
-
-type HoursInWeek = Int where 0 <= it <= 167
-
-test "any write's retry gets its first reply for 7 days, and does nothing" (
-  hours: HoursInWeek,
-  restarts: Bool,
-) {
-  set_time_limit(120s)
-  with_bar((manager, driver) => {
-    var sent = List<Sent>()
-    for (method, path, body) in [
-      ("POST", "/containers", `{"id":"keg","name":"Keg","kind":"other_brand"}`),
-      ("PUT", "/interchanges/rival/amber", `{"bottles":3,"count_as":2}`),
-      ("DELETE", "/interchanges/rival/amber", ""),
-      ("PUT", "/bars/ana", `{"name":"Ana"}`),
-      ("PUT", "/bars/ze/stop", `{"reason":"Unpaid"}`),
-      ("DELETE", "/bars/ze/stop", ""),
-      ("POST", "/bars/ze/opening", `{"held":{"amber":30}}`),
-      ("POST", "/bars/ze/write-offs", `{"container":"amber","count":1,"reason":"Lost"}`),
-    ] {
-      _ = send_keyed(edit sent, manager, method, path, body)
-    }
-
-    for (path, body) in [
-      ("/bars/ze/increases", carnival),
-      ("/staff", new_person("dora", :driver)),
-    ] {
-      id = send_keyed(edit sent, manager, "POST", path, body).text_at("id")
-      _ = send_keyed(edit sent, manager, "DELETE", "{path}/{id}")
-    }
-
-    order = visit_body([:order("amber", 4)])
-    done = send_keyed(edit sent, driver, "POST", "/bars/ze/visits", order)
-    mistake = json.object().put("record", done.text_at("record")).put("reason", "Mistyped").finish()
-    _ = send_keyed(edit sent, manager, "POST", "/bars/ze/reversals", mistake)
-    history = driver.get("/bars/ze/history").body
-
-    // The second retry comes a minute before the week is over.
-    for pause in [1h * hours, 1h * (167 - hours) + 59m] {
-      wait(pause, jumps: 2)
-      if restarts { crash_and_restart() }
-
-      for first in sent {
-        again = first.client.call(first.method, first.path, first.body)
-        if first.path == "/staff" {
-          // The store keeps no reply to a request that has a password.
-          expect again.status() == 409 and again.text_at("error") == "already_done"
-        } else {
-          expect again.status() == first.reply.status() and again.body == first.reply.body
-        }
-      }
-
-      expect driver.get("/bars/ze/history").body == history
-    }
-  })
-}
-
-test "a key belongs to the person who sent it" {
-  with_bar((manager, driver) => {
-    for person in [driver, manager, driver, manager] {
-      expect deliver(person.with_header("idempotency-key", "visit"), "amber", 4) == 4
-    }
-
-    expect amber_and_crates(driver) == (192, 8)
-  })
-}
-
-// Using them all up would take too long for a test.
-test "a person may use 100,000 keys on each day that keys are kept" {
-  days = store_options.idempotency_key_ttl.seconds().ceil_div(86_400)
-  expect store_options.max_idempotency_keys_per_caller >= 100_000 * days
-}
-
-// Returns one crate and takes two, under an idempotency key.
-fn swap_crates(driver: TestClient, key: Int) -> Reply {
-  keyed = driver.with_header("idempotency-key", "visit-{key}")
-  visit(keyed, [:order("amber", 2), :collected("amber", 24)])
-}
-
-test "whatever fails, an acknowledged visit is kept whole and a retry doesn't record it twice" {
-  set_time_limit(120s)
-  with_bar((_, driver) => {
-    expect deliver(driver, "amber", 1) == 1
-    replies = simulate(() => tasks.map_index(2, i => swap_crates(driver, i)))
-
-    history = driver.get("/bars/ze/history")
-    for reply in replies {
-      if reply.end is :status(201) { expect history.contains(reply.text_at("record")) }
-    }
-
-    expect figure(driver, "amber", "delivered") == 24 + 2 * figure(driver, "amber", "returned")
-    for i in 0..2 { expect swap_crates(driver, i).status() == 201 }
-    expect figure(driver, "amber") == 3 * 24 and figure(driver, "crate-24") == 5
-  })
-}
-
-test "whatever fails, an opening and a reversal are each saved whole, and once" {
-  set_time_limit(120s)
-  with_bar(terms_with(10), on: june_1, (manager, driver) => {
-    // Nothing here uses this ratio, but with it saved, the simulation finds more faults to try.
-    declare(manager, 3, "green", 2, "amber")
-    record = record_visit(driver, [:order("amber", 2)])
-
-    // Within a day the store moves its rows to files. It stops a request that can't read one, which
-    // gets a 500, but a simulation takes that for a panic. So disk errors are tried on fresh rows.
-    is_in_files = each(false, true)
-    if is_in_files { wait(day, jumps: 2) }
-    left_out: List<sim.FaultKind> = if is_in_files { [:error] } else { [] }
-    replies = simulate(except: left_out, () => tasks.map_index(2, i => correct(manager, record, i)))
-    if not is_in_files { wait(19h, jumps: 2) }  // It's past midnight, and the keys are still kept.
-
-    is_opened = driver.get("/bars/ze/opening").status() == 200
-    is_reversed = driver.get("/bars/ze/history").contains("Mistyped")
-    expect is_opened or replies[0].end is not :status(201)
-    expect is_reversed or replies[1].end is not :status(201)
-    crates = (if is_opened { 5 } else { 0 }) + (if is_reversed { 0 } else { 2 })
-    expect amber_and_crates(driver) == (24 * crates, crates)
-    expect limit_figures(driver, :amber, ["bought"]) == [crates]
-
-    for i in 0..2 { expect correct(manager, record, i).status() == 201 }
-    expect amber_and_crates(driver) == (120, 5) and limit_figures(driver, :amber, ["bought"]) == [5]
-  })
-}
-
-// Under an idempotency key, step 0 opens the account with 5 crates, and step 1 reverses the record.
-fn correct(manager: TestClient, record: Str, step: Int) -> Reply {
-  keyed = manager.with_header("idempotency-key", "step-{step}")
-  if step == 1 { return undo(keyed, record) }
-  open(keyed, `{"held":{"amber":120,"crate-24":5},"bought":` + amber_bought(5, ["05-31"]) + "}")
-}
-
-fn with_containers(scene: fn()) {
-  with_server(() => {
-    add_containers(log_in("olga"))
-    scene()
-  })
-}
-
-// Sends each route a request that works, for the next two tests to vary.
-fn set_up_depot(name: Str) -> Customer {
-  manager = hire(log_in("olga"), "{name}-manager", :manager)
-  driver = hire(manager, "{name}-driver", :driver)
-  bar = "/bars/{name}"
-  bottle = `{"id":"?","name":"?","kind":"bottle","packing":{"crate":"crate-12","bottles":6}}`
-  for (method, path, body) in [
-    ("POST", "/containers", bottle.replace("?", name)),
-    ("POST", "/containers", `{"id":"?-rival","name":"?","kind":"other_brand"}`.replace("?", name)),
-    ("PUT", bar, `{"name":"Bar","minimum_crates":{"amber":2,"green":1}}`),
-    ("PUT", "/interchanges/rival/amber", `{"bottles":3,"count_as":2}`),
-    ("POST", "{bar}/increases", carnival),
-    ("POST", "{bar}/plans", visit_body([:order("amber", 3)])),
-    ("POST", "{bar}/visits", visit_body([:order("amber", 3)])),
-    ("POST", "{bar}/visits", visit_body([:exchanged("rival", 3, "amber")])),
-    ("POST", "{bar}/visits", visit_body([:broken("amber", 3)])),
-    ("POST", "{bar}/write-offs", `{"container":"amber","count":1,"reason":"Lost"}`),
-    ("POST", "{bar}/opening", `{"held":{"amber":30},"bought":` + amber_bought(4, ["02-20"]) + "}"),
-  ] {
-    expect manager.call(method, path, body).status() is 200 | 201
-  }
-
-  mistake = visit(driver, [:order("amber", 1), :collected("amber", 72)], name)
-  for part in ["empties", "delivery"] {
-    expect undo(manager, mistake.text_at("record"), part, name).status() == 201
-  }
-
-  expect stop(manager, "Unpaid", name).status() == 200
-  expect visit(driver, [:order("amber", 1), :collected("amber", 1)], name).status() == 201
-  expect lift(manager, name).status() == 204
-
-  Customer {
-    people: [manager, driver],
-    refused: [
-      (
-        driver,
-        "POST PUT DELETE /* except /bars/:bar/visits /bars/:bar/plans /login /logout /me/password",
-      ),
-      (driver, "GET /staff"),
-    ],
-  }
-}
-
-test "a driver can change nothing but what a visit does, and a stranger sees nothing" {
-  set_time_limit(5m)
-  access_test.run(with_containers, set_up_depot, [:shared("/*")])
-}
-
-test "no sequence of requests breaks a rule" (seed: request_search.Seed) {
-  set_time_limit(120s)
-  request_search.run(with_containers, seed, set_up_depot)
 }
