@@ -13,8 +13,8 @@ import ./scenes/api {
   swap_amber, terms_with, undo, visit, visit_body, write_off,
 }
 import ./scenes/setup {
-  add_containers, date_of, days_later, hire, log_in, new_person, with_bar, crash_and_restart,
-  june_1, june_20, send_login,
+  with_stock, add_containers, date_of, days_later, hire, log_in, new_person, with_bar,
+  crash_and_restart, june_1, june_20, send_login,
 }
 
 with scenarios
@@ -293,119 +293,6 @@ test "a visit with a bad line records nothing" {
   })
 }
 
-// ## Interchanges
-
-test "another brand's bottles count at the agreed ratio, until it's withdrawn" {
-  with_bar((manager, driver) => {
-    expect deliver(driver, "amber", 1) == 1
-    declare(manager, 3, "rival", 2, "amber")
-    expect driver.get("/interchanges").json_at("interchanges")
-      == `[{"bottle":"rival","offsets":"amber","bottles":3,"count_as":2}]`
-
-    expect visit(driver, [:exchanged("rival", 10, "amber")]).int_at("credits.0.count") == 6
-    expect driver.get("/bars/ze/history").json_at("items.0.exchanged")
-      == `{"bottle":"rival","count":10}`
-    expect manager.delete("/interchanges/rival/amber").status() == 204
-    expect manager.delete("/interchanges/rival/amber").status() == 404
-    expect visit(driver, [:exchanged("rival", 10, "amber")]).status() == 422
-    expect figure(driver, "amber") == 18
-  })
-}
-
-test "an exchange's lines may add up to more than one line can have" {
-  with_bar((manager, driver) => {
-    declare(manager, 1, "rival", 100, "amber")
-    lines = List.filled(200, Line.exchanged("rival", 1_000_000, "amber"))
-    expect visit(driver, lines).json_at("credits")
-      == `[{"container":"amber","kind":"returned","count":0,"surplus":20000000000,`
-        + `"exchanged":{"bottle":"rival","count":200000000}}]`
-  })
-}
-
-test "a declaration doesn't work backward, or through another bottle" {
-  with_bar((manager, driver) => {
-    expect deliver(driver, "amber", 1) == 1 and deliver(driver, "green", 1) == 1
-    declare(manager, 1, "rival", 1, "green")
-    declare(manager, 1, "green", 1, "amber")
-    for (bottle, offsets) in [("amber", "green"), ("rival", "amber"), ("rival", "crate-24")] {
-      expect visit(driver, [:exchanged(bottle, 1, offsets)]).text_at("error")
-        == "not_interchangeable"
-    }
-
-    expect visit(driver, [:exchanged("green", 5, "amber")]).status() == 201
-    expect figure(driver, "amber") == 19 and figure(driver, "green") == 24
-  })
-}
-
-// Runs a scene in which "ze" holds these full crates, and 3 green count as 2 amber.
-fn with_stock(amber: Int, green: Int, scene: fn(TestClient)) {
-  with_bar((manager, driver) => {
-    declare(manager, 3, "green", 2, "amber")
-    for (bottle, crates) in [("amber", amber), ("green", green)] {
-      if crates > 0 { expect deliver(driver, bottle, crates) == crates }
-    }
-
-    scene(driver)
-  })
-}
-
-test "our own bottles come off their own holding if the type that they offset can't use them" {
-  with_stock(amber: 0, green: 2, driver => {
-    reply = visit(driver, [
-      :order("green", 2),
-      :collected("crate-24", 2),
-      :exchanged("green", 48, "amber"),
-    ])
-    expect reply.json_at("credits")
-      == `[{"container":"crate-24","kind":"returned","count":2,"surplus":0},`
-        + `{"container":"green","kind":"returned","count":48,"surplus":0}]`
-    expect reply.int_at("order.0.unload") == 2
-  })
-}
-
-test "an exchange of our own bottles comes after whole empties, and before broken glass" {
-  with_stock(amber: 1, green: 2, driver => {
-    empties: List<Line> = [
-      :exchanged("green", 40, "amber"),
-      :collected("amber", 10),
-      :broken("amber", 3),
-    ]
-    expect visit(driver, empties).json_at("credits")
-      == `[{"container":"amber","kind":"returned","count":10,"surplus":0},`
-        + `{"container":"amber","kind":"returned","count":14,"surplus":0,`
-        + `"exchanged":{"bottle":"green","count":21}},`
-        + `{"container":"green","kind":"returned","count":19,"surplus":0},`
-        + `{"container":"amber","kind":"broken","count":0,"surplus":3}]`
-    expect figure(driver, "amber") == 0 and figure(driver, "green") == 29
-  })
-}
-
-test "an exchange of our own bottles uses the fewest that earn its credit" {
-  with_stock(amber: 1, green: 2, driver => {
-    planned = plan(driver, [:exchanged("green", 4, "amber")])
-    expect planned.json_at("credits")
-      == `[{"container":"amber","kind":"returned","count":2,"surplus":0,`
-        + `"exchanged":{"bottle":"green","count":3}},`
-        + `{"container":"green","kind":"returned","count":1,"surplus":0}]`
-
-    done = visit(driver, [:exchanged("green", 60, "amber"), :exchanged("green", 40, "amber")])
-    expect done.json_at("credits")
-      == `[{"container":"amber","kind":"returned","count":24,"surplus":0,`
-        + `"exchanged":{"bottle":"green","count":36}},`
-        + `{"container":"green","kind":"returned","count":48,"surplus":16}]`
-  })
-}
-
-test "only a manager declares an interchange, and only of a bottle for another of ours" {
-  with_bar((manager, driver) => {
-    ratio = `{"bottles":1,"count_as":1}`
-    expect driver.put("/interchanges/rival/amber", ratio).status() == 403
-    for pair in ["amber/amber", "amber/rival", "crate-24/amber", "amber/crate-24", "what/amber"] {
-      expect manager.put("/interchanges/{pair}", ratio).status() == 422
-    }
-  })
-}
-
 // ## Write-offs
 
 test "a manager writes off no more than the bar holds" {
@@ -445,318 +332,6 @@ test "a write-off that's sent again under its key is recorded once" {
     for _ in 0..2 { expect write_off(keyed, "amber", 5).status() == 201 }
 
     expect figure(driver, "amber", "written_off") == 5
-  })
-}
-
-// ## Festivals
-
-test "when a festival ends, the excess restricts deliveries but not returns" {
-  with_bar((manager, driver) => {
-    expect manager.post("/bars/ze/increases", carnival).status() == 201
-    expect figure(driver, "amber", "limit") == 240
-    wait(day)
-    expect deliver(driver, "amber", 50) == 40
-
-    // The bar's midnight is three hours after UTC's.
-    wait(day + 17h + 50m)
-    expect figure(driver, "amber", "limit") == 40 * 24
-    wait(20m)
-    expect figure(driver, "amber", "excess") == 30 * 24
-
-    reply = visit(driver, [:order("amber", 5), :collected("amber", 100)])
-    expect reply.status() == 201 and reply.int_at("order.0.unload") == 0
-    expect figure(driver, "amber") == 860
-
-    _ = visit(driver, [:collected("amber", 668), :collected("crate-24", 32)])
-    expect deliver(driver, "amber", 5) == 2
-  })
-}
-
-test "only a manager grants or cancels an increase" {
-  with_bar((manager, driver) => {
-    path = "/bars/ze/increases"
-    expect driver.post(path, carnival).status() == 403
-    expect manager.post(path, carnival.replace("03-03", "03-01")).status() == 400
-    expect manager.post(path, carnival.replace("amber", "rival")).status() == 422
-    id = manager.post(path, carnival.replace("03-02", "03-01")).text_at("id")
-    expect driver.get(path).text_at("increases.0.id") == id
-    expect figure(driver, "crate-24", "limit") == 42
-
-    expect cancel(driver, id).status() == 403
-    expect cancel(manager, id, "other").status() == 404
-    expect cancel(manager, id).status() == 204
-    expect figure(driver, "crate-24", "limit") == 12
-  })
-}
-
-test "a festival's increase doesn't feed itself, or outlast the festival" {
-  terms = `{"name":"Zé","cover_days":28,"minimum_crates":{"amber":10}}`
-  with_bar(terms, on: june_20, (manager, driver) => {
-    _ = grant(manager, "amber", 30, "2027-06-20", "2027-06-26")
-    var unloaded = List<Int>()
-    for _ in 20..=26 {
-      unloaded.push(deliver(driver, "amber", 100))
-      wait(day, jumps: 2)
-    }
-
-    expect unloaded == [40, 0, 0, 0, 0, 0, 0]
-    expect limit_figures(driver, :amber, ["bought", "on_increase", "crates"]) == [10, 30, 10]
-    expect figure(driver, "amber", "excess") == 720 and figure(driver, "crate-24", "excess") == 30
-  })
-}
-
-test "a visit's crates are counted one at a time, after its empties" {
-  with_bar(terms_with(10), on: june_20, (manager, driver) => {
-    _ = grant(manager, "amber", 30, "2027-06-20", "2027-06-26")
-    expect deliver(driver, "amber", 6) == 6
-    reply = visit(driver, [:order("amber", 3), :order("amber", 5), :collected("amber", 14)])
-    expect reply.int_at("order.0.unload") == 3 and reply.int_at("order.1.unload") == 5
-    expect limit_figures(driver, :amber, ["bought", "on_increase"]) == [0, 0]
-
-    wait(day, jumps: 2)
-    expect limit_figures(driver, :amber, ["bought", "on_increase", "earned", "crates"])
-      == [10, 4, 5, 40]
-    for (days, figures) in [(27, [10, 4]), (1, [0, 0])] {
-      wait(day * days, jumps: 2)
-      expect limit_figures(driver, :amber, ["bought", "on_increase"]) == figures
-    }
-  })
-}
-
-test "what's on increase is settled at delivery, and for each bottle" {
-  terms = `{"name":"Zé","minimum_crates":{"amber":10,"green":5}}`
-  with_bar(terms, on: june_20, (manager, driver) => {
-    _ = grant(manager, "amber", 30, "2027-06-20", "2027-06-26")
-    _ = visit(driver, [:order("amber", 40), :order("green", 5)])
-    reply =
-      visit(driver, [:order("amber", 40), :collected("amber", 960), :collected("crate-24", 40)])
-    expect reply.int_at("order.0.unload") == 40
-    id = manager.get("/bars/ze/increases").text_at("increases.0.id")
-    expect cancel(manager, id).status() == 204
-
-    crash_and_restart()
-    wait(day, jumps: 2)
-    expect limit_figures(driver, :amber, ["bought", "on_increase", "crates"]) == [20, 60, 10]
-    expect limit_figures(driver, :green, ["bought", "on_increase"]) == [5, 0]
-    expect figure(driver, "amber", "delivered") == 80 * 24
-  })
-}
-
-// ## Limits that an increase keeps
-
-// Runs a scene from 06:00 on March 1, in which "ze" has no minimum, holds 20 crates of amber, and
-// bought 10 on each Monday of February.
-fn with_steady_bar(scene: fn(TestClient, TestClient)) {
-  with_bar((manager, driver) => {
-    expect manager.put("/bars/ze", terms_with(0)).status() == 200
-    bought = amber_bought(10, ["02-01", "02-08", "02-15", "02-22"])
-    expect open(manager, `{"held":{"amber":480,"crate-24":20},"bought":` + bought + "}").status()
-      == 201
-    scene(manager, driver)
-  })
-}
-
-test "a long increase keeps a steady bar's limit, through the 28th day after it" {
-  with_steady_bar((manager, first_driver) => {
-    var driver = copy first_driver
-    _ = grant(manager, "amber", 30, "2027-03-01", "2027-04-05")
-    expect swap_amber(driver, 240, 10, ordered: 40).int_at("order.0.unload") == 40
-    for _ in 0..5 {
-      driver = days_later(7)
-      expect swap_amber(driver, 240, 10, ordered: 10).int_at("order.0.unload") == 10
-    }
-
-    expect limit_figures(driver, :amber, ["bought", "earned", "kept", "crates", "on_increase"])
-      == [0, 0, 20, 50, 40]
-    expect swap_amber(days_later(7), 960, 40, ordered: 15).int_at("order.0.unload") == 10
-
-    // These are May 3 and 4.
-    expect limit_figures(days_later(21), :amber, ["kept", "crates"]) == [20, 20]
-    expect limit_figures(days_later(1), :amber, ["bought", "kept", "crates"]) == [10, 0, 5]
-  })
-}
-
-test "an increase that's already saved keeps a limit from its first day, with no visit" {
-  with_steady_bar((manager, driver) => {
-    _ = grant(manager, "amber", 30, "2027-03-02", "2027-03-05")
-    crash_and_restart()
-    expect limit_figures(driver, :amber, ["kept", "crates"]) == [0, 20]
-    for (days, figures) in [(1, [15, 45]), (31, [15, 15]), (1, [0, 0])] {
-      expect limit_figures(days_later(days), :amber, ["kept", "crates"]) == figures
-    }
-  })
-}
-
-test "the largest amount is kept, at the present cover, while its increase and purchases stand" {
-  with_steady_bar((manager, driver) => {
-    first = grant(manager, "amber", 30, "2027-03-01", "2027-03-20")
-    _ = grant(manager, "amber", 5, "2027-03-10", "2027-03-12")
-    expect limit_figures(days_later(9), :amber, ["earned", "kept", "crates"]) == [10, 20, 55]
-
-    expect stop(manager, "Unpaid").status() == 200
-    expect limit_figures(driver, :amber, ["kept", "crates"]) == [20, 0]
-    expect lift(manager).status() == 204
-    expect manager.put("/bars/ze", `{"name":"Zé","cover_days":28}`).status() == 200
-    expect limit_figures(driver, :amber, ["kept", "crates"]) == [40, 75]
-    expect cancel(manager, first).status() == 204
-    expect limit_figures(driver, :amber, ["kept", "crates"]) == [20, 25]
-    expect undo(manager, driver.get("/bars/ze/opening").text_at("record")).status() == 201
-    expect limit_figures(driver, :amber, ["kept", "crates"]) == [0, 5]
-  })
-}
-
-test "an increase keeps only the bottles that it lists, and may span the whole calendar" {
-  with_steady_bar((manager, driver) => {
-    _ = grant(manager, "green", 30, "2027-03-02", "2027-03-05")
-    _ = grant(manager, "amber", 1, "0000-01-01", "9999-12-31")
-    expect limit_figures(days_later(8), :amber, ["earned", "kept", "crates"]) == [10, 0, 11]
-    expect limit_figures(driver, :green, ["kept", "crates"]) == [0, 0]
-  })
-}
-
-// This says what a bar should get, and not how its limit comes about.
-test "no increase costs a steady bar its weekly order, then or later" (
-  begins_in: Days,
-  lasts: (Days, Days),
-  extra: Dozens,
-) {
-  with_steady_bar((manager, first_driver) => {
-    last_day = begins_in + lasts.0 + lasts.1
-    _ = grant(manager, "amber", extra, date_of(begins_in), date_of(last_day))
-    var driver = copy first_driver, stock = 20
-    for today in 0..last_day + 50 by 7 {
-      // It sells 10 a week, and keeps the extra stock for just as long as it may.
-      wanted = if begins_in <= today <= last_day { 20 + extra } else { 20 }
-      returned = max(stock - wanted, 0) + 10
-      ordered = wanted - stock + returned
-      expect swap_amber(driver, 24 * returned, returned, ordered).int_at("order.0.unload")
-        == ordered
-      stock = wanted
-      driver = days_later(7)
-    }
-  })
-}
-
-// ## Plans
-
-test "a plan names the empties that make room, and saves nothing" {
-  with_bar((manager, driver) => {
-    declare(manager, 3, "rival", 2, "amber")
-    expect deliver(driver, "amber", 9) == 9
-    _ = visit(driver, [:collected("amber", 1)])
-
-    planned = plan(driver, [:order("amber", 4)])
-    expect planned.json_at("order")
-      == `[{"bottle":"amber","ordered":4,"unload":1,"after_empties":3,"over_limit":0}]`
-    expect planned.json_at("make_room")
-      == `[{"container":"amber","count":71,"instead":[{"bottle":"rival","count":107}]},`
-        + `{"container":"crate-24","count":1,"instead":[]}]`
-    expect figure(driver, "amber") == 215
-
-    lines: List<Line> = [:order("amber", 4), :collected("crate-24", 1)]
-    expect plan(driver, lines + [:exchanged("rival", 106, "amber")]).int_at("order.0.unload") == 3
-    done = visit(driver, lines + [:exchanged("rival", 107, "amber")])
-    expect done.int_at("order.0.unload") == 4 and done.json_at("make_room") == "[]"
-  })
-}
-
-test "each substitute is counted at its own ratio, and one fewer wouldn't make room" {
-  with_bar((manager, driver) => {
-    declare(manager, 1, "green", 1, "amber")
-    declare(manager, 3, "litre", 5, "amber")
-    declare(manager, 3, "rival", 2, "amber")
-    declare(manager, 7, "amber", 1, "green")
-
-    expect deliver(driver, "amber", 10) == 10
-    expect plan(driver, [:order("amber", 2)]).json_at("make_room")
-      == `[{"container":"amber","count":48,"instead":[{"bottle":"green","count":48},`
-        + `{"bottle":"litre","count":29},{"bottle":"rival","count":72}]}]`
-
-    for (bottle, needed) in [("green", 48), ("litre", 29), ("rival", 72)] {
-      for (count, unloaded) in [(needed, 2), (needed - 1, 1)] {
-        planned = plan(driver, [:order("amber", 2), :exchanged(bottle, count, "amber")])
-        expect planned.int_at("order.0.unload") == unloaded
-      }
-    }
-  })
-}
-
-test "a substitute makes the promised room when it's counted crate by crate" {
-  with_bar((manager, driver) => {
-    declare(manager, 3, "rival", 2, "amber")
-    expect deliver(driver, "amber", 10) == 10
-    expect plan(driver, [:order("amber", 2)]).json_at("make_room.0.instead")
-      == `[{"bottle":"rival","count":72}]`
-
-    lines = [23, 23, 16, 10].map(count => Line.exchanged("rival", count, "amber"))
-    expect visit(driver, lines + [:order("amber", 2)]).int_at("order.0.unload") == 2
-    expect figure(driver, "amber", "returned") == 48
-    expect driver.get("/bars/ze/history").json_at("items.2.exchanged")
-      == `{"bottle":"rival","count":72}`
-  })
-}
-
-test "a substitute doesn't use up the leftover bottle that makes another line's room" {
-  with_stock(amber: 10, green: 2, driver => {
-    // Of the 4 green against amber, 1 is left over, and it completes a crate of green.
-    empties: List<Line> = [
-      :collected("crate-24", 2),
-      :collected("amber", 21),
-      :collected("green", 23),
-      :exchanged("green", 4, "amber"),
-    ]
-    order: List<Line> = [:order("amber", 1), :order("green", 1)]
-    planned = plan(driver, order + empties)
-    expect planned.int_at("order.0.after_empties") == 1 and planned.int_at("order.1.unload") == 1
-
-    offered = planned.int_at("make_room.0.instead.0.count")
-    done = plan(driver, order + empties + [:exchanged("green", offered, "amber")])
-    expect done.int_at("order.0.unload") == 1 and done.int_at("order.1.unload") == 1
-    expect offered == 3
-
-    // With no green on order, 2 are enough.
-    expect plan(driver, empties + [:order("amber", 1)]).json_at("make_room")
-      == `[{"container":"amber","count":1,"instead":[{"bottle":"green","count":2}]}]`
-  })
-}
-
-test "a substitute makes its room wherever its line is put" {
-  placings: List<List<(Str, Int)>> = [
-    [("green", 36), ("clear", 1), ("green", 1)],
-    [("clear", 1), ("green", 1), ("green", 36)],
-    [("clear", 1), ("green", 37)],
-    [("green", 37), ("clear", 1)],
-  ]
-  placed = each(placings).map(((bottle, count)) => Line.exchanged(bottle, count, "amber"))
-  with_bar((manager, driver) => {
-    clear = `{"id":"clear","name":"C","kind":"bottle","packing":{"crate":"crate-24","bottles":24}}`
-    expect manager.post("/containers", clear).status() == 201
-    declare(manager, 3, "green", 2, "amber")
-    declare(manager, 3, "rival", 2, "amber")
-    declare(manager, 1, "clear", 1, "amber")
-
-    terms = `{"name":"Zé","minimum_crates":{"amber":1,"green":3}}`
-    expect manager.put("/bars/ze", terms).status() == 200
-    expect open(manager, `{"held":{"amber":24,"green":49,"clear":1,"crate-24":2}}`).status() == 201
-
-    order: List<Line> = [:order("amber", 1), :order("green", 1)]
-    planned =
-      plan(driver, order + [:exchanged("clear", 1, "amber"), :exchanged("green", 1, "amber")])
-    expect planned.int_at("order.0.after_empties") == 1 and planned.int_at("order.1.unload") == 1
-    expect planned.json_at("make_room")
-      == `[{"container":"amber","count":23,"instead":[{"bottle":"clear","count":23},`
-        + `{"bottle":"green","count":36},{"bottle":"rival","count":35}]}]`
-
-    done = visit(driver, order + placed)
-    expect done.int_at("order.0.unload") == 1 and done.int_at("order.1.unload") == 1
-  })
-}
-
-test "a plan says how much of an order no empties would make room for" {
-  with_bar((_, driver) => {
-    expect deliver(driver, "amber", 3) == 3
-    expect plan(driver, [:order("amber", 14)]).json_at("order.0")
-      == `{"bottle":"amber","ordered":14,"unload":7,"after_empties":3,"over_limit":4}`
   })
 }
 

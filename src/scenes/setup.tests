@@ -6,6 +6,7 @@ import server/scenarios {
 }
 import ../main { with_server }
 import ../roles { Role }
+import ./api { declare, deliver }
 
 // ## People
 
@@ -51,6 +52,18 @@ pub fn with_bar(terms: Str = usual_terms, on: Int = 0, scene: fn(TestClient, Tes
     add_containers(manager)
     expect manager.put("/bars/ze", terms).status() == 201
     scene(manager, hire(manager, "davi", :driver))
+  })
+}
+
+// Runs a scene in which "ze" holds these full crates, and 3 green count as 2 amber.
+pub fn with_stock(amber: Int, green: Int, scene: fn(TestClient)) {
+  with_bar((manager, driver) => {
+    declare(manager, 3, "green", 2, "amber")
+    for (bottle, crates) in [("amber", amber), ("green", green)] {
+      if crates > 0 { expect deliver(driver, bottle, crates) == crates }
+    }
+
+    scene(driver)
   })
 }
 
