@@ -138,3 +138,12 @@ test "a driver replaces the password that their manager chose" {
     expect send_login("davi").status() == 401
   })
 }
+
+test "logging out ends just that session" {
+  with_server(() => {
+    first = hire(log_in("olga"), "davi", :driver)
+    second = log_in("davi")
+    expect first.post("/logout", "").status() == 204
+    expect first.get("/bars").status() == 401 and second.get("/bars").status() == 200
+  })
+}

@@ -21,6 +21,16 @@ test "only a manager sets a bar's terms, and only for bottles that we deliver" {
   })
 }
 
+test "setting a bar's terms resets any that are left out" {
+  terms = `{"name":"Zé","minimum_crates":{"amber":10},"cover_days":28,"utc_offset":-5}`
+  with_bar(terms, (manager, driver) => {
+    reset = manager.put("/bars/ze", `{"name":"Zé"}`)
+    expect reset.status() == 200 and reset.json_at("minimum_crates") == `{}`
+    expect reset.int_at("cover_days") == 14 and reset.int_at("utc_offset") == -3
+    expect driver.get("/bars/ze").body == reset.body
+  })
+}
+
 test "each bar's day begins at its own midnight" {
   with_bar((manager, driver) => {
     expect manager.put("/bars/acre", `{"name":"Acre","utc_offset":-5}`).status() == 201

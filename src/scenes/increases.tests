@@ -5,7 +5,7 @@ import ./api {
   amber_bought, cancel, carnival, deliver, figure, grant, lift, limit_figures, open, stop,
   swap_amber, terms_with, undo, visit,
 }
-import ./setup { crash_and_restart, date_of, days_later, june_20, with_bar }
+import ./setup { crash_and_restart, date_of, days_later, june_20, log_in, with_bar }
 
 with scenarios
 
@@ -195,5 +195,28 @@ test "no increase costs a steady bar its weekly order, then or later" (
       stock = wanted
       driver = days_later(7)
     }
+  })
+}
+
+test "a second long increase may keep nothing, and one for the whole season puts that right" {
+  with_steady_bar((manager, driver) => {
+    in_a_row = [
+      grant(manager, "amber", 30, "2027-03-01", "2027-04-05"),
+      grant(manager, "amber", 30, "2027-04-06", "2027-05-10"),
+    ]
+    expect swap_amber(driver, 240, 10, ordered: 40).int_at("order.0.unload") == 40
+
+    // These are the Mondays through May 3.
+    for _ in 0..9 {
+      expect swap_amber(days_later(7), 240, 10, ordered: 10).int_at("order.0.unload") == 10
+    }
+
+    expect limit_figures(days_later(1), :amber, ["kept", "crates"]) == [0, 30]
+
+    mara = log_in("mara")
+    _ = grant(mara, "amber", 30, "2027-03-01", "2027-05-10")
+    for id in in_a_row { expect cancel(mara, id).status() == 204 }
+    expect limit_figures(mara, :amber, ["kept", "crates"]) == [20, 50]
+    expect swap_amber(days_later(6), 240, 10, ordered: 10).int_at("order.0.unload") == 10
   })
 }

@@ -1,6 +1,8 @@
 // Bottles that offset another type.
 import server/scenarios
-import ./api { Line, declare, deliver, figure, plan, visit }
+import ./api {
+  Line, declare, deliver, figure, open, plan, record_visit, terms_with, visit, write_off,
+}
 import ./setup { with_bar, with_stock }
 
 with scenarios
@@ -91,6 +93,18 @@ test "an exchange of our own bottles uses the fewest that earn its credit" {
       == `[{"container":"amber","kind":"returned","count":24,"surplus":0,`
         + `"exchanged":{"bottle":"green","count":36}},`
         + `{"container":"green","kind":"returned","count":48,"surplus":16}]`
+  })
+}
+
+test "our bottles that offset another type stay on the books as their own" {
+  with_bar(terms_with(0), (manager, driver) => {
+    declare(manager, 1, "green", 1, "amber")
+    expect open(manager, `{"held":{"amber":24,"green":24}}`).status() == 201
+    _ = record_visit(driver, [:exchanged("green", 24, "amber")])
+    expect visit(driver, [:collected("amber", 24)]).json_at("credits")
+      == `[{"container":"amber","kind":"returned","count":0,"surplus":24}]`
+    expect figure(driver, "amber") == 0 and figure(driver, "green") == 24
+    expect write_off(manager, "green", 24).status() == 201 and figure(driver, "green") == 0
   })
 }
 

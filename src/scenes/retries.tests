@@ -1,7 +1,7 @@
 // Requests that are sent again under an idempotency key.
 import json
 import server/scenarios { Reply, TestClient, day, wait }
-import ./api { amber_and_crates, carnival, deliver, visit, visit_body }
+import ./api { amber_and_crates, carnival, deliver, terms_with, visit, visit_body }
 import ./setup { crash_and_restart, new_person, with_bar }
 
 with scenarios
@@ -102,5 +102,18 @@ test "a key belongs to the person who sent it" {
     }
 
     expect amber_and_crates(driver) == (192, 8)
+  })
+}
+
+test "a key can't be used again for another request" {
+  with_bar(terms_with(10), (_, driver) => {
+    keyed = driver.with_header("idempotency-key", "visit")
+    first = visit(keyed, [:order("amber", 4)])
+    other = visit(keyed, [:order("amber", 5)])
+    expect other.status() == 409 and other.text_at("error") == "key_reused"
+
+    again = visit(keyed, [:order("amber", 4)])
+    expect again.status() == 201 and again.body == first.body
+    expect amber_and_crates(driver) == (96, 4)
   })
 }

@@ -172,6 +172,23 @@ test "reversing an opening takes back its holdings and purchases, and leaves a v
   })
 }
 
+test "an opening that a return has drawn on is reversed once that return has been" {
+  with_bar(terms_with(0), (manager, driver) => {
+    opening = open(manager, `{"held":{"amber":1200}}`).text_at("record")
+    returned = record_visit(driver, [:collected("amber", 24)])
+    corrected = `{"held":{"amber":120}}`
+    (reversal, second) = (undo(manager, opening), open(manager, corrected))
+    expect reversal.status() == 409 and reversal.text_at("error") == "not_held"
+    expect second.status() == 409 and second.text_at("error") == "already_opened"
+
+    expect undo(manager, returned, "empties").status() == 201
+    expect undo(manager, opening).status() == 201
+    expect open(manager, corrected).status() == 201
+    _ = record_visit(driver, [:collected("amber", 24)])
+    expect figure(driver, "amber") == 96
+  })
+}
+
 test "a reversal and a return that race never leave a holding below zero" {
   with_bar(terms_with(10), on: june_1, (manager, driver) => {
     record = record_visit(driver, [:order("amber", 1)])

@@ -1,10 +1,11 @@
 // Delivering full crates, and collecting empties.
 import tasks
-import server/scenarios { day, wait }
+import server/scenarios { Reply, day, wait }
 import ./api {
-  Line, carnival, declare, deliver, expect_in_history, figure, plan, terms_with, visit,
+  Line, amber_bought, carnival, declare, deliver, expect_in_history, figure, open, plan, swap_amber,
+  terms_with, visit,
 }
-import ./setup { crash_and_restart, with_bar }
+import ./setup { crash_and_restart, days_later, with_bar }
 
 with scenarios
 
@@ -37,6 +38,19 @@ test "a purchase counts from the next day, for 28 days" {
       wait(day * days)
       expect figure(driver, "crate-24", "limit") == limit
       expect figure(driver, "crate-24", "excess") == 9 - limit
+    }
+  })
+}
+
+test "a limit shrinks if visits are further apart than its cover" {
+  with_bar(terms_with(0), (manager, driver) => {
+    bought = amber_bought(28, ["02-01", "02-15"])
+    opened = open(manager, `{"held":{"amber":672,"crate-24":28},"bought":` + bought + "}")
+    expect opened.status() == 201
+    expect swap_amber(driver, 672, 28, ordered: 28).int_at("order.0.unload") == 28
+    for (held, unloaded) in [(28, 14), (14, 7), (7, 4)] {
+      done = swap_amber(days_later(15), 24 * held, held, ordered: 28)
+      expect done.int_at("order.0.unload") == unloaded
     }
   })
 }
@@ -175,5 +189,26 @@ test "a visit with a bad line records nothing" {
     }
 
     expect driver.get("/bars/ze/history").int_at("items.size") == 0
+  })
+}
+
+// ## History
+
+fn counts_on(page: Reply) -> List<Int> {
+  List.filled_by(page.int_at("items.size"), i => page.int_at("items.{i}.count"))
+}
+
+test "a history's next page goes on from the last, whatever has been added since" {
+  with_bar(terms_with(10), (_, driver) => {
+    for crates in 1..=2 { expect deliver(driver, "amber", crates) == crates }
+    first = driver.get("/bars/ze/history?limit=3")
+    expect counts_on(first) == [48, 2, 24]
+
+    expect deliver(driver, "amber", 3) == 3
+    second = driver.get("/bars/ze/history?limit=3&from={first.text_at("next")}")
+    expect counts_on(second) == [1] and second.json_at("next") == "null"
+    for limit in [0, 201] {
+      expect driver.get("/bars/ze/history?limit={limit}").status() == 400
+    }
   })
 }
