@@ -1,4 +1,6 @@
 // The stored data, and the rules that every change to it has to follow.
+part state/books, state/crates, state/opening, state/reversing
+
 import error
 import json { Json }
 import time { Date }
@@ -85,230 +87,6 @@ pub type State {
 pub State is store.Tables
 
 pub const database = saved_state.Database<State>.new()
-
-pub fn State.balance(self, bar: Str, container: Str) -> Balance {
-  @balances.get((bar, container)) else Balance {}
-}
-
-pub spec fn State.has_same_balances_except(self, before: State, bar: Str) -> Bool {
-  every other: Text {
-    every container: Text {
-      other == bar or @balance(other, container) == before.balance(other, container)
-    }
-  }
-}
-
-pub spec fn State.crates_bought(self, key: (Text, Date, Text)) -> Int { @purchases.row(key) else 0 }
-
-// All the full crates of a bottle that a bar got on a day.
-pub spec fn State.crates_sent(self, key: (Text, Date, Text)) -> Int {
-  @crates_bought(key) + (@on_increase.row(key) else 0)
-}
-
-spec fn State.times_recorded(self, bar: Str, record: Str, movement: Movement) -> Int {
-  @history.sum(entry => {
-    if entry.bar == bar and entry.record == record and entry.movement == movement { 1 } else { 0 }
-  })
-}
-
-// Whether a record has gained an entry for each of these movements, and no others but deliveries.
-pub spec fn State.has_recorded(
-  self,
-  before: State,
-  bar: Str,
-  record: Str,
-  added: [Movement],
-) -> Bool {
-  every movement: Movement {
-    movement.kind is :delivered
-      or @times_recorded(bar, record, movement)
-        == before.times_recorded(bar, record, movement) + added.count_of(movement)
-  }
-}
-
-pub fn State.held_by(self, bar: Str) -> Tally {
-  claim every container: Text { result.of(container) == @balance(bar, container).held() }
-
-  rows = @balances.all().under(bar).to_list()
-  Tally { counts: Map.of(rows, (((_, container), balance)) => (container, balance.held())) }
-}
-
-// Adds a line to a bar's history, and moves its balance to match.
-pub fn State.post(
-  edit self,
-  edit tx: Tx,
-  bar: Str,
-  record: Str,
-  movement: Movement,
-  on_increase: Size = 0,
-  day: Date? = none,
-  undoes: Str? = none,
-) {
-  @balances.put((bar, movement.container), @balance(bar, movement.container).after(movement))
-  entry = Entry { bar, record, at: tx.now, by: tx.user_id, movement, on_increase, day, undoes }
-  @history.insert((bar, tx.new_id()), entry)
-}
-
-// How many full crates of these loads are filed under this key, if they're sent to `bar` today.
-pub spec fn crates_under(key: (Text, Date, Text), unload: [Load], bar: Str, today: Date) -> Int {
-  unload.sum(load => if key == (bar, today, load.bottle) { load.crates } else { 0 })
-}
-
-// Adds delivered crates to today's purchases, and to today's crates on increase.
-pub fn State.count_crates(edit self, bar: Str, today: Date, settled: [Delivery]) {
-  claim @has_counted(old self, bar, today, settled)
-
-  for done, it in settled {
-    invariant @has_counted(old self, bar, today, settled[..done])
-
-    add_crates(edit @purchases, (bar, today, it.load.bottle), it.bought)
-    add_crates(edit @on_increase, (bar, today, it.load.bottle), it.load.crates - it.bought)
-  }
-}
-
-pub spec fn State.has_counted(
-  self,
-  before: State,
-  bar: Str,
-  today: Date,
-  settled: [Delivery],
-) -> Bool {
-  every key: (Text, Date, Text) {
-    bought = if key.0 == bar and key.1 == today {
-      deliveries.crates_bought(settled, key.2)
-    } else {
-      0
-    }
-
-    @crates_bought(key) == before.crates_bought(key) + bought
-      and @crates_sent(key)
-        == before.crates_sent(key) + crates_under(key, settled.map(it => it.load), bar, today)
-  }
-}
-
-// How many crates an opening of this bar lists under this key.
-pub spec fn listed_under(key: (Text, Date, Text), bar: Str, bought: [ledger.Bought]) -> Int {
-  bought.sum(line => if key == (bar, line.day, line.bottle) { line.crates } else { 0 })
-}
-
-spec fn is_opened_with(count: Int, was: Balance, now: Balance) -> Bool {
-  now.delivered == was.delivered + count
-    and now.opened == was.opened + count
-    and now.returned == was.returned
-    and now.written_off == was.written_off
-}
-
-// Whether the holdings have risen by just an opening's `held`, and the purchases by just its
-// `bought`.
-pub spec fn State.has_opened(self, before: State, bar: Str, opening: Opening) -> Bool {
-  @has_same_balances_except(before, bar)
-    and (every container: Text {
-      added = opening.held.get(container) else 0
-      is_opened_with(added, before.balance(bar, container), @balance(bar, container))
-    })
-    and every key: (Text, Date, Text) {
-      crates = listed_under(key, bar, opening.bought)
-      @crates_bought(key) == before.crates_bought(key) + crates
-        and @crates_sent(key) == before.crates_sent(key) + crates
-    }
-}
-
-pub fn State.open(edit self, edit tx: Tx, bar: Str, opening: Opening) {
-  claim @has_opened(old self, bar, opening)
-
-  @openings.insert(bar, opening)
-  for container, count in opening.held {
-    invariant @has_same_balances_except(old self, bar)
-    invariant every id: Text {
-      added = if _rest.has(id) { 0 } else { opening.held.get(id) else 0 }
-      is_opened_with(added, (old self).balance(bar, id), @balance(bar, id))
-    }
-
-    @post(edit tx, bar, opening.record, Movement { container, kind: :opening, count })
-  }
-
-  for done, line in opening.bought {
-    invariant every key: (Text, Date, Text) {
-      @crates_bought(key)
-        == (old self).crates_bought(key) + listed_under(key, bar, opening.bought[..done])
-    }
-
-    add_crates(edit @purchases, (bar, line.day, line.bottle), line.crates)
-  }
-}
-
-// Takes back an entry, which has this id, along with any crates that it counted, and returns the
-// movement that records that.
-pub fn State.reverse(
-  edit self,
-  edit tx: Tx,
-  bar: Str,
-  record: Str,
-  id: Str,
-  entry: Entry,
-  reason: Str,
-) -> Movement {
-  Movement { container, kind, count, .. } = entry.movement
-  if kind is :delivered and @containers.get(container)?.packing is some(packing) {
-    found = @bars.get(bar) else panic("a bar is never removed")
-    key = (bar, entry.day else limits.today_at(found, entry.at), container)
-    remove_crates(edit @purchases, key, count / packing.bottles - entry.on_increase)
-    remove_crates(edit @on_increase, key, entry.on_increase)
-  }
-
-  reverses = Reversed { record: entry.record, kind }
-  movement = Movement { container, kind: :reversal, count, reason, reverses }
-  @reversed.insert((bar, id), record)
-  @post(edit tx, bar, record, movement, undoes: id)
-  movement
-}
-
-// Takes back a bar's opening and its purchases. Its entries are for `reverse` to take back.
-pub fn State.reverse_opening(edit self, tx: Tx, bar: Str, record: Str, reason: Str) {
-  claim if succeeds and (old self).openings.row(bar) is some(undone) {
-    every key: (Text, Date, Text) {
-      @crates_bought(key) == (old self).crates_bought(key) - listed_under(key, bar, undone.bought)
-    }
-  }
-
-  opening = @openings.get(bar) else panic("the caller found it")
-  for line in opening.bought {
-    remove_crates(edit @purchases, (bar, line.day, line.bottle), line.crates)
-  }
-
-  @openings.remove(bar)
-  row = ReversedOpening { opening, record, at: tx.now, by: tx.user_id, reason }
-  @reversed_openings.insert((bar, opening.record), row)
-}
-
-// A day can have too few only because a delivery that was saved without its day is taken to be of
-// the wrong one.
-fn remove_crates(edit days: CratesByDay, key: (Text, Date, Text), crates: Size) {
-  claim succeeds == (((old days).row(key) else 0) >= crates)
-  claim if succeeds {
-    every other: (Text, Date, Text) {
-      (days.row(other) else 0)
-        == ((old days).row(other) else 0) - if other == key { crates } else { 0 }
-    }
-  }
-
-  if crates == 0 { return }
-  counted = days.get(key) else 0
-  if counted < crates {
-    fail error.conflict("That day has too few crates to take these off.", code: "too_few_crates")
-  }
-
-  if counted == crates { days.remove(key) } else { days.put(key, counted - crates) }
-}
-
-fn add_crates(edit days: CratesByDay, key: (Text, Date, Text), crates: Size) {
-  claim every other: (Text, Date, Text) {
-    (days.row(other) else 0)
-      == ((old days).row(other) else 0) + if other == key { crates } else { 0 }
-  }
-
-  if crates > 0 { days.put(key, (days.get(key) else 0) + crates) }
-}
 
 pub State is saved_state.Stored {
   keeps_members = true
