@@ -1,7 +1,5 @@
-// Works out how a visit's loads are counted and recorded, before anything is saved.
-import time { Date }
+// Works out which of a visit's crates are purchases, and which are on increase.
 import ./allowance { Basis }
-import ./ledger { Movement }
 import ./loads { Load, Tally }
 import ./returns
 import ./state { State }
@@ -63,61 +61,4 @@ pub fn settle(unload: [Load], state: State, held: Tally, basis: Basis) -> List<D
   }
 
   settled
-}
-
-// The parts of an entry that a visit chooses.
-pub data Posting { movement: Movement, on_increase: Size = 0, day: Date? = none }
-
-// How many of a container type these deliver.
-pub spec fn sent(all: [Posting], container: Str) -> Int {
-  all.sum(it => {
-    is_sent = it.movement.container == container and it.movement.kind is :delivered
-    if is_sent { it.movement.count } else { 0 }
-  })
-}
-
-// How many of a container type the others take back.
-pub spec fn taken_back(all: [Posting], container: Str) -> Int {
-  all.sum(it => {
-    is_taken = it.movement.container == container and it.movement.kind is not :delivered
-    if is_taken { it.movement.count } else { 0 }
-  })
-}
-
-// Whether these are the credits, and deliveries of just these loads.
-pub spec fn are_for(all: [Posting], credits: [Movement], unload: [Load]) -> Bool {
-  (every container: Text {
-    sent(all, container) == loads.total(unload, container)
-      and taken_back(all, container) == returns.credited(credits, container)
-  })
-    and (every movement: Movement {
-      movement.kind is :delivered
-        or all.map(it => it.movement).count_of(movement) == credits.count_of(movement)
-    })
-}
-
-// Returns a visit's entries, with its credits first.
-pub fn postings(credits: [Movement], settled: [Delivery], today: Date) -> List<Posting> {
-  proved require every credit in credits { credit.kind is :returned | :broken }
-  claim are_for(result, credits, settled.map(it => it.load))
-  claim every it in result {
-    if it.movement.kind is :delivered {
-      it.movement.exchanged is none and any each in settled { each.load.crates > 0 }
-    } else {
-      credits.has(it.movement)
-    }
-  }
-
-  var all = credits.map(movement => Posting { movement })
-  for done, delivery in settled {
-    invariant are_for(all, credits, settled[..done].map(it => it.load))
-
-    Load { bottle, crate, per_crate, crates } = delivery.load
-    if crates == 0 { continue }
-    all.push(Posting { movement: Movement { container: crate, kind: :delivered, count: crates } })
-    bottles = Movement { container: bottle, kind: :delivered, count: crates * per_crate }
-    all.push(Posting { movement: bottles, on_increase: crates - delivery.bought, day: today })
-  }
-
-  all
 }

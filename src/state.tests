@@ -1,5 +1,6 @@
 // These tests break each rule in `State.rules` on purpose. The routes never do, so nothing else
 // would notice if a rule were weakened or removed.
+import ./postings
 
 fn add_crate(edit state: State, id: Str, name: Name = "Crate") {
   state.containers.put(id, Container { name, kind: :crate, packing: none })
@@ -25,7 +26,7 @@ fn deliver_amber(edit state: State, edit tx: Tx, crates: Size, day: Date = march
   bar = state.bars.get("ze") else panic("the sample has it")
   settled =
     deliveries.settle([load], state, state.held_by("ze"), limits.basis_of(state, "ze", bar, tx.now))
-  for it in deliveries.postings([], settled, day) {
+  for it in postings.of([], settled, day) {
     state.post(edit tx, "ze", "record", it.movement, it.on_increase, it.day)
   }
 

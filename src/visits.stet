@@ -6,7 +6,7 @@ import server/saved_state { Tx }
 import server/verbs { Verbs }
 import ./allowance { Basis }
 import ./answers
-import ./deliveries { Posting, bottles_per_crate }
+import ./deliveries { bottles_per_crate }
 import ./ledger { Movement }
 import ./limit_spec
 import ./limits
@@ -14,6 +14,7 @@ import ./loads { Load, Tally }
 import ./lookup
 import ./margins { Margins }
 import ./plans { Plan }
+import ./postings
 import ./refusals
 import ./returns { Empties, credited }
 import ./state { database, State }
@@ -393,9 +394,9 @@ fn save(edit state: State, edit tx: Tx, bar: Str, visit: Visit) -> answers.Answe
   }
 
   claim state.has_same_balances_except(old state, bar)
-  claim only_adds_visits(old state, state, tx)
+  claim postings.only_adds_visits(old state, state, tx)
   claim limit_spec.allows(old state, state, tx.now)
-  claim spares_stopped_bars(old state, state)
+  claim postings.spares_stopped_bars(old state, state)
 
   Outcome { basis, credits, order, held, allowed, plan, margins } =
     work_out(state, bar, visit, tx.now)
@@ -405,7 +406,7 @@ fn save(edit state: State, edit tx: Tx, bar: Str, visit: Visit) -> answers.Answe
   id = tx.new_id()
   answer = answers.of(state, credits, order, plan, margins, stopped, record: id)
   settled = deliveries.settle(plan.unload, state, held, basis)
-  post_all(edit state, edit tx, bar, id, deliveries.postings(credits, settled, basis.today))
+  postings.post_all(edit state, edit tx, bar, id, postings.of(credits, settled, basis.today))
   state.count_crates(bar, basis.today, settled)
   prove every container: Text {
     answer.order.sum(line => unloaded(line, old state, container))
@@ -419,71 +420,10 @@ fn save(edit state: State, edit tx: Tx, bar: Str, visit: Visit) -> answers.Answe
   answer
 }
 
-// What `State.rules` asks of a visit's entries. Its proofs go by this, since a visit is too long
-// for them to follow.
-spec fn only_adds_visits(before: State, after: State, tx: Tx) -> Bool {
-  totals.add_up(before, after)
-    and totals.reverses_nothing(before, after)
-    and every key: (Text, Text) {
-      match before.history.row(key) {
-        some(entry) => identical(after.history.row(key), some(entry))
-        none => after.history.row(key) is not some(entry)
-          or (entry.bar == key.0
-            and entry.at == tx.now
-            and entry.by == tx.user_id
-            and entry.undoes is none
-            and entry.movement.kind is :delivered | :returned | :broken
-            and before.is_as_declared(entry.movement))
-      }
-    }
-}
-
-// Whether none of the new entries is a delivery to a stopped bar.
-spec fn spares_stopped_bars(before: State, after: State) -> Bool {
-  every key: (Text, Text) {
-    if after.history.row(key) is some(entry) and entry.movement.kind is :delivered {
-      identical(before.history.row(key), some(entry)) or before.bars.row(entry.bar)?.stopped is none
-    }
-  }
-}
-
 // Whether these loads are packed as the catalog says, and are empty if the bar is stopped.
 spec fn may_unload(unload: [Load], state: State, bar: Str) -> Bool {
   every load in unload {
     load.per_crate == bottles_per_crate(state, load.bottle)
       and (load.crates == 0 or state.bars.row(bar)?.stopped is none)
   }
-}
-
-fn post_all(edit state: State, edit tx: Tx, bar: Str, record: Str, postings: [Posting]) {
-  proved require every it in postings {
-    it.movement.kind is :returned | :broken
-      or (it.movement.kind is :delivered and state.bars.row(bar)?.stopped is none)
-  }
-
-  proved require every it in postings { state.is_as_declared(it.movement) }
-  claim only_adds_visits(old state, state, tx)
-  claim has_posted(postings, old state, state, bar, record)
-
-  for done, it in postings {
-    invariant totals.add_up(old state, state)
-    invariant totals.reverses_nothing(old state, state)
-    invariant only_adds_visits(old state, state, tx)
-    invariant has_posted(postings[..done], old state, state, bar, record)
-
-    state.post(edit tx, bar, record, it.movement, it.on_increase, it.day)
-  }
-}
-
-spec fn has_posted(all: [Posting], before: State, after: State, bar: Str, record: Str) -> Bool {
-  spares_stopped_bars(before, after)
-    and after.has_recorded(before, bar, record, all.map(it => it.movement))
-    and after.has_same_balances_except(before, bar)
-    and every container: Text {
-      (was, now) = (before.balance(bar, container), after.balance(bar, container))
-      now.delivered == was.delivered + deliveries.sent(all, container)
-        and now.opened == was.opened
-        and now.returned + now.written_off
-          == was.returned + was.written_off + deliveries.taken_back(all, container)
-    }
 }
