@@ -11,14 +11,14 @@ pub spec fn bottles_per_crate(state: State, bottle: Str) -> Int {
   state.containers.row(bottle)?.packing?.bottles else 0
 }
 
-pub spec fn crates_bought(all: [Delivery], bottle: Str) -> Int {
+pub spec fn total_bought(all: [Delivery], bottle: Str) -> Int {
   all.sum(it => if it.load.bottle == bottle { it.bought } else { 0 })
 }
 
 // Whether the crates that are bought leave a bar that had `held` within its ordinary limit.
 pub spec fn buys_within_ordinary(all: [Delivery], state: State, held: Tally, basis: Basis) -> Bool {
   every bottle: Text {
-    (bought, per_crate) = (crates_bought(all, bottle), bottles_per_crate(state, bottle))
+    (bought, per_crate) = (total_bought(all, bottle), bottles_per_crate(state, bottle))
     bought == 0 or held.of(bottle) + bought * per_crate <= basis.ordinary_crates(bottle) * per_crate
   }
 }
@@ -51,7 +51,7 @@ pub fn settle(unload: [Load], state: State, held: Tally, basis: Basis) -> List<D
     invariant every i in 0..done { is_settled_at(i, settled, unload, held, basis) }
     invariant buys_within_ordinary(settled, state, held, basis)
     invariant every bottle: Text {
-      held.of(bottle) + crates_bought(settled, bottle) * bottles_per_crate(state, bottle)
+      held.of(bottle) + total_bought(settled, bottle) * bottles_per_crate(state, bottle)
         <= stocked.of(bottle)
     }
 

@@ -3,20 +3,26 @@
 import time { Date }
 import ./allowance { Basis, Increase, Purchases, Terms }
 import ./limits
-import ./state { Container, State }
+import ./state { Container, DayRow, State }
 
-pub type PurchaseRow = ((Text, Date, Text), Size)
 type IncreaseRow = ((Text, Text), Increase)
 
-spec fn bought_in(row: PurchaseRow, bar: Str, today: Date, bottle: Str) -> Int {
-  ((buyer, day, what), crates) = row
-  age = today.day_number() - day.day_number()
-  if buyer == bar and what == bottle and 1 <= age <= 28 { crates } else { 0 }
+// This row's crates, if they're of this bottle and from the 28 days before this day.
+spec fn recent_in(row: DayRow, day: Date, bottle: Str) -> Int {
+  ((_, bought_on, what), crates) = row
+  age = day.day_number() - bought_on.day_number()
+  if what == bottle and 1 <= age <= 28 { crates } else { 0 }
 }
 
-// The crates of this bottle that this bar bought in the 28 days before today.
-pub spec fn bought(state: State, bar: Str, today: Date, bottle: Str) -> Int {
-  state.purchases.entries().sum(row => bought_in(row, bar, today, bottle))
+spec fn bought_in(row: DayRow, bar: Str, day: Date, bottle: Str) -> Int {
+  ((buyer, _, _), _) = row
+  if buyer == bar { recent_in(row, day, bottle) } else { 0 }
+}
+
+// The crates of this bottle that this bar bought in the 28 days before this day, which is today or
+// an increase's first.
+pub spec fn bought(state: State, bar: Str, day: Date, bottle: Str) -> Int {
+  state.purchases.entries().sum(row => bought_in(row, bar, day, bottle))
 }
 
 spec fn kept_in(
@@ -65,8 +71,9 @@ pub spec fn bottles(state: State) -> [(Text, Container)] {
 
 // How many of a container type there are in one full crate of the bottle in this row.
 pub spec fn in_full_crate(row: (Text, Container), container: Str) -> Int {
-  packed = row.1.packing else return 0
-  if container == row.0 { packed.bottles } else if container == packed.crate { 1 } else { 0 }
+  (bottle, Container { packing, .. }) = row
+  packed = packing else return 0
+  if container == bottle { packed.bottles } else if container == packed.crate { 1 } else { 0 }
 }
 
 // The limit that a basis gives.
@@ -137,26 +144,23 @@ pub proof fn is_within_stored(state: State, id: Str, now: Moment, basis: Basis) 
   }
 }
 
-pub spec fn are_own_purchases(rows: [PurchaseRow], state: State, bar: Str) -> Bool {
-  rows.all_distinct(row => row.0)
-    and every (key, crates) in rows { key.0 == bar and state.purchases.row(key) == crates }
+pub spec fn are_own_purchases(rows: [DayRow], state: State, bar: Str) -> Bool {
+  rows.all_distinct(row => row.0) and every (key, crates) in rows {
+    (buyer, _, _) = key
+    buyer == bar and state.purchases.row(key) == crates
+  }
 }
 
 // Whether these purchases have just the crates in these rows.
-pub spec fn has_just(purchases: Purchases, rows: [PurchaseRow]) -> Bool {
+pub spec fn has_just(purchases: Purchases, rows: [DayRow]) -> Bool {
   every day: Date {
     every bottle: Text {
-      purchases.bought(day, bottle) == rows.sum(row => bought_in(row, row.0.0, day, bottle))
+      purchases.bought(day, bottle) == rows.sum(row => recent_in(row, day, bottle))
     }
   }
 }
 
-pub proof fn counts_own_purchases(
-  state: State,
-  bar: Str,
-  rows: [PurchaseRow],
-  purchases: Purchases,
-) {
+pub proof fn counts_own_purchases(state: State, bar: Str, rows: [DayRow], purchases: Purchases) {
   require are_own_purchases(rows, state, bar), has_just(purchases, rows)
   claim every day: Date {
     every bottle: Text {
@@ -174,7 +178,8 @@ pub proof fn counts_own_increases(state: State, bar: Str, rows: [IncreaseRow], b
   }
 
   require every row in state.increases.entries() {
-    row.0.0 != bar or any own in rows { identical(own, row) }
+    ((owner, _), _) = row
+    owner != bar or any own in rows { identical(own, row) }
   }
 
   require identical(basis.increases, rows.map(row => row.1))

@@ -1,9 +1,9 @@
 // Reads what a bar's limits depend on from the stored data.
 import time { Date }
 import ./allowance { Allowance, Basis, Purchase, Purchases, window_days }
-import ./limit_spec { PurchaseRow }
+import ./limit_spec
 import ./loads { Load, Tally }
-import ./state { Bar, State }
+import ./state { Bar, DayRow, State }
 
 pub fn today_at(bar: Bar, now: Moment) -> Date {
   // A day begins at the bar's own midnight, from 1970 until the year 9000.
@@ -58,13 +58,13 @@ pub fn basis_of(state: State, id: Str, bar: Bar, now: Moment) -> Basis {
 
 // Returns a bar's purchases of the 28 days before any of these days. It reads each row once, and
 // none from the years that may lie between them.
-fn purchases_before(state: State, id: Str, days: [Date]) -> List<PurchaseRow> {
+fn purchases_before(state: State, id: Str, days: [Date]) -> List<DayRow> {
   claim limit_spec.are_own_purchases(result, state, id)
 
-  var rows = List<PurchaseRow>(), unread = earliest_day
+  var rows = List<DayRow>(), unread = earliest_day
   for day in days.sorted() {
     invariant limit_spec.are_own_purchases(rows, state, id)
-    invariant every (key, _) in rows { key.1 < unread }
+    invariant every ((_, bought_on, _), _) in rows { bought_on < unread }
 
     rows.append(purchases_between(state, id, max(first_recent_day(day), unread), day))
     unread = max(unread, day)
@@ -73,19 +73,19 @@ fn purchases_before(state: State, id: Str, days: [Date]) -> List<PurchaseRow> {
   rows
 }
 
-fn purchases_between(state: State, id: Str, first: Date, end: Date) -> List<PurchaseRow> {
+fn purchases_between(state: State, id: Str, first: Date, end: Date) -> List<DayRow> {
   claim limit_spec.are_own_purchases(result, state, id)
-  claim every (key, _) in result { first <= key.1 < end }
+  claim every ((_, day, _), _) in result { first <= day < end }
 
   rows = state.purchases.all().under(id).from((id, first)).before((id, end)).to_list()
-  prove every (key, _) in rows { key.0 == id }
+  prove every ((buyer, _, _), _) in rows { buyer == id }
   prove every (key, crates) in rows { state.purchases.row(key) == crates }
 
   // This keeps them all, but the prover doesn't know where the walk begins or ends.
-  rows.into_filtered(((key, _)) => first <= key.1 < end)
+  rows.into_filtered((((_, day, _), _)) => first <= day < end)
 }
 
-fn by_bottle(rows: [PurchaseRow]) -> Purchases {
+fn by_bottle(rows: [DayRow]) -> Purchases {
   claim limit_spec.has_just(result, rows)
 
   all = rows.map((((_, day, bottle), crates)) => Purchase { day: day.day_number(), bottle, crates })

@@ -2,10 +2,10 @@
 // `State.rules` uses this, to check the code that moves them, so neither should call the other.
 import time { Date }
 import ./ledger { Entry, Opening }
-import ./state { CratesByDay, State }
+import ./state { CratesByDay, DayKey, State }
 
 // How many crates are added, by bar, day and bottle.
-pub type Moves = Map<(Text, Date, Text), Int>
+pub type Moves = Map<DayKey, Int>
 
 pub data Recount { purchases: Moves = Map(), on_increase: Moves = Map() }
 

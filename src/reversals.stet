@@ -1,14 +1,13 @@
 // The route that takes back a mistake, by adding to the bar's history.
 import error
 import json { Json }
-import time { Date }
 import server/http { Created, Reply, Request, Response, Staff }
 import server/saved_state { Tx }
 import server/verbs { Verbs }
 import ./holdings { EntryView }
 import ./ledger { Entry, Kind, Movement }
 import ./lookup
-import ./state { database, State }
+import ./state { database, DayKey, State }
 import ./totals
 import ./units { Code, Name }
 
@@ -47,9 +46,10 @@ spec fn only_takes_back(before: State, after: State, bar: Str) -> Bool {
         and now.returned <= was.returned
         and now.written_off <= was.written_off
     })
-    and every key: (Text, Date, Text) {
+    and every key: DayKey {
+      (buyer, _, _) = key
       after.crates_bought(key) <= before.crates_bought(key)
-        and (key.0 == bar or after.crates_bought(key) == before.crates_bought(key))
+        and (buyer == bar or after.crates_bought(key) == before.crates_bought(key))
     }
 }
 

@@ -46,7 +46,13 @@ pub ReversedOpeningIndexes is store.Indexes<(Text, Text), ReversedOpening> {
   }
 }
 
-pub type CratesByDay = store.Table<(Text, Date, Text), Size, store.OnDisk>
+// A bar, a day and a bottle. It's a tuple, since the store finds rows by just a tuple's first
+// parts.
+pub type DayKey = (Text, Date, Text)
+
+// The full crates that a bar got of one bottle on one day.
+pub type DayRow = (DayKey, Size)
+pub type CratesByDay = store.Table<DayKey, Size, store.OnDisk>
 
 pub type State {
   pub containers: store.Table<Text, Container> = store.Table(),

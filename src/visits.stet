@@ -2,7 +2,6 @@
 part visits/owed, visits/working_out, visits/saving
 
 import json { Json }
-import time { Date }
 import server/http { Created, Reply, Request, Response, SignedIn }
 import server/saved_state { Tx }
 import server/verbs { Verbs }
@@ -19,7 +18,7 @@ import ./plans { Plan }
 import ./postings
 import ./refusals
 import ./returns { Empties, credited }
-import ./state { database, State }
+import ./state { database, DayKey, State }
 import ./totals
 import ./units { Code, Count, Lines }
 

@@ -13,8 +13,8 @@ pub fn State.count_crates(edit self, bar: Str, today: Date, settled: [Delivery])
   }
 }
 
-fn add_crates(edit days: CratesByDay, key: (Text, Date, Text), crates: Size) {
-  claim every other: (Text, Date, Text) {
+fn add_crates(edit days: CratesByDay, key: DayKey, crates: Size) {
+  claim every other: DayKey {
     (days.row(other) else 0)
       == ((old days).row(other) else 0) + if other == key { crates } else { 0 }
   }
@@ -24,10 +24,10 @@ fn add_crates(edit days: CratesByDay, key: (Text, Date, Text), crates: Size) {
 
 // A day can have too few only because a delivery that was saved without its day is taken to be of
 // the wrong one.
-fn remove_crates(edit days: CratesByDay, key: (Text, Date, Text), crates: Size) {
+fn remove_crates(edit days: CratesByDay, key: DayKey, crates: Size) {
   claim succeeds == (((old days).row(key) else 0) >= crates)
   claim if succeeds {
-    every other: (Text, Date, Text) {
+    every other: DayKey {
       (days.row(other) else 0)
         == ((old days).row(other) else 0) - if other == key { crates } else { 0 }
     }
@@ -44,15 +44,15 @@ fn remove_crates(edit days: CratesByDay, key: (Text, Date, Text), crates: Size) 
 
 // ## For claims
 
-pub spec fn State.crates_bought(self, key: (Text, Date, Text)) -> Int { @purchases.row(key) else 0 }
+pub spec fn State.crates_bought(self, key: DayKey) -> Int { @purchases.row(key) else 0 }
 
 // All the full crates of a bottle that a bar got on a day.
-pub spec fn State.crates_sent(self, key: (Text, Date, Text)) -> Int {
+pub spec fn State.crates_sent(self, key: DayKey) -> Int {
   @crates_bought(key) + (@on_increase.row(key) else 0)
 }
 
 // How many full crates of these loads are filed under this key, if they're sent to `bar` today.
-pub spec fn crates_under(key: (Text, Date, Text), unload: [Load], bar: Str, today: Date) -> Int {
+pub spec fn crates_under(key: DayKey, unload: [Load], bar: Str, today: Date) -> Int {
   unload.sum(load => if key == (bar, today, load.bottle) { load.crates } else { 0 })
 }
 
@@ -63,9 +63,10 @@ pub spec fn State.has_counted(
   today: Date,
   settled: [Delivery],
 ) -> Bool {
-  every key: (Text, Date, Text) {
-    bought = if key.0 == bar and key.1 == today {
-      deliveries.crates_bought(settled, key.2)
+  every key: DayKey {
+    (buyer, day, bottle) = key
+    bought = if buyer == bar and day == today {
+      deliveries.total_bought(settled, bottle)
     } else {
       0
     }

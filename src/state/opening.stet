@@ -16,7 +16,7 @@ pub fn State.open(edit self, edit tx: Tx, bar: Str, opening: Opening) {
   }
 
   for done, line in opening.bought {
-    invariant every key: (Text, Date, Text) {
+    invariant every key: DayKey {
       @crates_bought(key)
         == (old self).crates_bought(key) + listed_under(key, bar, opening.bought[..done])
     }
@@ -28,7 +28,7 @@ pub fn State.open(edit self, edit tx: Tx, bar: Str, opening: Opening) {
 // ## For claims
 
 // How many crates an opening of this bar lists under this key.
-pub spec fn listed_under(key: (Text, Date, Text), bar: Str, bought: [ledger.Bought]) -> Int {
+pub spec fn listed_under(key: DayKey, bar: Str, bought: [ledger.Bought]) -> Int {
   bought.sum(line => if key == (bar, line.day, line.bottle) { line.crates } else { 0 })
 }
 
@@ -47,7 +47,7 @@ pub spec fn State.has_opened(self, before: State, bar: Str, opening: Opening) ->
       added = opening.held.get(container) else 0
       is_opened_with(added, before.balance(bar, container), @balance(bar, container))
     })
-    and every key: (Text, Date, Text) {
+    and every key: DayKey {
       crates = listed_under(key, bar, opening.bought)
       @crates_bought(key) == before.crates_bought(key) + crates
         and @crates_sent(key) == before.crates_sent(key) + crates

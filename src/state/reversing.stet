@@ -30,7 +30,7 @@ pub fn State.reverse(
 // Takes back a bar's opening and its purchases. Its entries are for `reverse` to take back.
 pub fn State.reverse_opening(edit self, tx: Tx, bar: Str, record: Str, reason: Str) {
   claim if succeeds and (old self).openings.row(bar) is some(undone) {
-    every key: (Text, Date, Text) {
+    every key: DayKey {
       @crates_bought(key) == (old self).crates_bought(key) - listed_under(key, bar, undone.bought)
     }
   }

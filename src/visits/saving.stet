@@ -43,7 +43,7 @@ fn save(edit state: State, edit tx: Tx, bar: Str, visit: Visit) -> answers.Answe
 
   // Each of those crates is a purchase or on increase, on its own date, and no others change.
   claim if succeeds and (old state).bars.row(bar) is some(found) {
-    every key: (Text, Date, Text) {
+    every key: DayKey {
       crates = result.order.sum(
         line => if key == (bar, limits.today_at(found, tx.now), line.bottle) {
           line.unload
