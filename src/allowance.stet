@@ -26,8 +26,8 @@ pub data Increase is Json { name: Name, first_day: Date, last_day: Date, crates:
 
 // Crates that were delivered within the bar's ordinary limit. The day is a number, since it's
 // compared with the first day of every increase.
-pub data Purchase { day: DayNumber, bottle: Text, crates: Size }
-pub data Purchases { by_bottle: Map<Text, List<Purchase>> }
+pub data Purchase { day: DayNumber, crates: Size }
+pub data Purchases { by_bottle: Map<Text, List<Purchase>> = Map() }
 
 // What a bar's limits depend on. `purchases` need only be those of the 28 days before today, and
 // before each increase that keeps a limit today.
@@ -163,6 +163,17 @@ pub fn Basis.ordinary(self, bottle: Str) -> Size {
   if @is_stopped { return 0 }
   allowed = @allowance(bottle)
   allowed.crates - allowed.extra
+}
+
+pub fn Purchases.add(edit self, bottle: Str, bought_on: Date, crates: Size) {
+  claim every day: Date {
+    every other: Text {
+      counts = other == bottle and 1 <= day.day_number() - bought_on.day_number() <= 28
+      @bought(day, other) == (old self).bought(day, other) + if counts { crates } else { 0 }
+    }
+  }
+
+  @by_bottle.get_or_insert(bottle, []).push(Purchase { day: bought_on.day_number(), crates })
 }
 
 fn Purchases.before(self, day: Date, bottle: Str) -> Size {

@@ -1,12 +1,12 @@
 fn date(text: Str) -> Date { Date.parse(text) else panic("that's a date") }
 
 fn basis(bought: [(Str, Size)], cover_days: CoverDays = 14) -> Basis {
-  purchases =
-    bought.map(((day, crates)) => Purchase { day: date(day).day_number(), bottle: "amber", crates })
+  var purchases = Purchases {}
+  for (day, crates) in bought { purchases.add("amber", date(day), crates) }
   Basis {
     today: date("2027-03-01"),
     terms: Terms { cover_days, minimum_crates: Map.of_pairs([("amber", 2)]) },
-    purchases: Purchases { by_bottle: Map.of_pairs([("amber", purchases)]) },
+    purchases,
     increases: [],
     is_stopped: false,
   }

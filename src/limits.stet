@@ -88,8 +88,14 @@ fn purchases_between(state: State, id: Str, first: Date, end: Date) -> List<DayR
 fn by_bottle(rows: [DayRow]) -> Purchases {
   claim limit_spec.has_just(result, rows)
 
-  all = rows.map((((_, day, bottle), crates)) => Purchase { day: day.day_number(), bottle, crates })
-  Purchases { by_bottle: all.group_by(purchase => purchase.bottle) }
+  var purchases = Purchases {}
+  for done, ((_, day, bottle), crates) in rows {
+    invariant limit_spec.has_just(purchases, rows[..done])
+
+    purchases.add(bottle, day, crates)
+  }
+
+  purchases
 }
 
 // An increase may begin on this day, and there's none before it.
