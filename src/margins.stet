@@ -6,10 +6,40 @@
 import ./ledger { Movement }
 import ./loads { Tally }
 import ./plans { Plan }
-import ./returns { Empties, Exchange }
+import ./returns { Empties }
 
 // By the bottle that's handed over, and the one that it offsets.
 pub type Margins = Map<(Text, Text), Size>
+
+// An exchange of our own bottles. `to_offset` is what the bar holds of the type that it offsets,
+// before any such exchange is credited.
+pub data Exchange { empties: Empties, to_offset: Size }
+
+// Returns how many of its bottles the exchange would leave unused, if it had this many more.
+fn Exchange.unused(self, more: Size = 0) -> Size {
+  @empties.ratio.unused(@empties.count + more, @to_offset)
+}
+
+// Picks the exchanges out of a visit's pooled empties. `held` is what the bar held before the
+// visit.
+pub fn exchanges_in(all: [Empties], held: Tally) -> List<Exchange> {
+  claim every exchange in result {
+    all.has(exchange.empties) and exchange.empties.turn is :exchange
+  }
+
+  ours = all.filter(empties => empties.turn is :exchange)
+  if ours.is_empty() { return [] }
+
+  var credited_first = Tally {}
+  for Empties { count, offsets, ratio, turn, .. } in all {
+    if turn is :first { credited_first.add(offsets, ratio.credit_for(count)) }
+  }
+
+  ours.map(empties => {
+    to_offset = max(held.of(empties.offsets) - credited_first.of(empties.offsets), 0)
+    Exchange { empties, to_offset }
+  })
+}
 
 // `held` is what the bar holds after these credits. Where two exchanges of one bottle compete for
 // what it can spare, the earlier one gets it.

@@ -6,12 +6,21 @@ import ./units { RatioTerm }
 // This many `bottles` of one type `count_as` that many of another.
 pub data Ratio { bottles: RatioTerm, count_as: RatioTerm }
 
+// A fraction of a bottle earns nothing.
+pub fn Ratio.credit_for(self, count: Size) -> Size { count * @count_as / @bottles }
+
 // Returns the fewest bottles that earn this much credit.
 pub fn Ratio.bottles_for(self, credit: Size) -> Size {
   claim result * @count_as / @bottles >= credit
   claim result == 0 or (result - 1) * @count_as / @bottles < credit
 
   (credit * @bottles).ceil_div(@count_as)
+}
+
+// Returns how many of `count` bottles aren't needed to earn all that they can, when the bar holds
+// `held` of the type that they offset.
+pub fn Ratio.unused(self, count: Size, held: Size) -> Size {
+  count - @bottles_for(min(@credit_for(count), held))
 }
 
 const one_for_one = Ratio { bottles: 1, count_as: 1 }
@@ -139,35 +148,21 @@ fn Empties.is_same_exchange(self, other: Empties) -> Bool {
   @container != @offsets and @container == other.container and @offsets == other.offsets
 }
 
-// An exchange of our own bottles, and what the bar held of the type that it offsets at its turn.
-pub data Exchange { empties: Empties, held: Size }
-
-// Returns how many of its bottles the exchange would leave unused, if it had this many more.
-pub fn Exchange.unused(self, more: Size = 0) -> Size {
-  Empties { count, ratio, .. } = @empties
-  count + more - ratio.bottles_for(min((count + more) * ratio.count_as / ratio.bottles, @held))
-}
-
-// Takes a visit's pooled empties off `held`. Returns their movements in the order of crediting, and
-// each exchange of our own bottles as it would be if it came ahead of the others.
-pub fn take_all_back(all: [Empties], edit held: Tally) -> (List<Movement>, List<Exchange>) {
+// Takes a visit's pooled empties off `held`, and returns their movements in the order of crediting.
+pub fn take_all_back(all: [Empties], edit held: Tally) -> List<Movement> {
   claim every container: Text {
     before = (old held).of(container)
-    unused = in_exchange(all, container) - used(result.0, container)
+    unused = in_exchange(all, container) - used(result, container)
     unused >= 0
-      and taken_as_own(result.0, container) == handed_over(all, container, container) + unused
-      and credited(result.0, container) == min(offered(all, container) + unused, before)
-      and held.of(container) == before - credited(result.0, container)
+      and taken_as_own(result, container) == handed_over(all, container, container) + unused
+      and credited(result, container) == min(offered(all, container) + unused, before)
+      and held.of(container) == before - credited(result, container)
   }
 
-  claim every credit in result.0 { credit.surplus == 0 or held.of(credit.container) == 0 }
-  claim every credit in result.0 {
+  claim every credit in result { credit.surplus == 0 or held.of(credit.container) == 0 }
+  claim every credit in result {
     credit.kind is :returned | :broken
       and (credit.exchanged is none or any empties in all { is_credit_for(credit, empties) })
-  }
-
-  claim every exchange in result.1 {
-    all.has(exchange.empties) and exchange.empties.turn is :exchange
   }
 
   whole = all.filter(each => each.turn is :first)
@@ -176,8 +171,7 @@ pub fn take_all_back(all: [Empties], edit held: Tally) -> (List<Movement>, List<
   proof add_up_by_turn(all)
   first = take_each_back(whole, edit held)
   spec after_first = held
-  exchanges = ours.map(empties => Exchange { empties, held: held.of(empties.offsets) })
-  (exchanged, unused) = exchange_ours(ours, edit held)
+  Exchanges { credits: exchanged, unused } = exchange_ours(ours, edit held)
   spec after_ours = held
   returned = take_each_back(unused, edit held)
   spec after_unused = held
@@ -205,37 +199,40 @@ pub fn take_all_back(all: [Empties], edit held: Tally) -> (List<Movement>, List<
   }
 
   prove every credit in returned { credit.exchanged is none }
-  (first + exchanged + returned + broken, exchanges)
+  first + exchanged + returned + broken
 }
 
+// `unused` has the bottles that the exchanges didn't need, as empties of their own type.
+data Exchanges { credits: List<Movement>, unused: List<Empties> }
+
 // Each exchange uses the fewest of its bottles that earn all that it can get, and has a movement
-// only if it uses any. The other bottles are returned as empties of their own type.
-fn exchange_ours(all: [Empties], edit held: Tally) -> (List<Movement>, List<Empties>) {
+// only if it uses any.
+fn exchange_ours(all: [Empties], edit held: Tally) -> Exchanges {
   proved require every empties in all { empties.turn is :exchange }
   claim every container: Text {
     before = (old held).of(container)
-    credited(result.0, container) == min(offered(all, container), before)
-      and held.of(container) == before - credited(result.0, container)
+    credited(result.credits, container) == min(offered(all, container), before)
+      and held.of(container) == before - credited(result.credits, container)
   }
 
   claim every bottle: Text {
-    unused = in_exchange(all, bottle) - used(result.0, bottle)
+    unused = in_exchange(all, bottle) - used(result.credits, bottle)
     unused >= 0
-      and taken_as_own(result.0, bottle) == 0
-      and handed_over(result.1, bottle, bottle) == unused
-      and offered(result.1, bottle) == unused
-      and in_exchange(result.1, bottle) == 0
+      and taken_as_own(result.credits, bottle) == 0
+      and handed_over(result.unused, bottle, bottle) == unused
+      and offered(result.unused, bottle) == unused
+      and in_exchange(result.unused, bottle) == 0
   }
 
-  claim every empties in result.1 { empties.container == empties.offsets }
-  claim every credit in result.0 { credit.surplus == 0 or held.of(credit.container) == 0 }
-  claim every credit in result.0 {
+  claim every empties in result.unused { empties.container == empties.offsets }
+  claim every credit in result.credits { credit.surplus == 0 or held.of(credit.container) == 0 }
+  claim every credit in result.credits {
     any empties in all { is_credit_for(credit, empties) }
   }
 
   var credits = List<Movement>(), unused = List<Empties>()
   for empties in all {
-    left = Exchange { empties, held: held.of(empties.offsets) }.unused()
+    left = empties.ratio.unused(empties.count, held.of(empties.offsets))
     count = empties.count - left
     if count > 0 {
       credits.push(take_back(Empties { ..empties, count }, edit held))
@@ -244,7 +241,7 @@ fn exchange_ours(all: [Empties], edit held: Tally) -> (List<Movement>, List<Empt
     if left > 0 { unused.push(own(empties.container, left)) }
   }
 
-  (credits, unused)
+  Exchanges { credits, unused }
 }
 
 // Returns a movement for each, and takes them off `held`.
@@ -288,7 +285,7 @@ fn take_back(empties: Empties, edit held: Tally) -> Movement {
   claim result.surplus == 0 or held.of(result.container) == 0
 
   Empties { container, count, offsets, ratio, turn } = empties
-  worth = count * ratio.count_as / ratio.bottles
+  worth = ratio.credit_for(count)
   credited = min(worth, held.of(offsets))
   held.add(offsets, -credited)
   Movement {

@@ -86,11 +86,19 @@ fn work_out(state: State, bar: Str, visit: Visit, now: Moment) -> Outcome {
   empties = returns.pool_exchanges(empties_in(state, visit))
   proof earn_their_worth(empties, state, visit)
   var held = state.held_by(bar)
-  (credits, exchanges) = returns.take_all_back(empties, edit held)
+  exchanges = margins.exchanges_in(empties, held)
+  credits = returns.take_all_back(empties, edit held)
   allowed = limits.by_container(state, basis)
   plan = plans.plan(order, held, allowed)
-  offered = margins.of(exchanges, credits, plan, held, allowed)
-  Outcome { basis, credits, order, held, allowed, plan, margins: offered }
+  Outcome {
+    basis,
+    credits,
+    order,
+    held,
+    allowed,
+    plan,
+    margins: margins.of(exchanges, credits, plan, held, allowed),
+  }
 }
 
 fn empties_in(state: State, visit: Visit) -> List<Empties> {
