@@ -20,6 +20,10 @@ pub fn Ratio.bottles_for(self, credit: Size) -> Size {
 // Returns how many of `count` bottles aren't needed to earn all that they can, when the bar holds
 // `held` of the type that they offset.
 pub fn Ratio.unused(self, count: Size, held: Size) -> Size {
+  claim result <= count
+  claim min((count - result) * @count_as / @bottles, held)
+    == min(count * @count_as / @bottles, held)
+
   count - @bottles_for(min(@credit_for(count), held))
 }
 
@@ -231,7 +235,22 @@ fn exchange_ours(all: [Empties], edit held: Tally) -> Exchanges {
   }
 
   var credits = List<Movement>(), unused = List<Empties>()
-  for empties in all {
+  for done, empties in all {
+    invariant every container: Text {
+      before = (old held).of(container)
+      credited(credits, container) == min(offered(all[..done], container), before)
+        and held.of(container) == before - credited(credits, container)
+    }
+
+    invariant every bottle: Text {
+      left_over = in_exchange(all[..done], bottle) - used(credits, bottle)
+      left_over >= 0
+        and taken_as_own(credits, bottle) == 0
+        and handed_over(unused, bottle, bottle) == left_over
+        and offered(unused, bottle) == left_over
+        and in_exchange(unused, bottle) == 0
+    }
+
     left = empties.ratio.unused(empties.count, held.of(empties.offsets))
     count = empties.count - left
     if count > 0 {
