@@ -171,12 +171,16 @@ pub proof fn counts_own_purchases(state: State, bar: Str, rows: [DayRow], purcha
   }
 }
 
+spec fn are_own_increases(rows: [IncreaseRow], state: State, bar: Str) -> Bool {
+  every (key, increase) in rows {
+    (owner, _) = key
+    owner == bar and identical(state.increases.row(key), some(increase))
+  }
+}
+
 pub proof fn counts_own_increases(state: State, bar: Str, rows: [IncreaseRow], basis: Basis) {
   require rows.all_distinct(row => row.0)
-  require every (key, increase) in rows {
-    key.0 == bar and identical(state.increases.row(key), some(increase))
-  }
-
+  require are_own_increases(rows, state, bar)
   require every row in state.increases.entries() {
     ((owner, _), _) = row
     owner != bar or any own in rows { identical(own, row) }
@@ -195,10 +199,7 @@ pub proof fn counts_own_increases(state: State, bar: Str, rows: [IncreaseRow], b
 }
 
 pub proof fn keeps_by_own_increases(state: State, bar: Str, rows: [IncreaseRow], basis: Basis) {
-  require every (key, increase) in rows {
-    key.0 == bar and identical(state.increases.row(key), some(increase))
-  }
-
+  require are_own_increases(rows, state, bar)
   require identical(basis.increases, rows.map(row => row.1))
   require every day: Date {
     every bottle: Text {

@@ -85,6 +85,8 @@ fn purchases_between(state: State, id: Str, first: Date, end: Date) -> List<DayR
   rows.into_filtered((((_, day, _), _)) => first <= day < end)
 }
 
+// Purchases are read as rows and only then filed by bottle, since the proof that none is counted
+// twice goes by the rows' keys.
 fn by_bottle(rows: [DayRow]) -> Purchases {
   claim limit_spec.has_just(result, rows)
 

@@ -46,8 +46,8 @@ pub ReversedOpeningIndexes is store.Indexes<(Text, Text), ReversedOpening> {
   }
 }
 
-// A bar, a day and a bottle. It's a tuple, since the store finds rows by just a tuple's first
-// parts.
+// A bar, a day and a bottle. It's a tuple and not a record, so that the store can find rows by
+// just the bar and the day.
 pub type DayKey = (Text, Date, Text)
 
 // The full crates that a bar got of one bottle on one day.
