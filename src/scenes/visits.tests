@@ -55,6 +55,24 @@ test "a limit shrinks if visits are further apart than its cover" {
   })
 }
 
+test "a bar that's seldom visited needs all 28 days of cover, and beyond that a minimum" {
+  (days_apart, terms, unloaded) = each(
+    (15, `{"name":"Zé","cover_days":15}`, [15, 9, 5]),
+    (15, `{"name":"Zé","cover_days":28}`, [28, 28, 28]),
+    (28, `{"name":"Zé","cover_days":28}`, [28, 28, 28]),
+    (29, `{"name":"Zé","cover_days":28}`, [0, 0, 0]),
+    (29, `{"name":"Zé","minimum_crates":{"amber":28}}`, [28, 28, 28]),
+  )
+  with_bar(terms_with(28), (manager, driver) => {
+    expect deliver(driver, "amber", 28) == 28
+    expect manager.put("/bars/ze", terms).status() == 200
+    for crates in unloaded {
+      done = swap_amber(days_later(days_apart), 672, 28, ordered: 28)
+      expect done.int_at("order.0.unload") == crates
+    }
+  })
+}
+
 test "an evening delivery is a purchase of the bar's own day, though UTC's is later" {
   with_bar((_, driver) => {
     wait(17h + 50m)  // It's 23:50 on March 1.
