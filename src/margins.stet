@@ -20,8 +20,7 @@ fn Exchange.unused(self, more: Size = 0) -> Size {
   @empties.ratio.unused(@empties.count + more, @to_offset)
 }
 
-// Picks the exchanges out of a visit's pooled empties. `held` is what the bar held before the
-// visit.
+// Picks the exchanges out of a visit's pooled empties. `held` is from before any are credited.
 pub fn exchanges_in(all: [Empties], held: Tally) -> List<Exchange> {
   claim every exchange in result {
     all.has(exchange.empties) and exchange.empties.turn is :exchange

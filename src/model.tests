@@ -1,5 +1,5 @@
 // A slow, plain model of a bar and of the ratios, written from SPEC.md and NOTES.md. It shares no
-// code with the server, and src/main.tests compares the two.
+// code with the server, and src/scenes/depot.tests compares the two.
 import json { Json }
 import ./drawn { Dozens, Few, Parts }
 
